@@ -1,0 +1,1 @@
+# The parsers use only Python's standard library.

@@ -1,0 +1,134 @@
+// What one file says about software, in the same form for a tag and for a property list.
+import unicode
+import ./parsers { Bundle, Malformed, Parsers, Tag }
+
+pub type Role =
+  | software    // It's installed.
+  | patch       // It changes other software.
+  | supplement  // It adds to another tag.
+  | installer   // It could be installed.
+
+// A key is what the files on one computer call each other by: a tag's id, or a bundle's folder.
+pub data Evidence {
+  file: Text,
+  key: Text,
+  role: Role = :software,
+  name: Text,
+  version: Text,
+  id: Text = "",
+  publisher: Text = "",
+  edition: Text = "",
+  revision: Int = 0,
+  belongs_to: List<Text> = [],  // These are the keys of what it's part of, patches or adds to.
+  components: List<Text> = [],  // These are the keys of its parts.
+}
+
+pub type Format = swidtag | xml | plist
+
+pub fn Format.of_file(file: Str) -> Format? {
+  (_, extension) = file.cut_last('.')
+  Format.from_name((try extension).lower_ascii())
+}
+
+// Returns none for a sound file that describes no software, such as an application's preferences.
+pub fn read(file: Str, format: Format, contents: [u8]) -> Evidence? {
+  match format {
+    :plist => of_bundle(file, Parsers.read_bundle(contents))
+    :xml => of_tag(file, try Parsers.read_tag(contents))
+    :swidtag => {
+      tag = Parsers.read_tag(contents)
+        else fail Malformed { reason: "not a software identification tag" }
+      of_tag(file, tag)
+    }
+  }
+}
+
+fn of_tag(file: Str, tag: Tag) -> Evidence {
+  name = unicode.trim(tag.name)
+  if name.is_empty() { fail Malformed { reason: "the tag has no name" } }
+  role = role_of(tag)
+  Evidence {
+    file,
+    key: if tag.tag_id.is_blank() { "file:{file}" } else { tag_key(tag.tag_id) },
+    role,
+    name,
+    version: tag.version.trim(),
+    id: tag.tag_id.trim(),
+    publisher: tag.publisher.trim(),
+    edition: tag.edition.trim(),
+    revision: revision_of(tag),
+    belongs_to: match role {
+      :software => linked_keys(tag, ["parent"])
+      :patch => linked_keys(tag, ["patches"])
+      :supplement => linked_keys(tag, ["supplemental"])
+      :installer => []
+    },
+    components: linked_keys(tag, ["component", "feature"]),
+  }
+}
+
+fn role_of(tag: Tag) -> Role {
+  if is_set("corpus", tag.corpus) { return :installer }
+  if is_set("supplemental", tag.supplemental) { return :supplement }
+  if is_set("patch", tag.patch) or linked_keys(tag, ["patches"]).size > 0 { return :patch }
+  :software
+}
+
+// A flag that can't be understood is refused, since a guess could count a patch as software.
+fn is_set(attribute: Str, value: Str) -> Bool {
+  match value.trim().lower_ascii() {
+    "true" | "1" => true
+    "false" | "0" | "" => false
+    else => fail Malformed { reason: "{attribute} is neither true nor false" }
+  }
+}
+
+fn revision_of(tag: Tag) -> Int {
+  if tag.tag_version.is_blank() { return 0 }
+  tag.tag_version.trim().to_int() else fail Malformed { reason: "tagVersion isn't a whole number" }
+}
+
+fn tag_key(id: Str) -> Text { "swid:" + id.trim().lower_ascii().trim_prefix("swid:") }
+
+fn linked_keys(tag: Tag, relations: [Str]) -> List<Text> {
+  tag.links.filter(link => relations.has(link.relation.trim())).map(link => tag_key(link.target))
+}
+
+fn of_bundle(file: Str, bundle: Bundle) -> Evidence? {
+  // Frameworks, plug-ins and services have types of their own. Some applications leave theirs out.
+  if bundle.package_type.trim() is not "APPL" | "" { return none }
+  names = [bundle.display_name, bundle.name, bundle.identifier]
+  name = try names.first_where(each_name => not each_name.is_blank())
+
+  // A bare build number, such as 4512, would look like another major version.
+  has_only_build = bundle.short_version.is_blank() and bundle.build_version.has('.')
+  version = if has_only_build { bundle.build_version } else { bundle.short_version }
+
+  var bundles = enclosing_bundles(file)
+  own_key = if is_main_property_list(file) { bundles.pop() } else { none }
+  Evidence {
+    file,
+    key: own_key else "file:{file}",
+    name: unicode.trim(name),
+    version: version.trim(),
+    id: bundle.identifier.trim(),
+    belongs_to: bundles.reversed(),
+  }
+}
+
+fn is_main_property_list(file: Str) -> Bool {
+  [".app/contents/info.plist", ".app/info.plist"].any(
+    ending => file.lower_ascii().ends_with(ending)
+  )
+}
+
+// Returns the keys of the applications that a file is inside, outermost first.
+fn enclosing_bundles(file: Str) -> List<Text> {
+  var keys = List<Text>(), key = "app:"
+  for folder in file.split('/') {
+    key.add("{folder}/")
+    if folder.lower_ascii().ends_with(".app") { keys.push(key) }
+  }
+
+  keys
+}

@@ -1,0 +1,113 @@
+import ./samples { plist_text, tag_text }
+
+fn read_file(file: Str, contents: [u8]) -> Evidence? {
+  read(file, Format.of_file(file) else panic("the name has a known ending"), contents)
+}
+
+fn read_tag(attributes: Str, children: Str = "") -> Evidence {
+  read_file("a.swidtag", tag_text(attributes, children)) else panic("that's a tag")
+}
+
+test "a tag of 2015" {
+  found = read_tag(
+    "name='Office' version='16.0' tagId='AB-1' tagVersion='2'",
+    """
+      <Entity name='Packager' role='tagCreator'/><Entity name='Acme' role='licensor softwareCreator'/>
+      <Meta product='Office'/><Meta edition='Pro'/>
+      <Link rel='component' href='swid:Write%201'/><Link rel='requires' href='swid:system'/>
+      """,
+  )
+  expect found == Evidence {
+    file: "a.swidtag",
+    key: "swid:ab-1",
+    name: "Office",
+    version: "16.0",
+    id: "AB-1",
+    publisher: "Acme",
+    edition: "Pro",
+    revision: 2,
+    components: ["swid:write 1"],
+  }
+}
+
+test "a tag of 2009" {
+  text = """
+    <s:software_identification_tag xmlns:s='http://standards.iso.org/iso/19770/-2/2009/schema.xsd'>
+      <s:product_title>Paint</s:product_title>
+      <s:product_version>
+        <s:name>CS6</s:name><s:numeric><s:major>13</s:major><s:minor>1</s:minor></s:numeric>
+      </s:product_version>
+      <s:software_creator><s:name>Acme</s:name></s:software_creator>
+      <s:software_id><s:unique_id>paint</s:unique_id></s:software_id>
+      <s:component_of><s:software_id><s:unique_id>studio</s:unique_id></s:software_id></s:component_of>
+    </s:software_identification_tag>
+    """
+  expect read_file("a.XML", text) == Evidence {
+    file: "a.XML",
+    key: "swid:paint",
+    name: "Paint",
+    version: "13.1",
+    id: "paint",
+    publisher: "Acme",
+    belongs_to: ["swid:studio"],
+  }
+}
+
+test "a tag's flags and links give its role" {
+  expect read_tag("name='a' patch='false'").role == :software
+  expect read_tag("name='a' patch='{each("true", "1", "True")}'").role == :patch
+  expect read_tag("name='a' corpus='true' patch='true'").role == :installer
+  expect read_tag("name='a' supplemental='true'").role == :supplement
+  unflagged = read_tag("name='a'", "<Link rel='patches' href='swid:b'/>")
+  expect unflagged.role == :patch and unflagged.belongs_to == ["swid:b"]
+}
+
+test "a tag that can't be trusted is refused" {
+  expect read_tag(
+    each("", "name='a' patch='maybe'", "name='a' tagVersion='x'", "<")
+  ) fails Malformed { .. }
+  expect read_file("a.swidtag", "<settings/>") fails Malformed { .. }
+  expect read_file(each("a.swidtag", "a.plist"), each("", "bplist00")) fails Malformed { .. }
+}
+
+test "a tag can't pull in another file" {
+  entity = "<!DOCTYPE a [<!ENTITY other SYSTEM 'other.xml'>]>"
+  expect read_file("a.swidtag", entity + tag_text("name='a'", "&other;")) fails Malformed { .. }
+}
+
+test "an application inside another belongs to it" {
+  file = "Write.app/Contents/Helpers/Spell.app/Contents/Info.plist"
+  text =
+    plist_text([("Identifier", "com.acme.spell"), ("Name", "Spell"), ("ShortVersionString", "2.1")])
+  expect read_file(file, text) == Evidence {
+    file,
+    key: "app:Write.app/Contents/Helpers/Spell.app/",
+    name: "Spell",
+    version: "2.1",
+    id: "com.acme.spell",
+    belongs_to: ["app:Write.app/"],
+  }
+}
+
+test "a build's version stands in for a missing one only if it has a dot" {
+  expect read_file("a.plist", plist_text([("Name", "a"), ("Version", "3.2")]))?.version == "3.2"
+  expect read_file("a.plist", plist_text([("Name", "a"), ("Version", "4512")]))?.version == ""
+}
+
+test "frameworks, preferences and other XML describe no software" {
+  expect read_file("Info.plist", plist_text([("Name", "a"), ("PackageType", "FMWK")])) is none
+  expect read_file("a.plist", each("<plist><dict/></plist>", "<plist><array/></plist>")) is none
+  expect read_file("a.xml", "<settings/>") is none
+}
+
+test "a damaged file is read or refused, and never panics" (position: u16, new_byte: u8?) {
+  (file, text) = each(
+    ("a.swidtag", tag_text("name='a' version='1' patch='1'", "<Link rel='patches' href='b%41'/>")),
+    ("a.plist", plist_text([("Name", "a"), ("Version", "1.0")])),
+  )
+  var contents = copy text.bytes
+  index = Int(position) % contents.size
+  if new_byte is some(byte) { contents[index] = byte } else { contents.truncate(index) }
+  found = read_file(file, contents) catch Malformed(_) { return }
+  if found is some(described) { expect described.file == file }
+}

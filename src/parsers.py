@@ -1,0 +1,91 @@
+"""The Python side of parsers.stet."""
+import plistlib
+from urllib.parse import unquote
+from xml.etree import ElementTree
+
+from stet import Bundle, Link, Malformed, Tag
+
+
+def parse(parser, contents):
+    """Both parsers raise many kinds of exception for a damaged file, so this catches them all."""
+    try:
+        return parser(contents)
+    except Exception as error:
+        raise Malformed(str(error) or type(error).__name__)
+
+
+def read_tag(contents):
+    root = parse(ElementTree.fromstring, contents)
+    kind = root.tag.rpartition("}")[2]
+    if kind == "SoftwareIdentity":
+        return tag_of_2015(root)
+    if kind == "software_identification_tag":
+        return tag_of_2009(root)
+    return None
+
+
+def first_attribute(elements, name):
+    return next((element.get(name) for element in elements if element.get(name)), "")
+
+
+def tag_of_2015(root):
+    def entity(role):
+        entities = root.findall("{*}Entity")
+        return first_attribute([each for each in entities if role in each.get("role", "").split()], "name")
+
+    return Tag(
+        name=root.get("name", ""),
+        version=root.get("version", ""),
+        publisher=entity("softwareCreator") or entity("tagCreator"),
+        edition=first_attribute(root.findall("{*}Meta"), "edition"),
+        tag_id=root.get("tagId", ""),
+        tag_version=root.get("tagVersion", ""),
+        patch=root.get("patch", ""),
+        corpus=root.get("corpus", ""),
+        supplemental=root.get("supplemental", ""),
+        links=[Link(link.get("rel", ""), unquote(link.get("href", ""))) for link in root.findall("{*}Link")],
+    )
+
+
+def tag_of_2009(root):
+    def texts(path):
+        in_any_namespace = "/".join("{*}" + step for step in path.split("/"))
+        return [(element.text or "").strip() for element in root.findall(in_any_namespace)]
+
+    def text(path):
+        return next(iter(texts(path)), "")
+
+    numbers = [text("product_version/numeric/" + part) for part in ["major", "minor", "build", "review"]]
+    return Tag(
+        name=text("product_title"),
+        version=".".join(numbers).rstrip(".") or text("product_version/name"),
+        publisher=text("software_creator/name"),
+        edition="",
+        tag_id=text("software_id/unique_id"),
+        tag_version="",
+        patch="",
+        corpus="",
+        supplemental="",
+        links=[
+            Link(relation, target)
+            for relation, element in [("parent", "component_of"), ("component", "complex_of")]
+            for target in texts(element + "/software_id/unique_id")
+        ],
+    )
+
+
+def read_bundle(contents):
+    top = parse(plistlib.loads, contents)
+
+    def text(key):
+        value = top.get(key) if isinstance(top, dict) else None
+        return str(value) if type(value) in (str, int, float) else ""
+
+    return Bundle(
+        package_type=text("CFBundlePackageType"),
+        identifier=text("CFBundleIdentifier"),
+        name=text("CFBundleName"),
+        display_name=text("CFBundleDisplayName"),
+        short_version=text("CFBundleShortVersionString"),
+        build_version=text("CFBundleVersion"),
+    )

@@ -1,0 +1,36 @@
+// Asks Python's xml.etree.ElementTree and plistlib what a file says. parsers.py answers the port.
+// It only copies out fields, with "" for one that's missing. What they mean is decided in Stet.
+
+pub data Link { relation: Text, target: Text }
+
+// A software identification tag, of ISO/IEC 19770-2:2015 or 2009.
+pub data Tag {
+  name: Text,
+  version: Text,
+  publisher: Text,
+  edition: Text,
+  tag_id: Text,
+  tag_version: Text,
+  patch: Text,
+  corpus: Text,
+  supplemental: Text,
+  links: List<Link>,
+}
+
+// The top-level keys of a property list that describe a bundle.
+pub data Bundle {
+  package_type: Text,
+  identifier: Text,
+  name: Text,
+  display_name: Text,
+  short_version: Text,
+  build_version: Text,
+}
+
+pub data Malformed { reason: Text }
+
+pub port Parsers {
+  // Returns none for XML of another kind.
+  read_tag(contents: [u8]) readonly -> Tag? fails Malformed
+  read_bundle(contents: [u8]) readonly -> Bundle fails Malformed
+}
