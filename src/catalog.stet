@@ -49,8 +49,9 @@ pub data Mistake { message: Text }
 
 pub fn Catalog.new(products: [Product]) -> Catalog {
   var catalog = Catalog { products: Map(), rules: rules_of(products), memberships: Map() }
+  var names = Set<Text>()
   for product in products {
-    if catalog.products.has(product.name) {
+    if not names.add(Name(product.name).key) {
       fail Mistake { message: "product {product.name} is listed twice" }
     }
 

@@ -63,6 +63,7 @@ test "a catalog that makes no sense is refused" {
   }
 
   expect catalog_of(`[{"name": "A", "found_by": [{}]}]`) fails json.Error { .. }
+  expect catalog_of(`[{"name": "A"}, {"name": "a"}]`) fails Mistake { .. }
   a_with_b = Product { name: "A", components: [Component { product: "B" }] }
   b_with_a = Product { name: "B", components: [Component { product: "A" }] }
   expect Catalog([a_with_b]) fails Mistake { message: "product A: B isn't among the products" }

@@ -1,4 +1,30 @@
-// The text of tags and property lists, for tests.
+// Evidence and a catalog, for tests.
+import json
+import ./catalog { Catalog, Product }
+import ./evidence { Evidence }
+
+// Basic and Pro are suites, and Complete is a suite with Pro inside it.
+const sample_products = `
+  [
+    {"name": "Draw", "found_by": [{"name": "Draw"}, {"name": "Acme Draw"}],
+     "patches": [{"name": "Draw Update *"}]},
+    {"name": "Plot", "version_parts": 2},
+    {"name": "Viewer", "free": true},
+    {"name": "Write", "sold_separately": true},
+    {"name": "Sheet"}, {"name": "Base"}, {"name": "Chat"},
+    {"name": "Basic", "components": [{"product": "Write"}, {"product": "Sheet"}]},
+    {"name": "Pro", "sold_separately": true, "components": [
+      {"product": "Write"}, {"product": "Sheet"}, {"product": "Base"}, {"product": "Viewer"}]},
+    {"name": "Complete", "components": [{"product": "Pro"}, {"product": "Chat"}]}
+  ]
+  `
+
+pub fn sample_catalog() -> Catalog { Catalog(json.decode_strict<List<Product>>(sample_products)) }
+
+// The file's name is also its key.
+pub fn seen(file: Str, name: Str, version: Str) -> Evidence {
+  Evidence { file, key: file, name, version }
+}
 
 pub fn tag_text(attributes: Str, children: Str = "") -> Text {
   namespace = "http://standards.iso.org/iso/19770/-2/2015/schema.xsd"

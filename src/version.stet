@@ -60,3 +60,9 @@ pub fn Version.compared_to(self, bound: Version) -> Int {
 
   0
 }
+
+// Whether two descriptions could be of the same release.
+pub fn Release.overlaps(self, other: Release) -> Bool {
+  @product == other.product
+    and (@version.includes(other.version) or other.version.includes(@version))
+}

@@ -1,0 +1,37 @@
+import ./samples { sample_catalog, seen }
+
+fn summary(files: [Evidence]) -> List<Text> {
+  find_programs(files, sample_catalog()).map(program => {
+    cited = program.files.map(found => found.file).join(" ")
+    "{program.standing.name} {program.release.product} {program.release.version}: {cited}"
+  })
+}
+
+test "files that describe one release in different words are one program" {
+  expect summary([seen("a", "Draw", "3.0.1"), seen("b", "ACME Draw", "3.2")])
+    == ["paid Draw 3: a b"]
+  expect summary([seen("a", "Zap", "1.0"), seen("b", "zap", "1.4")]) == ["unrecognized Zap 1: a b"]
+}
+
+test "releases side by side are told apart as finely as the product is licensed" {
+  expect summary([seen("a", "Viewer", "3"), seen("b", "Viewer", "2")])
+    == ["free Viewer 3: a", "free Viewer 2: b"]
+  expect summary([seen("a", "Plot", "2.5.1"), seen("b", "Plot", "2.6"), seen("c", "Plot", "2.5")])
+    == ["paid Plot 2.5: a c", "paid Plot 2.6: b"]
+}
+
+test "a file with a vague version joins one with an exact version" {
+  vague = each("", "2")
+  expect summary([seen("a", "Plot", vague), seen("b", "Plot", "2.5")]) == ["paid Plot 2.5: a b"]
+  expect summary([seen("a", "Plot", "2.5"), seen("b", "Plot", vague)]) == ["paid Plot 2.5: a b"]
+}
+
+test "a corrected tag counts as its correction" {
+  correction = Evidence { ..seen("b", "Draw", "3"), key: "a", revision: 1 }
+  expect summary([seen("a", each("Drwa", "Draw"), "2"), correction]) == ["paid Draw 3: a b"]
+}
+
+test "a tag id that's used twice hides nothing" {
+  other = Evidence { ..seen("b", "Draw", "3"), key: "a" }
+  expect summary([seen("a", "Write", "3"), other]) == ["paid Write 3: a", "paid Draw 3: b"]
+}
