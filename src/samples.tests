@@ -2,6 +2,7 @@
 import json
 import ./catalog { Catalog, Product }
 import ./evidence { Evidence }
+import ./suites { Installation }
 
 // Basic and Pro are suites, and Complete is a suite with Pro inside it.
 const sample_products = `
@@ -35,4 +36,10 @@ pub fn tag_text(attributes: Str, children: Str = "") -> Text {
 pub fn plist_text(entries: [(Str, Str)]) -> Text {
   pairs = entries.map(((key, value)) => "<key>CFBundle{key}</key><string>{value}</string>")
   "<?xml version='1.0'?><plist version='1.0'><dict>{pairs.join("")}</dict></plist>"
+}
+
+// As in "Basic 2 or Pro 2: a b".
+pub fn summary_of(installation: Installation) -> Text {
+  releases = installation.releases.map(release => "{release.product} {release.version}")
+  "{releases.join(" or ")}: {installation.files.map(found => found.file).join(" ")}"
 }
