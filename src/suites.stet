@@ -3,6 +3,7 @@ import graph
 import ./catalog { Catalog }
 import ./distinct { Distinct, could_be_same }
 import ./evidence { Evidence }
+import ./links { Links }
 import ./programs { Program, Standing }
 import ./version { Release }
 
@@ -18,8 +19,13 @@ fn Joins.join(edit self, part: Size, whole: Size) {
   if @is_head[part] and @sets.union(part, whole) { @is_head[part] = false }
 }
 
-pub fn find_installations(programs: [Program], catalog: Catalog) -> List<Installation> {
+pub fn find_installations(
+  programs: [Program],
+  links: Links,
+  catalog: Catalog,
+) -> List<Installation> {
   var joins = Joins { sets: graph.UnionFind(), is_head: List.filled(programs.size, true) }
+  join_by_links(edit joins, programs, links, catalog)
   counted_as = join_by_catalog(edit joins, programs, catalog)
 
   var by_set = Map<Size, Installation>()
@@ -46,6 +52,34 @@ fn standing_of(head: Program, releases: [Release], catalog: Catalog) -> Standing
   if releases.any(release => catalog.product(release.product).free) { :free } else { :paid }
 }
 
+// Joins programs to what their publishers say that they're part of.
+fn join_by_links(edit joins: Joins, programs: [Program], links: Links, catalog: Catalog) {
+  var owners = Map<Text, Size>()
+  for at, program in programs {
+    for file in program.files { owners[file.key] = at }
+  }
+
+  for at, program in programs {
+    whole = links.find_whole(program.files.map(file => file.key), key => {
+      owners.get(key) is some(owner)
+        and owner != at
+        and may_include(programs[owner], program, catalog)
+    })
+
+    if whole is some(key) { joins.join(at, owners[key]) }
+  }
+}
+
+// A link mustn't hide a paid program inside one that needs no license, or overrule the purchaser
+// about one that's sold separately.
+fn may_include(whole: Program, part: Program, catalog: Catalog) -> Bool {
+  if part.standing != :paid { return true }
+  if whole.standing != :paid { return false }
+  not catalog.product(part.release.product).sold_separately
+    or catalog.suites_including(part.release.product, part.full_version)
+      .any(suite => suite.product == whole.release.product)
+}
+
 // Joins components to the suites that the catalog lists them in. Returns the releases that each
 // program counts as.
 fn join_by_catalog(
@@ -55,6 +89,8 @@ fn join_by_catalog(
 ) -> List<List<Release>> {
   var distinct = Distinct(), members = List<List<Size>>()
   for candidate in candidates_in_order(programs, catalog) {
+    // A component that a link has placed is no sign of a second suite.
+    if candidate.implies_suite and not joins.is_head[candidate.at] { continue }
     thing = place(edit distinct, candidate)
     if thing == members.size { members.push([]) }
     members[thing].push(candidate.at)

@@ -3,7 +3,8 @@ import ./programs { find_programs }
 import ./samples { sample_catalog, seen, summary_of }
 
 fn summary(files: [Evidence]) -> List<Text> {
-  find_installations(find_programs(files, sample_catalog()), sample_catalog()).map(summary_of)
+  find_installations(find_programs(files, sample_catalog()), Links(files), sample_catalog())
+    .map(summary_of)
 }
 
 test "a suite and its components are one installation" {
@@ -46,6 +47,62 @@ test "a suite folds into a larger one" {
 test "a component of a free suite is free" {
   tools = Product { name: "Tools", free: true, components: [Component { product: "Saw" }] }
   known = Catalog([tools, Product { name: "Saw" }])
-  expect find_installations(find_programs([seen("a", "Saw", "1")], known), known)[0].standing
-    == :free
+  expect find_installations(
+    find_programs([seen("a", "Saw", "1")], known),
+    Links([]),
+    known,
+  )[0].standing == :free
+}
+
+fn Evidence.inside(self, whole: Str) -> Evidence { Evidence { ..self, belongs_to: [whole] } }
+
+test "a link from either end folds a component, whatever its version" {
+  suite = Evidence { ..seen("a", "Pro", "2"), components: ["b", "not installed"] }
+  files = [
+    suite,
+    seen("b", "Sheet", "9"),
+    seen("c", "Write", "7").inside("a"),
+    seen("d", "Helper", "1").inside("c"),
+  ]
+  expect summary(files) == ["Pro 2: a b c d"]
+}
+
+test "a component's other file follows the one that's linked" {
+  files = [seen("a", "Pro", "2"), seen("b", "Draw", "3").inside("a"), seen("c", "Draw", "3.1")]
+  expect summary(files) == ["Pro 2: a b c"]
+}
+
+test "a link is followed through an unrecognized tag" {
+  files = [
+    seen("a", "Pro", "2"),
+    seen("b", "Extras", "1").inside("a"),
+    seen("c", "Draw", "3").inside("b"),
+  ]
+  expect summary(files) == ["Pro 2: a b c"]
+}
+
+test "a paid program can't hide in one that needs no license" {
+  outer = each("Viewer", "Unknown")
+  expect summary([seen("a", outer, "2"), seen("b", "Draw", "3").inside("a")])
+    == ["{outer} 2: a", "Draw 3: b"]
+}
+
+test "a program that's sold separately folds only into a suite that lists it" {
+  expect summary([seen("a", "Draw", "2"), seen("b", "Write", "2").inside("a")])
+    == ["Draw 2: a", "Write 2: b"]
+}
+
+test "programs that each claim to be part of the other count once" {
+  expect summary([seen("a", "Draw", "2").inside("b"), seen("b", "Plot", "1.0").inside("a")])
+    == ["Plot 1.0: b a"]
+  expect summary([seen("a", "Draw", "2").inside("a")]) == ["Draw 2: a"]
+}
+
+test "a part that two programs share doesn't make them one" {
+  files = [
+    Evidence { ..seen("a", "Draw", "2"), components: ["c"] },
+    Evidence { ..seen("b", "Pro", "2"), components: ["c"] },
+    seen("c", each("Helper", "Viewer", "Sheet"), "2"),
+  ]
+  expect summary(files) == ["Draw 2: a c", "Pro 2: b"]
 }
