@@ -1,0 +1,106 @@
+import ./evidence { Role }
+import ./samples { sample_catalog, seen, summary_of }
+
+fn summary(files: [Evidence]) -> List<Text> {
+  folded = fold(files, sample_catalog())
+  folded.installations.map(summary_of)
+    + folded.uncounted.map(found => "{found.role.name} {found.file}")
+}
+
+fn patch(file: Str, name: Str, base: Str) -> Evidence {
+  Evidence { ..seen(file, name, "99"), role: :patch, belongs_to: [base] }
+}
+
+test "a patch is cited with the suite of what it patches, even through another patch" {
+  files = [
+    patch("d", "Fix 2", "c"),
+    patch("c", "Write", "b"),
+    seen("b", "Write", "2"),
+    seen("a", "Pro", "2"),
+  ]
+  expect summary(files) == ["Pro 2: a b d c"]
+}
+
+test "a patch that only the catalog knows goes with its product" {
+  files: List<Evidence> = [seen("a", "Draw", "3"), seen("b", "Draw Update 7", "7")]
+  expect summary(files) == ["Draw 3: a b"]
+  expect summary(files + [seen("c", "Draw", "2")]) == ["Draw 3: a", "Draw 2: c", "patch b"]
+}
+
+test "patches with nothing to patch need no license" {
+  expect summary([patch("a", "Draw", "b"), patch("b", "Sheet", "a")]) == ["patch a", "patch b"]
+}
+
+test "an installer isn't an installation" {
+  expect summary([Evidence { ..seen("a", "Draw", "3"), role: :installer }]) == ["installer a"]
+}
+
+test "a supplement can list a suite's components" {
+  supplement = Evidence {
+    ..seen("b", "More", ""),
+    role: :supplement,
+    belongs_to: ["a"],
+    components: ["c"],
+  }
+
+  expect summary([seen("a", "Pro", "2"), supplement, seen("c", "Draw", "3")]) == ["Pro 2: a c b"]
+}
+
+type Title = draw | plot | viewer | write | sheet | base | chat | basic | pro | complete | mystery
+type Tag = a | b | c | d | e | f
+
+table Numbering | text: Str {
+  unknown       | ""
+  one           | "1"
+  two           | "2"
+  minor         | "2.5"
+}
+
+type Sketch {
+  title: Title,
+  numbering: Numbering,
+  tag: Tag,
+  whole: Tag?,
+  role: Role?,
+  is_corrected: Bool,
+}
+
+fn files_of(sketches: [Sketch]) -> List<Evidence> {
+  List.filled_by(sketches.size, at => {
+    sketch = sketches[at]
+    Evidence {
+      ..seen("file {at}", sketch.title.name, sketch.numbering.text),
+      key: sketch.tag.name,
+      role: sketch.role else :software,
+      revision: Int(sketch.is_corrected),
+      belongs_to: if sketch.whole is some(tag) { [tag.name] } else { [] },
+    }
+  })
+}
+
+fn needs(files: [Evidence]) -> List<List<Text>> {
+  paid = fold(files, sample_catalog()).installations.filter(found => found.standing == :paid)
+  paid.map(found => found.releases.map(release => "{release.product} {release.version}")).sorted()
+}
+
+test "a second file that says the same needs nothing more" (sketches: List<Sketch>, pick: u8) {
+  if sketches.is_empty() { return }
+  expect needs(files_of(sketches + [sketches[pick % sketches.size]])) == needs(files_of(sketches))
+}
+
+test "no release is counted twice on a computer" (sketches: List<Sketch>) {
+  releases = needs(files_of(sketches)).flat_map(need => need)
+  expect Set.of(releases).size == releases.size
+}
+
+test "patches need nothing" (sketches: List<Sketch>, extra: List<Sketch>) {
+  patches = extra.map(sketch => Sketch { ..sketch, role: :patch })
+  expect needs(files_of(patches + sketches)) == needs(files_of(sketches))
+}
+
+test "every file is cited exactly once" (sketches: List<Sketch>) {
+  files = files_of(sketches)
+  folded = fold(files, sample_catalog())
+  cited = folded.installations.flat_map(installation => installation.files) + folded.uncounted
+  expect cited.map(found => found.file).sorted() == files.map(found => found.file).sorted()
+}
