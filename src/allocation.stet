@@ -1,0 +1,75 @@
+// Matches installations to the licenses whose terms they meet.
+import time
+import ./license { License }
+import ./matching { Assignment, Choice, covered, uses_of }
+import ./pattern { Name }
+import ./version { Release }
+
+// An installation that needs a license, for any one of these releases.
+pub data Need { computer: Name, releases: List<Release> }
+
+pub fn is_eligible(purchase: License, need: Need, day: time.Date) -> Bool {
+  need.releases.any(release => purchase.allows_release(release))
+    and purchase.allows_computer(need.computer)
+    and not purchase.has_expired(day)
+}
+
+// No license is used beyond its quantity, or outside its terms.
+pub spec fn is_lawful(
+  needs: [Need],
+  licenses: [License],
+  day: time.Date,
+  assignment: [Size?],
+) -> Bool {
+  assignment.size == needs.size
+    and (every at, purchase in licenses { uses_of(assignment, at) <= purchase.quantity })
+    and every at, given in assignment {
+      if given is some(used) {
+        used < licenses.size and is_eligible(licenses[used], needs[at], day)
+      }
+    }
+}
+
+pub fn allocate(needs: [Need], licenses: [License], day: time.Date) -> Assignment {
+  claim is_lawful(needs, licenses, day, result)
+
+  // No reassignment could make the shortage smaller.
+  claim every other: Assignment {
+    if is_lawful(needs, licenses, day, other) { covered(other) <= covered(result) }
+  }
+
+  // Nobody is told that they're covered by a license that has run out.
+  claim every given in result {
+    if given is some(used) and licenses[used].expires is some(last) { day <= last }
+  }
+
+  choices = needs.map(need => choices_for(need, licenses, day))
+  quantities = licenses.map(purchase => Int(purchase.quantity))
+  matching.assign(choices, quantities)
+}
+
+fn choices_for(need: Need, licenses: [License], day: time.Date) -> List<Choice> {
+  claim every choice in result {
+    choice.license < licenses.size and is_eligible(licenses[choice.license], need, day)
+  }
+
+  claim every at, purchase in licenses {
+    if is_eligible(purchase, need, day) { result.any(choice => choice.license == at) }
+  }
+
+  var choices = List<Choice>()
+  for at, purchase in licenses {
+    if is_eligible(purchase, need, day) {
+      choices.push(Choice { license: at, cost: cost(purchase, need) })
+    }
+  }
+
+  choices
+}
+
+// Licenses that never expire are used first, so that the spare ones are those that needn't be
+// renewed. After that, a license is best used on the release that it was bought for.
+fn cost(purchase: License, need: Need) -> u32 {
+  is_exact = need.releases.any(release => purchase.was_bought_for(release))
+  u32(2 * Int(purchase.expires is not none) + Int(not is_exact))
+}

@@ -1,0 +1,65 @@
+import ./pattern { Pattern }
+import ./version { Version }
+
+fn january(day: Int) -> time.Date { time.Date.of(2027, 1, day) else panic("that's a date") }
+
+fn draw_on(computer: Str, major: Int) -> Need {
+  Need {
+    computer: Name(computer),
+    releases: [Release { product: "Draw", version: Version { parts: [major] } }],
+  }
+}
+
+fn one_for(major: Int) -> License {
+  License { id: "PO", product: "Draw", quantity: 1, version: Version { parts: [major] } }
+}
+
+test "a license with rights to older versions is kept for whoever needs them" {
+  licenses = [License { ..one_for(3), downgrade_to: Version {} }, one_for(3)]
+  expect allocate([draw_on("a", 3), draw_on("b", 2)], licenses, january(7)) == [1, 0]
+}
+
+test "the license that would have to be renewed is the one left spare" {
+  yearly = License { ..one_for(2), expires: january(31) }
+  forever = License { ..one_for(3), downgrade_to: Version {} }
+  expect allocate([draw_on("a", 2)], [yearly, forever], january(7)) == [1]
+  expect allocate([draw_on("a", 2)], [yearly, forever, one_for(2)], january(7)) == [2]
+}
+
+type Few = Int where 0 <= it <= 2
+type Install { computer: Few, major: Few }
+type Deal { quantity: Few, newest: Few, back: Few, only_on: Few?, last_day: Few? }
+type Installs = List<Install> where it.size <= 6
+type Deals = List<Deal> where it.size <= 4
+
+// The count is made on day 1.
+fn least_shortage(installs: [Install], edit deals: [Deal]) -> Int {
+  first = installs.first() else return 0
+  var least = 1 + least_shortage(installs[1..], edit deals)
+  for at in 0..deals.size {
+    deal = deals[at]
+    if deal.quantity == 0 or deal.last_day == 0 { continue }
+    if deal.only_on is some(computer) and computer != first.computer { continue }
+    if not deal.newest - deal.back <= first.major <= deal.newest { continue }
+    deals[at].quantity -= 1
+    least = min(least, least_shortage(installs[1..], edit deals))
+    deals[at].quantity += 1
+  }
+
+  least
+}
+
+test "the shortage is the least that trying everything finds" (installs: Installs, deals: Deals) {
+  licenses = deals.map(deal => License {
+    ..one_for(deal.newest + 2),
+    quantity: deal.quantity,
+    downgrade_to: Version { parts: [deal.newest + 2 - deal.back] },
+    computers: if deal.only_on is some(computer) { [Pattern("pc{computer}")] } else { none },
+    expires: deal.last_day.map(day => january(day + 1)),
+  })
+
+  needs = installs.map(install => draw_on("pc{install.computer}", install.major + 2))
+  var left: List<Deal> = copy deals
+  expect allocate(needs, licenses, january(2)).count(given => given is none)
+    == least_shortage(installs, edit left)
+}
