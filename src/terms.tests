@@ -1,0 +1,46 @@
+const products = `[{"name": "Write"}, {"name": "Office", "components": [{"product": "Write"}]}]`
+const office = `{"id": "PO", "product": "Office", "quantity": 5, "version": "16"}`
+
+fn read_licenses(licenses: Str) -> Terms {
+  Terms.read("\{\"products\": {products}, \"licenses\": [{licenses}]}")
+}
+
+fn refusal(licenses: Str) -> Text {
+  _ = read_licenses(licenses) catch Mistake(mistake) { return mistake.message }
+  "accepted"
+}
+
+test "every term is read" {
+  more = `"16", "downgrade_to": "any", "computers": ["Sales-*"], "expires": "2027-06-30"`
+  purchase = read_licenses(office.replace(`"16"`, more)).licenses[0]
+  expect purchase.quantity == 5 and purchase.version.parts == [16]
+  expect purchase.oldest_version().is_any() and purchase.expires?.month == 6
+  expect purchase.computers?.size == 1
+}
+
+test "a byte-order mark is allowed" {
+  expect Terms.read("\u{feff}" + `{"products": [], "licenses": []}`).licenses.is_empty()
+}
+
+test "a field that's misspelled, missing or out of range is refused" {
+  (right, wrong) = each(
+    ("5", "-1"),
+    ("5", "1.5"),
+    ("16", "16.x"),
+    (`, "version": "16"`, ""),
+    ("5", `5, "expiry": "2020-01-01"`),
+  )
+  expect read_licenses(office.replace(right, wrong)) fails json.Error { .. }
+}
+
+test "terms that can't be applied are refused" {
+  expect refusal("{office}, {office}") == "license PO is listed twice"
+  expect refusal(office.replace("Office", "Ofice")) == "license PO: Ofice isn't among the products"
+  expect refusal(office.replace("5", `5, "also_covers": ["X"]`))
+    == "license PO: X isn't among the products"
+  expect refusal(office.replace("5", `5, "downgrade_to": "17"`))
+    == "license PO: downgrade_to is newer than version"
+  expect refusal(office.replace("Office", "Write")).contains("mark it sold_separately")
+  expect refusal(office.replace("16", "16.5")).contains("version_parts of Office to 2")
+  expect refusal(office.replace("16", "16.0")) == "accepted"
+}
