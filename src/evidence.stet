@@ -26,6 +26,8 @@ pub data Evidence {
 pub type Format = swidtag | xml | plist
 
 pub fn Format.of_file(file: Str) -> Format? {
+  // A Mac that copies x to another kind of disk puts its attributes in ._x.
+  if (file.cut_last('/').1 else file).starts_with("._") { return none }
   (_, extension) = file.cut_last('.')
   Format.from_name((try extension).lower_ascii())
 }
