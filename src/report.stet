@@ -1,0 +1,187 @@
+// Counts the licenses that an inventory needs, and writes the report.
+import printf
+import time
+import unicode
+import ./allocation { Need, allocate, is_eligible }
+import ./evidence { Evidence }
+import ./inventory { Inventory }
+import ./license { License }
+import ./matching { count_uses }
+import ./pattern { Name }
+import ./programs { Standing }
+import ./suites { Installation }
+import ./version { Release }
+
+pub data Report { text: Text, shortage: Int }
+
+// An installation, with the position of the license that it was given.
+type Entry { computer: Text, installation: Installation, license: Size? = none }
+
+pub fn Report.new(found: Inventory, licenses: [License], day: time.Date) -> Report {
+  var paid = entries(found, :paid)
+  assignment = allocate(paid.map(entry => entry.need()), licenses, day)
+  for at, given in assignment { paid[at].license = given }
+  short = paid.filter(entry => entry.license is none)
+  licensed = paid.filter(entry => entry.license is not none)
+  unrecognized = entries(found, :unrecognized)
+
+  var text =
+    "License count for {found.computers.size.with_noun("computer", "computers")} on {day}\n"
+  text.add(
+    "{paid.size} needed, {licensed.size} licensed, {short.size} short, {unrecognized.size} unrecognized\n"
+  )
+  sections = [
+    (
+      "Not read, so the counts may be wrong",
+      found.unread.map(unread => "{unread.path}: {unread.reason}"),
+    ),
+    ("Needed", needs_table(paid)),
+    ("Licenses", licenses_table(licenses, count_uses(assignment, licenses.size), day)),
+    ("Shortages", listing(short, entry => ": {why_short(entry.need(), licenses, day)}")),
+    ("Unrecognized", listing(unrecognized, _ => "")),
+    (
+      "Licensed",
+      listing(licensed, entry => ": {licenses[entry.license else panic("it's licensed")].id}"),
+    ),
+    ("Free", listing(entries(found, :free), _ => "")),
+    ("Not installations", uncounted_lines(found)),
+  ]
+  for (title, lines) in sections {
+    if lines.size > 0 { text.add("\n{title}\n") }
+
+    // Names come from other people's files, and mustn't be able to forge a line.
+    for line in lines { text.add("  {printf.replace_control_chars(line)}\n") }
+  }
+
+  if found.passed_over > 0 {
+    text.add("\nFiles that describe no software: {found.passed_over}\n")
+  }
+
+  Report { text, shortage: short.size }
+}
+
+fn entries(found: Inventory, standing: Standing) -> List<Entry> {
+  found.computers.flat_map(computer => {
+    computer.found.installations
+      .filter(installation => installation.standing == standing)
+      .map(installation => Entry { computer: computer.name, installation })
+  })
+}
+
+fn Entry.need(self) -> Need {
+  Need { computer: Name(@computer), releases: @installation.releases }
+}
+
+// Returns a title and the entries for each release, in order of name and then version.
+fn by_release(listed: [Entry]) -> List<(Text, List<Entry>)> {
+  groups = listed.group_by(entry => {
+    entry.installation.releases.map(release => (Name(release.product).key, release.version.parts))
+  })
+
+  groups.entry_list().sorted_by(group => group.key[..]).map(group => {
+    (group.value[0].installation.releases.map(release_title).join(" or "), group.value)
+  })
+}
+
+fn release_title(release: Release) -> Text {
+  if release.version.is_any() { return "{release.product} (version unknown)" }
+  "{release.product} {release.version}"
+}
+
+fn table_lines(heading: [Text], rows: [List<Text>], alignments: [unicode.Align]) -> List<Text> {
+  if rows.is_empty() { return [] }
+  var all_rows: List<List<Text>> = [heading]
+  all_rows.extend(rows)
+  formatted = unicode.format_table(all_rows, alignments)
+  formatted.lines().map(line => copy line.trim_end())
+}
+
+fn needs_table(paid: [Entry]) -> List<Text> {
+  var rows = List<List<Text>>()
+  for (title, group) in by_release(paid) {
+    short = group.count(entry => entry.license is none)
+    rows.push([title, "{group.size}", "{group.size - short}", "{short}"])
+  }
+
+  table_lines(["Product", "Needed", "Licensed", "Short"], rows, [:left, :right, :right, :right])
+}
+
+fn licenses_table(licenses: [License], used: [Int], day: time.Date) -> List<Text> {
+  var rows = List<List<Text>>()
+  for at, purchase in licenses {
+    spare = if purchase.has_expired(day) { 0 } else { purchase.quantity - used[at] }
+    rows.push([
+      purchase.id,
+      "{purchase.quantity}",
+      "{used[at]}",
+      "{spare}",
+      terms_of(purchase, day),
+    ])
+  }
+
+  table_lines(["License", "Bought", "Used", "Spare", "Terms"], rows, [
+    :left,
+    :right,
+    :right,
+    :right,
+  ])
+}
+
+fn terms_of(purchase: License, day: time.Date) -> Text {
+  var text = purchase.product
+  text.add(if purchase.version.is_any() { ", any version" } else { " {purchase.version}" })
+  if purchase.downgrade_to is some(oldest) {
+    text.add(if oldest.is_any() { " or older" } else { " back to {oldest}" })
+  }
+
+  for other in purchase.also_covers { text.add(", also {other}") }
+  if purchase.computers is not none { text.add(", named computers only") }
+  if purchase.expires is some(last) {
+    text.add(if purchase.has_expired(day) { ", expired {last}" } else { ", through {last}" })
+  }
+
+  text
+}
+
+fn why_short(need: Need, licenses: [License], day: time.Date) -> Text {
+  eligible = licenses.filter(purchase => is_eligible(purchase, need, day))
+  if eligible.is_empty() { return "no eligible license" }
+  "nothing left of {eligible.map(purchase => purchase.id).join(", ")}"
+}
+
+// Lists each release with its count, its computers, and their files.
+fn listing(listed: [Entry], remark: fn(Entry) -> Text) -> List<Text> {
+  var lines = List<Text>()
+  for (title, group) in by_release(listed) {
+    lines.push("{title}: {group.size}")
+    for entry in group {
+      lines.push("  {entry.computer}{remark(entry)}")
+      for file in entry.installation.files { lines.push("    {citation(entry.computer, file)}") }
+    }
+  }
+
+  lines
+}
+
+fn uncounted_lines(found: Inventory) -> List<Text> {
+  found.computers.flat_map(
+    computer => computer.found.uncounted.map(file => citation(computer.name, file))
+  )
+}
+
+// This shows all that a rule in the catalog can match.
+fn citation(computer: Str, file: Evidence) -> Text {
+  var text = "{computer}/{file.file}: {file.name}"
+  details = [
+    ("version", file.version),
+    ("edition", file.edition),
+    ("publisher", file.publisher),
+    ("id", file.id),
+  ]
+  for (label, value) in details {
+    if value.size > 0 { text.add(", {label} {value}") }
+  }
+
+  if file.role != :software { text.add(" ({file.role.name})") }
+  text
+}
