@@ -143,10 +143,15 @@ fn terms_of(purchase: License, day: time.Date) -> Text {
   text
 }
 
+// A purchaser may enter thousands of keys as a license each, which no line has room for.
+const named_licenses = 3
+
 fn why_short(need: Need, licenses: [License], day: time.Date) -> Text {
   eligible = licenses.filter(purchase => is_eligible(purchase, need, day))
   if eligible.is_empty() { return "no eligible license" }
-  "nothing left of {eligible.map(purchase => purchase.id).join(", ")}"
+  named = eligible.first_items(named_licenses).map(purchase => purchase.id).join(", ")
+  unnamed = eligible.size - named_licenses
+  if unnamed > 0 { "nothing left of {named} or {unnamed} more" } else { "nothing left of {named}" }
 }
 
 // Lists each release with its count, its computers, and their files.
