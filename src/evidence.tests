@@ -111,3 +111,14 @@ test "a damaged file is read or refused, and never panics" (position: u16, new_b
   found = read_file(file, contents) catch Malformed(_) { return }
   if found is some(described) { expect described.file == file }
 }
+
+test "a tag in a multi-byte encoding" {
+  start = "<?xml version='1.0' encoding='Shift_JIS'?><SoftwareIdentity name='"
+  expect read_file("a.swidtag", concat([start, [0x88, 0xea], "'/>"]))?.name == "一"
+}
+
+test "a property list may begin with its DOCTYPE, but can't be other XML" {
+  text = plist_text([("Name", "a")]).replace("<?xml version='1.0'?>", "<!DOCTYPE plist>")
+  expect read_file("a.plist", text)?.name == "a"
+  expect read_file("a.plist", "<settings/>") fails Malformed { .. }
+}

@@ -39,7 +39,7 @@ test "whatever can't be used is listed" {
   expect unread_lines() == [
     "a/tags: access is denied",
     "b/draw.swidtag: access is denied",
-    "b/empty.plist: Invalid file",
+    "b/empty.plist: no element found: line 1, column 0",
     "stray.swidtag: not in a computer's folder",
   ]
 }

@@ -1,5 +1,6 @@
 """The Python side of parsers.stet."""
 import plistlib
+import re
 from urllib.parse import unquote
 from xml.etree import ElementTree
 
@@ -14,8 +15,24 @@ def parse(parser, contents):
         raise Malformed(str(error) or type(error).__name__)
 
 
+def load_xml(contents):
+    try:
+        return ElementTree.fromstring(contents)
+    except ValueError:
+        # The parser can't decode encodings such as Shift_JIS itself.
+        declared = re.match(rb"""<\?xml[^>]*encoding\s*=\s*["']([\w.-]+)""", contents)
+        if declared is None:
+            raise
+        return ElementTree.fromstring(contents.decode(declared[1].decode()))
+
+
+def load_plist(contents):
+    """Left to guess, plistlib refuses XML that begins with a DOCTYPE or a comment."""
+    return plistlib.loads(contents, fmt=plistlib.FMT_BINARY if contents.startswith(b"bplist") else plistlib.FMT_XML)
+
+
 def read_tag(contents):
-    root = parse(ElementTree.fromstring, contents)
+    root = parse(load_xml, contents)
     kind = root.tag.rpartition("}")[2]
     if kind == "SoftwareIdentity":
         return tag_of_2015(root)
@@ -75,7 +92,9 @@ def tag_of_2009(root):
 
 
 def read_bundle(contents):
-    top = parse(plistlib.loads, contents)
+    top = parse(load_plist, contents)
+    if top is None:
+        raise Malformed("not a property list")
 
     def text(key):
         value = top.get(key) if isinstance(top, dict) else None
