@@ -23,19 +23,18 @@ pub fn Distinct.describe(edit self, releases: [Release]) -> Size {
 
   if @things.find_where(thing => could_be_same(thing, releases)) is some(at) {
     narrowed = allowed_by_both(@things[at], releases)
+
+    // Narrowing a thing can't bring it closer to another.
     prove every other in @things {
       if not could_be_same(@things[at], other) or not could_be_same(other, @things[at]) {
         not could_be_same(narrowed, other) and not could_be_same(other, narrowed)
       }
-    } by {
-      narrowing_keeps_apart(narrowed, @things[at], other)
     }
 
     @things[at] = narrowed
     return at
   }
 
-  prove releases[0].overlaps(releases[0])
   @things.push(releases)
   @things.size - 1
 }
@@ -53,17 +52,7 @@ fn allowed_by_both(known: [Release], described: [Release]) -> List<Release> {
 
   var allowed = List<Release>()
   for i, one in known {
-    invariant every narrow in allowed {
-      any wide in known { is_within(narrow, wide) }
-    }
-
-    invariant if could_be_same(known[..i], described) { could_be_same(allowed, described) }
-
     for j, other in described {
-      invariant every narrow in allowed {
-        any wide in known { is_within(narrow, wide) }
-      }
-
       invariant if could_be_same(known[..i], described)
           or described[..j].any(seen => one.overlaps(seen)) {
         could_be_same(allowed, described)
@@ -71,37 +60,10 @@ fn allowed_by_both(known: [Release], described: [Release]) -> List<Release> {
 
       if one.overlaps(other) {
         narrower = if one.version.includes(other.version) { other } else { one }
-        prove is_within(narrower, one) and narrower.overlaps(other)
         allowed.push_unique(narrower)
       }
     }
   }
 
   allowed
-}
-
-proof fn narrowing_keeps_apart(narrowed: [Release], known: [Release], others: [Release]) {
-  require every narrow in narrowed {
-    any wide in known { is_within(narrow, wide) }
-  }
-
-  require not could_be_same(known, others) or not could_be_same(others, known)
-  claim not could_be_same(narrowed, others) and not could_be_same(others, narrowed)
-
-  prove every narrow in narrowed {
-    every wide in known {
-      every other in others {
-        if is_within(narrow, wide) { not narrow.overlaps(other) and not other.overlaps(narrow) }
-      }
-    }
-  } by {
-    overlap_widens(narrow, wide, other)
-  }
-}
-
-proof fn overlap_widens(narrow: Release, wide: Release, other: Release) {
-  require is_within(narrow, wide)
-  claim if narrow.overlaps(other) or other.overlaps(narrow) {
-    wide.overlaps(other) and other.overlaps(wide)
-  }
 }

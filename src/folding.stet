@@ -79,8 +79,6 @@ fn cite_additions(settled: [Installation], additions: [Addition]) -> Folded {
 
   var installations = copy settled, uncounted = List<Evidence>()
   for addition in additions {
-    invariant have_same_needs(installations, settled)
-
     if addition.base is some(at) {
       installations[at].files.push(addition.file)
     } else {

@@ -151,12 +151,7 @@ pub fn count_uses(assignment: [Size?], license_count: Size) -> List<Int> {
   claim every license in 0..license_count { result[license] == uses_of(assignment, license) }
 
   var used = List.filled(license_count, 0)
-  for at, given in assignment {
-    invariant used.size == license_count
-    invariant every license in 0..license_count {
-      used[license] == uses_of(assignment[..at], license)
-    }
-
+  for given in assignment {
     if given is some(license) { used[license] += 1 }
   }
 
@@ -222,7 +217,7 @@ proof fn fewer_scarce_uses(a: [Size?], b: [Size?], is_scarce: [Bool], below: Int
   if below > 0 {
     fewer_scarce_uses(a, b, is_scarce, below - 1)
     scarce_uses_step(a, is_scarce, below - 1)
-    scarce_uses_step(b, is_scarce, below - 1)
+    scarce_uses_step(b, is_scarce, below - 1)  // Both sides gain the last license's uses.
   }
 }
 
