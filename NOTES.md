@@ -12,3 +12,17 @@
 5. No license is used outside its terms.
 6. A shortage is reported only when reassigning eligible licenses could not remove it.
 7. No evidence disappears: every file that describes software, or that can't be read, is cited in the report.
+
+## Other rules
+- A version is the numbers that it begins with. A file with a vague or unknown version joins a more exact one of the same product on its computer. Alone, an unknown version needs a license for any version.
+- A property list's version is CFBundleShortVersionString, or else CFBundleVersion if that has a dot.
+- A tag with a higher tagVersion speaks for those with the same tagId on its computer.
+- A tag is a patch if it says so, or links to what it patches. Its version never changes an installation's.
+- Installers (corpus tags), and patches and supplements whose software wasn't found, are listed under "Not installations".
+- Frameworks, plug-ins, preferences and other XML describe no software, and only their number is reported. Names that begin with `._` are ignored.
+- A program also folds into the one that its tag is linked to as a component, or whose .app folder it's inside. But a paid program never folds that way into a free or unrecognized one, and one that's sold separately folds only into a suite that lists it.
+- A suite that's known only by components which several suites share can take a license for any of those suites.
+- Unrecognized products take no license, and don't change the exit code.
+- Among the assignments with the least shortage, licenses that never expire are preferred, and then licenses bought for the very release. An expired license has no spare units.
+- A symbolic link that leaves its computer's folder or leads nowhere, and evidence that's in no computer's folder, are listed as not read.
+- Terms with an unknown field, a repeated name or id, or a license that could never apply as written (for an unlisted product, a component that isn't sold separately, or a version finer than `version_parts`) are refused.
