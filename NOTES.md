@@ -16,7 +16,7 @@
 ## Other rules
 - A version is the numbers that it begins with. A file with a vague or unknown version joins a more exact one of the same product on its computer. Alone, an unknown version needs a license for any version.
 - A property list's version is CFBundleShortVersionString, or else CFBundleVersion if that has a dot.
-- A tag with a higher tagVersion speaks for those with the same tagId on its computer.
+- A tag with a higher tagVersion speaks for those with the same tagId on its computer, even if it's a patch, an installer or a supplement. They're cited as outdated, and neither they nor their links count.
 - A tag is a patch if it says so, or links to what it patches. Its version never changes an installation's.
 - Installers (corpus tags), and patches and supplements whose software wasn't found, are listed under "Not installations".
 - Frameworks, plug-ins, preferences and other XML describe no software, and only their number is reported. Names that begin with `._` are ignored.

@@ -7,6 +7,7 @@ pub type Role =
   | patch       // It changes other software.
   | supplement  // It adds to another tag.
   | installer   // It could be installed.
+  | outdated    // Another tag corrects it, which only the computer's other files can show.
 
 // A key is what the files on one computer call each other by: a tag's id, or a bundle's folder.
 pub data Evidence {
@@ -63,7 +64,7 @@ fn of_tag(file: Str, tag: Tag) -> Evidence {
       :software => linked_keys(tag, ["parent"])
       :patch => linked_keys(tag, ["patches"])
       :supplement => linked_keys(tag, ["supplemental"])
-      :installer => []
+      :installer | :outdated => []
     },
     components: linked_keys(tag, ["component", "feature"]),
   }

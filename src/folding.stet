@@ -1,12 +1,13 @@
-// Turns one computer's evidence into installations. Patches are set aside until those are settled,
-// and are then only cited.
+// Turns one computer's evidence into installations. Outdated tags and patches are set aside until
+// those are settled, and are then only cited.
 import ./catalog { Catalog }
+import ./corrections { mark_corrected }
 import ./evidence { Evidence }
 import ./links { Links }
 import ./programs { find_programs }
 import ./suites { Installation, find_installations }
 
-// The uncounted files are installers, and additions to software that wasn't found.
+// The uncounted files are installers, and additions or outdated tags whose software wasn't found.
 pub data Folded { installations: List<Installation>, uncounted: List<Evidence> }
 
 fn is_patch(file: Evidence, catalog: Catalog) -> Bool {
@@ -14,14 +15,16 @@ fn is_patch(file: Evidence, catalog: Catalog) -> Bool {
 }
 
 pub fn fold(files: [Evidence], catalog: Catalog) -> Folded {
-  // What needs a license is just what would need one if the patches weren't there.
+  // What needs a license is just what would need one if the patches weren't there, once the tags
+  // have been corrected.
   claim have_same_needs(
     result.installations,
-    settle(files.filter(file => not is_patch(file, catalog)), catalog),
+    settle(mark_corrected(files).filter(file => not is_patch(file, catalog)), catalog),
   )
 
-  settled = settle(files.filter(file => not is_patch(file, catalog)), catalog)
-  cite_additions(settled, additions_with_bases(files, settled, catalog))
+  marked = mark_corrected(files)
+  settled = settle(marked.filter(file => not is_patch(file, catalog)), catalog)
+  cite_additions(settled, additions_with_bases(marked, settled, catalog))
 }
 
 spec fn have_same_needs(a: [Installation], b: [Installation]) -> Bool {
@@ -54,6 +57,7 @@ fn additions_with_bases(
     if role == :software { return none }
     if role == :installer { return Addition { file, base: none } }
     linked = links.find_whole([file.key], key => owners.has(key)).map(key => owners[key])
+    if role == :outdated { return Addition { file, base: linked } }
     Addition {
       file: Evidence { ..file, role },
       base: linked else only_installation(file, settled, catalog),

@@ -46,6 +46,42 @@ test "a supplement can list a suite's components" {
   expect summary([seen("a", "Pro", "2"), supplement, seen("c", "Draw", "3")]) == ["Pro 2: a c b"]
 }
 
+fn Evidence.correcting(self, key: Str) -> Evidence { Evidence { ..self, key, revision: 1 } }
+
+test "a corrected tag counts as its correction" {
+  correction = seen("b", "Draw", "3").correcting("a")
+  expect summary([seen("a", each("Drwa", "Draw"), "2"), correction]) == ["Draw 3: b a"]
+  expect summary([patch("a", "Draw", "c"), correction]) == ["Draw 3: b a"]
+}
+
+test "a tag that's corrected to something other than software needs no license" {
+  role = each(Role.patch, :installer, :supplement)
+  correction = Evidence { ..seen("b", "Draw", "7").correcting("a"), role }
+  expect summary([seen("a", "Draw", "7"), correction]) == ["outdated a", "{role.name} b"]
+  expect summary([seen("a", "Draw", "7"), seen("b", "Draw Update 7", "7").correcting("a")])
+    == ["outdated a", "patch b"]
+}
+
+test "a tag that's corrected to a patch is cited with what that patches" {
+  files = [seen("a", "Draw", "7"), patch("b", "Draw", "c").correcting("a"), seen("c", "Draw", "3")]
+  expect summary(files) == ["Draw 3: c a b"]
+}
+
+test "a patch that only shares a tag's id corrects nothing" {
+  sharing = Evidence { ..patch("b", "Draw", "c"), key: "a", revision: each(-1, 0) }
+  expect summary([seen("a", "Draw", "7"), sharing]) == ["Draw 7: a b"]
+}
+
+test "a link that a correction leaves out no longer folds anything" {
+  (plot, draw) = (seen("a", "Plot", "1.0"), seen("b", "Draw", "3"))
+  new_draw = seen("c", "Draw", "3").correcting("b")
+  expect summary([plot, Evidence { ..draw, belongs_to: ["a"] }, new_draw])
+    == ["Plot 1.0: a", "Draw 3: c b"]
+  new_plot = seen("c", "Plot", "1.0").correcting("a")
+  expect summary([Evidence { ..plot, components: ["b"] }, draw, new_plot])
+    == ["Draw 3: b", "Plot 1.0: c a"]
+}
+
 type Title = draw | plot | viewer | write | sheet | base | chat | basic | pro | complete | mystery
 type Tag = a | b | c | d | e | f
 
@@ -62,7 +98,11 @@ type Sketch {
   tag: Tag,
   whole: Tag?,
   role: Role?,
-  is_corrected: Bool,
+  is_correction: Bool,
+}
+
+fn Sketch.is_corrected_by(self, others: [Sketch]) -> Bool {
+  not @is_correction and others.any(other => other.tag == @tag and other.is_correction)
 }
 
 fn files_of(sketches: [Sketch]) -> List<Evidence> {
@@ -72,7 +112,7 @@ fn files_of(sketches: [Sketch]) -> List<Evidence> {
       ..seen("file {at}", sketch.title.name, sketch.numbering.text),
       key: sketch.tag.name,
       role: sketch.role else :software,
-      revision: Int(sketch.is_corrected),
+      revision: Int(sketch.is_correction),
       belongs_to: if sketch.whole is some(tag) { [tag.name] } else { [] },
     }
   })
@@ -95,7 +135,13 @@ test "no release is counted twice on a computer" (sketches: List<Sketch>) {
 
 test "patches need nothing" (sketches: List<Sketch>, extra: List<Sketch>) {
   patches = extra.map(sketch => Sketch { ..sketch, role: :patch })
-  expect needs(files_of(patches + sketches)) == needs(files_of(sketches))
+  not_patches = sketches.filter(sketch => not sketch.is_corrected_by(patches))
+  expect needs(files_of(patches + sketches)) == needs(files_of(not_patches))
+}
+
+test "corrected tags change nothing" (sketches: List<Sketch>) {
+  current = sketches.filter(sketch => not sketch.is_corrected_by(sketches))
+  expect needs(files_of(sketches)) == needs(files_of(current))
 }
 
 test "every file is cited exactly once" (sketches: List<Sketch>) {

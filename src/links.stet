@@ -7,6 +7,7 @@ pub type Links { wholes: Map<Text, List<Text>> }
 pub fn Links.new(files: [Evidence]) -> Links {
   var wholes = Map<Text, List<Text>>()
   for file in files {
+    if file.role == :outdated { continue }
     wholes.get_or_insert(file.key, []).extend(file.belongs_to)
     for component in file.components { wholes.get_or_insert(component, []).push(file.key) }
   }

@@ -17,18 +17,7 @@ pub data Program {
 }
 
 pub fn find_programs(software: [Evidence], catalog: Catalog) -> List<Program> {
-  var latest = Map<Text, Evidence>()
-  for file in software {
-    edit known = latest.get_or_insert(file.key, file)
-    if file.revision > known.revision { known = file }
-  }
-
-  // A tag that has been corrected is still cited, but its correction speaks for it.
-  sightings = software.map(file => {
-    speaker = if latest[file.key].revision > file.revision { latest[file.key] } else { file }
-    Program { ..identify(speaker, catalog), files: [file] }
-  })
-
+  sightings = software.map(file => Program { ..identify(file, catalog), files: [file] })
   by_product = sightings.group_by(seen => (seen.standing, Name(seen.release.product).key))
   by_product.values().flat_map(same_product => merge_releases(same_product))
 }

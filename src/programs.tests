@@ -26,11 +26,6 @@ test "a file with a vague version joins one with an exact version" {
   expect summary([seen("a", "Plot", "2.5"), seen("b", "Plot", vague)]) == ["paid Plot 2.5: a b"]
 }
 
-test "a corrected tag counts as its correction" {
-  correction = Evidence { ..seen("b", "Draw", "3"), key: "a", revision: 1 }
-  expect summary([seen("a", each("Drwa", "Draw"), "2"), correction]) == ["paid Draw 3: a b"]
-}
-
 test "a tag id that's used twice hides nothing" {
   other = Evidence { ..seen("b", "Draw", "3"), key: "a" }
   expect summary([seen("a", "Write", "3"), other]) == ["paid Write 3: a", "paid Draw 3: b"]
