@@ -21,6 +21,8 @@
 - Installers (corpus tags), and patches and supplements whose software wasn't found, are listed under "Not installations".
 - Frameworks, plug-ins, preferences and other XML describe no software, and only their number is reported. Names that begin with `._` are ignored.
 - A program also folds into the one that its tag is linked to as a component, or whose .app folder it's inside. But a paid program never folds that way into a free or unrecognized one, and one that's sold separately folds only into a suite that lists it.
+- A part that's linked to several programs folds into the nearest, and then the first by name and version. In a circle of links, the last by name and version is the one that counts. Sharing a tagId is no link.
+- A component that may have come in a free suite needs no license, and no paid program folds into it.
 - A suite that's known only by components which several suites share can take a license for any of those suites.
 - Unrecognized products take no license, and don't change the exit code.
 - Among the assignments with the least shortage, licenses that never expire are preferred, and then licenses bought for the very release. An expired license has no spare units.

@@ -56,7 +56,7 @@ fn additions_with_bases(
     role = if is_patch(file, catalog) { :patch } else { file.role }
     if role == :software { return none }
     if role == :installer { return Addition { file, base: none } }
-    linked = links.find_whole([file.key], key => owners.has(key)).map(key => owners[key])
+    linked = links.nearest([file.key], key => owners.has(key)).first().map(key => owners[key])
     if role == :outdated { return Addition { file, base: linked } }
     Addition {
       file: Evidence { ..file, role },

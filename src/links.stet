@@ -1,21 +1,42 @@
 // What the files on one computer say that they belong to.
-import graph
 import ./evidence { Evidence }
 
-pub type Links { wholes: Map<Text, List<Text>> }
-
-pub fn Links.new(files: [Evidence]) -> Links {
-  var wholes = Map<Text, List<Text>>()
-  for file in files {
-    if file.role == :outdated { continue }
-    wholes.get_or_insert(file.key, []).extend(file.belongs_to)
-    for component in file.components { wholes.get_or_insert(component, []).push(file.key) }
-  }
-
-  Links { wholes }
+pub type Links {
+  belongs_to: Map<Text, List<Text>>,  // These are the links that the part's own files make.
+  listed_by: Map<Text, List<Text>>,   // These are the links that the whole's files make.
 }
 
-// Follows the links upward from these keys, and returns the first key that's wanted.
-pub fn Links.find_whole(self, keys: [Text], is_wanted: fn(Text) -> Bool) -> Text? {
-  graph.first_reachable(keys, is_wanted, key => @wholes.get(key) else [])
+pub fn Links.new(files: [Evidence]) -> Links {
+  var links = Links { belongs_to: Map(), listed_by: Map() }
+  for file in files {
+    if file.role == :outdated { continue }
+    for whole in file.belongs_to { links.belongs_to.get_or_insert(file.key, []).push(whole) }
+    for part in file.components { links.listed_by.get_or_insert(part, []).push(file.key) }
+  }
+
+  links
+}
+
+// Returns the keys that a file is directly part of. Another tag with the same id can't speak for
+// it.
+pub fn Links.wholes_of(self, file: Evidence) -> List<Text> {
+  file.belongs_to + (@listed_by.get(file.key) else [])
+}
+
+// Follows the links upward from these keys, and returns the nearest that are wanted. It returns all
+// that are equally near, since their order comes from the names of the files.
+pub fn Links.nearest(self, keys: [Text], is_wanted: fn(Text) -> Bool) -> List<Text> {
+  var level = copy keys, reached = Set.of(keys)
+  while level.size > 0 and not level.any(is_wanted) {
+    var above = List<Text>()
+    for key in level {
+      for whole in (@belongs_to.get(key) else []) + (@listed_by.get(key) else []) {
+        if reached.add(whole) { above.push(whole) }
+      }
+    }
+
+    level = above
+  }
+
+  level.filter(is_wanted)
 }

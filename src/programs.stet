@@ -16,6 +16,11 @@ pub data Program {
   files: List<Evidence>,
 }
 
+// Ties between programs are broken in this order, which owes nothing to the names of their files.
+pub fn Program.rank(self) -> (Int, Text, List<Int>) {
+  (Int(@standing), Name(@release.product).key, @release.version.parts)
+}
+
 pub fn find_programs(software: [Evidence], catalog: Catalog) -> List<Program> {
   sightings = software.map(file => Program { ..identify(file, catalog), files: [file] })
   by_product = sightings.group_by(seen => (seen.standing, Name(seen.release.product).key))

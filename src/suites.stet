@@ -54,30 +54,40 @@ fn standing_of(head: Program, releases: [Release], catalog: Catalog) -> Standing
 
 // Joins programs to what their publishers say that they're part of.
 fn join_by_links(edit joins: Joins, programs: [Program], links: Links, catalog: Catalog) {
-  var owners = Map<Text, Size>()
+  var owners = Map<Text, List<Size>>()
   for at, program in programs {
-    for file in program.files { owners[file.key] = at }
+    for file in program.files { owners.get_or_insert(file.key, []).push_unique(at) }
   }
 
-  for at, program in programs {
-    whole = links.find_whole(program.files.map(file => file.key), key => {
-      owners.get(key) is some(owner)
-        and owner != at
-        and may_include(programs[owner], program, catalog)
+  for at in List.filled_by(programs.size, at => at).sorted_by(at => programs[at].rank()) {
+    above = programs[at].files.flat_map(file => links.wholes_of(file))
+    nearest = links.nearest(above, key => {
+      (owners.get(key) else []).any(owner => may_include(programs, owner, at, catalog))
     })
 
-    if whole is some(key) { joins.join(at, owners[key]) }
+    wholes = nearest.flat_map(
+      key => owners[key].filter(owner => may_include(programs, owner, at, catalog))
+    )
+    if wholes.min_by(whole => programs[whole].rank()) is some(whole) { joins.join(at, whole) }
   }
 }
 
 // A link mustn't hide a paid program inside one that needs no license, or overrule the purchaser
 // about one that's sold separately.
-fn may_include(whole: Program, part: Program, catalog: Catalog) -> Bool {
+fn may_include(programs: [Program], whole_at: Size, part_at: Size, catalog: Catalog) -> Bool {
+  if whole_at == part_at { return false }
+  (whole, part) = (programs[whole_at], programs[part_at])
   if part.standing != :paid { return true }
-  if whole.standing != :paid { return false }
+  if whole.standing != :paid or may_be_from_free_suite(whole, catalog) { return false }
   not catalog.product(part.release.product).sold_separately
     or catalog.suites_including(part.release.product, part.full_version)
       .any(suite => suite.product == whole.release.product)
+}
+
+fn may_be_from_free_suite(program: Program, catalog: Catalog) -> Bool {
+  catalog.is_only_in_suites(program.release.product)
+    and catalog.suites_including(program.release.product, program.full_version)
+      .any(suite => catalog.product(suite.product).free)
 }
 
 // Joins components to the suites that the catalog lists them in. Returns the releases that each

@@ -2,10 +2,11 @@ import ./catalog { Component, Product }
 import ./programs { find_programs }
 import ./samples { sample_catalog, seen, summary_of }
 
-fn summary(files: [Evidence]) -> List<Text> {
-  find_installations(find_programs(files, sample_catalog()), Links(files), sample_catalog())
-    .map(summary_of)
+fn summary_by(known: Catalog, files: [Evidence]) -> List<Text> {
+  find_installations(find_programs(files, known), Links(files), known).map(summary_of)
 }
+
+fn summary(files: [Evidence]) -> List<Text> { summary_by(sample_catalog(), files) }
 
 test "a suite and its components are one installation" {
   files = [
@@ -105,4 +106,29 @@ test "a part that two programs share doesn't make them one" {
     seen("c", each("Helper", "Viewer", "Sheet"), "2"),
   ]
   expect summary(files) == ["Draw 2: a c", "Pro 2: b"]
+}
+
+test "a part that two programs share goes to the same one, whichever file comes first" {
+  draw = Evidence { ..seen("a", "Draw", "2"), components: ["c"] }
+  pro = Evidence { ..seen("b", "Pro", "2"), components: ["c"] }
+  expect summary([seen("c", "Helper", "2"), pro, draw]) == ["Pro 2: b", "Draw 2: a c"]
+}
+
+test "the same program heads a circle of links, whichever file comes first" {
+  expect summary([seen("a", "Plot", "1.0").inside("b"), seen("b", "Draw", "2").inside("a")])
+    == ["Plot 1.0: a b"]
+}
+
+test "a tag id that's used twice is no link, and lends none" {
+  other = Evidence { ..seen("b", "Draw", "3"), key: "a" }
+  expect summary([seen("a", "Plot", "1.0"), other]) == ["Plot 1.0: a", "Draw 3: b"]
+  expect summary([seen("a", "Draw", "2").inside("c"), other, seen("c", "Pro", "2")])
+    == ["Draw 3: b", "Pro 2: c a"]
+}
+
+test "a paid program can't hide in a component of a free suite" {
+  tools = Product { name: "Tools", free: true, components: [Component { product: "Saw" }] }
+  known = Catalog([tools, Product { name: "Saw" }, Product { name: "Draw" }])
+  files = [seen("a", "Saw", "1"), seen("b", "Draw", "3").inside("a")]
+  expect summary_by(known, files) == ["Tools 1: a", "Draw 3: b"]
 }
