@@ -12,9 +12,10 @@
 5. No license is used outside its terms.
 6. A shortage is reported only when reassigning eligible licenses could not remove it.
 7. No evidence disappears: every file that describes software, or that can't be read, is cited in the report.
+8. The counts are the same whatever the files are named.
 
 ## Other rules
-- A version is the numbers that it begins with. A file with a vague or unknown version joins a more exact one of the same product on its computer. Alone, an unknown version needs a license for any version.
+- A version is the numbers that it begins with. A file with a vague or unknown version joins a more exact one of the same product on its computer: one with the same tagId, or else one that's part of the same thing, or else the oldest. Alone, an unknown version needs a license for any version.
 - A property list's version is CFBundleShortVersionString, or else CFBundleVersion if that has a dot.
 - A tag with a higher tagVersion speaks for those with the same tagId on its computer, even if it's a patch, an installer or a supplement. They're cited as outdated, and neither they nor their links count.
 - A tag is a patch if it says so, or links to what it patches. Its version never changes an installation's.

@@ -34,8 +34,9 @@ spec fn have_same_needs(a: [Installation], b: [Installation]) -> Bool {
 }
 
 fn settle(files: [Evidence], catalog: Catalog) -> List<Installation> {
-  programs = find_programs(files.filter(file => file.role == :software), catalog)
-  find_installations(programs, Links(files.filter(file => file.role != :installer)), catalog)
+  links = Links(files.filter(file => file.role != :installer))
+  programs = find_programs(files.filter(file => file.role == :software), links, catalog)
+  find_installations(programs, links, catalog)
 }
 
 // A file that isn't software, and the position of the installation that it adds to.

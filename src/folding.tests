@@ -1,5 +1,7 @@
+import random
 import ./evidence { Role }
 import ./samples { sample_catalog, seen, summary_of }
+import ./sketches { Sketch, crowded_computer, files_of }
 
 fn summary(files: [Evidence]) -> List<Text> {
   folded = fold(files, sample_catalog())
@@ -82,40 +84,19 @@ test "a link that a correction leaves out no longer folds anything" {
     == ["Draw 3: b", "Plot 1.0: c a"]
 }
 
-type Title = draw | plot | viewer | write | sheet | base | chat | basic | pro | complete | mystery
-type Tag = a | b | c | d | e | f
-
-table Numbering | text: Str {
-  unknown       | ""
-  one           | "1"
-  two           | "2"
-  minor         | "2.5"
+test "a file with no version joins the same release, whichever file comes first" {
+  (older, newer) = (seen("a", "Draw", "2"), seen("b", "Draw", "3"))
+  vague = Evidence { ..seen("d", "Draw", ""), belongs_to: ["c"] }
+  var files: List<Evidence> = [seen("c", "Pro", "1")]
+  for file in [older, newer, vague] { files.insert(each(0..=files.size), file) }
+  expect needs(files) == [["Draw 3"], ["Pro 1"]]
 }
 
-type Sketch {
-  title: Title,
-  numbering: Numbering,
-  tag: Tag,
-  whole: Tag?,
-  role: Role?,
-  is_correction: Bool,
-}
-
-fn Sketch.is_corrected_by(self, others: [Sketch]) -> Bool {
-  not @is_correction and others.any(other => other.tag == @tag and other.is_correction)
-}
-
-fn files_of(sketches: [Sketch]) -> List<Evidence> {
-  List.filled_by(sketches.size, at => {
-    sketch = sketches[at]
-    Evidence {
-      ..seen("file {at}", sketch.title.name, sketch.numbering.text),
-      key: sketch.tag.name,
-      role: sketch.role else :software,
-      revision: Int(sketch.is_correction),
-      belongs_to: if sketch.whole is some(tag) { [tag.name] } else { [] },
-    }
-  })
+test "a second file with no version hides no other release" {
+  first = Evidence { ..seen("b", "Draw", "3"), belongs_to: ["c"] }
+  second = Evidence { ..first, file: "d", key: each("b", "d"), version: "" }
+  expect needs([seen("a", "Draw", "2"), first, seen("c", "Pro", "1"), second])
+    == [["Draw 2"], ["Pro 1"]]
 }
 
 fn needs(files: [Evidence]) -> List<List<Text>> {
@@ -149,4 +130,41 @@ test "every file is cited exactly once" (sketches: List<Sketch>) {
   folded = fold(files, sample_catalog())
   cited = folded.installations.flat_map(installation => installation.files) + folded.uncounted
   expect cited.map(found => found.file).sorted() == files.map(found => found.file).sorted()
+}
+
+fn counts(files: [Evidence]) -> List<Text> {
+  fold(files, sample_catalog()).installations
+    .map(found => "{found.standing.name} {found.releases}")
+    .sorted()
+}
+
+// An application's key is its folder, so keys change with the names too.
+fn renamed(files: [Evidence], edit rng: random.Rng) -> List<Evidence> {
+  var keys = Map<Text, Text>()
+  for file in files {
+    for key in [file.key] + file.belongs_to + file.components {
+      keys[key] = "{rng.below(99)} {key}"
+    }
+  }
+
+  var copies = List<Evidence>()
+  for file in files {
+    copies.push(Evidence {
+      ..file,
+      file: "{rng.below(99)} {file.file}",
+      key: keys[file.key],
+      belongs_to: file.belongs_to.map(key => keys[key]),
+      components: file.components.map(key => keys[key]),
+    })
+  }
+
+  copies.sorted_by(file => file.file[..])
+}
+
+test "the counts are the same whatever the files are named" (seed: u64) {
+  var rng = random.new(seed)
+  for _ in 0..20 {
+    files = files_of(crowded_computer(edit rng))
+    expect counts(renamed(files, edit rng)) == counts(files)
+  }
 }

@@ -3,7 +3,7 @@ import ./programs { find_programs }
 import ./samples { sample_catalog, seen, summary_of }
 
 fn summary_by(known: Catalog, files: [Evidence]) -> List<Text> {
-  find_installations(find_programs(files, known), Links(files), known).map(summary_of)
+  find_installations(find_programs(files, Links(files), known), Links(files), known).map(summary_of)
 }
 
 fn summary(files: [Evidence]) -> List<Text> { summary_by(sample_catalog(), files) }
@@ -49,7 +49,7 @@ test "a component of a free suite is free" {
   tools = Product { name: "Tools", free: true, components: [Component { product: "Saw" }] }
   known = Catalog([tools, Product { name: "Saw" }])
   expect find_installations(
-    find_programs([seen("a", "Saw", "1")], known),
+    find_programs([seen("a", "Saw", "1")], Links([]), known),
     Links([]),
     known,
   )[0].standing == :free
