@@ -1,0 +1,49 @@
+import random
+
+fn covers(chosen: [Size], items: [List<Size>]) -> Bool {
+  items.all(options => options.any(option => chosen.has(option)))
+}
+
+// Option 0 covers the most, but then both of the others are needed too.
+const misleading: List<List<Size>> = [[0, 1], [0, 1], [0, 2], [0, 2], [1, 3], [2, 4]]
+
+test "the option that covers the most isn't always chosen" {
+  expect fewest(misleading).sorted() == [1, 2]
+  expect fewest([]).is_empty()
+}
+
+test "a search that runs out of steps still covers everything" {
+  chosen = fewest(misleading, step_limit: 0)
+  expect covers(chosen, misleading) and chosen.size == 3
+}
+
+fn drawn_items(count: Size, option_count: Size, edit rng: random.Rng) -> List<List<Size>> {
+  List.filled_by(count, _ => List.filled_by(2 + rng.below(2), _ => Size(rng.below(option_count))))
+}
+
+test "matches trying every set of options" (seed: u64) {
+  var rng = random.new(seed)
+  items = drawn_items(rng.below(12), 8, edit rng)
+  var least = 8
+  for bits in 0..256 {
+    subset = List.filled_by(8, option => Size(option)).filter(option => ((bits >> option) & 1) == 1)
+    if covers(subset, items) { least = min(least, subset.size) }
+  }
+
+  expect covers(fewest(items), items) and fewest(items).size == least
+}
+
+test "many families don't multiply the search" {
+  items = List
+    .filled_by(100, family => {
+      misleading.map(options => options.map(option => Size(option + 5 * family)))
+    })
+    .flat_map(family => family)
+  expect fewest(items).size == 200
+}
+
+test "a tangle that's too large to search is still covered" {
+  var rng = random.new(1)
+  items = drawn_items(200, 150, edit rng)
+  expect covers(fewest(items), items)
+}
