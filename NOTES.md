@@ -2,6 +2,7 @@
 
 ## Open questions
 - **May one suite license cover several separately sold programs on a computer that shows no sign of the suite?** SPEC.md folds first and matches afterward, so the answer here is no: what is installed never depends on what was bought. The purchaser says which components are sold separately. The others always count as their suite.
+- **Should the licenses choose between equally few suites?** Components A, B, C and D may be suites AB and CD, or AC and BD. Folding comes first, so it picks one pair by the terms' products alone, and whoever bought the other pair is told of a shortage. The suites' own tags settle it, and so does `also_covers`.
 - **What does a license count?** SPEC.md doesn't say, and the files name no users or processors. One unit covers one installation, which is one release of one product on one computer. Two releases side by side need two.
 
 ## Rules that must always hold
@@ -24,6 +25,7 @@
 - A program also folds into the one that its tag is linked to as a component, or whose .app folder it's inside. But a paid program never folds that way into a free or unrecognized one, and one that's sold separately folds only into a suite that lists it.
 - A part that's linked to several programs folds into the nearest, and then the first by name and version. In a circle of links, the last by name and version is the one that counts. Sharing a tagId is no link.
 - A component that may have come in a free suite needs no license, and no paid program folds into it.
+- Components that aren't sold separately count as the fewest suites that include them all. Where suites overlap so much that 10,000 steps of search don't settle that, the fewest found so far are used.
 - A suite that's known only by components which several suites share can take a license for any of those suites.
 - Unrecognized products take no license, and don't change the exit code.
 - Among the assignments with the least shortage, licenses that never expire are preferred, and then licenses bought for the very release. An expired license has no spare units.

@@ -135,6 +135,11 @@ pub fn Catalog.is_only_in_suites(self, name: Str) -> Bool {
   @memberships.has(name) and not product.sold_separately and not product.free
 }
 
+// Whether this version of a product can only have come in a suite.
+pub fn Catalog.counts_as_suite(self, product: Str, version: Version) -> Bool {
+  @is_only_in_suites(product) and @nearest_suites(Release { product, version }).size > 0
+}
+
 // Returns the suites that include this version of a product, directly or through another suite.
 pub fn Catalog.suites_including(self, product: Str, version: Version) -> List<Release> {
   nearest = @nearest_suites(Release { product, version })

@@ -1,4 +1,5 @@
 // Tells apart the things on one computer. Each is known by the releases that it could be.
+import ./cover
 import ./version { Release }
 
 pub type Distinct { pub readonly things: List<List<Release>> = [] }
@@ -39,11 +40,52 @@ pub fn Distinct.describe(edit self, releases: [Release]) -> Size {
   @things.size - 1
 }
 
-spec fn is_within(narrow: Release, wide: Release) -> Bool {
+// Takes in the descriptions as the fewest things that they could be, and returns each one's
+// position.
+pub fn Distinct.describe_all(edit self, descriptions: [List<Release>]) -> List<Size> {
+  var positions = List.filled(descriptions.size, Size(0))
+  for _, explanation in fewest_explanations(descriptions) {
+    thing = @describe(explanation.releases)
+    for at in explanation.described_by { positions[at] = thing }
+  }
+
+  positions
+}
+
+// The releases that some of the descriptions all allow.
+type Explanation { releases: List<Release>, described_by: List<Size> = [] }
+
+fn fewest_explanations(descriptions: [List<Release>]) -> Map<Size, Explanation> {
+  mentioned = Set.of(descriptions.flat_map(releases => releases)).keys()
+  numbers = List.filled_by(mentioned.size, number => Size(number))
+  var options = descriptions.map(releases => {
+    numbers.filter(number => releases.any(wide => is_within(mentioned[number], wide)))
+  })
+
+  chosen = Set.of(cover.fewest(options))
+  for edit list in options { list.retain(number => chosen.has(number)) }
+
+  // A description that has a choice goes last, and to where it rules out the fewest releases.
+  var found = Map<Size, Explanation>()
+  for at in List.filled_by(options.size, at => Size(at)).sorted_by(at => options[at].size) {
+    releases = descriptions[at]
+    best = options[at].min_by(number => {
+      (found.get(number)?.releases else []).count(known => not could_be_same([known], releases))
+    }) else panic("every description is covered")
+
+    edit explanation = found.get_or_insert(best, Explanation { releases })
+    explanation.releases = allowed_by_both(explanation.releases, releases)
+    explanation.described_by.push(at)
+  }
+
+  found
+}
+
+pub fn is_within(narrow: Release, wide: Release) -> Bool {
   narrow.product == wide.product and wide.version.includes(narrow.version)
 }
 
-fn allowed_by_both(known: [Release], described: [Release]) -> List<Release> {
+pub fn allowed_by_both(known: [Release], described: [Release]) -> List<Release> {
   claim every narrow in result {
     any wide in known { is_within(narrow, wide) }
   }

@@ -1,8 +1,7 @@
 // Folds one computer's programs into installations: a suite and its components are one.
-import graph
 import ./catalog { Catalog }
-import ./distinct { Distinct, could_be_same }
 import ./evidence { Evidence }
+import ./grouping { Grouping }
 import ./links { Links }
 import ./programs { Program, Standing }
 import ./version { Release }
@@ -11,45 +10,57 @@ import ./version { Release }
 // that's known only by components which several suites share.
 pub data Installation { standing: Standing, releases: List<Release>, files: List<Evidence> }
 
-// Programs that have been joined are one installation, and just one of them is its head.
-type Joins { sets: graph.UnionFind, is_head: List<Bool> }
+// Programs that have been joined are one installation. Each has the position of the one that heads
+// it.
+type Joins { heads: List<Size> }
 
 // A join that would close a circle is left out, so that the circle still counts once.
 fn Joins.join(edit self, part: Size, whole: Size) {
-  if @is_head[part] and @sets.union(part, whole) { @is_head[part] = false }
+  new_head = @heads[whole]
+  if @heads[part] != part or new_head == part { return }
+  for edit head in @heads {
+    if head == part { head = new_head }
+  }
 }
+
+// What a program counts as: one of the things that the catalog tells apart, or else the
+// unrecognized program at this position.
+type Place = thing(Size) | unrecognized(Size)
 
 pub fn find_installations(
   programs: [Program],
   links: Links,
   catalog: Catalog,
 ) -> List<Installation> {
-  var joins = Joins { sets: graph.UnionFind(), is_head: List.filled(programs.size, true) }
+  positions = List.filled_by(programs.size, at => Size(at))
+  var joins = Joins { heads: positions }
   join_by_links(edit joins, programs, links, catalog)
-  counted_as = join_by_catalog(edit joins, programs, catalog)
 
-  var by_set = Map<Size, Installation>()
-  for at, program in programs {
-    if joins.is_head[at] {
-      by_set[joins.sets.find(at)] = Installation {
-        standing: standing_of(program, counted_as[at], catalog),
-        releases: counted_as[at],
-        files: program.files,
-      }
+  grouping = Grouping(programs, joins.heads, catalog)
+  var places = positions.map(at => Place.unrecognized(at))
+  for thing, together in grouping.members {
+    for at in together {
+      joins.join(at, together[0])
+      places[at] = :thing(thing)
     }
   }
 
-  for at, program in programs {
-    if not joins.is_head[at] { by_set[joins.sets.find(at)].files.extend(program.files) }
-  }
-
-  by_set.values()
-}
-
-// A component needs no license if it may have come in a free suite.
-fn standing_of(head: Program, releases: [Release], catalog: Catalog) -> Standing {
-  if head.standing == :unrecognized { return :unrecognized }
-  if releases.any(release => catalog.product(release.product).free) { :free } else { :paid }
+  heads_first = positions.sorted_by(at => joins.heads[at] != at)
+  heads_first.group_by(at => places[joins.heads[at]]).entry_list().map(group => {
+    files = group.value.flat_map(at => programs[at].files)
+    match group.key {
+      :unrecognized(at) => Installation {
+        standing: :unrecognized,
+        releases: [programs[at].release],
+        files,
+      }
+      :thing(at) => {
+        releases = grouping.distinct.things[at]
+        is_free = releases.any(release => catalog.product(release.product).free)
+        Installation { standing: if is_free { :free } else { :paid }, releases, files }
+      }
+    }
+  })
 }
 
 // Joins programs to what their publishers say that they're part of.
@@ -88,64 +99,4 @@ fn may_be_from_free_suite(program: Program, catalog: Catalog) -> Bool {
   catalog.is_only_in_suites(program.release.product)
     and catalog.suites_including(program.release.product, program.full_version)
       .any(suite => catalog.product(suite.product).free)
-}
-
-// Joins components to the suites that the catalog lists them in. Returns the releases that each
-// program counts as.
-fn join_by_catalog(
-  edit joins: Joins,
-  programs: [Program],
-  catalog: Catalog,
-) -> List<List<Release>> {
-  var distinct = Distinct(), members = List<List<Size>>()
-  for candidate in candidates_in_order(programs, catalog) {
-    // A component that a link has placed is no sign of a second suite.
-    if candidate.implies_suite and not joins.is_head[candidate.at] { continue }
-    thing = place(edit distinct, candidate)
-    if thing == members.size { members.push([]) }
-    members[thing].push(candidate.at)
-  }
-
-  var counted_as: List<List<Release>> = programs.map(program => [program.release])
-  for thing, together in members {
-    for at in together {
-      joins.join(at, together[0])
-      counted_as[at] = distinct.things[thing]
-    }
-  }
-
-  counted_as
-}
-
-// A recognized program, with the suites that it may have come in.
-type Candidate { at: Size, release: Release, suites: List<Release>, implies_suite: Bool }
-
-// A suite is in fewer suites than its components are, so it comes before them. Last come the
-// components that can only join a suite which something else has shown to be there.
-fn candidates_in_order(programs: [Program], catalog: Catalog) -> List<Candidate> {
-  var candidates = List<Candidate>()
-  for at, program in programs {
-    if program.standing == :unrecognized { continue }
-    suites = catalog.suites_including(program.release.product, program.full_version)
-    implies_suite = suites.size > 0 and catalog.is_only_in_suites(program.release.product)
-    candidates.push(Candidate { at, release: program.release, suites, implies_suite })
-  }
-
-  candidates.sorted_by(candidate => {
-    release = candidate.release
-    may_be_alone = not candidate.implies_suite
-    is_last = may_be_alone and catalog.product(release.product).components.is_empty()
-    (is_last, candidate.suites.size, may_be_alone, release.product[..], release.version.parts[..])
-  })
-}
-
-// A program that's sold separately says nothing of which suite is installed. So it joins one only
-// if it's included whichever that is.
-fn place(edit distinct: Distinct, candidate: Candidate) -> Size {
-  if candidate.implies_suite { return distinct.describe(candidate.suites) }
-  suite = distinct.things.find_where(thing => {
-    thing.all(release => could_be_same([release], candidate.suites))
-  })
-
-  suite else distinct.describe([candidate.release])
 }

@@ -132,3 +132,63 @@ test "a paid program can't hide in a component of a free suite" {
   files = [seen("a", "Saw", "1"), seen("b", "Draw", "3").inside("a")]
   expect summary_by(known, files) == ["Tools 1: a", "Draw 3: b"]
 }
+
+// Each suite has the components in its name.
+fn lettered(suites: [Str], sold_separately: Str = "", free: [Str] = []) -> Catalog {
+  var products = Map<Text, Product>()
+  for suite in suites {
+    components = suite.char_list().map(letter => Component { product: "{letter}" })
+    products[suite] = Product { name: suite, free: free.has(suite), components }
+    for component in components {
+      name = component.product
+      products[name] = Product { name, sold_separately: sold_separately.contains(name) }
+    }
+  }
+
+  Catalog(products.values())
+}
+
+fn installed(names: Str) -> List<Evidence> { names.words().map(name => seen(name, name, "1")) }
+
+test "components count as the fewest suites that include them all" {
+  expect summary_by(lettered(["AB", "AC", "BD", "CE", "DF"]), installed("A B C D"))
+    == ["AC 1: A C", "BD 1: B D"]
+}
+
+test "a component goes to the suite where it rules out no license" {
+  expect summary_by(lettered(["AB", "AE", "BCD", "CE", "DF"]), installed("A B C D"))
+    == ["AB 1 or AE 1: A", "BCD 1: B C D"]
+}
+
+test "components of two free suites are no sign of a paid one that has both" {
+  known = lettered(["AB", "AE", "BF"], free: ["AE", "BF"])
+  expect summary_by(known, installed("A B")) == ["AE 1: A", "BF 1: B"]
+  expect summary_by(known, installed("A B AB")) == ["AB 1: AB A B"]
+}
+
+fn suite_of(name: Str, components: [Str]) -> Product {
+  Product { name, components: components.map(product => Component { product }) }
+}
+
+test "a suite folds into a larger one that only two components together show" {
+  known = Catalog([
+    Product { name: "A" },
+    Product { name: "B" },
+    Product { name: "C" },
+    Product { ..suite_of("Small", ["C"]), sold_separately: true },
+    suite_of("Large", ["Small", "A", "B"]),
+    suite_of("With A", ["A"]),
+    suite_of("With B", ["B"]),
+  ])
+  expect summary_by(known, installed("Small A B")) == ["Large 1: A Small B"]
+}
+
+test "a suite that's only sold inside a larger one shows the larger one" {
+  known = Catalog([
+    Product { name: "A" },
+    Product { name: "B", sold_separately: true },
+    suite_of("Small", ["A"]),
+    suite_of("Large", ["Small", "B"]),
+  ])
+  expect summary_by(known, installed("A B")) == ["Small 1 or Large 1: A B"]
+}
