@@ -27,6 +27,7 @@
 - A component that may have come in a free suite needs no license, and no paid program folds into it.
 - Components that aren't sold separately count as the fewest suites that include them all. Where suites overlap so much that 10,000 steps of search don't settle that, the fewest found so far are used.
 - A suite that's known only by components which several suites share can take a license for any of those suites.
+- A suite with a vague or unknown version takes in the separately sold components of just one release: the one that it's linked to, or else the one that saves the most licenses, or else the oldest. Its own version stays as vague. Several such suites choose in turn, after those with exact versions.
 - Unrecognized products take no license, and don't change the exit code.
 - Among the assignments with the least shortage, licenses that never expire are preferred, and then licenses bought for the very release. An expired license has no spare units.
 - A symbolic link that leaves its computer's folder or leads nowhere, and evidence that's in no computer's folder, are listed as not read.

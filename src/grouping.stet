@@ -1,6 +1,6 @@
 // Groups one computer's recognized programs by the suites that the catalog lists them in.
 import ./catalog { Catalog }
-import ./distinct { Distinct, allowed_by_both, could_be_same }
+import ./distinct { Distinct, allowed_by_both, could_be_same, is_within }
 import ./programs { Program }
 import ./version { Release }
 
@@ -16,7 +16,7 @@ pub fn Grouping.new(programs: [Program], heads: [Size], catalog: Catalog) -> Gro
 
   var groups = List.filled(distinct.things.size, Group {})
   for at, candidate in candidates { groups[things[at]].merge(candidate) }
-  fold_into_suites(edit groups, catalog)
+  fold_into_suites(edit groups, heads, catalog)
   Grouping { distinct, members: groups.map(group => group.members) }
 }
 
@@ -66,22 +66,62 @@ fn Group.take_in(edit self, part: Group) {
 }
 
 // A program that's sold separately says nothing of which suite is installed. So it joins one only
-// if it's included whichever that is.
-fn fold_into_suites(edit groups: [Group], catalog: Catalog) {
+// if it's included whichever that is. Suites with vague versions go last, and choose from what's
+// left.
+fn fold_into_suites(edit groups: [Group], heads: [Size], catalog: Catalog) {
   positions = List.filled_by(groups.size, at => Size(at))
-  for whole in positions.sorted_by(at => groups[at].suites.size) {
+  for whole in positions.sorted_by(at => (groups[at].is_vague(catalog), groups[at].suites.size)) {
     // A suite that's only sold inside larger ones stands for those, and they're listed too.
     could_be = groups[whole].could_be.filter(
       suite => not catalog.counts_as_suite(suite.product, suite.version)
     )
     if could_be.is_empty() { continue }  // It has been folded already.
-    parts = positions.filter(at => {
+    var parts = positions.filter(at => {
       at != whole and could_be.all(suite => could_be_same([suite], groups[at].suites))
     })
+
+    for suite in could_be {
+      exact = fullest_release(suite, groups[whole], parts.map(at => groups[at]), heads, catalog)
+        else break
+      parts.retain(at => groups[at].is_included_in(exact))
+    }
 
     for at in parts {
       part = replace(edit groups[at], Group {})
       groups[whole].take_in(part)
     }
   }
+}
+
+fn Group.is_vague(self, catalog: Catalog) -> Bool {
+  @could_be.any(
+    release => release.version.parts.size < catalog.product(release.product).version_parts
+  )
+}
+
+fn Group.is_included_in(self, suite: Release) -> Bool {
+  @suites.any(wide => is_within(suite, wide))
+}
+
+// However vague its version, a suite is just one release. It's taken to be the one with the parts
+// that are linked to it, then the one that saves the most licenses, and in the end the oldest.
+fn fullest_release(
+  suite: Release,
+  whole: Group,
+  parts: [Group],
+  heads: [Size],
+  catalog: Catalog,
+) -> Release? {
+  possible = parts.flat_map(part => allowed_by_both([suite], part.suites))
+  possible.min_by(release => {
+    inside = parts.filter(part => part.is_included_in(release))
+    linked = inside.count(part => heads[part.members[0]] == heads[whole.members[0]])
+    saved = inside.count(part => part.needs_license(heads, catalog))
+    (-linked, -saved, -inside.size, release.version.parts[..])
+  })
+}
+
+fn Group.needs_license(self, heads: [Size], catalog: Catalog) -> Bool {
+  heads[@members[0]] == @members[0]
+    and not @could_be.any(release => catalog.product(release.product).free)
 }

@@ -192,3 +192,17 @@ test "a suite that's only sold inside a larger one shows the larger one" {
   ])
   expect summary_by(known, installed("A B")) == ["Small 1 or Large 1: A B"]
 }
+
+test "a suite with no version takes in only one release of a component" {
+  files: List<Evidence> = [seen("a", "Pro", ""), seen("b", "Write", "16"), seen("c", "Write", "15")]
+  expect summary(files) == ["Pro any: a c", "Write 16: b"]
+  expect summary(files + [seen("d", "Basic", "15")]) == ["Pro any: a b", "Basic 15: d c"]
+  expect summary(files + [seen("d", "Viewer", "14")])
+    == ["Pro any: a c", "Write 16: b", "Viewer 14: d"]
+  expect summary([files[0], files[1].inside("a"), files[2]]) == ["Pro any: a b", "Write 15: c"]
+}
+
+test "a suite with no version is the release that has the most of what's installed" {
+  files = [seen("s", "AB", ""), seen("a1", "A", "1"), seen("a2", "A", "2"), seen("b2", "B", "2")]
+  expect summary_by(lettered(["AB"], "AB"), files) == ["AB any: s a2 b2", "A 1: a1"]
+}
