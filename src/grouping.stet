@@ -32,7 +32,10 @@ fn candidates_in_order(programs: [Program], heads: [Size], catalog: Catalog) -> 
   var candidates = List<Group>()
   for at, program in programs {
     if program.standing == :unrecognized { continue }
+
+    // A suite that's only sold inside larger ones counts as those, and they're listed too.
     suites = catalog.suites_including(program.release.product, program.full_version)
+      .filter(suite => not catalog.counts_as_suite(suite.product, suite.version))
     if not catalog.counts_as_suite(program.release.product, program.full_version) {
       candidates.push(Group { members: [at], could_be: [program.release], suites })
     } else if heads[at] == at {  // A component that a link has placed is no sign of a second suite.
@@ -71,10 +74,7 @@ fn Group.take_in(edit self, part: Group) {
 fn fold_into_suites(edit groups: [Group], heads: [Size], catalog: Catalog) {
   positions = List.filled_by(groups.size, at => Size(at))
   for whole in positions.sorted_by(at => (groups[at].is_vague(catalog), groups[at].suites.size)) {
-    // A suite that's only sold inside larger ones stands for those, and they're listed too.
-    could_be = groups[whole].could_be.filter(
-      suite => not catalog.counts_as_suite(suite.product, suite.version)
-    )
+    could_be = groups[whole].could_be
     if could_be.is_empty() { continue }  // It has been folded already.
     var parts = positions.filter(at => {
       at != whole and could_be.all(suite => could_be_same([suite], groups[at].suites))
@@ -112,7 +112,7 @@ fn fullest_release(
   heads: [Size],
   catalog: Catalog,
 ) -> Release? {
-  possible = parts.flat_map(part => allowed_by_both([suite], part.suites))
+  possible = allowed_by_both([suite], parts.flat_map(part => part.suites))
   possible.min_by(release => {
     inside = parts.filter(part => part.is_included_in(release))
     linked = inside.count(part => heads[part.members[0]] == heads[whole.members[0]])

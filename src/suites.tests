@@ -190,7 +190,7 @@ test "a suite that's only sold inside a larger one shows the larger one" {
     suite_of("Small", ["A"]),
     suite_of("Large", ["Small", "B"]),
   ])
-  expect summary_by(known, installed("A B")) == ["Small 1 or Large 1: A B"]
+  expect summary_by(known, installed("A B")) == ["Large 1: A B"]
 }
 
 test "a suite with no version takes in only one release of a component" {
