@@ -11,6 +11,8 @@ pub type Distinct { pub readonly things: List<List<Release>> = [] }
 pub fn Distinct.new() -> Distinct { Distinct {} }
 
 pub fn could_be_same(a: [Release], b: [Release]) -> Bool {
+  claim if a.any(release => b.has(release)) { result }
+
   a.any(one => b.any(other => one.overlaps(other)))
 }
 

@@ -1,11 +1,13 @@
 // Turns one computer's evidence into installations. Outdated tags and patches are set aside until
 // those are settled, and are then only cited.
 import ./catalog { Catalog }
-import ./corrections { mark_corrected }
+import ./corrections { is_corrected, mark_corrected }
 import ./evidence { Evidence }
 import ./links { Links }
-import ./programs { find_programs }
-import ./suites { Installation, find_installations }
+import ./programs {
+  Program, Sighting, are_consistent, are_merged, are_one, find_programs, identify,
+}
+import ./suites { Installation, are_distinct, are_made_of, find_installations }
 
 // The uncounted files are installers, and additions or outdated tags whose software wasn't found.
 pub data Folded { installations: List<Installation>, uncounted: List<Evidence> }
@@ -14,17 +16,75 @@ fn is_patch(file: Evidence, catalog: Catalog) -> Bool {
   file.role == :patch or (file.role == :software and catalog.recognize(file)?.is_patch == true)
 }
 
+fn without_patches(files: [Evidence], catalog: Catalog) -> List<Evidence> {
+  files.filter(file => not is_patch(file, catalog))
+}
+
 pub fn fold(files: [Evidence], catalog: Catalog) -> Folded {
+  claim if installed_software(files, catalog) returns software {
+    counts_once(result.installations, software)
+  }
+
+  // Nobody is asked for two licenses for one release on one computer.
+  claim are_distinct(result.installations)
+
   // What needs a license is just what would need one if the patches weren't there, once the tags
   // have been corrected.
   claim have_same_needs(
     result.installations,
-    settle(mark_corrected(files).filter(file => not is_patch(file, catalog)), catalog),
+    settle(without_patches(mark_corrected(files), catalog), catalog),
   )
 
   marked = mark_corrected(files)
-  settled = settle(marked.filter(file => not is_patch(file, catalog)), catalog)
-  cite_additions(settled, additions_with_bases(marked, settled, catalog))
+  kept = without_patches(marked, catalog)
+  settled = settle(kept, catalog)
+  folded = cite_additions(settled, additions_with_bases(marked, settled, catalog))
+  proof additions_change_no_count(folded.installations, settled, software_among(kept, catalog))
+  folded
+}
+
+// Each of these files is in an installation, each installation has one of them, and two that
+// describe one installation are always cited together.
+spec fn counts_once(installations: [Installation], software: [Sighting]) -> Bool {
+  (every seen in software {
+    any found in installations { found.files.has(seen.file) }
+  })
+    and (every found in installations {
+      any seen in software { found.files.has(seen.file) }
+    })
+    and (every a in software {
+      every b in software {
+        if are_one(a, b, software) {
+          every found in installations { found.files.has(a.file) == found.files.has(b.file) }
+        }
+      }
+    })
+}
+
+// Returns what the files that count describe. Only the claim above calls this.
+fn installed_software(files: [Evidence], catalog: Catalog) -> List<Sighting> {
+  claim every seen in result {
+    files.has(seen.file)
+      and seen == identify(seen.file, catalog)
+      and seen.file.role == :software
+      and not is_patch(seen.file, catalog)
+      and not is_corrected(seen.file, files)
+  }
+
+  claim every file in files {
+    if file.role == :software and not is_patch(file, catalog) and not is_corrected(file, files) {
+      any seen in result { seen.file == file }
+    }
+  }
+
+  software_among(mark_corrected(files).filter(file => not is_patch(file, catalog)), catalog)
+}
+
+fn software_among(files: [Evidence], catalog: Catalog) -> List<Sighting> {
+  claim are_consistent(result)
+  claim every seen in result { seen.file.role == :software }
+
+  files.filter(file => file.role == :software).map(file => identify(file, catalog))
 }
 
 spec fn have_same_needs(a: [Installation], b: [Installation]) -> Bool {
@@ -34,9 +94,15 @@ spec fn have_same_needs(a: [Installation], b: [Installation]) -> Bool {
 }
 
 fn settle(files: [Evidence], catalog: Catalog) -> List<Installation> {
+  claim counts_once(result, software_among(files, catalog))
+  claim are_distinct(result)
+
   links = Links(files.filter(file => file.role != :installer))
-  programs = find_programs(files.filter(file => file.role == :software), links, catalog)
-  find_installations(programs, links, catalog)
+  software = software_among(files, catalog)
+  programs = find_programs(software, links)
+  installations = find_installations(programs, links, catalog)
+  proof whole_programs_count_once(installations, programs, software)
+  installations
 }
 
 // A file that isn't software, and the position of the installation that it adds to.
@@ -47,6 +113,8 @@ fn additions_with_bases(
   settled: [Installation],
   catalog: Catalog,
 ) -> List<Addition> {
+  claim every addition in result { addition.file.role != :software }
+
   var owners = Map<Text, Size>()
   for at, installation in settled {
     for file in installation.files { owners[file.key] = at }
@@ -80,7 +148,9 @@ fn only_installation(file: Evidence, settled: [Installation], catalog: Catalog) 
 }
 
 fn cite_additions(settled: [Installation], additions: [Addition]) -> Folded {
+  proved require every addition in additions { addition.file.role != :software }
   claim have_same_needs(result.installations, settled)
+  claim cite_same_software(result.installations, settled)
 
   var installations = copy settled, uncounted = List<Evidence>()
   for addition in additions {
@@ -92,4 +162,37 @@ fn cite_additions(settled: [Installation], additions: [Addition]) -> Folded {
   }
 
   Folded { installations, uncounted }
+}
+
+spec fn cite_same_software(a: [Installation], b: [Installation]) -> Bool {
+  a.size == b.size and every at in 0..a.size {
+    every file: Evidence {
+      if file.role == :software { a[at].files.has(file) == b[at].files.has(file) }
+    }
+  }
+}
+
+proof fn additions_change_no_count(
+  cited: [Installation],
+  settled: [Installation],
+  software: [Sighting],
+) {
+  require counts_once(settled, software), cite_same_software(cited, settled)
+  require every seen in software { seen.file.role == :software }
+  claim counts_once(cited, software)
+
+  prove every at in 0..cited.size {
+    every seen in software {
+      cited[at].files.has(seen.file) == settled[at].files.has(seen.file)
+    }
+  }
+}
+
+proof fn whole_programs_count_once(
+  installations: [Installation],
+  programs: [Program],
+  software: [Sighting],
+) {
+  require are_merged(programs, software), are_made_of(installations, programs)
+  claim counts_once(installations, software)
 }

@@ -1,7 +1,7 @@
 import random
 import ./evidence { Role }
 import ./samples { sample_catalog, seen, summary_of }
-import ./sketches { Sketch, crowded_computer, files_of }
+import ./sketches { Sketch, crowded_computer, files_of, one_of }
 
 fn summary(files: [Evidence]) -> List<Text> {
   folded = fold(files, sample_catalog())
@@ -107,6 +107,28 @@ fn needs(files: [Evidence]) -> List<List<Text>> {
 test "a second file that says the same needs nothing more" (sketches: List<Sketch>, pick: u8) {
   if sketches.is_empty() { return }
   expect needs(files_of(sketches + [sketches[pick % sketches.size]])) == needs(files_of(sketches))
+}
+
+// This is what a property list is to a tag: it has another key and spelling, no links, and a
+// version that's longer, shorter or missing.
+fn in_other_words(first: Evidence, edit rng: random.Rng) -> Evidence {
+  name: Text = if first.name == "draw" { "Acme Draw" } else { " {first.name.upper_ascii()}" }
+  longer: Text = if first.version.has('.') { "{first.version}.4" } else { "v{first.version} beta" }
+  versions: List<Text> = [first.version, longer, first.version.cut('.').0, ""]
+  seen("second", name, one_of(versions, edit rng))
+}
+
+test "a second file in other words needs nothing more, and nothing less" (seed: u64) {
+  var rng = random.new(seed)
+  sketches = crowded_computer(edit rng)
+  files = files_of(sketches)
+  for at, first in files {
+    if first.role != :software or sketches[at].is_corrected_by(sketches) { continue }
+    var more = copy files
+    more.insert(rng.below(files.size + 1), in_other_words(first, edit rng))
+    expect needs(more) == needs(files)
+    expect counts(more).size == counts(files).size
+  }
 }
 
 test "no release is counted twice on a computer" (sketches: List<Sketch>) {

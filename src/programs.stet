@@ -26,6 +26,8 @@ pub fn Program.rank(self) -> (Int, Text, List<Int>) {
 pub data Sighting { standing: Standing, release: Release, name_key: Text, file: Evidence }
 
 pub fn identify(file: Evidence, catalog: Catalog) -> Sighting {
+  claim result.file == file
+
   full_version = Version.leading(file.version)
   found = catalog.recognize(file) else {
     as_named = Release { product: file.name, version: full_version.shortened(1) }
@@ -45,23 +47,173 @@ pub fn identify(file: Evidence, catalog: Catalog) -> Sighting {
   }
 }
 
-fn Sighting.product(self) -> (Standing, Text) { (@standing, @name_key) }
+type ProductKey = (Standing, Text)
 
-pub fn find_programs(software: [Evidence], links: Links, catalog: Catalog) -> List<Program> {
-  sightings = software.map(file => identify(file, catalog))
+fn Sighting.product(self) -> ProductKey { (@standing, @name_key) }
+
+spec fn is_same_product(a: Sighting, b: Sighting) -> Bool {
+  a.standing == b.standing and a.name_key == b.name_key
+}
+
+// Whether `exact` describes what `vague` does, perhaps more exactly.
+spec fn could_mean(vague: Sighting, exact: Sighting) -> Bool {
+  is_same_product(vague, exact) and vague.release.version.includes(exact.release.version)
+}
+
+// Whether two files describe one installation, whichever of a computer's releases each may mean.
+pub spec fn are_one(a: Sighting, b: Sighting, on_computer: [Sighting]) -> Bool {
+  opaque
+  is_same_product(a, b) and every one in on_computer {
+    every other in on_computer {
+      if could_mean(a, one) and could_mean(b, other) {
+        one.release.version.includes(other.release.version)
+          or other.release.version.includes(one.release.version)
+      }
+    }
+  }
+}
+
+// That covers two files that give the same release, unless a third is more exact. It also covers a
+// vague file, if the computer has only one release of its product.
+pub proof fn usual_duplicates_are_one(a: Sighting, b: Sighting, on_computer: [Sighting]) {
+  claim if could_mean(a, b)
+      and could_mean(b, a)
+      and (every other in on_computer {
+        not could_mean(a, other) or other.release.version == a.release.version
+      }) {
+    are_one(a, b, on_computer)
+  }
+
+  claim if could_mean(a, b)
+      and (every other in on_computer { not is_same_product(other, b) or could_mean(other, b) }) {
+    are_one(a, b, on_computer)
+  }
+}
+
+// Each of these files is in a program, each program has one of them, and two that describe one
+// installation are never apart.
+pub spec fn are_merged(programs: [Program], sightings: [Sighting]) -> Bool {
+  (every seen in sightings {
+    any program in programs { program.files.has(seen.file) }
+  })
+    and (every program in programs {
+      any seen in sightings { program.files.has(seen.file) }
+    })
+    and every a in sightings {
+      every b in sightings {
+        if are_one(a, b, sightings) {
+          every program in programs { program.files.has(a.file) == program.files.has(b.file) }
+        }
+      }
+    }
+}
+
+pub fn find_programs(sightings: [Sighting], links: Links) -> List<Program> {
+  claim if are_consistent(sightings) { are_merged(result, sightings) }
+
+  groups = group_by_release(sightings, links).entry_list()
+  programs = groups.map(group => merge(group.value, group.key.1))
+  prove every seen in sightings {
+    any group in groups { group.value.has(seen) }
+  }
+
+  prove every number, group in groups {
+    every seen in group.value { programs[number].files.has(seen.file) }
+  }
+
+  prove if are_consistent(sightings) {
+    every number, program in programs {
+      every seen in sightings {
+        program.files.has(seen.file) == groups[number].value.has(seen)
+      }
+    }
+  }
+
+  programs
+}
+
+// One file can't describe two things.
+pub spec fn are_consistent(sightings: [Sighting]) -> Bool {
+  every a in sightings {
+    every b in sightings { a.file != b.file or a == b }
+  }
+}
+
+fn group_by_release(
+  sightings: [Sighting],
+  links: Links,
+) -> Map<(ProductKey, Version), List<Sighting>> {
+  claim every seen in sightings {
+    any _, group in result { group.has(seen) }
+  }
+
+  claim every _, group in result {
+    group.size > 0 and every seen in group { sightings.has(seen) }
+  }
+
+  claim every a in sightings {
+    every b in sightings {
+      if are_one(a, b, sightings) {
+        every _, group in result { group.has(a) == group.has(b) }
+      }
+    }
+  }
+
   by_product = sightings.group_by(seen => seen.product())
   by_release = sightings.group_by(seen => {
     (seen.product(), most_exact_version(seen, by_product[seen.product()], links))
   })
 
-  by_release.entry_list().map(group => merge(group.value, group.key.1))
+  prove every seen in sightings {
+    every other in sightings {
+      if is_same_product(seen, other) { by_product[seen.product()].has(other) }
+    }
+  }
+
+  prove every seen in sightings {
+    every other in by_product[seen.product()] {
+      is_same_product(seen, other) and sightings.has(other)
+    }
+  }
+
+  prove every key, group in by_release {
+    every seen in group {
+      key.0 == seen.product() and is_most_exact(key.1, seen, sightings)
+    }
+  }
+
+  prove every seen in sightings {
+    any _, group in by_release { group.has(seen) }
+  }
+
+  by_release
+}
+
+spec fn is_most_exact(exact: Version, seen: Sighting, sightings: [Sighting]) -> Bool {
+  (any other in sightings { could_mean(seen, other) and other.release.version == exact })
+    and every other in sightings {
+      if is_same_product(seen, other) and exact.includes(other.release.version) {
+        other.release.version == exact
+      }
+    }
 }
 
 // A file with a vague version describes one of the more exact releases, if there are any. That's
 // one whose file has the same id or is part of the same thing, and otherwise the oldest.
 fn most_exact_version(seen: Sighting, same_product: [Sighting], links: Links) -> Version {
+  claim seen.release.version.includes(result)
+  claim result == seen.release.version
+    or any other in same_product { other.release.version == result }
+  claim every other in same_product {
+    if result.includes(other.release.version) { other.release.version == result }
+  }
+
   var known = copy seen.release.version
   loop {
+    invariant seen.release.version.includes(known)
+    invariant known == seen.release.version
+      or any other in same_product { other.release.version == known }
+
     more_exact = same_product.filter(other => {
       other.release.version != known and known.includes(other.release.version)
     })
@@ -77,6 +229,11 @@ fn most_exact_version(seen: Sighting, same_product: [Sighting], links: Links) ->
 }
 
 fn merge(sightings: [Sighting], exact: Version) -> Program {
+  claim every seen in sightings { result.files.has(seen.file) }
+  claim every file in result.files {
+    any seen in sightings { seen.file == file }
+  }
+
   spelling = sightings.map(seen => seen.release.product).min() else panic("no group is empty")
   latest = sightings.map(seen => Version.leading(seen.file.version).parts).max()
     else panic("no group is empty")

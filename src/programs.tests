@@ -1,7 +1,7 @@
 import ./samples { sample_catalog, seen }
 
 fn summary(files: [Evidence]) -> List<Text> {
-  find_programs(files, Links(files), sample_catalog()).map(program => {
+  find_programs(files.map(file => identify(file, sample_catalog())), Links(files)).map(program => {
     cited = program.files.map(found => found.file).join(" ")
     "{program.standing.name} {program.release.product} {program.release.version}: {cited}"
   })

@@ -1,5 +1,6 @@
 // Folds one computer's programs into installations: a suite and its components are one.
 import ./catalog { Catalog }
+import ./distinct { Distinct, could_be_same }
 import ./evidence { Evidence }
 import ./grouping { Grouping }
 import ./links { Links }
@@ -27,11 +28,41 @@ fn Joins.join(edit self, part: Size, whole: Size) {
 // unrecognized program at this position.
 type Place = thing(Size) | unrecognized(Size)
 
+// No two that the catalog knows could be the same release.
+pub spec fn are_distinct(installations: [Installation]) -> Bool {
+  every i, one in installations {
+    every j, other in installations {
+      if i != j and one.standing != :unrecognized and other.standing != :unrecognized {
+        not could_be_same(one.releases, other.releases)
+      }
+    }
+  }
+}
+
+// Every program is in an installation, and an installation has only whole programs.
+pub spec fn are_made_of(installations: [Installation], programs: [Program]) -> Bool {
+  (every program in programs {
+    any found in installations { cites_all(found.files, program) }
+  })
+    and every found in installations {
+      (any program in programs { cites_all(found.files, program) }) and every file in found.files {
+        any program in programs { program.files.has(file) and cites_all(found.files, program) }
+      }
+    }
+}
+
+pub spec fn cites_all(files: [Evidence], program: Program) -> Bool {
+  every file in program.files { files.has(file) }
+}
+
 pub fn find_installations(
   programs: [Program],
   links: Links,
   catalog: Catalog,
 ) -> List<Installation> {
+  claim are_distinct(result)
+  claim are_made_of(result, programs)
+
   positions = List.filled_by(programs.size, at => Size(at))
   var joins = Joins { heads: positions }
   join_by_links(edit joins, programs, links, catalog)
@@ -45,22 +76,75 @@ pub fn find_installations(
     }
   }
 
+  // A head's files are cited first.
   heads_first = positions.sorted_by(at => joins.heads[at] != at)
-  heads_first.group_by(at => places[joins.heads[at]]).entry_list().map(group => {
-    files = group.value.flat_map(at => programs[at].files)
-    match group.key {
-      :unrecognized(at) => Installation {
-        standing: :unrecognized,
-        releases: [programs[at].release],
-        files,
-      }
-      :thing(at) => {
-        releases = grouping.distinct.things[at]
-        is_free = releases.any(release => catalog.product(release.product).free)
-        Installation { standing: if is_free { :free } else { :paid }, releases, files }
-      }
-    }
+  gather(programs, heads_first, joins.heads.map(head => places[head]), grouping.distinct, catalog)
+}
+
+// Makes an installation for each place that has any programs.
+fn gather(
+  programs: [Program],
+  order: [Size],
+  places: [Place],
+  distinct: Distinct,
+  catalog: Catalog,
+) -> List<Installation> {
+  proved require every at in 0..programs.size { order.has(at) }
+  claim are_distinct(result)
+  claim are_made_of(result, programs)
+
+  groups = order.group_by(at => places[at]).entry_list()
+  installations = groups.map(group => {
+    installation_at(group.key, files_of(programs, group.value), programs, distinct, catalog)
   })
+
+  prove every at in 0..programs.size {
+    any group in groups { group.value.has(at) }
+  }
+
+  prove every number, group in groups {
+    every at in group.value {
+      at < programs.size and cites_all(installations[number].files, programs[at])
+    }
+  }
+
+  prove every i, one in distinct.things {
+    every j, other in distinct.things { i == j or not could_be_same(one, other) }
+  }
+
+  installations
+}
+
+fn files_of(programs: [Program], members: [Size]) -> List<Evidence> {
+  claim every at in members { at < programs.size and cites_all(result, programs[at]) }
+  claim every file in result {
+    any at in members { at < programs.size and programs[at].files.has(file) }
+  }
+
+  var files = List<Evidence>()
+  for at in members { files.extend(programs[at].files) }
+  files
+}
+
+fn installation_at(
+  place: Place,
+  take files: List<Evidence>,
+  programs: [Program],
+  distinct: Distinct,
+  catalog: Catalog,
+) -> Installation {
+  match place {
+    :unrecognized(at) => Installation {
+      standing: :unrecognized,
+      releases: [programs[at].release],
+      files,
+    }
+    :thing(at) => {
+      releases = distinct.things[at]
+      is_free = releases.any(release => catalog.product(release.product).free)
+      Installation { standing: if is_free { :free } else { :paid }, releases, files }
+    }
+  }
 }
 
 // Joins programs to what their publishers say that they're part of.

@@ -1,9 +1,14 @@
 import ./catalog { Component, Product }
-import ./programs { find_programs }
+import ./programs { find_programs, identify }
 import ./samples { sample_catalog, seen, summary_of }
 
+fn installations_by(known: Catalog, files: [Evidence]) -> List<Installation> {
+  sightings = files.map(file => identify(file, known))
+  find_installations(find_programs(sightings, Links(files)), Links(files), known)
+}
+
 fn summary_by(known: Catalog, files: [Evidence]) -> List<Text> {
-  find_installations(find_programs(files, Links(files), known), Links(files), known).map(summary_of)
+  installations_by(known, files).map(summary_of)
 }
 
 fn summary(files: [Evidence]) -> List<Text> { summary_by(sample_catalog(), files) }
@@ -48,11 +53,7 @@ test "a suite folds into a larger one" {
 test "a component of a free suite is free" {
   tools = Product { name: "Tools", free: true, components: [Component { product: "Saw" }] }
   known = Catalog([tools, Product { name: "Saw" }])
-  expect find_installations(
-    find_programs([seen("a", "Saw", "1")], Links([]), known),
-    Links([]),
-    known,
-  )[0].standing == :free
+  expect installations_by(known, [seen("a", "Saw", "1")])[0].standing == :free
 }
 
 fn Evidence.inside(self, whole: Str) -> Evidence { Evidence { ..self, belongs_to: [whole] } }

@@ -43,6 +43,8 @@ pub fn Version.shortened(self, size: Size) -> Version {
 
 // Whether `other` is this version, or says more exactly which of its kind it is.
 pub fn Version.includes(self, other: Version) -> Bool {
+  claim result == @parts.is_prefix_of(other.parts)
+
   other.parts.first_items(@parts.size) == @parts
 }
 
