@@ -30,12 +30,29 @@ pub spec fn is_lawful(
     }
 }
 
+pub spec fn can_all_be_licensed(needs: [Need], licenses: [License], day: time.Date) -> Bool {
+  any assignment: Assignment {
+    is_lawful(needs, licenses, day, assignment) and covered(assignment) == needs.size
+  }
+}
+
 pub fn allocate(needs: [Need], licenses: [License], day: time.Date) -> Assignment {
   claim is_lawful(needs, licenses, day, result)
 
   // No reassignment could make the shortage smaller.
   claim every other: Assignment {
     if is_lawful(needs, licenses, day, other) { covered(other) <= covered(result) }
+  }
+
+  claim (covered(result) == needs.size) == can_all_be_licensed(needs, licenses, day)
+
+  // Nobody goes without while a license that they could use is spare.
+  claim every at, given in result {
+    every number, purchase in licenses {
+      if given is none and is_eligible(purchase, needs[at], day) {
+        uses_of(result, number) == purchase.quantity
+      }
+    }
   }
 
   // Nobody is told that they're covered by a license that has run out.

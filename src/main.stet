@@ -4,9 +4,11 @@ import io
 import json
 import system
 import time
+import ./allocation { can_all_be_licensed }
 import ./catalog { Mistake }
 import ./inventory { Inventory }
-import ./report { Report }
+import ./license { License }
+import ./report { Report, needs_of }
 import ./terms { Terms }
 
 // Counts the licenses that installed software needs, and reports shortages, spare licenses and
@@ -35,12 +37,29 @@ fn read_terms(file: cli.File) -> Terms {
 }
 
 fn run(options: Options) -> u8 {
+  claim if succeeds { last print_report returned code and code == result }
+
   entered = read_terms(options.terms)
   found = Inventory.read(options.inventory.path(), entered.catalog) catch e {
     fail Failure { message: e.unquoted() }
   }
 
-  counted = Report(found, entered.licenses, options.on else time.date(Clock.now()))
+  print_report(found, entered.licenses, options.on else time.date(Clock.now()))
+}
+
+// Returns the exit code.
+fn print_report(found: Inventory, licenses: [License], day: time.Date) -> u8 {
+  claim if succeeds { io.printed() == Report(found, licenses, day).text.bytes }
+  claim if succeeds {
+    if found.unread.size > 0 { result == 3 } else { result <= 1 }
+  }
+
+  // All is well just when there's a way to license every paid installation.
+  claim if succeeds and found.unread.is_empty() {
+    (result == 0) == can_all_be_licensed(needs_of(found), licenses, day)
+  }
+
+  counted = Report(found, licenses, day)
   io.with_stdout(add => add(counted.text)) catch e {
     fail Failure { message: "the report is incomplete: {e.unquoted()}" }
   }

@@ -32,6 +32,14 @@ pub fn assign(choices: [List<Choice>], quantities: [Int]) -> Assignment {
     if is_allowed(choices, quantities, other) { covered(other) <= covered(result) }
   }
 
+  claim every at, given in result {
+    if given is none {
+      every choice in choices[at] {
+        uses_of(result, choice.license) == quantities[choice.license]
+      }
+    }
+  }
+
   (assignment, is_scarce) = propose(choices, quantities)
   if not passes_check(choices, quantities, assignment, is_scarce) {
     panic("a maximum flow gives an allowed assignment and its bottleneck")

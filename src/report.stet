@@ -6,7 +6,7 @@ import ./allocation { Need, allocate, is_eligible }
 import ./evidence { Evidence }
 import ./inventory { Inventory }
 import ./license { License }
-import ./matching { count_uses }
+import ./matching { count_uses, covered, uses_of }
 import ./pattern { Name }
 import ./programs { Standing }
 import ./suites { Installation }
@@ -17,50 +17,106 @@ pub data Report { text: Text, shortage: Int }
 // An installation, with the position of the license that it was given.
 type Entry { computer: Text, installation: Installation, license: Size? = none }
 
+// Returns what each paid installation needs, computer by computer.
+pub fn needs_of(found: Inventory) -> List<Need> {
+  claim result.size == installation_count(found, :paid)
+
+  entries(found, :paid).map(entry => entry.need())
+}
+
 pub fn Report.new(found: Inventory, licenses: [License], day: time.Date) -> Report {
+  claim if allocate(needs_of(found), licenses, day) returns assignment {
+    result.shortage == assignment.size - covered(assignment)
+      and result.text.contains(totals(assignment))
+      and result.text.contains(licenses_section(licenses, assignment, day))
+  }
+
+  assignment = allocate(needs_of(found), licenses, day)
   var paid = entries(found, :paid)
-  assignment = allocate(paid.map(entry => entry.need()), licenses, day)
   for at, given in assignment { paid[at].license = given }
-  short = paid.filter(entry => entry.license is none)
-  licensed = paid.filter(entry => entry.license is not none)
   unrecognized = entries(found, :unrecognized)
+  unread = found.unread.map(missed => "{missed.path}: {missed.reason}")
 
-  var text =
-    "License count for {found.computers.size.with_noun("computer", "computers")} on {day}\n"
-  text.add(
-    "{paid.size} needed, {licensed.size} licensed, {short.size} short, {unrecognized.size} unrecognized\n"
-  )
-  sections = [
-    (
-      "Not read, so the counts may be wrong",
-      found.unread.map(unread => "{unread.path}: {unread.reason}"),
+  text = in_order([
+    "License count for {found.computers.size.with_noun("computer", "computers")} on {day}\n",
+    totals(assignment),
+    ", {unrecognized.size} unrecognized\n",
+    section("Not read, so the counts may be wrong", unread),
+    section("Needed", needs_table(paid)),
+    licenses_section(licenses, assignment, day),
+    section(
+      "Shortages",
+      listing(
+        paid.filter(entry => entry.license is none),
+        entry => ": {why_short(entry.need(), licenses, day)}",
+      ),
     ),
-    ("Needed", needs_table(paid)),
-    ("Licenses", licenses_table(licenses, count_uses(assignment, licenses.size), day)),
-    ("Shortages", listing(short, entry => ": {why_short(entry.need(), licenses, day)}")),
-    ("Unrecognized", listing(unrecognized, _ => "")),
-    (
+    section("Unrecognized", listing(unrecognized, _ => "")),
+    section(
       "Licensed",
-      listing(licensed, entry => ": {licenses[entry.license else panic("it's licensed")].id}"),
+      listing(
+        paid.filter(entry => entry.license is not none),
+        entry => ": {licenses[entry.license else panic("it's licensed")].id}",
+      ),
     ),
-    ("Free", listing(entries(found, :free), _ => "")),
-    ("Not installations", uncounted_lines(found)),
-  ]
-  for (title, lines) in sections {
-    if lines.size > 0 { text.add("\n{title}\n") }
+    section("Free", listing(entries(found, :free), _ => "")),
+    section("Not installations", uncounted_lines(found)),
+    if found.passed_over > 0 {
+      "\nFiles that describe no software: {found.passed_over}\n"
+    } else {
+      ""
+    },
+  ])
+  Report { text, shortage: shortage_of(assignment) }
+}
 
-    // Names come from other people's files, and mustn't be able to forge a line.
-    for line in lines { text.add("  {printf.replace_control_chars(line)}\n") }
+fn in_order(pieces: [Text]) -> Text {
+  claim every piece in pieces { result.contains(piece) }
+
+  var text = ""
+  for at, piece in pieces {
+    invariant every earlier in pieces[..at] { text.contains(earlier) }
+
+    text.add(piece)
   }
 
-  if found.passed_over > 0 {
-    text.add("\nFiles that describe no software: {found.passed_over}\n")
-  }
+  text
+}
 
-  Report { text, shortage: short.size }
+fn shortage_of(assignment: [Size?]) -> Int {
+  claim result == assignment.size - covered(assignment)
+
+  assignment.count(given => given is none)
+}
+
+fn totals(assignment: [Size?]) -> Text {
+  claim result
+    == "{assignment.size} needed, {covered(assignment)} licensed, {assignment.size - covered(assignment)} short"
+
+  short = shortage_of(assignment)
+  "{assignment.size} needed, {assignment.size - short} licensed, {short} short"
+}
+
+fn section(title: Str, lines: [Text]) -> Text {
+  if lines.is_empty() { return "" }
+  var text = "\n{title}\n"
+
+  // Names come from other people's files, and mustn't be able to forge a line.
+  for line in lines { text.add("  {printf.replace_control_chars(line)}\n") }
+  text
+}
+
+spec fn installation_count(found: Inventory, standing: Standing) -> Int {
+  found.computers.sum(
+    computer => computer.found.installations.count(
+      installation => installation.standing == standing
+    )
+  )
 }
 
 fn entries(found: Inventory, standing: Standing) -> List<Entry> {
+  claim result.size == installation_count(found, standing)
+
   found.computers.flat_map(computer => {
     computer.found.installations
       .filter(installation => installation.standing == standing)
@@ -106,7 +162,27 @@ fn needs_table(paid: [Entry]) -> List<Text> {
   table_lines(["Product", "Needed", "Licensed", "Short"], rows, [:left, :right, :right, :right])
 }
 
-fn licenses_table(licenses: [License], used: [Int], day: time.Date) -> List<Text> {
+fn licenses_section(licenses: [License], assignment: [Size?], day: time.Date) -> Text {
+  heading: List<Text> = ["License", "Bought", "Used", "Spare", "Terms"]
+  rows = license_rows(licenses, assignment, day)
+  section("Licenses", table_lines(heading, rows, [:left, :right, :right, :right]))
+}
+
+// Whether a row has a license's id, and how many of it are bought, used and spare.
+spec fn is_row_for(row: [Text], purchase: License, used: Int, day: time.Date) -> Bool {
+  spare = if purchase.expires is some(last) and last < day { 0 } else { purchase.quantity - used }
+  row.size == 5
+    and row[0] == purchase.id
+    and row[1] == "{purchase.quantity}"
+    and row[2] == "{used}"
+    and row[3] == "{spare}"
+}
+
+fn license_rows(licenses: [License], assignment: [Size?], day: time.Date) -> List<List<Text>> {
+  claim result.size == licenses.size
+  claim every at, row in result { is_row_for(row, licenses[at], uses_of(assignment, at), day) }
+
+  used = count_uses(assignment, licenses.size)
   var rows = List<List<Text>>()
   for at, purchase in licenses {
     spare = if purchase.has_expired(day) { 0 } else { purchase.quantity - used[at] }
@@ -119,12 +195,7 @@ fn licenses_table(licenses: [License], used: [Int], day: time.Date) -> List<Text
     ])
   }
 
-  table_lines(["License", "Bought", "Used", "Spare", "Terms"], rows, [
-    :left,
-    :right,
-    :right,
-    :right,
-  ])
+  rows
 }
 
 fn terms_of(purchase: License, day: time.Date) -> Text {
