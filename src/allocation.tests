@@ -1,3 +1,4 @@
+import ./purchases { Deals, Installs, least_shortage }
 import ./pattern { Pattern }
 import ./version { Version }
 
@@ -26,29 +27,6 @@ test "the license that would have to be renewed is the one left spare" {
   expect allocate([draw_on("a", 2)], [yearly, forever, one_for(2)], january(7)) == [2]
 }
 
-type Few = Int where 0 <= it <= 2
-type Install { computer: Few, major: Few }
-type Deal { quantity: Few, newest: Few, back: Few, only_on: Few?, last_day: Few? }
-type Installs = List<Install> where it.size <= 6
-type Deals = List<Deal> where it.size <= 4
-
-// The count is made on day 1.
-fn least_shortage(installs: [Install], edit deals: [Deal]) -> Int {
-  first = installs.first() else return 0
-  var least = 1 + least_shortage(installs[1..], edit deals)
-  for at in 0..deals.size {
-    deal = deals[at]
-    if deal.quantity == 0 or deal.last_day == 0 { continue }
-    if deal.only_on is some(computer) and computer != first.computer { continue }
-    if not deal.newest - deal.back <= first.major <= deal.newest { continue }
-    deals[at].quantity -= 1
-    least = min(least, least_shortage(installs[1..], edit deals))
-    deals[at].quantity += 1
-  }
-
-  least
-}
-
 test "the shortage is the least that trying everything finds" (installs: Installs, deals: Deals) {
   licenses = deals.map(deal => License {
     ..one_for(deal.newest + 2),
@@ -59,7 +37,6 @@ test "the shortage is the least that trying everything finds" (installs: Install
   })
 
   needs = installs.map(install => draw_on("pc{install.computer}", install.major + 2))
-  var left: List<Deal> = copy deals
   expect allocate(needs, licenses, january(2)).count(given => given is none)
-    == least_shortage(installs, edit left)
+    == least_shortage(installs, deals)
 }

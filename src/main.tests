@@ -1,5 +1,6 @@
 // These tests run the real main on a simulated machine.
 import server/scenarios { CommandResult, run_command, write_file }
+import ./purchases { Deal, Deals, Install, Installs, least_shortage }
 import ./samples { plist_text, tag_text }
 
 const terms_text = `
@@ -96,6 +97,16 @@ test "a license that has run out covers nothing, and isn't spare" with scenarios
   })
 }
 
+test "expiry is judged today, unless another day is given" with scenarios {
+  with_tool(() => {
+    (last_day, exit_code) = each(("2027-03-01", 0), ("2027-02-28", 1))
+    write_file("terms.json", terms_text.replace("2027-06-30", last_day))
+    ran = run_command("terms.json in")
+    expect ran.stdout.starts_with("License count for 1 computer on 2027-03-01\n")
+    expect ran.exit_code == exit_code
+  })
+}
+
 test "a damaged file is reported, and the rest are still counted" with scenarios {
   with_tool(() => {
     write_file("in/pc/bad.swidtag", "")
@@ -127,5 +138,110 @@ test "there's no report without sound terms and an inventory" with scenarios {
     write_file("terms.json", terms_text.replace(": 3", ": -3"))
     expect run_command("terms.json in")
       == refused(`terms.json: "licenses[1].quantity": can't be negative`)
+  })
+}
+
+// Versions in the files are 2 above the model's, and its day 1 is January 2.
+fn license_text(id: Int, deal: Deal) -> Text {
+  var fields = "'id': 'L{id}', 'product': 'Draw', 'quantity': {deal.quantity}"
+  fields.add(", 'version': '{deal.newest + 2}', 'downgrade_to': '{deal.newest + 2 - deal.back}'")
+  if deal.only_on is some(computer) { fields.add(", 'computers': ['pc{computer}']") }
+  if deal.last_day is some(day) { fields.add(", 'expires': '2027-01-0{day + 1}'") }
+  "\{{fields}}"
+}
+
+// Each installation has a tag, a property list and a patch.
+fn write_company(installs: [Install], deals: [Deal]) {
+  licenses = List.filled_by(deals.size, id => license_text(id, deals[id])).join(", ")
+  products = "\{'name': 'Draw'}, \{'name': 'Viewer', 'free': true}"
+  write_file(
+    "terms.json",
+    "\{'products': [{products}], 'licenses': [{licenses}]}".replace("'", "\""),
+  )
+  for name in ["Viewer", "Zap"] {
+    write_file("in/pc0/{name}.swidtag", tag_text("name='{name}'"))
+  }
+
+  for at, install in installs {
+    (computer, major) = (install.computer, install.major + 2)
+    write_file("in/pc{computer}/{at}.swidtag", tag_text("name='Draw' version='{major}'"))
+    write_file("in/pc{computer}/{at}.plist", plist_text([
+      ("Name", "draw"),
+      ("Version", "{major}.1"),
+    ]))
+    write_file("in/pc{computer}/{at}.xml", tag_text("name='Draw' version='9' patch='true'"))
+  }
+}
+
+fn lines_under(title: Str, printed: Str) -> List<Text> {
+  rest = printed.cut_text("\n\n{title}\n").1 else return []
+  rest.cut_text("\n\n").0.lines().map(line => copy line.trim())
+}
+
+// Returns a table's rows, each as its first few words.
+fn rows_under(title: Str, printed: Str, width: Size) -> List<Text> {
+  lines = lines_under(title, printed)
+  lines[min(1, lines.size)..].map(line => line.words().list().first_items(width).join(" "))
+}
+
+// Returns each installation that a section lists, with the remark after its computer's name.
+fn listed_under(title: Str, printed: Str) -> List<(Install, Text)> {
+  var listed = List<(Install, Text)>(), major = 0
+  for line in lines_under(title, printed) {
+    (label, remark) = line.cut_text(": ")
+    if label.strip_prefix("Draw ")?.to_int() is some(number) { major = number - 2 }
+    if label.strip_prefix("pc")?.to_int() is some(computer) {
+      listed.push((Install { computer, major }, remark else ""))
+    }
+  }
+
+  listed
+}
+
+test "every printed number and the exit code agree with a plain model" (
+  drawn: Installs,
+  deals: Deals,
+) with scenarios {
+  set_time_limit(120s)
+  scenarios.run(main, autostart: false, () => {
+    write_company(drawn, deals)
+    ran = count_on("2027-01-02")
+    installs = Set.of(drawn).keys()
+    short = least_shortage(installs, deals)
+    expect ran.exit_code == Int(short > 0)
+    expect ran.stdout.lines()[1]
+      == "{installs.size} needed, {installs.size - short} licensed, {short} short, 1 unrecognized"
+
+    licensed = listed_under("Licensed", ran.stdout)
+    without = listed_under("Shortages", ran.stdout).map(entry => entry.0)
+    expect without.size == short and licensed.size == installs.size - short
+    expect Set.of(without + licensed.map(entry => entry.0)) == Set.of(installs)
+
+    var license_rows = List<Text>(), total_used = 0
+    for id, deal in deals {
+      users = licensed.filter(entry => entry.1 == "L{id}")
+      expect users.size <= deal.quantity and users.all(entry => deal.allows(entry.0))
+      spare = if deal.last_day == 0 { 0 } else { deal.quantity - users.size }
+      license_rows.push("L{id} {deal.quantity} {users.size} {spare}")
+      total_used += users.size
+    }
+
+    expect rows_under("Licenses", ran.stdout, 4) == license_rows and total_used == licensed.size
+
+    var need_rows = List<Text>()
+    for major in 0..=2 {
+      needed = installs.count(install => install.major == major)
+      missing = without.count(install => install.major == major)
+      if needed > 0 {
+        need_rows.push("Draw {major + 2} {needed} {needed - missing} {missing}")
+      }
+    }
+
+    expect rows_under("Needed", ran.stdout, 5) == need_rows
+    for at, install in drawn {
+      for ending in ["swidtag", "plist", "xml"] {
+        expect ran.stdout.count("pc{install.computer}/{at}.{ending}: ") == 1
+      }
+    }
   })
 }

@@ -36,6 +36,12 @@ expect_text out '1 needed, 1 licensed, 0 short, 0 unrecognized'
 expect_text out 'mac/Info.plist: Café, version 3.1'
 expect_text out 'mac/a.swidtag: Café, version 3.0'
 
+# A report that can't be written mustn't look like one with no shortage.
+if [ -w /dev/full ]; then
+  expect_exit 2 sh -c '"$PROGRAM" terms.json in > /dev/full'
+  expect_text err 'the report is incomplete'
+fi
+
 mkdir in/pc
 cp in/mac/a.swidtag in/pc
 expect_exit 1 "$PROGRAM" terms.json in
