@@ -9,6 +9,26 @@ import ./version { Release }
 pub data Need { computer: Name, releases: List<Release> }
 
 pub fn is_eligible(purchase: License, need: Need, day: time.Date) -> Bool {
+  // A license is never used for a product, or on a computer, that its terms don't name.
+  claim if result {
+    any release in need.releases {
+      release.product == purchase.product or purchase.also_covers.has(release.product)
+    }
+  }
+
+  claim if result and purchase.computers is some(named) {
+    any pattern in named { pattern.matches(need.computer) }
+  }
+
+  // Nor is it used for a later major version of that product.
+  claim if result and purchase.version.parts.first() is some(bought) {
+    any release in need.releases {
+      (release.product == purchase.product or purchase.also_covers.has(release.product))
+        and release.version.parts.first() is some(installed)
+        and installed <= bought
+    }
+  }
+
   need.releases.any(release => purchase.allows_release(release))
     and purchase.allows_computer(need.computer)
     and not purchase.has_expired(day)

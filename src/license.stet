@@ -40,6 +40,20 @@ fn License.allows_version(self, version: Version) -> Bool {
     version.parts.first() is some(installed) and installed <= bought
   }
 
+  // Nor do they reach further back than was bought.
+  claim if result and (@downgrade_to else @version).parts.first() is some(oldest) {
+    version.parts.first() is some(installed) and installed >= oldest
+  }
+
+  // The purchaser does get what was bought, and the major versions between that and the oldest.
+  claim if @downgrade_to is none and @version.parts.is_prefix_of(version.parts) { result }
+  claim if @version.parts is [bought]
+      and @downgrade_to is some(oldest)
+      and version.parts.first() is some(installed)
+      and installed <= bought {
+    if oldest.parts.is_empty() or (oldest.parts is [major] and major <= installed) { result }
+  }
+
   if version.is_any() { return @version.is_any() and @oldest_version().is_any() }
   version.compared_to(@version) <= 0 and version.compared_to(@oldest_version()) >= 0
 }
