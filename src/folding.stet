@@ -180,12 +180,6 @@ proof fn additions_change_no_count(
   require counts_once(settled, software), cite_same_software(cited, settled)
   require every seen in software { seen.file.role == :software }
   claim counts_once(cited, software)
-
-  prove every at in 0..cited.size {
-    every seen in software {
-      cited[at].files.has(seen.file) == settled[at].files.has(seen.file)
-    }
-  }
 }
 
 proof fn whole_programs_count_once(

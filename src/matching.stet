@@ -224,8 +224,8 @@ proof fn fewer_scarce_uses(a: [Size?], b: [Size?], is_scarce: [Bool], below: Int
 
   if below > 0 {
     fewer_scarce_uses(a, b, is_scarce, below - 1)
-    scarce_uses_step(a, is_scarce, below - 1)
-    scarce_uses_step(b, is_scarce, below - 1)  // Both sides gain the last license's uses.
+    scarce_uses_step(a, is_scarce, below - 1)  // One side gains its uses of the last license,
+    scarce_uses_step(b, is_scarce, below - 1)  // and so does the other.
   }
 }
 

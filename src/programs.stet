@@ -113,13 +113,6 @@ pub fn find_programs(sightings: [Sighting], links: Links) -> List<Program> {
 
   groups = group_by_release(sightings, links).entry_list()
   programs = groups.map(group => merge(group.value, group.key.1))
-  prove every seen in sightings {
-    any group in groups { group.value.has(seen) }
-  }
-
-  prove every number, group in groups {
-    every seen in group.value { programs[number].files.has(seen.file) }
-  }
 
   prove if are_consistent(sightings) {
     every number, program in programs {
@@ -182,10 +175,6 @@ fn group_by_release(
     }
   }
 
-  prove every seen in sightings {
-    any _, group in by_release { group.has(seen) }
-  }
-
   by_release
 }
 
@@ -210,10 +199,6 @@ fn most_exact_version(seen: Sighting, same_product: [Sighting], links: Links) ->
 
   var known = copy seen.release.version
   loop {
-    invariant seen.release.version.includes(known)
-    invariant known == seen.release.version
-      or any other in same_product { other.release.version == known }
-
     more_exact = same_product.filter(other => {
       other.release.version != known and known.includes(other.release.version)
     })

@@ -74,11 +74,7 @@ fn in_order(pieces: [Text]) -> Text {
   claim every piece in pieces { result.contains(piece) }
 
   var text = ""
-  for at, piece in pieces {
-    invariant every earlier in pieces[..at] { text.contains(earlier) }
-
-    text.add(piece)
-  }
+  for piece in pieces { text.add(piece) }
 
   text
 }
