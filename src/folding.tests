@@ -37,6 +37,12 @@ test "an installer isn't an installation" {
   expect summary([Evidence { ..seen("a", "Draw", "3"), role: :installer }]) == ["installer a"]
 }
 
+test "what an installer could install isn't thereby part of anything" {
+  installer = Evidence { ..seen("b", "Pro", "2"), key: "a", role: :installer, components: ["c"] }
+  expect summary([seen("a", "Pro", "2"), installer, seen("c", "Draw", "3")])
+    == ["Pro 2: a", "Draw 3: c", "installer b"]
+}
+
 test "a supplement can list a suite's components" {
   supplement = Evidence {
     ..seen("b", "More", ""),

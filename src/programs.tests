@@ -26,6 +26,13 @@ test "a file with a vague version joins one with an exact version" {
   expect summary([seen("a", "Plot", "2.5"), seen("b", "Plot", vague)]) == ["paid Plot 2.5: a b"]
 }
 
+test "of several releases, a vague file joins the one with its tag id, or else the oldest" {
+  files: List<Evidence> = [seen("a", "Draw", "3"), seen("b", "Draw", "2")]
+  vague = seen("c", "Draw", "")
+  expect summary(files + [vague]) == ["paid Draw 3: a", "paid Draw 2: b c"]
+  expect summary(files + [Evidence { ..vague, key: "a" }]) == ["paid Draw 3: a c", "paid Draw 2: b"]
+}
+
 test "a tag id that's used twice hides nothing" {
   other = Evidence { ..seen("b", "Draw", "3"), key: "a" }
   expect summary([seen("a", "Write", "3"), other]) == ["paid Write 3: a", "paid Draw 3: b"]

@@ -159,6 +159,8 @@ test "components count as the fewest suites that include them all" {
 test "a component goes to the suite where it rules out no license" {
   expect summary_by(lettered(["AB", "AE", "BCD", "CE", "DF"]), installed("A B C D"))
     == ["AB 1 or AE 1: A", "BCD 1: B C D"]
+  expect summary_by(lettered(["AB", "BE", "ACD", "CE", "DF"]), installed("A B C D"))
+    == ["ACD 1: A C D", "AB 1 or BE 1: B"]
 }
 
 test "components of two free suites are no sign of a paid one that has both" {
@@ -206,4 +208,6 @@ test "a suite with no version takes in only one release of a component" {
 test "a suite with no version is the release that has the most of what's installed" {
   files = [seen("s", "AB", ""), seen("a1", "A", "1"), seen("a2", "A", "2"), seen("b2", "B", "2")]
   expect summary_by(lettered(["AB"], "AB"), files) == ["AB any: s a2 b2", "A 1: a1"]
+  expect summary([seen("a", "Pro", ""), seen("b", "Write", ""), seen("c", "Viewer", "2")])
+    == ["Pro any: a b c"]
 }
