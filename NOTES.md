@@ -17,6 +17,8 @@
 
 ## Other rules
 - A version is the numbers that it begins with. A file with a vague or unknown version joins a more exact one of the same product on its computer: one with the same tagId, or else one that's part of the same thing, or else the oldest. Alone, an unknown version needs a license for any version.
+- Against a license's versions, a missing part counts as 0, so Plot 2 is taken for 2.0.
+- Where the files of one release give different versions, the latest decides which suites include it.
 - A property list's version is CFBundleShortVersionString, or else CFBundleVersion if that has a dot.
 - A tag with a higher tagVersion speaks for those with the same tagId on its computer, even if it's a patch, an installer or a supplement. They're cited as outdated, and neither they nor their links count.
 - A tag is a patch if it says so, or links to what it patches. Its version never changes an installation's.

@@ -71,8 +71,17 @@ The terms are a JSON file like [example/terms.json](example/terms.json). In a *p
 
 ## What's proved
 - **No license is used beyond its quantity, on an installation that isn't eligible, or after its last day. No other assignment of eligible licenses leaves fewer installations short.** A flow algorithm proposes the assignment, and it's checked on every run. What's proved is that an assignment which passes the check has these properties. One that failed would stop the program, and that none does is only tested.
-- Rights to older versions never cover a later major version, or an unknown one. The rest of what makes a license eligible is only tested.
-- **Files that are recognized as patches never change what needs a license.** Recognizing them is only tested.
-- The list that tells a computer's releases apart never has two entries that could be the same release. That **two files for one installation count once**, through the whole of folding, is only tested.
+- Nobody is short while a license that they could use has a unit spare. That rests on the same check.
+- A license is never eligible for a product that it doesn't name, on a computer that none of its patterns matches, or for a major version outside its range. An unknown version needs a license for any version. A license without `downgrade_to` does allow the version that was bought, and one whose range is in major versions allows all of them. Bounds on minor versions, matching a pattern, and that a license which meets all of its terms is eligible, are only tested.
+- **Two files that describe one installation count once,** through the whole of folding. Every software file is cited by an installation. Two files for the same product are always cited together, unless the computer's files show two different releases that they could mean. And no two recognized installations on a computer could be the same release. Telling a file's product and version, which release or suite its installation counts as, and that no file is cited twice, are only tested.
+- **A patch never needs its own license.** Every installation has a file that's neither a patch, an installer, a supplement nor a tag that a higher tagVersion corrects. Once corrected tags are set aside, removing the patches doesn't change what needs a license. Recognizing patches is only tested.
+- **The report's totals come from that assignment.** The printed report has its numbers needed, licensed and short, and "needed" is the number of paid installations. Each license's Bought, Used and Spare cells are right for it. Laying those cells out as a table, the "Needed" table and the listings are only tested.
+- Once the report is printed, the exit code is 3 if anything wasn't read. Otherwise it's 0 if there's any way to license every paid installation, and 1 if there's none. That each installation is matched under its own computer and releases, and on the right day, is only tested.
 
-These are also only tested: reading the files and the terms, recognizing products, folding suites, citing every file, and the report's text and totals. The parsers run in a sandbox, with no access to your files or the network. A run on 10,000 computers with 300,000 files took 18 seconds and 640 MB.
+## What's only tested
+- Folding suites is compared with a plain model on drawn catalogs: the fewest suites are inferred, one release includes all that an installation cites, and nothing is counted beside a suite that surely includes it. Links, free suites and suites with their own numbering are outside that model, and have examples.
+- The counts are the same whatever the files are named, and a second file in other words changes none. Both are tried on drawn computers.
+- For drawn companies with one paid product, the printed totals, tables, listings and exit code are compared with trying every assignment.
+- Reading the files and the terms, recognizing products, and citing patches and unread files.
+
+The parsers run in a sandbox, with no access to your files or the network. A run on 10,000 computers with 300,000 files took about 15 seconds and 540 MB.
