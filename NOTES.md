@@ -26,10 +26,10 @@
 - Frameworks, plug-ins, preferences and other XML describe no software, and only their number is reported. Names that begin with `._` are ignored.
 - A program also folds into the one that its tag is linked to as a component, or whose .app folder it's inside. But a paid program never folds that way into a free or unrecognized one, and one that's sold separately folds only into a suite that lists it.
 - A part that's linked to several programs folds into the nearest, and then the first by name and version. In a circle of links, the last by name and version is the one that counts. Sharing a tagId is no link.
-- A component that may have come in a free suite needs no license, and no paid program folds into it.
+- A component that may have come in a free suite needs no license, and no link folds a paid program into it. One that's sold separately is free only where that suite is installed, and takes its linked parts with it.
 - Components that aren't sold separately count as the fewest suites that include them all. Where suites overlap so much that 10,000 steps of search don't settle that, the fewest found so far are used.
 - A suite that's known only by components which several suites share can take a license for any of those suites.
-- A suite with a vague or unknown version takes in the separately sold components of just one release: the one that it's linked to, or else the one that saves the most licenses, or else the oldest. Its own version stays as vague. Several such suites choose in turn, after those with exact versions.
+- A suite with a vague or unknown version takes in the separately sold components of just one release: the one that it's linked to, or else the one that saves the most licenses, then the one with the most components, then the oldest. Its own version stays as vague. Several such suites choose in turn, after those with exact versions.
 - Unrecognized products take no license, and don't change the exit code.
 - Among the assignments with the least shortage, licenses that never expire are preferred, and then licenses bought for the very release. An expired license has no spare units.
 - A symbolic link that leaves its computer's folder or leads nowhere, and evidence that's in no computer's folder, are listed as not read.

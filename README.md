@@ -73,7 +73,7 @@ The terms are a JSON file like [example/terms.json](example/terms.json). In a *p
 - **No license is used beyond its quantity, on an installation that isn't eligible, or after its last day. No other assignment of eligible licenses leaves fewer installations short.** A flow algorithm proposes the assignment, and it's checked on every run. What's proved is that an assignment which passes the check has these properties. One that failed would stop the program, and that none does is only tested.
 - Nobody is short while a license that they could use has a unit spare. That rests on the same check.
 - A license is never eligible for a product that it doesn't name, on a computer that none of its patterns matches, or for a major version outside its range. An unknown version needs a license for any version. A license without `downgrade_to` does allow the version that was bought, and one whose range is in major versions allows all of them. Bounds on minor versions, matching a pattern, and that a license which meets all of its terms is eligible, are only tested.
-- **Two files that describe one installation count once,** through the whole of folding. Every software file is cited by an installation. Two files for the same product are always cited together, unless the computer's files show two different releases that they could mean. And no two recognized installations on a computer could be the same release. Telling a file's product and version, which release or suite its installation counts as, and that no file is cited twice, are only tested.
+- **Two files that describe one installation count once,** through the whole of folding. Every software file that isn't a patch or a corrected tag is cited by an installation. Two files for the same product are always cited together, unless the computer's files show two different releases that they could mean. And no two recognized installations on a computer could be the same release. Telling a file's product and version, which release or suite its installation counts as, and that no file is cited twice, are only tested.
 - **A patch never needs its own license.** Every installation has a file that's neither a patch, an installer, a supplement nor a tag that a higher tagVersion corrects. Once corrected tags are set aside, removing the patches doesn't change what needs a license. Recognizing patches is only tested.
 - **The report's totals come from that assignment.** The printed report has its numbers needed, licensed and short, and "needed" is the number of paid installations. Each license's Bought, Used and Spare cells are right for it. Laying those cells out as a table, the "Needed" table and the listings are only tested.
 - Once the report is printed, the exit code is 3 if anything wasn't read. Otherwise it's 0 if there's any way to license every paid installation, and 1 if there's none. That each installation is matched under its own computer and releases, and on the right day, is only tested.
