@@ -122,3 +122,8 @@ test "a property list may begin with its DOCTYPE, but can't be other XML" {
   expect read_file("a.plist", text)?.name == "a"
   expect read_file("a.plist", "<settings/>") fails Malformed { .. }
 }
+
+test "a number that's too long to print is refused" {
+  entry = "<key>CFBundleName</key><integer>0x{"f".repeat(5000)}</integer>"
+  expect read_file("a.plist", "<plist><dict>{entry}</dict></plist>") fails Malformed { .. }
+}
