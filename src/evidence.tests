@@ -127,3 +127,15 @@ test "a number that's too long to print is refused" {
   entry = "<key>CFBundleName</key><integer>0x{"f".repeat(5000)}</integer>"
   expect read_file("a.plist", "<plist><dict>{entry}</dict></plist>") fails Malformed { .. }
 }
+
+test "any kind of value under any key is read or refused" {
+  key = each("PackageType", "Identifier", "Name", "DisplayName", "ShortVersionString", "Version")
+  kind = each("string", "integer", "real", "date", "data", "true", "array", "dict")
+  value = each("", "-", "0x") + "9".repeat(each(0, 4, 5000))
+  text = "<plist><dict><key>CFBundle{key}</key><{kind}>{value}</{kind}></dict></plist>"
+  found = read_file("a.plist", text) catch Malformed(_) { return }
+  is_named = key is "Identifier" | "Name" | "DisplayName"
+    and kind is "string" | "integer" | "real"
+    and value.size > 0
+  expect (found is not none) == is_named
+}
