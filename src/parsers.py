@@ -98,7 +98,7 @@ def read_bundle(contents):
 
     def text(key):
         value = top.get(key) if isinstance(top, dict) else None
-        return str(value) if type(value) in (str, int, float) else ""
+        return parse(str, value) if type(value) in (str, int, float) else ""
 
     return Bundle(
         package_type=text("CFBundlePackageType"),
