@@ -139,3 +139,13 @@ test "any kind of value under any key is read or refused" {
     and value.size > 0
   expect (found is not none) == is_named
 }
+
+test "an application isn't passed over for its file's ending or a misspelled type" {
+  expect read_file("Info.xml", plist_text([("Name", "Draw")]))?.name == "Draw"
+  misspelled = plist_text([("Name", "Draw"), ("PackageType", "AAPL")])
+  expect read_file("Draw.app/Contents/Info.plist", misspelled)?.name == "Draw"
+}
+
+test "a tag inside other XML is refused" {
+  expect read_file("a.xml", "<tags>{tag_text("name='Draw'")}</tags>") fails Malformed { .. }
+}
