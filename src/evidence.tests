@@ -149,3 +149,20 @@ test "an application isn't passed over for its file's ending or a misspelled typ
 test "a tag inside other XML is refused" {
   expect read_file("a.xml", "<tags>{tag_text("name='Draw'")}</tags>") fails Malformed { .. }
 }
+
+test "whatever a description of software is named, it's read or refused" {
+  tags: List<Text> = [
+    tag_text("name='Draw'"),
+    "<software_identification_tag><product_title>Draw</product_title></software_identification_tag>",
+  ]
+  descriptions = tags + ["<plist><dict><key>CFBundleName</key><string>Draw</string></dict></plist>"]
+  text = each(descriptions + tags.map(tag => "<a><b/><b>{tag}</b></a>"))
+  found = read_file("a.{each(Format.all).name}", text) catch Malformed(_) { return }
+  expect found?.name == "Draw"
+}
+
+test "an application's own property list counts, whatever type it gives" (package_type: u32) {
+  file = each("a.app/Contents/Info.plist", "a.app/Info.plist", "a.app/B.APP/Contents/Info.plist")
+  text = plist_text([("Name", "Draw"), ("PackageType", package_type.hex(4))])
+  expect read_file(file, text)?.name == "Draw"
+}
