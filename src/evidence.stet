@@ -37,6 +37,7 @@ pub fn Format.of_file(file: Str) -> Format? {
 pub fn read(file: Str, format: Format, contents: [u8]) -> Evidence? {
   match format {
     :plist => of_bundle(file, Parsers.read_bundle(contents))
+    :xml if Parsers.is_property_list(contents) => of_bundle(file, Parsers.read_bundle(contents))
     :xml => of_tag(file, try Parsers.read_tag(contents))
     :swidtag => {
       tag = Parsers.read_tag(contents)
@@ -98,8 +99,12 @@ fn linked_keys(tag: Tag, relations: [Str]) -> List<Text> {
 }
 
 fn of_bundle(file: Str, bundle: Bundle) -> Evidence? {
-  // Frameworks, plug-ins and services have types of their own. Some applications leave theirs out.
-  if bundle.package_type.trim() is not "APPL" | "" { return none }
+  // Frameworks, plug-ins and services have types of their own. Some applications leave theirs out,
+  // or misspell it.
+  if bundle.package_type.trim() is not "APPL" | "" and not is_main_property_list(file) {
+    return none
+  }
+
   names = [bundle.display_name, bundle.name, bundle.identifier]
   name = try names.first_where(each_name => not each_name.is_blank())
 

@@ -33,12 +33,20 @@ def load_plist(contents):
 
 def read_tag(contents):
     root = parse(load_xml, contents)
-    kind = root.tag.rpartition("}")[2]
-    if kind == "SoftwareIdentity":
-        return tag_of_2015(root)
-    if kind == "software_identification_tag":
-        return tag_of_2009(root)
+    readers = {"SoftwareIdentity": tag_of_2015, "software_identification_tag": tag_of_2009}
+    if kind_of(root) in readers:
+        return readers[kind_of(root)](root)
+    if any(kind_of(element) in readers for element in root.iter()):
+        raise Malformed("a tag inside other XML needs a file of its own")
     return None
+
+
+def is_property_list(contents):
+    return kind_of(parse(load_xml, contents)) == "plist"
+
+
+def kind_of(element):
+    return element.tag.rpartition("}")[2]
 
 
 def first_attribute(elements, name):

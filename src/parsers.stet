@@ -30,7 +30,8 @@ pub data Bundle {
 pub data Malformed { reason: Text }
 
 pub port Parsers {
-  // Returns none for XML of another kind.
+  // Returns none for XML that has no tag in it.
   read_tag(contents: [u8]) readonly -> Tag? fails Malformed
+  is_property_list(xml: [u8]) readonly -> Bool fails Malformed
   read_bundle(contents: [u8]) readonly -> Bundle fails Malformed
 }
