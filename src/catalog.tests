@@ -71,3 +71,9 @@ test "a catalog that makes no sense is refused" {
     message: "product A is a component of itself",
   }
 }
+
+test "a star in a product's name is only a star" {
+  catalog = catalog_of(`[{"name": "SQL*Plus"}, {"name": "SQL Server Plus"}]`)
+  name = each("SQL*Plus", "SQL Server Plus")
+  expect catalog.recognize(named(name))?.product == name
+}
