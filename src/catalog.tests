@@ -77,3 +77,13 @@ test "a star in a product's name is only a star" {
   name = each("SQL*Plus", "SQL Server Plus")
   expect catalog.recognize(named(name))?.product == name
 }
+
+test "whatever is in its name, a product without rules finds that name alone" {
+  marks = List.filled_by(95, at => "{Char(u8(32 + at))}")
+  listed = "a{each(marks)}b"
+  catalog = Catalog([Product { name: listed }])
+  for mark in marks + ["", "xx"] {
+    found = "a{mark}b"
+    expect (catalog.recognize(named(found)) is not none) == found.equals_no_case_ascii(listed)
+  }
+}
