@@ -74,7 +74,7 @@ fn rules_of(products: [Product]) -> List<(Rule, Recognition)> {
       for_patches.push((rule, Recognition { product: product.name, is_patch: true }))
     }
 
-    by_name: List<Rule> = [Rule { name: Pattern(product.name) }]
+    by_name: List<Rule> = [Rule { name: Pattern.exactly(Name(product.name)) }]
     for rule in (product.found_by else by_name) {
       for_software.push((rule, Recognition { product: product.name, is_patch: false }))
     }

@@ -12,6 +12,9 @@ pub fn Pattern.new(text: Str) -> Pattern {
   Pattern { pieces: Name(text).key.split('*').map(piece => copy piece) }
 }
 
+// This matches only the name, even if that has a * in it.
+pub fn Pattern.exactly(name: Name) -> Pattern { Pattern { pieces: [name.key] } }
+
 pub Pattern is Shown, FromText {
   fn text(self) -> Text { @pieces.join("*") }
   fn read(text: Str) -> Pattern? { Pattern(text) }
