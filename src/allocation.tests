@@ -40,3 +40,13 @@ test "the shortage is the least that trying everything finds" (installs: Install
   expect allocate(needs, licenses, january(2)).count(given => given is none)
     == least_shortage(installs, deals)
 }
+
+test "a renewal isn't needed just to give installations their very release" {
+  forever = [1, 2, 3].map(major => {
+    License { ..one_for(major + 1), downgrade_to: Version { parts: [major] } }
+  })
+
+  yearly = License { ..one_for(1), expires: january(31) }
+  needs = [draw_on("a", 1), draw_on("b", 2), draw_on("c", 3)]
+  expect allocate(needs, forever + [yearly], january(7)) == [0, 1, 2]
+}
