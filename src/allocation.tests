@@ -1,3 +1,4 @@
+import random
 import ./purchases { Deals, Installs, least_shortage }
 import ./pattern { Pattern }
 import ./version { Version }
@@ -49,4 +50,19 @@ test "a renewal isn't needed just to give installations their very release" {
   yearly = License { ..one_for(1), expires: january(31) }
   needs = [draw_on("a", 1), draw_on("b", 2), draw_on("c", 3)]
   expect allocate(needs, forever + [yearly], january(7)) == [0, 1, 2]
+}
+
+// A long chain of upgrades offers the most exact releases in return for one expiring license.
+test "no more expiring units are used than the others leave short" (seed: u64) {
+  var rng = random.new(seed), needs = List<Need>(), forever = List<License>()
+  for major in 1..=1 + rng.below(12) {
+    needs.push(draw_on("pc", major))
+    if rng.below(8) == 0 { continue }
+    forever.push(License { ..one_for(major + 1), downgrade_to: Version { parts: [major] } })
+  }
+
+  yearly = List.filled_by(3, _ => License { ..one_for(1 + rng.below(12)), expires: january(31) })
+  with_yearly = allocate(needs, forever + yearly, january(7))
+  expect with_yearly.count(given => given is some(used) and used >= forever.size)
+    <= allocate(needs, forever, january(7)).count(given => given is none)
 }
