@@ -80,12 +80,12 @@ pub fn allocate(needs: [Need], licenses: [License], day: time.Date) -> Assignmen
     if given is some(used) and licenses[used].expires is some(last) { day <= last }
   }
 
-  choices = needs.map(need => choices_for(need, licenses, day))
+  choices = needs.map(need => choices_for(need, licenses, day, needs.size))
   quantities = licenses.map(purchase => Int(purchase.quantity))
   matching.assign(choices, quantities)
 }
 
-fn choices_for(need: Need, licenses: [License], day: time.Date) -> List<Choice> {
+fn choices_for(need: Need, licenses: [License], day: time.Date, need_count: Size) -> List<Choice> {
   claim every choice in result {
     choice.license < licenses.size and is_eligible(licenses[choice.license], need, day)
   }
@@ -97,7 +97,7 @@ fn choices_for(need: Need, licenses: [License], day: time.Date) -> List<Choice> 
   var choices = List<Choice>()
   for at, purchase in licenses {
     if is_eligible(purchase, need, day) {
-      choices.push(Choice { license: at, cost: cost(purchase, need) })
+      choices.push(Choice { license: at, cost: cost(purchase, need, need_count) })
     }
   }
 
@@ -105,8 +105,9 @@ fn choices_for(need: Need, licenses: [License], day: time.Date) -> List<Choice> 
 }
 
 // Licenses that never expire are used first, so that the spare ones are those that needn't be
-// renewed. After that, a license is best used on the release that it was bought for.
-fn cost(purchase: License, need: Need) -> u32 {
+// renewed. After that, a license is best used on the release that it was bought for. Costs are
+// added up, so one unit that expires has to cost more than an inexact license for every need.
+fn cost(purchase: License, need: Need, need_count: Size) -> u32 {
   is_exact = need.releases.any(release => purchase.was_bought_for(release))
-  u32(2 * Int(purchase.expires is not none) + Int(not is_exact))
+  u32((need_count + 1) * Int(purchase.expires is not none) + Int(not is_exact))
 }
