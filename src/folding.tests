@@ -1,6 +1,6 @@
 import random
 import ./evidence { Role }
-import ./samples { sample_catalog, seen, summary_of }
+import ./samples { plist_text, sample_catalog, seen, summary_of }
 import ./sketches { Sketch, crowded_computer, files_of, one_of }
 
 fn summary(files: [Evidence]) -> List<Text> {
@@ -195,4 +195,24 @@ test "the counts are the same whatever the files are named" (seed: u64) {
     files = files_of(crowded_computer(edit rng))
     expect counts(renamed(files, edit rng)) == counts(files)
   }
+}
+
+fn application(folder: Str, name: Str, version: Str) -> Evidence {
+  text = plist_text([("Name", name), ("ShortVersionString", version)])
+  evidence.read("{folder}/Info.plist", :plist, text) else panic("that's an application")
+}
+
+test "an application isn't hidden by a helper of its own that another one bundles" {
+  helper = application("Plot.app/Importer.app", "Draw", each("", "2"))
+  files = [application("Draw.app", "Draw", "2"), application("Plot.app", "Plot", "1.0"), helper]
+  expect needs(files) == [["Draw 2"], ["Plot 1.0"]]
+}
+
+test "a helper is cited with the nearest application around it" {
+  files = [
+    application("a.app", "Draw", "2"),
+    application("a.app/b.app", "Write", "2"),
+    application("a.app/b.app/c.app", "Helper", "1"),
+  ]
+  expect summary(files)[0] == "Draw 2: a.app/Info.plist"
 }
