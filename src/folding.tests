@@ -216,3 +216,37 @@ test "a helper is cited with the nearest application around it" {
   ]
   expect summary(files)[0] == "Draw 2: a.app/Info.plist"
 }
+
+// None of these is a suite, or shows one.
+const lone_products: List<Text> = ["Draw", "Plot", "Write", "Viewer", "Zap"]
+const exact_versions: List<Text> = ["1.0", "2.0", "3.0"]
+
+fn applications_side_by_side(edit rng: random.Rng) -> List<Evidence> {
+  List.filled_by(1 + rng.below(4), at => {
+    application("{at}.app", one_of(lone_products, edit rng), one_of(exact_versions, edit rng))
+  })
+}
+
+// Draws a few files inside an application, some of them inside each other.
+fn contents_of(application_folder: Str, names: [Text], edit rng: random.Rng) -> List<Evidence> {
+  var folders: List<Text> = [application_folder], files = List<Evidence>()
+  for at in 0..rng.below(4) {
+    folder = "{one_of(folders, edit rng)}/{at}.app"
+    (name, version) = (one_of(names, edit rng), one_of(exact_versions + [""], edit rng))
+    files.push(application(folder, name, version))
+    folders.push(folder)
+  }
+
+  files
+}
+
+test "an application that stands alone counts, whatever is inside the others" (seed: u64) {
+  var rng = random.new(seed)
+  alone = applications_side_by_side(edit rng)
+  var files = copy alone
+  for at in 0..alone.size {
+    files.extend(contents_of("{at}.app", lone_products, edit rng))
+  }
+
+  expect Set.of(counts(alone)).difference(Set.of(counts(files))).keys() == []
+}
