@@ -9,10 +9,16 @@ pub type Role =
   | installer   // It could be installed.
   | outdated    // Another tag corrects it, which only the computer's other files can show.
 
+pub type Source =
+  | tag
+  | application    // It's the main property list of an .app folder.
+  | property_list  // It's any other.
+
 // A key is what the files on one computer call each other by: a tag's id, or a bundle's folder.
 pub data Evidence {
   file: Text,
   key: Text,
+  source: Source = :tag,
   role: Role = :software,
   name: Text,
   version: Text,
@@ -22,6 +28,7 @@ pub data Evidence {
   revision: Int = 0,
   belongs_to: List<Text> = [],  // These are the keys of what it's part of, patches or adds to.
   components: List<Text> = [],  // These are the keys of its parts.
+  inside: List<Text> = [],      // These are the keys of the applications around it, nearest first.
 }
 
 pub type Format = swidtag | xml | plist
@@ -117,10 +124,11 @@ fn of_bundle(file: Str, bundle: Bundle) -> Evidence? {
   Evidence {
     file,
     key: own_key else "file:{file}",
+    source: if own_key is none { :property_list } else { :application },
     name: unicode.trim(name),
     version: version.trim(),
     id: bundle.identifier.trim(),
-    belongs_to: bundles.reversed(),
+    inside: bundles.reversed(),
   }
 }
 

@@ -82,10 +82,11 @@ test "an application inside another belongs to it" {
   expect read_file(file, text) == Evidence {
     file,
     key: "app:Write.app/Contents/Helpers/Spell.app/",
+    source: :application,
     name: "Spell",
     version: "2.1",
     id: "com.acme.spell",
-    belongs_to: ["app:Write.app/"],
+    inside: ["app:Write.app/"],
   }
 }
 

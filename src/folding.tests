@@ -250,3 +250,13 @@ test "an application that stands alone counts, whatever is inside the others" (s
 
   expect Set.of(counts(alone)).difference(Set.of(counts(files))).keys() == []
 }
+
+test "a helper with no version joins the release that's bundled beside it" {
+  files = [
+    application("Draw.app", "Draw", "2"),
+    application("Plot.app", "Plot", "1.0"),
+    application("Plot.app/Draw.app", "Draw", "3"),
+    application("Plot.app/Helper.app", "Draw", ""),
+  ]
+  expect summary(files)[0] == "Draw 2: Draw.app/Info.plist"
+}

@@ -23,6 +23,12 @@ pub fn Links.wholes_of(self, file: Evidence) -> List<Text> {
   file.belongs_to + (@listed_by.get(file.key) else [])
 }
 
+// Whether two files are part of the same thing, by a link or by their folders.
+pub fn Links.are_siblings(self, one: Evidence, other: Evidence) -> Bool {
+  wholes = @wholes_of(other) + other.inside
+  (@wholes_of(one) + one.inside).any(whole => wholes.has(whole))
+}
+
 // Follows the links upward from these keys, and returns the nearest that are wanted. It returns all
 // that are equally near, since their order comes from the names of the files.
 pub fn Links.nearest(self, keys: [Text], is_wanted: fn(Text) -> Bool) -> List<Text> {

@@ -204,8 +204,7 @@ fn most_exact_version(seen: Sighting, same_product: [Sighting], links: Links) ->
     })
 
     closest = more_exact.min_by(other => {
-      wholes = links.wholes_of(other.file)
-      is_sibling = links.wholes_of(seen.file).any(whole => wholes.has(whole))
+      is_sibling = links.are_siblings(seen.file, other.file)
       (other.file.key != seen.file.key, not is_sibling, other.release.version.parts[..])
     }) else return known
 

@@ -147,24 +147,38 @@ fn installation_at(
   }
 }
 
-// Joins programs to what their publishers say that they're part of.
+// Joins programs to what their publishers say that they're part of, or else shipped them inside.
 fn join_by_links(edit joins: Joins, programs: [Program], links: Links, catalog: Catalog) {
   var owners = Map<Text, List<Size>>()
   for at, program in programs {
     for file in program.files { owners.get_or_insert(file.key, []).push_unique(at) }
   }
 
-  for at in List.filled_by(programs.size, at => at).sorted_by(at => programs[at].rank()) {
-    above = programs[at].files.flat_map(file => links.wholes_of(file))
-    nearest = links.nearest(above, key => {
-      (owners.get(key) else []).any(owner => may_include(programs, owner, at, catalog))
+  for at in List.filled_by(programs.size, at => Size(at)).sorted_by(at => programs[at].rank()) {
+    wholes = nearest_wholes(programs[at], links, key => {
+      (owners.get(key) else []).filter(owner => may_include(programs, owner, at, catalog))
     })
 
-    wholes = nearest.flat_map(
-      key => owners[key].filter(owner => may_include(programs, owner, at, catalog))
-    )
     if wholes.min_by(whole => programs[whole].rank()) is some(whole) { joins.join(at, whole) }
   }
+}
+
+// `hosts` gives the programs with a key that may include this one.
+fn nearest_wholes(part: Program, links: Links, hosts: fn(Text) -> List<Size>) -> List<Size> {
+  above = part.files.flat_map(file => links.wholes_of(file))
+  linked = links.nearest(above, key => hosts(key).size > 0)
+  if linked.size > 0 { return linked.flat_map(hosts) }
+
+  var around = List<Size>()
+  for file in part.files {
+    if file.inside.first_where(key => hosts(key).size > 0) is some(key) {
+      around.extend(hosts(key))
+    } else if file.source == :application {
+      return []  // It's installed in its own right, wherever else there's a copy of it.
+    }
+  }
+
+  around
 }
 
 // A link mustn't hide a paid program inside one that needs no license, or overrule the purchaser

@@ -56,48 +56,48 @@ test "a component of a free suite is free" {
   expect installations_by(known, [seen("a", "Saw", "1")])[0].standing == :free
 }
 
-fn Evidence.inside(self, whole: Str) -> Evidence { Evidence { ..self, belongs_to: [whole] } }
+fn Evidence.part_of(self, whole: Str) -> Evidence { Evidence { ..self, belongs_to: [whole] } }
 
 test "a link from either end folds a component, whatever its version" {
   suite = Evidence { ..seen("a", "Pro", "2"), components: ["b", "not installed"] }
   files = [
     suite,
     seen("b", "Sheet", "9"),
-    seen("c", "Write", "7").inside("a"),
-    seen("d", "Helper", "1").inside("c"),
+    seen("c", "Write", "7").part_of("a"),
+    seen("d", "Helper", "1").part_of("c"),
   ]
   expect summary(files) == ["Pro 2: a b c d"]
 }
 
 test "a component's other file follows the one that's linked" {
-  files = [seen("a", "Pro", "2"), seen("b", "Draw", "3").inside("a"), seen("c", "Draw", "3.1")]
+  files = [seen("a", "Pro", "2"), seen("b", "Draw", "3").part_of("a"), seen("c", "Draw", "3.1")]
   expect summary(files) == ["Pro 2: a b c"]
 }
 
 test "a link is followed through an unrecognized tag" {
   files = [
     seen("a", "Pro", "2"),
-    seen("b", "Extras", "1").inside("a"),
-    seen("c", "Draw", "3").inside("b"),
+    seen("b", "Extras", "1").part_of("a"),
+    seen("c", "Draw", "3").part_of("b"),
   ]
   expect summary(files) == ["Pro 2: a b c"]
 }
 
 test "a paid program can't hide in one that needs no license" {
   outer = each("Viewer", "Unknown")
-  expect summary([seen("a", outer, "2"), seen("b", "Draw", "3").inside("a")])
+  expect summary([seen("a", outer, "2"), seen("b", "Draw", "3").part_of("a")])
     == ["{outer} 2: a", "Draw 3: b"]
 }
 
 test "a program that's sold separately folds only into a suite that lists it" {
-  expect summary([seen("a", "Draw", "2"), seen("b", "Write", "2").inside("a")])
+  expect summary([seen("a", "Draw", "2"), seen("b", "Write", "2").part_of("a")])
     == ["Draw 2: a", "Write 2: b"]
 }
 
 test "programs that each claim to be part of the other count once" {
-  expect summary([seen("a", "Draw", "2").inside("b"), seen("b", "Plot", "1.0").inside("a")])
+  expect summary([seen("a", "Draw", "2").part_of("b"), seen("b", "Plot", "1.0").part_of("a")])
     == ["Plot 1.0: b a"]
-  expect summary([seen("a", "Draw", "2").inside("a")]) == ["Draw 2: a"]
+  expect summary([seen("a", "Draw", "2").part_of("a")]) == ["Draw 2: a"]
 }
 
 test "a part that two programs share doesn't make them one" {
@@ -116,21 +116,21 @@ test "a part that two programs share goes to the same one, whichever file comes 
 }
 
 test "the same program heads a circle of links, whichever file comes first" {
-  expect summary([seen("a", "Plot", "1.0").inside("b"), seen("b", "Draw", "2").inside("a")])
+  expect summary([seen("a", "Plot", "1.0").part_of("b"), seen("b", "Draw", "2").part_of("a")])
     == ["Plot 1.0: a b"]
 }
 
 test "a tag id that's used twice is no link, and lends none" {
   other = Evidence { ..seen("b", "Draw", "3"), key: "a" }
   expect summary([seen("a", "Plot", "1.0"), other]) == ["Plot 1.0: a", "Draw 3: b"]
-  expect summary([seen("a", "Draw", "2").inside("c"), other, seen("c", "Pro", "2")])
+  expect summary([seen("a", "Draw", "2").part_of("c"), other, seen("c", "Pro", "2")])
     == ["Draw 3: b", "Pro 2: c a"]
 }
 
 test "a paid program can't hide in a component of a free suite" {
   tools = Product { name: "Tools", free: true, components: [Component { product: "Saw" }] }
   known = Catalog([tools, Product { name: "Saw" }, Product { name: "Draw" }])
-  files = [seen("a", "Saw", "1"), seen("b", "Draw", "3").inside("a")]
+  files = [seen("a", "Saw", "1"), seen("b", "Draw", "3").part_of("a")]
   expect summary_by(known, files) == ["Tools 1: a", "Draw 3: b"]
 }
 
@@ -202,7 +202,7 @@ test "a suite with no version takes in only one release of a component" {
   expect summary(files + [seen("d", "Basic", "15")]) == ["Pro any: a b", "Basic 15: d c"]
   expect summary(files + [seen("d", "Viewer", "14")])
     == ["Pro any: a c", "Write 16: b", "Viewer 14: d"]
-  expect summary([files[0], files[1].inside("a"), files[2]]) == ["Pro any: a b", "Write 15: c"]
+  expect summary([files[0], files[1].part_of("a"), files[2]]) == ["Pro any: a b", "Write 15: c"]
 }
 
 test "a suite with no version is the release that has the most of what's installed" {
