@@ -260,3 +260,9 @@ test "a helper with no version joins the release that's bundled beside it" {
   ]
   expect summary(files)[0] == "Draw 2: Draw.app/Info.plist"
 }
+
+test "a part with no version doesn't make one of two releases side by side" {
+  part = Evidence { ..seen("c", "Draw", ""), belongs_to: ["b"] }
+  expect summary([seen("a", "Draw", "2"), seen("b", "Draw", "3"), part])
+    == ["Draw 2: a", "Draw 3: b c"]
+}
