@@ -266,3 +266,27 @@ test "a part with no version doesn't make one of two releases side by side" {
   expect summary([seen("a", "Draw", "2"), seen("b", "Draw", "3"), part])
     == ["Draw 2: a", "Draw 3: b c"]
 }
+
+test "files with no version that are linked to a release of theirs change no need" (seed: u64) {
+  var rng = random.new(seed)
+  releases = List.filled_by(1 + rng.below(5), at => {
+    seen("{at}", one_of(lone_products[..3], edit rng), one_of(exact_versions, edit rng))
+  })
+
+  // A chain runs up or down from one release, and either end may make each link.
+  var files = copy releases, last = rng.below(releases.size)
+  (names, runs_down) = ([releases[last].name, "Zap"], rng.below(2) == 0)
+  for _ in 0..1 + rng.below(3) {
+    next = files.size
+    files.push(seen("{next}", one_of(names, edit rng), ""))
+    (part, whole) = if runs_down { (next, last) } else { (last, next) }
+    match rng.below(2) {
+      0 => files[part].belongs_to.push("{whole}")
+      else => files[whole].components.push("{part}")
+    }
+
+    last = next
+  }
+
+  expect needs(files) == needs(releases)
+}
