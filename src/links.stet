@@ -29,6 +29,11 @@ pub fn Links.are_siblings(self, one: Evidence, other: Evidence) -> Bool {
   (@wholes_of(one) + one.inside).any(whole => wholes.has(whole))
 }
 
+// Returns the nearest wanted keys that a file is part of, by its links and by its folders.
+pub fn Links.holders_of(self, file: Evidence, is_wanted: fn(Text) -> Bool) -> List<Text> {
+  @nearest(@wholes_of(file), is_wanted) + file.inside.filter(is_wanted).first_items(1)
+}
+
 // Follows the links upward from these keys, and returns the nearest that are wanted. It returns all
 // that are equally near, since their order comes from the names of the files.
 pub fn Links.nearest(self, keys: [Text], is_wanted: fn(Text) -> Bool) -> List<Text> {

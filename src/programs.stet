@@ -187,8 +187,7 @@ spec fn is_most_exact(exact: Version, seen: Sighting, sightings: [Sighting]) -> 
     }
 }
 
-// A file with a vague version describes one of the more exact releases, if there are any. That's
-// one whose file has the same id or is part of the same thing, and otherwise the oldest.
+// A file with a vague version describes one of the more exact releases, if there are any.
 fn most_exact_version(seen: Sighting, same_product: [Sighting], links: Links) -> Version {
   claim seen.release.version.includes(result)
   claim result == seen.release.version
@@ -203,13 +202,25 @@ fn most_exact_version(seen: Sighting, same_product: [Sighting], links: Links) ->
       other.release.version != known and known.includes(other.release.version)
     })
 
-    closest = more_exact.min_by(other => {
-      is_sibling = links.are_siblings(seen.file, other.file)
-      (other.file.key != seen.file.key, not is_sibling, other.release.version.parts[..])
-    }) else return known
-
+    closest = closest_to(seen.file, more_exact, links) else return known
     known = closest.release.version
   }
+}
+
+// This prefers a file with the same id, then one that holds this file or that it holds, then one
+// that's part of the same thing, and then the oldest.
+fn closest_to(file: Evidence, others: [Sighting], links: Links) -> Sighting? {
+  claim if result is some(closest) { others.has(closest) } else { others.is_empty() }
+
+  if others.is_empty() { return none }
+  keys = Set.of(others.map(other => other.file.key) + [file.key])
+  holders = links.holders_of(file, key => keys.has(key))
+  others.min_by(other => {
+    is_nested = holders.has(other.file.key)
+      or links.holders_of(other.file, key => keys.has(key)).has(file.key)
+    is_sibling = links.are_siblings(file, other.file)
+    (other.file.key != file.key, not is_nested, not is_sibling, other.release.version.parts[..])
+  })
 }
 
 fn merge(sightings: [Sighting], exact: Version) -> Program {
