@@ -1,6 +1,6 @@
 import random
 import ./evidence { Role }
-import ./samples { plist_text, sample_catalog, seen, summary_of }
+import ./samples { plist_text, sample_catalog, seen, summary_of, tag_text }
 import ./sketches { Sketch, crowded_computer, files_of, one_of }
 
 fn summary(files: [Evidence]) -> List<Text> {
@@ -289,4 +289,20 @@ test "files with no version that are linked to a release of theirs change no nee
   }
 
   expect needs(files) == needs(releases)
+}
+
+fn tag_in(folder: Str, name: Str, version: Str) -> Evidence {
+  text = tag_text("name='{name}' version='{version}'")
+  evidence.read("{folder}/a.swidtag", :swidtag, text) else panic("that's a tag")
+}
+
+test "an application counts once, however its tag and its helper are numbered" {
+  name = each("Draw", "Write")
+  inner = each(tag_in("a.app/Contents", name, "2024"), application("a.app/b.app", name, "1.0"))
+  expect needs([application("a.app", name, "25.1"), inner]) == [["{name} 25"]]
+}
+
+test "another paid product's tag counts, even inside an application" {
+  expect needs([application("a.app", "Draw", "2"), tag_in("a.app", "Plot", "1.0")])
+    == [["Draw 2"], ["Plot 1.0"]]
 }
