@@ -233,7 +233,9 @@ fn contents_of(application_folder: Str, names: [Text], edit rng: random.Rng) -> 
   for at in 0..rng.below(4) {
     folder = "{one_of(folders, edit rng)}/{at}.app"
     (name, version) = (one_of(names, edit rng), one_of(exact_versions + [""], edit rng))
-    files.push(application(folder, name, version))
+    files.push(
+      one_of([application(folder, name, version), tag_in(folder, name, version)], edit rng)
+    )
     folders.push(folder)
   }
 
@@ -305,4 +307,15 @@ test "an application counts once, however its tag and its helper are numbered" {
 test "another paid product's tag counts, even inside an application" {
   expect needs([application("a.app", "Draw", "2"), tag_in("a.app", "Plot", "1.0")])
     == [["Draw 2"], ["Plot 1.0"]]
+}
+
+test "an application's own tags and helpers change no count" (seed: u64) {
+  var rng = random.new(seed)
+  alone = applications_side_by_side(edit rng)
+  var files = copy alone
+  for at, outer in alone {
+    files.extend(contents_of("{at}.app", [outer.name], edit rng))
+  }
+
+  expect counts(files) == counts(alone)
 }
