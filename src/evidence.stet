@@ -75,6 +75,7 @@ fn of_tag(file: Str, tag: Tag) -> Evidence {
       :installer | :outdated => []
     },
     components: linked_keys(tag, ["component", "feature"]),
+    inside: enclosing_bundles(file).reversed(),
   }
 }
 

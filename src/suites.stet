@@ -155,7 +155,7 @@ fn join_by_links(edit joins: Joins, programs: [Program], links: Links, catalog: 
   }
 
   for at in List.filled_by(programs.size, at => Size(at)).sorted_by(at => programs[at].rank()) {
-    wholes = nearest_wholes(programs[at], links, key => {
+    wholes = nearest_wholes(programs[at], programs, links, key => {
       (owners.get(key) else []).filter(owner => may_include(programs, owner, at, catalog))
     })
 
@@ -164,15 +164,26 @@ fn join_by_links(edit joins: Joins, programs: [Program], links: Links, catalog: 
 }
 
 // `hosts` gives the programs with a key that may include this one.
-fn nearest_wholes(part: Program, links: Links, hosts: fn(Text) -> List<Size>) -> List<Size> {
+fn nearest_wholes(
+  part: Program,
+  programs: [Program],
+  links: Links,
+  hosts: fn(Text) -> List<Size>,
+) -> List<Size> {
   above = part.files.flat_map(file => links.wholes_of(file))
   linked = links.nearest(above, key => hosts(key).size > 0)
   if linked.size > 0 { return linked.flat_map(hosts) }
 
   var around = List<Size>()
   for file in part.files {
-    if file.inside.first_where(key => hosts(key).size > 0) is some(key) {
-      around.extend(hosts(key))
+    // Another paid product's tag may be for the application's suite or edition, so it has to count.
+    needs_same_product = file.source == :tag and part.standing == :paid
+    nearest = file.inside.flat_map(hosts).first_where(host => {
+      not needs_same_product or programs[host].name_key == part.name_key
+    })
+
+    if nearest is some(host) {
+      around.push(host)
     } else if file.source == :application {
       return []  // It's installed in its own right, wherever else there's a copy of it.
     }
@@ -189,6 +200,7 @@ fn may_include(programs: [Program], whole_at: Size, part_at: Size, catalog: Cata
   if part.standing != :paid { return true }
   if whole.standing != :paid or may_be_from_free_suite(whole, catalog) { return false }
   not catalog.product(part.release.product).sold_separately
+    or whole.name_key == part.name_key
     or catalog.suites_including(part.release.product, part.full_version)
       .any(suite => suite.product == whole.release.product)
 }
