@@ -319,3 +319,12 @@ test "an application's own tags and helpers change no count" (seed: u64) {
 
   expect counts(files) == counts(alone)
 }
+
+test "what a patch has inside it needs no license" {
+  files = [
+    application("Draw.app", "Draw", "3"),
+    application("Update.app", "Draw Update 7", "7"),
+    application("Update.app/Helper.app", "Draw", "7"),
+  ]
+  expect needs(files) == [["Draw 3"]]
+}
