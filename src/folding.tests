@@ -328,3 +328,12 @@ test "what a patch has inside it needs no license" {
   ]
   expect needs(files) == [["Draw 3"]]
 }
+
+test "a patch changes no count, whatever is inside it" (seed: u64) {
+  var rng = random.new(seed)
+  alone = applications_side_by_side(edit rng)
+  folder = each("Update.app", "0.app/Update.app")
+  update =
+    [application(folder, "Draw Update 7", "7")] + contents_of(folder, lone_products, edit rng)
+  expect counts(alone + update) == counts(alone)
+}
