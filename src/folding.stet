@@ -12,12 +12,21 @@ import ./suites { Installation, are_distinct, are_made_of, find_installations }
 // The uncounted files are installers, and additions or outdated tags whose software wasn't found.
 pub data Folded { installations: List<Installation>, uncounted: List<Evidence> }
 
-fn is_patch(file: Evidence, catalog: Catalog) -> Bool {
-  file.role == :patch or (file.role == :software and catalog.recognize(file)?.is_patch == true)
+// Returns the keys of the applications that are patches. All that's inside one is part of the
+// patch.
+fn updaters_among(files: [Evidence], catalog: Catalog) -> List<Text> {
+  files
+    .filter(file => file.source == :application and catalog.recognize(file)?.is_patch == true)
+    .map(file => file.key)
 }
 
-fn without_patches(files: [Evidence], catalog: Catalog) -> List<Evidence> {
-  files.filter(file => not is_patch(file, catalog))
+fn is_patch(file: Evidence, updaters: [Text], catalog: Catalog) -> Bool {
+  if file.role != :software { return file.role == :patch }
+  catalog.recognize(file)?.is_patch == true or file.inside.any(key => updaters.has(key))
+}
+
+fn without_patches(files: [Evidence], updaters: [Text], catalog: Catalog) -> List<Evidence> {
+  files.filter(file => not is_patch(file, updaters, catalog))
 }
 
 pub fn fold(files: [Evidence], catalog: Catalog) -> Folded {
@@ -32,13 +41,17 @@ pub fn fold(files: [Evidence], catalog: Catalog) -> Folded {
   // have been corrected.
   claim have_same_needs(
     result.installations,
-    settle(without_patches(mark_corrected(files), catalog), catalog),
+    settle(
+      without_patches(mark_corrected(files), updaters_among(files, catalog), catalog),
+      catalog,
+    ),
   )
 
   marked = mark_corrected(files)
-  kept = without_patches(marked, catalog)
+  updaters = updaters_among(files, catalog)
+  kept = without_patches(marked, updaters, catalog)
   settled = settle(kept, catalog)
-  folded = cite_additions(settled, additions_with_bases(marked, settled, catalog))
+  folded = cite_additions(settled, additions_with_bases(marked, updaters, settled, catalog))
   proof additions_change_no_count(folded.installations, settled, software_among(kept, catalog))
   folded
 }
@@ -67,17 +80,23 @@ fn installed_software(files: [Evidence], catalog: Catalog) -> List<Sighting> {
     files.has(seen.file)
       and seen == identify(seen.file, catalog)
       and seen.file.role == :software
-      and not is_patch(seen.file, catalog)
+      and not is_patch(seen.file, updaters_among(files, catalog), catalog)
       and not is_corrected(seen.file, files)
   }
 
   claim every file in files {
-    if file.role == :software and not is_patch(file, catalog) and not is_corrected(file, files) {
+    if file.role == :software
+        and not is_patch(file, updaters_among(files, catalog), catalog)
+        and not is_corrected(file, files) {
       any seen in result { seen.file == file }
     }
   }
 
-  software_among(mark_corrected(files).filter(file => not is_patch(file, catalog)), catalog)
+  updaters = updaters_among(files, catalog)
+  software_among(
+    mark_corrected(files).filter(file => not is_patch(file, updaters, catalog)),
+    catalog,
+  )
 }
 
 fn software_among(files: [Evidence], catalog: Catalog) -> List<Sighting> {
@@ -110,6 +129,7 @@ type Addition { file: Evidence, base: Size? }
 
 fn additions_with_bases(
   files: [Evidence],
+  updaters: [Text],
   settled: [Installation],
   catalog: Catalog,
 ) -> List<Addition> {
@@ -122,7 +142,7 @@ fn additions_with_bases(
 
   links = Links(files)
   files.filter_map(file => {
-    role = if is_patch(file, catalog) { :patch } else { file.role }
+    role = if is_patch(file, updaters, catalog) { :patch } else { file.role }
     if role == :software { return none }
     if role == :installer { return Addition { file, base: none } }
     linked = links.nearest([file.key], key => owners.has(key)).first().map(key => owners[key])
