@@ -1,6 +1,7 @@
 import ./catalog { Component, Product }
 import ./programs { find_programs, identify }
 import ./samples { sample_catalog, seen, summary_of }
+import ./version { Version }
 
 fn installations_by(known: Catalog, files: [Evidence]) -> List<Installation> {
   sightings = files.map(file => identify(file, known))
@@ -210,4 +211,23 @@ test "a suite with no version is the release that has the most of what's install
   expect summary_by(lettered(["AB"], "AB"), files) == ["AB any: s a2 b2", "A 1: a1"]
   expect summary([seen("a", "Pro", ""), seen("b", "Write", ""), seen("c", "Viewer", "2")])
     == ["Pro any: a b c"]
+}
+
+// Studio 6 has Paint 13.1, and no other Paint.
+fn studio_catalog(sold_separately: Bool) -> Catalog {
+  paint = Component {
+    product: "Paint",
+    version: Version.leading("13.1"),
+    suite_version: Version.leading("6"),
+  }
+
+  Catalog([
+    Product { name: "Paint", sold_separately },
+    Product { name: "Studio", components: [paint] },
+  ])
+}
+
+test "a component with no version folds into a suite that has its own numbering" {
+  files = [seen("a", "Studio", "6"), seen("b", "Paint", "")]
+  expect summary_by(studio_catalog(false), files) == ["Studio 6: a b"]
 }
