@@ -231,3 +231,24 @@ test "a component with no version folds into a suite that has its own numbering"
   files = [seen("a", "Studio", "6"), seen("b", "Paint", "")]
   expect summary_by(studio_catalog(false), files) == ["Studio 6: a b"]
 }
+
+test "a suite with its own numbering takes in just what could be its component" {
+  (version, could_be_listed) = each(
+    ("", true),
+    ("13", true),
+    ("13.1", true),
+    ("13.1.4", true),
+    ("1", false),
+    ("6", false),
+    ("13.2", false),
+    ("14", false),
+  )
+  (known, paint) = (studio_catalog(each(false, true)), seen("b", "Paint", version))
+  release = each("", "6", "6.2", "7", "13")
+  is_one = could_be_listed and release is not "7" | "13"
+  expect installations_by(known, [seen("a", "Studio", release), paint]).size == 2 - Int(is_one)
+}
+
+test "a vague version is no sign of a suite that lists only some versions" {
+  expect summary_by(studio_catalog(false), [seen("a", "Paint", "")]) == ["Paint any: a"]
+}
