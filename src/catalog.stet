@@ -140,6 +140,13 @@ pub fn Catalog.counts_as_suite(self, product: Str, version: Version) -> Bool {
   @is_only_in_suites(product) and @nearest_suites(Release { product, version }).size > 0
 }
 
+// Returns the suites that include any of the versions that this one could mean.
+pub fn Catalog.suites_that_may_include(self, product: Str, version: Version) -> List<Release> {
+  listed = @memberships_of(product).map(membership => membership.component.version)
+  meanings = Set.of([version] + listed.filter(exact => version.includes(exact))).keys()
+  Set.of(meanings.flat_map(meaning => @suites_including(product, meaning))).keys()
+}
+
 // Returns the suites that include this version of a product, directly or through another suite.
 pub fn Catalog.suites_including(self, product: Str, version: Version) -> List<Release> {
   nearest = @nearest_suites(Release { product, version })

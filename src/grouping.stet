@@ -23,7 +23,7 @@ pub fn Grouping.new(programs: [Program], heads: [Size], catalog: Catalog) -> Gro
 type Group {
   members: List<Size> = [],
   could_be: List<Release> = [],  // The members show that one of these is installed.
-  suites: List<Release> = [],    // Each of these includes every member.
+  suites: List<Release> = [],    // Each of these may include every member.
 }
 
 // Returns a group for each program. A suite is in fewer suites than its components are, so it comes
@@ -33,19 +33,26 @@ fn candidates_in_order(programs: [Program], heads: [Size], catalog: Catalog) -> 
   for at, program in programs {
     if program.standing == :unrecognized { continue }
 
-    // A suite that's only sold inside larger ones counts as those, and they're listed too.
-    suites = catalog.suites_including(program.release.product, program.full_version)
-      .filter(suite => not catalog.counts_as_suite(suite.product, suite.version))
-    if not catalog.counts_as_suite(program.release.product, program.full_version) {
+    // A vague version can join a suite that lists a more exact one, but is no sign of that suite.
+    (product, version) = (program.release.product, program.full_version)
+    suites = for_sale(catalog.suites_that_may_include(product, version), catalog)
+    if not catalog.counts_as_suite(product, version) {
       candidates.push(Group { members: [at], could_be: [program.release], suites })
     } else if heads[at] == at {  // A component that a link has placed is no sign of a second suite.
-      candidates.push(Group { members: [at], could_be: suites, suites })
+      could_be = for_sale(catalog.suites_including(product, version), catalog)
+      candidates.push(Group { members: [at], could_be, suites })
     }
   }
 
   candidates.sorted_by(group => {
-    (group.could_be == group.suites, group.suites.size, programs[group.members[0]].rank())
+    program = programs[group.members[0]]
+    (not group.could_be.has(program.release), group.suites.size, program.rank())
   })
+}
+
+// A suite that's only sold inside larger ones counts as those, and they're listed too.
+fn for_sale(suites: [Release], catalog: Catalog) -> List<Release> {
+  suites.filter(suite => not catalog.counts_as_suite(suite.product, suite.version))
 }
 
 // A component that may have come in a free suite is no sign of a paid one.

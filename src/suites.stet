@@ -201,7 +201,7 @@ fn may_include(programs: [Program], whole_at: Size, part_at: Size, catalog: Cata
   if whole.standing != :paid or may_be_from_free_suite(whole, catalog) { return false }
   not catalog.product(part.release.product).sold_separately
     or whole.name_key == part.name_key
-    or catalog.suites_including(part.release.product, part.full_version)
+    or catalog.suites_that_may_include(part.release.product, part.full_version)
       .any(suite => suite.product == whole.release.product)
 }
 
