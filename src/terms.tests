@@ -44,3 +44,25 @@ test "terms that can't be applied are refused" {
   expect refusal(office.replace("16", "16.5")).contains("version_parts of Office to 2")
   expect refusal(office.replace("16", "16.0")) == "accepted"
 }
+
+// Studio has Paint 2.5 and 3, and so the other versions of Paint count as themselves.
+fn studio_terms(licenses: Str) -> Terms {
+  studio = `
+    {"name": "Paint", "version_parts": 2},
+    {"name": "Studio", "components": [
+      {"product": "Paint", "version": "2.5", "suite_version": "5"},
+      {"product": "Paint", "version": "3", "suite_version": "6"}]}
+    `
+  Terms.read("\{\"products\": [{studio}], \"licenses\": [{licenses}]}")
+}
+
+fn accepts_paint(version: Str, oldest: Str) -> Bool {
+  fields = "'product': 'Paint', 'version': '{version}', 'downgrade_to': '{oldest}'"
+  _ = studio_terms("\{'id': 'PO', 'quantity': 1, {fields}}".replace("'", "\"")) catch Mistake(_) {
+    return false
+  }
+
+  true
+}
+
+test "a version of a component that no suite has can be licensed" { expect accepts_paint("4", "4") }
