@@ -1,3 +1,7 @@
+import ./folding
+import ./samples { seen }
+import ./version { Version }
+
 const products = `[{"name": "Write"}, {"name": "Office", "components": [{"product": "Write"}]}]`
 const office = `{"id": "PO", "product": "Office", "quantity": 5, "version": "16"}`
 
@@ -66,3 +70,23 @@ fn accepts_paint(version: Str, oldest: Str) -> Bool {
 }
 
 test "a version of a component that no suite has can be licensed" { expect accepts_paint("4", "4") }
+
+test "a component's license is refused only if nothing that it covers counts as itself" {
+  bounds: List<Text> = ["any", "2", "2.5", "2.6", "3", "3.1", "4"]
+  (newest, oldest) = (each(bounds), each(bounds))
+  purchase = License {
+    id: "PO",
+    product: "Paint",
+    quantity: 1,
+    version: Version.leading(newest),
+    downgrade_to: Version.leading(oldest),
+  }
+
+  known = studio_terms("").catalog
+  is_of_use = bounds.any(version => {
+    counted = folding.fold([seen("a", "Paint", version)], known).installations[0]
+    counted.releases.any(release => purchase.allows_release(release))
+  })
+
+  if is_of_use or newest == oldest { expect accepts_paint(newest, oldest) == is_of_use }
+}
