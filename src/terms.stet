@@ -31,7 +31,7 @@ fn objection(purchase: License, products: Catalog) -> Text? {
   if oldest.compared_to(newest) > 0 { return "downgrade_to is newer than version" }
   for name in [purchase.product] + purchase.also_covers {
     product = products.find(name) else return "{name} isn't among the products"
-    if products.is_only_in_suites(name) {
+    if products.counts_as_suite(name, newest.shared_with(oldest)) {
       return "{name} always counts as its suite, unless you mark it sold_separately"
     }
 

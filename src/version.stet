@@ -41,6 +41,15 @@ pub fn Version.shortened(self, size: Size) -> Version {
   Version { parts: @parts.first_items(size) }
 }
 
+// Returns the most exact version that includes both, and so all those between them.
+pub fn Version.shared_with(self, other: Version) -> Version {
+  for at, part in @parts {
+    if other.parts.get(at) != part { return @shortened(at) }
+  }
+
+  self
+}
+
 // Whether `other` is this version, or says more exactly which of its kind it is.
 pub fn Version.includes(self, other: Version) -> Bool {
   claim result == @parts.is_prefix_of(other.parts)
