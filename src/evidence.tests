@@ -167,3 +167,22 @@ test "an application's own property list counts, whatever type it gives" (packag
   text = plist_text([("Name", "Draw"), ("PackageType", package_type.hex(4))])
   expect read_file(file, text)?.name == "Draw"
 }
+
+fn version_of_2009(name: Str, numbers: [Int]) -> Text {
+  var numeric = ""
+  for at, number in numbers {
+    part = ["major", "minor", "build", "review"][at]
+    numeric.add("<{part}>{number}</{part}>")
+  }
+
+  text = """
+    <software_identification_tag><product_title>Draw</product_title>
+      <product_version><name>{name}</name><numeric>{numeric}</numeric></product_version>
+    </software_identification_tag>
+    """
+  read_file("a.swidtag", text)?.version else panic("that's a tag")
+}
+
+test "a tag of 2009 whose numbers are left at zero has the version that it names" {
+  expect version_of_2009("3.1", [0, 0, 0, 0]) == "3.1"
+}
