@@ -186,3 +186,10 @@ fn version_of_2009(name: Str, numbers: [Int]) -> Text {
 test "a tag of 2009 whose numbers are left at zero has the version that it names" {
   expect version_of_2009("3.1", [0, 0, 0, 0]) == "3.1"
 }
+
+test "a tag of 2009 gives its release, in whichever of its two fields that is" {
+  numbers = [each(0, 30), 0, 0, 0].first_items(each(0..=4))
+  name = each("", "CS6", "30.0")
+  if numbers.has(30) or name == "30.0" { expect version_of_2009(name, numbers).starts_with("30") }
+  expect version_of_2009(name, [0, 9]) == "0.9"
+}
