@@ -81,9 +81,10 @@ def tag_of_2009(root):
         return next(iter(texts(path)), "")
 
     numbers = [text("product_version/numeric/" + part) for part in ["major", "minor", "build", "review"]]
+    is_numbered = any(number.strip("0") for number in numbers)
     return Tag(
         name=text("product_title"),
-        version=".".join(numbers).rstrip(".") or text("product_version/name"),
+        version=".".join(numbers).rstrip(".") if is_numbered else text("product_version/name"),
         publisher=text("software_creator/name"),
         edition="",
         tag_id=text("software_id/unique_id"),
