@@ -1,3 +1,7 @@
+import ./catalog { Catalog, Component, Product }
+import ./folding { fold }
+import ./inventory { Computer }
+import ./samples { seen }
 import ./version { Version }
 
 test "a shortage names only the first few of the licenses that ran out" {
@@ -27,4 +31,20 @@ test "a license's row shows all of its terms" {
 
   expect terms_of(purchase, time.date(Moment.epoch()))
     == "Draw 3 or older, also Lite, named computers only"
+}
+
+// Returns the rows of the Needed table, for computers that each have one of these programs.
+fn rows_for(programs: [Str], products: [Product]) -> List<Text> {
+  known = Catalog(products)
+  computers = programs.map(name => Computer { name, found: fold([seen("a", name, "1")], known) })
+  needs_table(entries(Inventory { computers }, :paid))[1..].map(row => row.words().list().join(" "))
+}
+
+fn product(name: Str, components: [Str] = []) -> Product {
+  Product { name, components: components.map(part => Component { product: part }) }
+}
+
+test "components that show the same suites share a row" {
+  suites = [product("Inner", ["B"]), product("X", ["A", "Inner"]), product("Y", ["A", "B"])]
+  expect rows_for(["A", "B"], [product("A"), product("B")] + suites) == ["X 1 or Y 1 2 0 2"]
 }
