@@ -48,3 +48,20 @@ test "components that show the same suites share a row" {
   suites = [product("Inner", ["B"]), product("X", ["A", "Inner"]), product("Y", ["A", "B"])]
   expect rows_for(["A", "B"], [product("A"), product("B")] + suites) == ["X 1 or Y 1 2 0 2"]
 }
+
+test "components share a row, however deeply each suite holds each of them" {
+  var products: List<Product> = [product("A"), product("B")]
+  for name in ["X", "Y", "Z"] {
+    var suite = product(name, ["A", "B"])
+    for edit component in suite.components {
+      if each(true, false) { continue }
+      inner = "{component.product} for {name}"
+      products.push(product(inner, [component.product]))
+      component.product = inner
+    }
+
+    products.push(suite)
+  }
+
+  expect rows_for(["A", "B"], products) == ["X 1 or Y 1 or Z 1 2 0 2"]
+}
