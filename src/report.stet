@@ -126,13 +126,15 @@ fn Entry.need(self) -> Need {
 
 // Returns a title and the entries for each release, in order of name and then version.
 fn by_release(listed: [Entry]) -> List<(Text, List<Entry>)> {
-  groups = listed.group_by(entry => {
-    entry.installation.releases.map(release => (Name(release.product).key, release.version.parts))
-  })
-
+  groups = listed.group_by(entry => entry.installation.releases.map(sort_key).sorted())
   groups.entry_list().sorted_by(group => group.key[..]).map(group => {
-    (group.value[0].installation.releases.map(release_title).join(" or "), group.value)
+    releases = group.value[0].installation.releases.sorted_by(sort_key)
+    (releases.map(release_title).join(" or "), group.value)
   })
+}
+
+fn sort_key(release: Release) -> (Text, List<Int>) {
+  (Name(release.product).key, release.version.parts)
 }
 
 fn release_title(release: Release) -> Text {
