@@ -252,3 +252,15 @@ test "a suite with its own numbering takes in just what could be its component" 
 test "a vague version is no sign of a suite that lists only some versions" {
   expect summary_by(studio_catalog(false), [seen("a", "Paint", "")]) == ["Paint any: a"]
 }
+
+test "a vague component folds through one suite into another that has its own numbering" {
+  small = Component {
+    product: "Small",
+    version: Version.leading("2"),
+    suite_version: Version.leading("6"),
+  }
+
+  large = Product { name: "Large", components: [small] }
+  known = Catalog([Product { name: "A" }, suite_of("Small", ["A"]), large])
+  expect summary_by(known, [seen("a", "Large", "6"), seen("b", "A", "")]) == ["Large 6: a b"]
+}
