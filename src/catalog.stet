@@ -140,18 +140,27 @@ pub fn Catalog.counts_as_suite(self, product: Str, version: Version) -> Bool {
   @is_only_in_suites(product) and @nearest_suites(Release { product, version }).size > 0
 }
 
-// Returns the suites that include any of the versions that this one could mean.
-pub fn Catalog.suites_that_may_include(self, product: Str, version: Version) -> List<Release> {
-  listed = @memberships_of(product).map(membership => membership.component.version)
-  meanings = Set.of([version] + listed.filter(exact => version.includes(exact))).keys()
-  Set.of(meanings.flat_map(meaning => @suites_including(product, meaning))).keys()
-}
-
 // Returns the suites that include this version of a product, directly or through another suite.
 pub fn Catalog.suites_including(self, product: Str, version: Version) -> List<Release> {
-  nearest = @nearest_suites(Release { product, version })
+  @suites_above(Release { product, version }, inner => @nearest_suites(inner))
+}
+
+// Returns the suites that include any of the versions that this one could mean.
+pub fn Catalog.suites_that_may_include(self, product: Str, version: Version) -> List<Release> {
+  @suites_above(Release { product, version }, inner => {
+    listed = @memberships_of(inner.product).map(membership => membership.component.version)
+    meanings = Set.of([inner.version] + listed.filter(exact => inner.version.includes(exact)))
+    meanings.keys().flat_map(meaning => @nearest_suites(Release { ..inner, version: meaning }))
+  })
+}
+
+fn Catalog.suites_above(
+  self,
+  part: Release,
+  nearest: fn(Release) -> List<Release>,
+) -> List<Release> {
   var suites = List<Release>()
-  for suite in graph.reachable(nearest, inner => @nearest_suites(inner)) {
+  for suite in graph.reachable(nearest(part), nearest) {
     suites.push_unique(@release(suite.product, suite.version))
   }
 
