@@ -1,7 +1,7 @@
 // Matches installations to the licenses whose terms they meet.
 import time
 import ./license { License }
-import ./matching { Assignment, Choice, covered, uses_of }
+import ./matching { Assignment, Choice, Choices, covered, uses_of }
 import ./pattern { Name }
 import ./version { Release }
 
@@ -80,19 +80,45 @@ pub fn allocate(needs: [Need], licenses: [License], day: time.Date) -> Assignmen
     if given is some(used) and licenses[used].expires is some(last) { day <= last }
   }
 
-  choices = needs.map(need => choices_for(need, licenses, day, needs.size))
+  choices = shared_choices(needs, licenses, day)
   quantities = licenses.map(purchase => Int(purchase.quantity))
   matching.assign(choices, quantities)
 }
 
-fn choices_for(need: Need, licenses: [License], day: time.Date, need_count: Size) -> List<Choice> {
-  claim every choice in result {
+// Whether the choices are all of the eligible licenses, and no others.
+spec fn are_choices_for(
+  choices: [Choice],
+  need: Need,
+  licenses: [License],
+  day: time.Date,
+) -> Bool {
+  (every choice in choices {
     choice.license < licenses.size and is_eligible(licenses[choice.license], need, day)
+  })
+    and every at, purchase in licenses {
+      if is_eligible(purchase, need, day) { choices.any(choice => choice.license == at) }
+    }
+}
+
+// Equal lists are kept once, since thousands of installations may each be open to thousands of
+// keys.
+fn shared_choices(needs: [Need], licenses: [License], day: time.Date) -> List<Choices> {
+  claim result.size == needs.size
+  claim every at, choices in result { are_choices_for(choices.value, needs[at], licenses, day) }
+
+  var known = Map<List<Choice>, Choices>(), lists = List<Choices>()
+  for need in needs {
+    invariant every list, kept in known { kept.value == list }
+
+    choices = choices_for(need, licenses, day, needs.size)
+    lists.push(known.get_or_insert_by(choices, () => Frozen.of(choices)))
   }
 
-  claim every at, purchase in licenses {
-    if is_eligible(purchase, need, day) { result.any(choice => choice.license == at) }
-  }
+  lists
+}
+
+fn choices_for(need: Need, licenses: [License], day: time.Date, need_count: Size) -> List<Choice> {
+  claim are_choices_for(result, need, licenses, day)
 
   var choices = List<Choice>()
   for at, purchase in licenses {

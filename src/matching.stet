@@ -5,6 +5,9 @@ import graph
 // A license that an installation may use. Among equally full assignments, the cheapest is chosen.
 pub data Choice { license: Size, cost: u32 }
 
+// One installation's choices, which others with the same ones can share.
+pub type Choices = Frozen<List<Choice>>
+
 // For each installation, the license that it uses, if any.
 pub type Assignment = List<Size?>
 
@@ -14,7 +17,7 @@ pub spec fn uses_of(assignment: [Size?], license: Int) -> Int {
   assignment.count(given => given is some(used) and used == license)
 }
 
-pub spec fn is_allowed(choices: [List<Choice>], quantities: [Int], assignment: [Size?]) -> Bool {
+pub spec fn is_allowed(choices: [Choices], quantities: [Int], assignment: [Size?]) -> Bool {
   assignment.size == choices.size
     and (every license, quantity in quantities { uses_of(assignment, license) <= quantity })
     and every at, given in assignment {
@@ -24,7 +27,7 @@ pub spec fn is_allowed(choices: [List<Choice>], quantities: [Int], assignment: [
     }
 }
 
-pub fn assign(choices: [List<Choice>], quantities: [Int]) -> Assignment {
+pub fn assign(choices: [Choices], quantities: [Int]) -> Assignment {
   require quantities.all(quantity => quantity >= 0)
   require choices.all(list => list.all(choice => choice.license < quantities.size))
   claim is_allowed(choices, quantities, result)
@@ -56,9 +59,9 @@ pub fn assign(choices: [List<Choice>], quantities: [Int]) -> Assignment {
 
 // Returns an assignment, and for each license whether it's part of the bottleneck. Installations
 // with the same choices share a node, so the network stays small however many computers there are.
-fn propose(choices: [List<Choice>], quantities: [Int]) -> (Assignment, List<Bool>) {
+fn propose(choices: [Choices], quantities: [Int]) -> (Assignment, List<Bool>) {
   var groups = Map<List<Choice>, List<Size>>()
-  for at, list in choices { groups.get_or_insert(list, []).push(at) }
+  for at, list in choices { groups.get_or_insert(list.value, []).push(at) }
 
   // The nodes are the licenses, the groups, the source and the sink. The first edges are the
   // groups' choices, in order.
@@ -113,7 +116,7 @@ spec fn is_marked(marks: [Bool], license: Int) -> Bool {
 // The scarce licenses are used up, and whoever holds one or goes without can use no other kind. So
 // moving one of them only moves the shortage.
 spec fn is_bottleneck(
-  choices: [List<Choice>],
+  choices: [Choices],
   quantities: [Int],
   assignment: [Size?],
   is_scarce: [Bool],
@@ -129,7 +132,7 @@ spec fn is_bottleneck(
 }
 
 fn passes_check(
-  choices: [List<Choice>],
+  choices: [Choices],
   quantities: [Int],
   assignment: [Size?],
   is_scarce: [Bool],
@@ -169,7 +172,7 @@ pub fn count_uses(assignment: [Size?], license_count: Size) -> List<Int> {
 // Another assignment can't use more of the scarce licenses, and can give the rest only to
 // installations that already hold one of the rest.
 proof fn none_covers_more(
-  choices: [List<Choice>],
+  choices: [Choices],
   quantities: [Int],
   assignment: [Size?],
   is_scarce: [Bool],

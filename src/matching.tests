@@ -1,5 +1,5 @@
-fn free_choices(licenses: [Int]) -> List<Choice> {
-  licenses.map(license => Choice { license, cost: 0 })
+fn free_choices(licenses: [Int]) -> Choices {
+  Frozen.of(licenses.map(license => Choice { license, cost: 0 }))
 }
 
 test "a license is moved to the installation that has no other" {
@@ -18,7 +18,7 @@ test "nothing to give, nobody to give it to, and the largest quantity" {
 }
 
 test "the cheaper choice is taken, but never at the price of a shortage" {
-  either: List<Choice> = [Choice { license: 0, cost: 5 }, Choice { license: 1, cost: 0 }]
+  either: Choices = Frozen.of([Choice { license: 0, cost: 5 }, Choice { license: 1, cost: 0 }])
   expect assign([either], [1, 1]) == [1]
   expect assign([either, free_choices([1])], [1, 1]) == [0, 1]
 }
@@ -56,7 +56,7 @@ test "matches trying every assignment" (wishes: Wishes, stock: [Small; 4]) {
   choices = wishes.map(wish => wish.map(((license, cost)) => Choice { license, cost: u32(cost) }))
   var quantities = stock.map(quantity => Int(quantity))
   var short = 0, cost = 0
-  for at, given in assign(choices, quantities) {
+  for at, given in assign(choices.map(list => Frozen.of(list)), quantities) {
     cheapest =
       choices[at].filter(choice => choice.license == given).map(choice => choice.cost).min()
     if cheapest is some(paid) { cost += paid } else { short += 1 }

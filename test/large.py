@@ -45,3 +45,15 @@ assert ran.returncode == 1, ran.stderr
 summary = ran.stdout.splitlines()[1]
 assert summary == f"{needed} needed, {needed - short} licensed, {short} short, 0 unrecognized", summary
 assert ran.stdout.count(".swidtag: ") + ran.stdout.count(".plist: ") == needed * 3
+
+# A purchaser may instead enter a license for each key. Here all the products are taken for one.
+keys = computers * 2
+pathlib.Path("terms.json").write_text(json.dumps({
+    "products": [{"name": "Product", "found_by": [{"name": "Product *"}]}],
+    "licenses": [{"id": f"K{key}", "product": "Product", "quantity": 1, "version": "any"} for key in range(keys)],
+}))
+
+ran = subprocess.run([os.environ["PROGRAM"], "terms.json", "in"], capture_output=True, text=True)
+assert ran.returncode == 1, ran.stderr
+summary = ran.stdout.splitlines()[1]
+assert summary == f"{computers * 3} needed, {keys} licensed, {computers} short, 0 unrecognized", summary
