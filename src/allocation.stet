@@ -29,6 +29,19 @@ pub fn is_eligible(purchase: License, need: Need, day: time.Date) -> Bool {
     }
   }
 
+  // The purchaser can use what was bought, on any computer that it names, through its last day.
+  claim if purchase.downgrade_to is none
+      and (any release in need.releases {
+        release.product == purchase.product
+          and purchase.version.parts.is_prefix_of(release.version.parts)
+      })
+      and (if purchase.computers is some(named) {
+        any pattern in named { pattern.matches(need.computer) }
+      })
+      and (if purchase.expires is some(last) { day <= last }) {
+    result
+  }
+
   need.releases.any(release => purchase.allows_release(release))
     and purchase.allows_computer(need.computer)
     and not purchase.has_expired(day)

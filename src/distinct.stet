@@ -13,6 +13,18 @@ pub fn Distinct.new() -> Distinct { Distinct {} }
 pub fn could_be_same(a: [Release], b: [Release]) -> Bool {
   claim if a.any(release => b.has(release)) { result }
 
+  // Different products are never taken for one, and nor are different major versions.
+  claim if result {
+    any one in a {
+      any other in b {
+        one.product == other.product
+          and (one.version.is_any()
+            or other.version.is_any()
+            or one.version.parts[0] == other.version.parts[0])
+      }
+    }
+  }
+
   a.any(one => b.any(other => one.overlaps(other)))
 }
 
