@@ -337,3 +337,13 @@ test "a patch changes no count, whatever is inside it" (seed: u64) {
     [application(folder, "Draw Update 7", "7")] + contents_of(folder, lone_products, edit rng)
   expect counts(alone + update) == counts(alone)
 }
+
+test "helpers that hold copies of each other still fold into their application" {
+  files = [
+    application("a.app", "Plot", "3.0"),
+    application("a.app/b.app", "Plot", "1.0"),
+    application("a.app/b.app/c.app", "Plot", "2.0"),
+    application("a.app/b.app/c.app/d.app", "Plot", "1.0"),
+  ]
+  expect needs(files) == [["Plot 3.0"]]
+}
