@@ -174,7 +174,7 @@ fn nearest_wholes(
   linked = links.nearest(above, key => hosts(key).size > 0)
   if linked.size > 0 { return linked.flat_map(hosts) }
 
-  var around = List<Size>()
+  var around = List<(Int, Size)>()
   for file in part.files {
     // Another paid product's tag may be for the application's suite or edition, so it has to count.
     needs_same_product = file.source == :tag and part.standing == :paid
@@ -183,13 +183,15 @@ fn nearest_wholes(
     })
 
     if nearest is some(host) {
-      around.push(host)
+      around.push((file.inside.size, host))
     } else if file.source == :application {
       return []  // It's installed in its own right, wherever else there's a copy of it.
     }
   }
 
-  around
+  // Only its outermost copies decide, so that folders can't lead in a circle.
+  outermost = around.map(((depth, _)) => depth).min()
+  around.filter(((depth, _)) => depth == outermost).map(((_, host)) => host)
 }
 
 // A link mustn't hide a paid program inside one that needs no license, or overrule the purchaser
