@@ -170,7 +170,7 @@ fn counts(files: [Evidence]) -> List<Text> {
 fn renamed(files: [Evidence], edit rng: random.Rng) -> List<Evidence> {
   var keys = Map<Text, Text>()
   for file in files {
-    for key in [file.key] + file.belongs_to + file.components {
+    for key in [file.key] + file.belongs_to + file.components + file.inside {
       keys[key] = "{rng.below(99)} {key}"
     }
   }
@@ -183,6 +183,7 @@ fn renamed(files: [Evidence], edit rng: random.Rng) -> List<Evidence> {
       key: keys[file.key],
       belongs_to: file.belongs_to.map(key => keys[key]),
       components: file.components.map(key => keys[key]),
+      inside: file.inside.map(key => keys[key]),
     })
   }
 
@@ -346,4 +347,12 @@ test "helpers that hold copies of each other still fold into their application" 
     application("a.app/b.app/c.app/d.app", "Plot", "1.0"),
   ]
   expect needs(files) == [["Plot 3.0"]]
+}
+
+test "folders fold the same way, whatever order their files come in" (seed: u64) {
+  var rng = random.new(seed)
+  var files = applications_side_by_side(edit rng)
+  names = lone_products + ["Sheet", "Base", "Basic", "Pro"]
+  for at in 0..files.size { files.extend(contents_of("{at}.app", names, edit rng)) }
+  expect counts(renamed(files, edit rng)) == counts(files)
 }
