@@ -3,6 +3,12 @@
 ## Open questions
 - **May one suite license cover several separately sold programs on a computer that shows no sign of the suite?** SPEC.md folds first and matches afterward, so the answer here is no: what is installed never depends on what was bought. The purchaser says which components are sold separately. The others always count as their suite.
 - **Should the licenses choose between equally few suites?** Components A, B, C and D may be suites AB and CD, or AC and BD. Folding comes first, so it picks one pair by the terms' products alone, and whoever bought the other pair is told of a shortage. The suites' own tags settle it, and so does `also_covers`.
+- **Should they choose which suite a shared component shows?** If Sheet is in Home and Business, and Mail is sold separately and only in Business, then Sheet and Mail count as "Business or Home" and Mail. Whoever bought Business is told that Mail is short. Counting them as Business would instead wrong whoever bought Home and Mail.
+- **Is a near-fewest count of suites good enough?** The report doesn't say when the search for the fewest suites stops early, which takes some 60 tangled components on one computer. And two suites with no version can leave a component short that another choice of releases would cover. Both err toward a shortage. The report could flag such computers, or the search could take as long as it needs.
+- **How far should a publisher's link be trusted?** One tag's link takes its whole release along, even if the tag has no version. A suite that's linked into another version of its own component counts as that component. A paid program is free if it's linked into a separately sold one whose free suite is installed. A 2009 tag's link goes by unique_id alone, even to another publisher's tag. Each of these can hide a shortage. The alternative is to fold paid programs only where the terms list them as components.
+- **Should a linked component give its version to a suite that has none?** An unlinked one does, unless it's sold separately. A linked one may be numbered differently, so it doesn't, and the suite needs a license for any version.
+- **Is a property list a patch if a patch's tag has the same name and version?** It may as well be the patched application, so it counts as software unless a `patches` rule finds it.
+- **Should paid plug-ins count?** Their property lists are passed over, even if a product's rule would match them.
 - **What does a license count?** SPEC.md doesn't say, and the files name no users or processors. One unit covers one installation, which is one release of one product on one computer. Two releases side by side need two.
 
 ## Rules that must always hold
@@ -16,21 +22,23 @@
 8. The counts are the same whatever the files are named.
 
 ## Other rules
-- A version is the numbers that it begins with. A file with a vague or unknown version joins a more exact one of the same product on its computer: one with the same tagId, or else one that's part of the same thing, or else the oldest. Alone, an unknown version needs a license for any version.
-- Against a license's versions, a missing part counts as 0, so Plot 2 is taken for 2.0.
+- A version is the numbers that it begins with. A file with a vague or unknown version joins a more exact one of the same product on its computer: one with the same tagId, or else one that holds it or that it holds, or else one that's part of the same thing, or else the oldest. Alone, an unknown version needs a license for any version.
+- Against a license's versions, a missing part counts as 0, so Plot 2 is taken for 2.0. Where `version_parts` is 1, a license for 16.0 is one for all of 16.
 - Where the files of one release give different versions, the latest decides which suites include it.
-- A property list's version is CFBundleShortVersionString, or else CFBundleVersion if that has a dot.
+- A property list's version is CFBundleShortVersionString, or else CFBundleVersion if that has a dot. A 2009 tag's is its numbers, or else its version's name if they're all zero.
 - A tag with a higher tagVersion speaks for those with the same tagId on its computer, even if it's a patch, an installer or a supplement. They're cited as outdated, and neither they nor their links count.
-- A tag is a patch if it says so, or links to what it patches. Its version never changes an installation's.
+- A tag is a patch if it says so, or links to what it patches. Its version never changes an installation's. Whatever is inside a patch's .app folder is a patch too.
 - Installers (corpus tags), and patches and supplements whose software wasn't found, are listed under "Not installations".
-- Frameworks, plug-ins, preferences and other XML describe no software, and only their number is reported. Names that begin with `._` are ignored.
-- A program also folds into the one that its tag is linked to as a component, or whose .app folder it's inside. But a paid program never folds that way into a free or unrecognized one, and one that's sold separately folds only into a suite that lists it.
-- A part that's linked to several programs folds into the nearest, and then the first by name and version. In a circle of links, the last by name and version is the one that counts. Sharing a tagId is no link.
+- Frameworks, plug-ins, preferences and other XML describe no software, and only their number is reported. An .app folder's own Info.plist counts whatever its package type. Names that begin with `._` are ignored.
+- A program also folds into the one that its tag is linked to as a component, or whose .app folder it's inside. But a paid program never folds that way into a free or unrecognized one, and one that's sold separately folds only into a suite that lists it, or into another release of itself.
+- An application's own tag and helpers count as its release, whatever versions they give. Another paid product's tag isn't folded by its folder. Nor is an application that also has an .app folder which stands alone.
+- A part that's linked to several programs folds into the nearest, and then the first by name and version. Links come before folders, and of a part's several copies, the outermost decides. In a circle of links, the last by name and version is the one that counts. Sharing a tagId is no link.
 - A component that may have come in a free suite needs no license, and no link folds a paid program into it. One that's sold separately is free only where that suite is installed, and takes its linked parts with it.
 - Components that aren't sold separately count as the fewest suites that include them all. Where suites overlap so much that 10,000 steps of search don't settle that, the fewest found so far are used.
+- Where suites list only some versions of a component, the other versions count as the component itself, and can be licensed. So does a version that's too vague to tell, unless a suite that could have it is installed.
 - A suite that's known only by components which several suites share can take a license for any of those suites.
 - A suite with a vague or unknown version takes in the separately sold components of just one release: the one that it's linked to, or else the one that saves the most licenses, then the one with the most components, then the oldest. Its own version stays as vague. Several such suites choose in turn, after those with exact versions.
 - Unrecognized products take no license, and don't change the exit code.
-- Among the assignments with the least shortage, licenses that never expire are preferred, and then licenses bought for the very release. An expired license has no spare units.
-- A symbolic link that leaves its computer's folder or leads nowhere, and evidence that's in no computer's folder, are listed as not read.
-- Terms with an unknown field, a repeated name or id, or a license that could never apply as written (for an unlisted product, a component that isn't sold separately, or a version finer than `version_parts`) are refused.
+- Among the assignments with the least shortage, the fewest units that expire are used, and then the most that were bought for the very release. An expired license has no spare units.
+- A symbolic link that leaves its computer's folder or leads nowhere, a tag that's wrapped in other XML, and evidence that's in no computer's folder, are listed as not read.
+- Terms with an unknown field, a repeated name or id, or a license that could never apply as written (for an unlisted product, a component that counts as its suite at those versions, or a version finer than `version_parts`) are refused.

@@ -53,12 +53,12 @@ The terms are a JSON file like [example/terms.json](example/terms.json). In a *p
 | A product's field | Meaning |
 |-|-|
 | `name` (required) | What licenses and suites call it. |
-| `found_by` | A list of rules, each with patterns for any of `name`, `id`, `publisher` and `edition`. A file has to match all of one rule, and the first such product wins. Without this, the product is found by its name. |
+| `found_by` | A list of rules, each with patterns for any of `name`, `id`, `publisher` and `edition`. A file has to match all of one rule, and the first such product wins. Without this, the product is found by its name, in which `*` is only a star. |
 | `patches` | Rules of the same kind, for patches whose files don't say that they're patches. |
 | `free` | `true` if it needs no license. |
 | `version_parts` | How many parts of a version make a release. The default is 1, so 2.5 and 2.6 are both release 2. |
 | `components` | Makes it a suite. `{"product": "Write"}` puts Write 16 in release 16 of the suite. Where the numbers differ, write `{"product": "Paint", "version": "13", "suite_version": "6"}`. |
-| `sold_separately` | `true` if it needs a license of its own wherever none of its suites is installed. Otherwise a component always counts as its suite. |
+| `sold_separately` | `true` if it needs a license of its own wherever none of its suites is installed. Otherwise a component counts as its suite, at every version that a suite lists. |
 
 | A license's field | Meaning |
 |-|-|
@@ -72,15 +72,17 @@ The terms are a JSON file like [example/terms.json](example/terms.json). In a *p
 ## What's proved
 - **No license is used beyond its quantity, on an installation that isn't eligible, or after its last day. No other assignment of eligible licenses leaves fewer installations short.** A flow algorithm proposes the assignment, and it's checked on every run. What's proved is that an assignment which passes the check has these properties. One that failed would stop the program, and that none does is only tested.
 - Nobody is short while a license that they could use has a unit spare. That rests on the same check.
-- A license is never eligible for a product that it doesn't name, on a computer that none of its patterns matches, or for a major version outside its range. An unknown version needs a license for any version. A license without `downgrade_to` does allow the version that was bought, and one whose range is in major versions allows all of them. Bounds on minor versions, matching a pattern, and that a license which meets all of its terms is eligible, are only tested.
-- **Two files that describe one installation count once,** through the whole of folding. Every software file that isn't a patch or a corrected tag is cited by an installation. Two files for the same product are always cited together, unless the computer's files show two different releases that they could mean. And no two recognized installations on a computer could be the same release. Telling a file's product and version, which release or suite its installation counts as, and that no file is cited twice, are only tested.
-- **A patch never needs its own license.** Every installation has a file that's neither a patch, an installer, a supplement nor a tag that a higher tagVersion corrects. Once corrected tags are set aside, removing the patches doesn't change what needs a license. Recognizing patches is only tested.
+- A license is never eligible for a product that it doesn't name, on a computer that none of its patterns matches, or for a major version outside its range. An unknown version needs a license for any version. A license without `downgrade_to` is eligible for the product and version that were bought, on its computers and through its last day, and a range of major versions allows all of them. Bounds on minor versions, matching a pattern, and that `downgrade_to` and `also_covers` make a license eligible, are only tested.
+- **Two files that describe one installation count once,** through the whole of folding. Every software file that isn't a patch or a corrected tag is cited by an installation. Two files for the same product are always cited together, unless the computer's files show two different releases that they could mean. And no two recognized installations on a computer could be the same release. Telling a file's product and version, which release or suite its installation counts as, and that no file is cited twice, are only tested. So is the converse, that separate installations aren't counted as one.
+- **A patch never needs its own license.** Every installation has a file that's neither a patch, an installer, a supplement nor a tag that a higher tagVersion corrects. Once corrected tags are set aside, removing the patches doesn't change what needs a license. Recognizing patches, and the files inside them, is only tested.
 - **The report's totals come from that assignment.** The printed report has its numbers needed, licensed and short, and "needed" is the number of paid installations. Each license's Bought, Used and Spare cells are right for it. Laying those cells out as a table, the "Needed" table and the listings are only tested.
 - Once the report is printed, the exit code is 3 if anything wasn't read. Otherwise it's 0 if there's any way to license every paid installation, and 1 if there's none. That each installation is matched under its own computer and releases, and on the right day, is only tested.
 
 ## What's only tested
 - Folding suites is compared with a plain model on drawn catalogs: the fewest suites are inferred, one release includes all that an installation cites, and nothing is counted beside a suite that surely includes it. Links, free suites and suites with their own numbering are outside that model, and have examples.
 - The counts are the same whatever the files are named, and a second file in other words changes none. Both are tried on drawn computers.
+- In drawn .app folders, an application that stands alone always counts, and neither its own tags and helpers nor a patch's contents add anything.
+- On drawn purchases, licenses that expire are used only for what the others leave short.
 - For drawn companies with one paid product, the printed totals, tables, listings and exit code are compared with trying every assignment.
 - Reading the files and the terms, recognizing products, and citing patches and unread files.
 
