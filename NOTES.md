@@ -1,25 +1,18 @@
 # Notes
 
 ## Open questions
-- **May one suite license cover several separately sold programs on a computer that shows no sign of the suite?** SPEC.md folds first and matches afterward, so the answer here is no: what is installed never depends on what was bought. The purchaser says which components are sold separately. The others always count as their suite.
-- **Should the licenses choose between equally few suites?** Components A, B, C and D may be suites AB and CD, or AC and BD. Folding comes first, so it picks one pair by the terms' products alone, and whoever bought the other pair is told of a shortage. The suites' own tags settle it, and so does `also_covers`.
-- **Should they choose which suite a shared component shows?** If Sheet is in Home and Business, and Mail is sold separately and only in Business, then Sheet and Mail count as "Business or Home" and Mail. Whoever bought Business is told that Mail is short. Counting them as Business would instead wrong whoever bought Home and Mail.
-- **Is a near-fewest count of suites good enough?** The report doesn't say when the search for the fewest suites stops early, which takes some 60 tangled components on one computer. And two suites with no version can leave a component short that another choice of releases would cover. Both err toward a shortage. The report could flag such computers, or the search could take as long as it needs.
-- **How far should a publisher's link be trusted?** One tag's link takes its whole release along, even if the tag has no version. A suite that's linked into another version of its own component counts as that component. A paid program is free if it's linked into a separately sold one whose free suite is installed. A 2009 tag's link goes by unique_id alone, even to another publisher's tag. Each of these can hide a shortage. The alternative is to fold paid programs only where the terms list them as components.
-- **Should a linked component give its version to a suite that has none?** An unlinked one does, unless it's sold separately. A linked one may be numbered differently, so it doesn't, and the suite needs a license for any version.
-- **Is a property list a patch if a patch's tag has the same name and version?** It may as well be the patched application, so it counts as software unless a `patches` rule finds it.
-- **Should paid plug-ins count?** Their property lists are passed over, even if a product's rule would match them.
-- **What does a license count?** SPEC.md doesn't say, and the files name no users or processors. One unit covers one installation, which is one release of one product on one computer. Two releases side by side need two.
+None.
 
 ## Rules that must always hold
 1. One installation described by two files counts once.
 2. A patch never needs its own license.
 3. A suite and its components on one computer need one license.
 4. No license is used beyond its quantity.
-5. No license is used outside its terms.
-6. A shortage is reported only when reassigning eligible licenses could not remove it.
+5. No license is used outside its terms. This and rule 4 hold whichever ways are chosen.
+6. No shortage is reported that reassigning licenses and counting one computer another way would remove, unless that computer is listed as not settled.
 7. No evidence disappears: every file that describes software, or that can't be read, is cited in the report.
 8. The counts are the same whatever the files are named.
+9. No link or folder makes another paid product free.
 
 ## Other rules
 - A version is the numbers that it begins with. A file with a vague or unknown version joins a more exact one of the same product on its computer: one with the same tagId, or else one that holds it or that it holds, or else one that's part of the same thing, or else the oldest. Alone, an unknown version needs a license for any version.
@@ -37,6 +30,8 @@
 - Components that aren't sold separately count as the fewest suites that include them all. Where suites overlap so much that 10,000 steps of search don't settle that, the fewest found so far are used.
 - Where suites list only some versions of a component, the other versions count as the component itself, and can be licensed. So does a version that's too vague to tell, unless a suite that could have it is installed.
 - A suite that's known only by components which several suites share can take a license for any of those suites.
+- A way to count a computer is any of the equally few sets of suites that its files allow. A suite that could be any of several may also be narrowed to those that include separately sold components on that computer, and then takes them in. Separately sold programs alone show no suite.
+- A computer's usual way is the one that its files and the products give, without the licenses. It leaves that way only if the company is then fewer installations short, with all licenses reassigned.
 - A suite with a vague or unknown version takes in the separately sold components of just one release: the one that it's linked to, or else the one that saves the most licenses, then the one with the most components, then the oldest. Its own version stays as vague. Several such suites choose in turn, after those with exact versions.
 - Unrecognized products take no license, and don't change the exit code.
 - Among the assignments with the least shortage, the fewest units that expire are used, and then the most that were bought for the very release. An expired license has no spare units.

@@ -69,6 +69,13 @@ The terms are a JSON file like [example/terms.json](example/terms.json). In a *p
 | `computers` | A list of patterns for the only computers that may use it. |
 | `expires` | The last day on which it can be used. |
 
+## Limits
+- A unit covers one release on one computer. Two releases side by side need two.
+- A versionless tag's link takes its whole release along.
+- Versionless suites choose their components in turn, and take no version from a linked one.
+- A patch's property list needs a `patches` rule, or it counts as software.
+- Plug-ins' property lists aren't counted.
+
 ## What's proved
 - **No license is used beyond its quantity, on an installation that isn't eligible, or after its last day. No other assignment of eligible licenses leaves fewer installations short.** A flow algorithm proposes the assignment, and it's checked on every run. What's proved is that an assignment which passes the check has these properties. One that failed would stop the program, and that none does is only tested.
 - Nobody is short while a license that they could use has a unit spare. That rests on the same check.
