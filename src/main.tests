@@ -245,3 +245,56 @@ test "every printed number and the exit code agree with a plain model" (
     }
   })
 }
+
+// Counts a company with these terms, in which ' stands for ", and these files.
+fn count_company(terms: Str, files: [(Str, Text)]) -> CommandResult {
+  var ran = CommandResult {}
+  scenarios.run(main, autostart: false, () => {
+    write_file("terms.json", terms.replace("'", "\""))
+    for (name, text) in files { write_file("in/{name}.swidtag", text) }
+    ran = count_on("2027-01-07")
+  })
+
+  ran
+}
+
+fn acme_tag(name: Str, version: Str, parent: Str = "") -> Text {
+  var children = "<Entity name='Acme' role='softwareCreator tagCreator'/>"
+  if parent != "" { children.add("<Link rel='parent' href='swid:{parent}'/>") }
+  tag_text("name='{name}' tagId='{name.lower_ascii()}' version='{version}'", children)
+}
+
+test "a suite that names its own component as its parent still needs a license" with scenarios {
+  terms = `
+    {'products': [
+       {'name': 'Office', 'components': [{'product': 'Draw'}]},
+       {'name': 'Draw', 'sold_separately': true}],
+     'licenses': [{'id': 'D', 'product': 'Draw', 'quantity': 1, 'version': '15'}]}
+    `
+  files = [("pc/a", acme_tag("Office", "16", "draw")), ("pc/b", acme_tag("Draw", "15"))]
+  expected = """
+    License count for 1 computer on 2027-01-07
+    2 needed, 1 licensed, 1 short, 0 unrecognized
+
+    Needed
+      Product    Needed  Licensed  Short
+      Draw 15         1         1      0
+      Office 16       1         0      1
+
+    Licenses
+      License  Bought  Used  Spare  Terms
+      D             1     1      0  Draw 15
+
+    Shortages
+      Office 16: 1
+        pc: no eligible license
+          pc/a.swidtag: Office, version 16, publisher Acme, id office
+
+    Licensed
+      Draw 15: 1
+        pc: D
+          pc/b.swidtag: Draw, version 15, publisher Acme, id draw
+
+    """
+  expect count_company(terms, files) == CommandResult { exit_code: 1, stdout: expected }
+}
