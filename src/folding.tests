@@ -2,6 +2,7 @@ import random
 import ./evidence { Role }
 import ./samples { plist_text, sample_catalog, seen, summary_of, tag_text }
 import ./sketches { Sketch, crowded_computer, files_of, one_of }
+import ./tangles { drawn_products, linked_files, lists }
 
 fn summary(files: [Evidence]) -> List<Text> {
   folded = fold(files, sample_catalog())
@@ -355,4 +356,16 @@ test "folders fold the same way, whatever order their files come in" (seed: u64)
   names = lone_products + ["Sheet", "Base", "Basic", "Pro"]
   for at in 0..files.size { files.extend(contents_of("{at}.app", names, edit rng)) }
   expect counts(renamed(files, edit rng)) == counts(files)
+}
+
+test "however they're linked, no suite counts as a product that's listed in it" (seed: u64) {
+  var rng = random.new(seed)
+  for _ in 0..30 {
+    products = drawn_products(6, edit rng)
+    for found in fold(linked_files(products, edit rng), Catalog(products)).installations {
+      for file in found.files {
+        expect found.releases.all(release => not lists(products, file.name, release.product))
+      }
+    }
+  }
 }
