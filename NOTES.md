@@ -24,6 +24,7 @@ None.
 - Installers (corpus tags), and patches and supplements whose software wasn't found, are listed under "Not installations".
 - Frameworks, plug-ins, preferences and other XML describe no software, and only their number is reported. An .app folder's own Info.plist counts whatever its package type. Names that begin with `._` are ignored.
 - A program also folds into the one that its tag is linked to as a component, or whose .app folder it's inside. But a paid program never folds that way into a free or unrecognized one, and one that's sold separately folds only into a suite that lists it, or into another release of itself.
+- No link or folder folds a suite into a product that the terms list in it, at any version or depth. If one would do so through other programs, the suite counts as if it had no link or folder to another product.
 - An application's own tag and helpers count as its release, whatever versions they give. Another paid product's tag isn't folded by its folder. Nor is an application that also has an .app folder which stands alone.
 - A part that's linked to several programs folds into the nearest, and then the first by name and version. Links come before folders, and of a part's several copies, the outermost decides. In a circle of links, the last by name and version is the one that counts. Sharing a tagId is no link.
 - A component that may have come in a free suite needs no license, and no link folds a paid program into it. One that's sold separately is free only where that suite is installed, and takes its linked parts with it.

@@ -129,6 +129,15 @@ pub fn Catalog.release(self, product: Str, version: Version) -> Release {
   Release { product, version: version.shortened(@product(product).version_parts) }
 }
 
+// Whether a suite has any version of a product, directly or through another suite.
+pub fn Catalog.lists(self, suite: Str, product: Str) -> Bool {
+  graph.reachable(@components_of(suite), inner => @components_of(inner)).has(product)
+}
+
+fn Catalog.components_of(self, suite: Str) -> List<Text> {
+  @product(suite).components.map(component => component.product)
+}
+
 // Whether the only way to buy this product is to buy a suite.
 pub fn Catalog.is_only_in_suites(self, name: Str) -> Bool {
   product = @product(name)

@@ -22,6 +22,10 @@ pub fn Program.rank(self) -> (Int, Text, List<Int>) {
   (Int(@standing), @name_key, @release.version.parts)
 }
 
+pub fn Program.is_release_of(self, other: Program) -> Bool {
+  @standing == other.standing and @name_key == other.name_key
+}
+
 // What one file describes.
 pub data Sighting { standing: Standing, release: Release, name_key: Text, file: Evidence }
 

@@ -2,31 +2,14 @@
 import ./catalog { Catalog }
 import ./distinct { Distinct, could_be_same }
 import ./evidence { Evidence }
-import ./grouping { Grouping }
 import ./links { Links }
+import ./placement { Hosts, Place, Placement, is_listed_in }
 import ./programs { Program, Standing }
 import ./version { Release }
 
 // A paid installation needs one license, for any of its releases. It has several if it's a suite
 // that's known only by components which several suites share.
 pub data Installation { standing: Standing, releases: List<Release>, files: List<Evidence> }
-
-// Programs that have been joined are one installation. Each has the position of the one that heads
-// it.
-type Joins { heads: List<Size> }
-
-// A join that would close a circle is left out, so that the circle still counts once.
-fn Joins.join(edit self, part: Size, whole: Size) {
-  new_head = @heads[whole]
-  if @heads[part] != part or new_head == part { return }
-  for edit head in @heads {
-    if head == part { head = new_head }
-  }
-}
-
-// What a program counts as: one of the things that the catalog tells apart, or else the
-// unrecognized program at this position.
-type Place = thing(Size) | unrecognized(Size)
 
 // No two that the catalog knows could be the same release.
 pub spec fn are_distinct(installations: [Installation]) -> Bool {
@@ -63,22 +46,12 @@ pub fn find_installations(
   claim are_distinct(result)
   claim are_made_of(result, programs)
 
-  positions = List.filled_by(programs.size, at => Size(at))
-  var joins = Joins { heads: positions }
-  join_by_links(edit joins, programs, links, catalog)
-
-  grouping = Grouping(programs, joins.heads, catalog)
-  var places = positions.map(at => Place.unrecognized(at))
-  for thing, together in grouping.members {
-    for at in together {
-      joins.join(at, together[0])
-      places[at] = :thing(thing)
-    }
-  }
+  placed = Placement(programs, find_hosts(programs, links, catalog), catalog)
 
   // A head's files are cited first.
-  heads_first = positions.sorted_by(at => joins.heads[at] != at)
-  gather(programs, heads_first, joins.heads.map(head => places[head]), grouping.distinct, catalog)
+  positions = List.filled_by(programs.size, at => Size(at))
+  heads_first = positions.sorted_by(at => not placed.is_head(at))
+  gather(programs, heads_first, placed.places(), placed.grouping.distinct, catalog)
 }
 
 // Makes an installation for each place that has any programs.
@@ -147,20 +120,29 @@ fn installation_at(
   }
 }
 
-// Joins programs to what their publishers say that they're part of, or else shipped them inside.
-fn join_by_links(edit joins: Joins, programs: [Program], links: Links, catalog: Catalog) {
+// Finds what each program's publisher says that it's part of, or else shipped it inside. If that's
+// another product, the program can fall back on a release of its own.
+fn find_hosts(programs: [Program], links: Links, catalog: Catalog) -> List<Hosts> {
   var owners = Map<Text, List<Size>>()
   for at, program in programs {
     for file in program.files { owners.get_or_insert(file.key, []).push_unique(at) }
   }
 
-  for at in List.filled_by(programs.size, at => Size(at)).sorted_by(at => programs[at].rank()) {
-    wholes = nearest_wholes(programs[at], programs, links, key => {
-      (owners.get(key) else []).filter(owner => may_include(programs, owner, at, catalog))
-    })
+  List.filled_by(programs.size, at => {
+    var hosts = List<Size>()
+    for is_own_only in [false, true] {
+      wholes = nearest_wholes(programs[at], programs, links, key => {
+        (owners.get(key) else []).filter(owner => {
+          may_include(programs, owner, at, catalog)
+            and (not is_own_only or programs[owner].is_release_of(programs[at]))
+        })
+      })
 
-    if wholes.min_by(whole => programs[whole].rank()) is some(whole) { joins.join(at, whole) }
-  }
+      hosts.push_unique(wholes.min_by(whole => programs[whole].rank()) else break)
+    }
+
+    hosts
+  })
 }
 
 // `hosts` gives the programs with a key that may include this one.
@@ -195,10 +177,11 @@ fn nearest_wholes(
 }
 
 // A link mustn't hide a paid program inside one that needs no license, or overrule the purchaser
-// about one that's sold separately.
+// about which is the suite, or about a program that's sold separately.
 fn may_include(programs: [Program], whole_at: Size, part_at: Size, catalog: Catalog) -> Bool {
   if whole_at == part_at { return false }
   (whole, part) = (programs[whole_at], programs[part_at])
+  if is_listed_in(whole, part, catalog) { return false }
   if part.standing != :paid { return true }
   if whole.standing != :paid or may_be_from_free_suite(whole, catalog) { return false }
   not catalog.product(part.release.product).sold_separately

@@ -264,3 +264,23 @@ test "a vague component folds through one suite into another that has its own nu
   known = Catalog([Product { name: "A" }, suite_of("Small", ["A"]), large])
   expect summary_by(known, [seen("a", "Large", "6"), seen("b", "A", "")]) == ["Large 6: a b"]
 }
+
+test "a suite isn't folded into its own component through another program" {
+  files = [
+    seen("a", "Complete", "2").part_of("b"),
+    seen("b", "Draw", "3").part_of("c"),
+    seen("c", each("Write", "Base"), "1"),
+  ]
+  expect summary(files)[0] == "Complete 2: a"
+  expect summary(files)[1].ends_with(" 1: c b")
+}
+
+test "a suite that's kept out of its own component keeps its own parts" {
+  files = [
+    seen("a", "Basic", "2").part_of("b"),
+    seen("b", "Basic", "3").part_of("c"),
+    seen("c", "Draw", "3").part_of("d"),
+    seen("d", "Write", "1"),
+  ]
+  expect summary(files) == ["Basic 3: b a", "Write 1: d c"]
+}

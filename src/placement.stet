@@ -1,0 +1,104 @@
+// Decides what each of a computer's programs counts as, by its links and then by the catalog.
+import ./catalog { Catalog }
+import ./grouping { Grouping }
+import ./programs { Program }
+
+// The programs that one may be folded into by a link or a folder. It goes to the first, unless that
+// would hide it.
+pub type Hosts = List<Size>
+
+// What a program counts as: one of the things that the catalog tells apart, or else the
+// unrecognized program at this position.
+pub type Place = thing(Size) | unrecognized(Size)
+
+pub type Placement {
+  pub readonly grouping: Grouping,
+  linked: Joins,            // These are the joins that links and folders make.
+  joins: Joins,             // These have the catalog's too.
+  own_places: List<Place>,  // Each program would count as this, if it were joined to no other.
+}
+
+// Where a link leads in the end is known only once everything is placed. So this places the
+// programs again, without the links that hid any, until none is hidden.
+pub fn Placement.new(programs: [Program], hosts: [Hosts], catalog: Catalog) -> Placement {
+  var trusted = copy hosts
+  loop {
+    placed = place(programs, trusted, catalog)
+    hiding = placed.hiding_links(programs, catalog)
+    if hiding.is_empty() { return placed }
+    for at in hiding { trusted[at].remove(0) }
+  }
+}
+
+fn place(programs: [Program], hosts: [Hosts], catalog: Catalog) -> Placement {
+  positions = List.filled_by(programs.size, at => Size(at))
+  var linked = Joins { heads: positions, wholes: List.filled(programs.size, none) }
+  for at in positions.sorted_by(at => programs[at].rank()) {
+    if hosts[at].first() is some(host) { linked.join(at, host) }
+  }
+
+  grouping = Grouping(programs, linked.heads, catalog)
+  var joins = copy linked, own_places = positions.map(at => Place.unrecognized(at))
+  for thing, together in grouping.members {
+    for at in together {
+      joins.join(at, together[0])
+      own_places[at] = :thing(thing)
+    }
+  }
+
+  Placement { grouping, linked, joins, own_places }
+}
+
+pub fn Placement.places(self) -> List<Place> { @joins.heads.map(head => @own_places[head]) }
+
+pub fn Placement.is_head(self, at: Size) -> Bool { @joins.heads[at] == at }
+
+// Returns the programs whose link or folder hides them. One that's inside another such program may
+// be hidden only by that one's link, so it waits.
+fn Placement.hiding_links(self, programs: [Program], catalog: Catalog) -> List<Size> {
+  hidden = List
+    .filled_by(programs.size, at => Size(at))
+    .filter(at => @is_inside_own_component(at, programs, catalog))
+  hidden.filter(at => not @joins.above(at).any(whole => hidden.has(whole)))
+}
+
+fn Placement.is_inside_own_component(
+  self,
+  at: Size,
+  programs: [Program],
+  catalog: Catalog,
+) -> Bool {
+  @is_linked(at) and ([at] + @joins.above(at)).any(step => {
+    @is_linked(step) and is_listed_in(programs[@linked.heads[step]], programs[at], catalog)
+  })
+}
+
+fn Placement.is_linked(self, at: Size) -> Bool { @linked.heads[at] != at }
+
+// Whether the terms list one program's product in the other's, at any version or depth.
+pub fn is_listed_in(part: Program, suite: Program, catalog: Catalog) -> Bool {
+  part.standing != :unrecognized
+    and suite.standing != :unrecognized
+    and catalog.lists(suite.release.product, part.release.product)
+}
+
+// Programs that have been joined are one installation. Each has the position of the one that heads
+// it, and of the one that it was joined to.
+type Joins { heads: List<Size>, wholes: List<Size?> }
+
+// A join that would close a circle is left out, so that the circle still counts once.
+fn Joins.join(edit self, part: Size, whole: Size) {
+  new_head = @heads[whole]
+  if @heads[part] != part or new_head == part { return }
+  @wholes[part] = whole
+  for edit head in @heads {
+    if head == part { head = new_head }
+  }
+}
+
+// Returns the programs that lead from this one to its head, nearest first.
+fn Joins.above(self, part: Size) -> List<Size> {
+  var steps = List<Size>()
+  while @wholes[steps.last() else part] is some(whole) { steps.push(whole) }
+  steps
+}
