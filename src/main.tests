@@ -298,3 +298,38 @@ test "a suite that names its own component as its parent still needs a license" 
     """
   expect count_company(terms, files) == CommandResult { exit_code: 1, stdout: expected }
 }
+
+test "a paid program isn't free for being linked to a component of a free suite" with scenarios {
+  terms = `
+    {'products': [
+       {'name': 'Starter', 'components': [{'product': 'Draw'}], 'free': true},
+       {'name': 'Draw', 'sold_separately': true}, {'name': 'Plot'}],
+     'licenses': []}
+    `
+  files = [
+    ("pc/a", acme_tag("Starter", "1")),
+    ("pc/b", acme_tag("Draw", "1")),
+    ("pc/c", acme_tag("Plot", "2", "draw")),
+  ]
+  expected = """
+    License count for 1 computer on 2027-01-07
+    1 needed, 0 licensed, 1 short, 0 unrecognized
+
+    Needed
+      Product  Needed  Licensed  Short
+      Plot 2        1         0      1
+
+    Shortages
+      Plot 2: 1
+        pc: no eligible license
+          pc/c.swidtag: Plot, version 2, publisher Acme, id plot
+
+    Free
+      Starter 1: 1
+        pc
+          pc/a.swidtag: Starter, version 1, publisher Acme, id starter
+          pc/b.swidtag: Draw, version 1, publisher Acme, id draw
+
+    """
+  expect count_company(terms, files) == CommandResult { exit_code: 1, stdout: expected }
+}
