@@ -1,4 +1,5 @@
 import random
+import ./catalog { Product }
 import ./evidence { Role }
 import ./samples { plist_text, sample_catalog, seen, summary_of, tag_text }
 import ./sketches { Sketch, crowded_computer, files_of, one_of }
@@ -365,6 +366,33 @@ test "however they're linked, no suite counts as a product that's listed in it" 
     for found in fold(linked_files(products, edit rng), Catalog(products)).installations {
       for file in found.files {
         expect found.releases.all(release => not lists(products, file.name, release.product))
+      }
+    }
+  }
+}
+
+// Whether the terms put this file's product in a free suite that one of the files shows.
+fn is_in_free_suite(file: Evidence, files: [Evidence], products: [Product]) -> Bool {
+  suites = products.filter(suite => suite.free and lists(products, suite.name, file.name))
+  signs = files.filter(sign => sign.version == file.version or [sign.version, file.version].has(""))
+  suites.any(suite => signs.any(sign => {
+    sign.name == suite.name
+      or (lists(products, suite.name, sign.name)
+        and products.any(part => part.name == sign.name and not part.sold_separately))
+  }))
+}
+
+test "a paid product is free only where the terms put it in a free suite" (seed: u64) {
+  var rng = random.new(seed)
+  for _ in 0..100 {
+    products = drawn_products(6, edit rng)
+    files = linked_files(products, edit rng)
+    for found in fold(files, Catalog(products)).installations {
+      if found.standing == :paid { continue }
+      for product in products {
+        cited = found.files.filter(file => file.name == product.name)
+        if product.free or cited.is_empty() { continue }
+        expect cited.any(file => is_in_free_suite(file, files, products))
       }
     }
   }
