@@ -27,7 +27,8 @@ None.
 - No link or folder folds a suite into a product that the terms list in it, at any version or depth. If one would do so through other programs, the suite counts as if it had no link or folder to another product.
 - An application's own tag and helpers count as its release, whatever versions they give. Another paid product's tag isn't folded by its folder. Nor is an application that also has an .app folder which stands alone.
 - A part that's linked to several programs folds into the nearest, and then the first by name and version. Links come before folders, and of a part's several copies, the outermost decides. In a circle of links, the last by name and version is the one that counts. Sharing a tagId is no link.
-- A component that may have come in a free suite needs no license, and no link folds a paid program into it. One that's sold separately is free only where that suite is installed, and takes its linked parts with it.
+- A component that may have come in a free suite needs no license, and no link folds a paid program into it. One that's sold separately is free only where that suite is installed, and takes along its own helpers and its free or unrecognized parts.
+- A paid program that would be free only by another product's link or folder counts as if it had no link or folder to any other product. Its own parts stay with it. A suite isn't folded into a free release of itself if that would make a paid component free.
 - Components that aren't sold separately count as the fewest suites that include them all. Where suites overlap so much that 10,000 steps of search don't settle that, the fewest found so far are used.
 - Where suites list only some versions of a component, the other versions count as the component itself, and can be licensed. So does a version that's too vague to tell, unless a suite that could have it is installed.
 - A suite that's known only by components which several suites share can take a license for any of those suites.

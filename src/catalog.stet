@@ -129,6 +129,10 @@ pub fn Catalog.release(self, product: Str, version: Version) -> Release {
   Release { product, version: version.shortened(@product(product).version_parts) }
 }
 
+pub fn Catalog.has_free(self, releases: [Release]) -> Bool {
+  releases.any(release => @product(release.product).free)
+}
+
 // Whether a suite has any version of a product, directly or through another suite.
 pub fn Catalog.lists(self, suite: Str, product: Str) -> Bool {
   graph.reachable(@components_of(suite), inner => @components_of(inner)).has(product)

@@ -129,6 +129,5 @@ fn fullest_release(
 }
 
 fn Group.needs_license(self, heads: [Size], catalog: Catalog) -> Bool {
-  heads[@members[0]] == @members[0]
-    and not @could_be.any(release => catalog.product(release.product).free)
+  heads[@members[0]] == @members[0] and not catalog.has_free(@could_be)
 }

@@ -53,13 +53,40 @@ pub fn Placement.places(self) -> List<Place> { @joins.heads.map(head => @own_pla
 
 pub fn Placement.is_head(self, at: Size) -> Bool { @joins.heads[at] == at }
 
-// Returns the programs whose link or folder hides them. One that's inside another such program may
-// be hidden only by that one's link, so it waits.
-fn Placement.hiding_links(self, programs: [Program], catalog: Catalog) -> List<Size> {
-  hidden = List
-    .filled_by(programs.size, at => Size(at))
-    .filter(at => @is_inside_own_component(at, programs, catalog))
-  hidden.filter(at => not @joins.above(at).any(whole => hidden.has(whole)))
+// Returns the programs whose link or folder hides them, or hides a component that goes with them.
+fn Placement.hiding_links(self, programs: [Program], catalog: Catalog) -> Set<Size> {
+  hidden = List.filled_by(programs.size, at => Size(at)).filter(at => {
+    @is_inside_own_component(at, programs, catalog) or @is_wrongly_free(at, programs, catalog)
+  })
+
+  // One that's inside another hidden program may be hidden only by that one's link, so it waits.
+  outermost = hidden.filter(at => not @joins.path(at)[1..].any(whole => hidden.has(whole)))
+  Set.of(outermost.map(at => {
+    @joins.path(at).first_where(step => @is_linked(step)) else panic("only a link hides a program")
+  }))
+}
+
+fn Placement.is_wrongly_free(self, at: Size, programs: [Program], catalog: Catalog) -> Bool {
+  head = @joins.heads[at]
+  programs[at].standing == :paid
+    and (programs[head].standing == :unrecognized or @is_in_free_thing(head, catalog))
+    and not @is_free_by_terms(at, programs, catalog)
+}
+
+// An application's own helpers are free if it is.
+fn Placement.is_free_by_terms(self, at: Size, programs: [Program], catalog: Catalog) -> Bool {
+  for step in @joins.path(at) {
+    if not programs[step].is_release_of(programs[at]) { break }
+    if @is_in_free_thing(step, catalog) or may_be_from_free_suite(programs[step], catalog) {
+      return true
+    }
+  }
+
+  false
+}
+
+fn Placement.is_in_free_thing(self, at: Size, catalog: Catalog) -> Bool {
+  @own_places[at] is :thing(thing) and catalog.has_free(@grouping.distinct.things[thing])
 }
 
 fn Placement.is_inside_own_component(
@@ -68,12 +95,17 @@ fn Placement.is_inside_own_component(
   programs: [Program],
   catalog: Catalog,
 ) -> Bool {
-  @is_linked(at) and ([at] + @joins.above(at)).any(step => {
+  @is_linked(at) and @joins.path(at).any(step => {
     @is_linked(step) and is_listed_in(programs[@linked.heads[step]], programs[at], catalog)
   })
 }
 
 fn Placement.is_linked(self, at: Size) -> Bool { @linked.heads[at] != at }
+
+pub fn may_be_from_free_suite(program: Program, catalog: Catalog) -> Bool {
+  catalog.is_only_in_suites(program.release.product)
+    and catalog.has_free(catalog.suites_including(program.release.product, program.full_version))
+}
 
 // Whether the terms list one program's product in the other's, at any version or depth.
 pub fn is_listed_in(part: Program, suite: Program, catalog: Catalog) -> Bool {
@@ -96,9 +128,9 @@ fn Joins.join(edit self, part: Size, whole: Size) {
   }
 }
 
-// Returns the programs that lead from this one to its head, nearest first.
-fn Joins.above(self, part: Size) -> List<Size> {
-  var steps = List<Size>()
-  while @wholes[steps.last() else part] is some(whole) { steps.push(whole) }
+// Returns this program and those that lead from it to its head.
+fn Joins.path(self, part: Size) -> List<Size> {
+  var steps: List<Size> = [part]
+  while @wholes[steps[steps.size - 1]] is some(whole) { steps.push(whole) }
   steps
 }

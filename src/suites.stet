@@ -3,7 +3,7 @@ import ./catalog { Catalog }
 import ./distinct { Distinct, could_be_same }
 import ./evidence { Evidence }
 import ./links { Links }
-import ./placement { Hosts, Place, Placement, is_listed_in }
+import ./placement { Hosts, Place, Placement, is_listed_in, may_be_from_free_suite }
 import ./programs { Program, Standing }
 import ./version { Release }
 
@@ -114,8 +114,11 @@ fn installation_at(
     }
     :thing(at) => {
       releases = distinct.things[at]
-      is_free = releases.any(release => catalog.product(release.product).free)
-      Installation { standing: if is_free { :free } else { :paid }, releases, files }
+      Installation {
+        standing: if catalog.has_free(releases) { :free } else { :paid },
+        releases,
+        files,
+      }
     }
   }
 }
@@ -188,10 +191,4 @@ fn may_include(programs: [Program], whole_at: Size, part_at: Size, catalog: Cata
     or whole.name_key == part.name_key
     or catalog.suites_that_may_include(part.release.product, part.full_version)
       .any(suite => suite.product == whole.release.product)
-}
-
-fn may_be_from_free_suite(program: Program, catalog: Catalog) -> Bool {
-  catalog.is_only_in_suites(program.release.product)
-    and catalog.suites_including(program.release.product, program.full_version)
-      .any(suite => catalog.product(suite.product).free)
 }

@@ -284,3 +284,50 @@ test "a suite that's kept out of its own component keeps its own parts" {
   ]
   expect summary(files) == ["Basic 3: b a", "Write 1: d c"]
 }
+
+test "a paid program folds into a component, unless that makes it free" {
+  known = Catalog([
+    Product { name: "Starter", free: true, components: [Component { product: "Draw" }] },
+    Product { name: "Draw", sold_separately: true },
+    Product { name: "Plot" },
+    Product { name: "Chart" },
+  ])
+  draw = Evidence { ..seen("a", "Draw", "1"), source: :application }
+  in_folder = Evidence { ..seen("b", "Plot", "2"), source: :application, inside: ["a"] }
+  files: List<Evidence> = [
+    draw,
+    each(seen("b", "Plot", "2").part_of("a"), in_folder),
+    seen("c", each("Plot", "Chart"), "1").part_of("b"),
+    seen("d", each("Draw", "Helper"), "7").part_of("a"),
+  ]
+  expect summary_by(known, files) == ["Draw 1: a b c d"]
+  expect summary_by(known, files + [seen("s", "Starter", "1")])
+    == ["Plot 2: b c", "Starter 1: s a d"]
+}
+
+test "nor is it hidden where the free suite is part of something unrecognized" {
+  known = lettered(["AF", "BC"], "ABC", free: ["AF"])
+  files = [
+    seen("z", "Zap", "1"),
+    seen("s", "AF", "1").part_of("z"),
+    seen("a", "A", "1"),
+    seen("b", "BC", "1").part_of("a"),
+    seen("c", "C", "1"),
+  ]
+  expect summary_by(known, files) == ["Zap 1: z s a", "BC 1: b c"]
+}
+
+test "a suite's link to a free release of itself doesn't make its components free" {
+  known = Catalog([
+    Product { name: "A", sold_separately: true },
+    Product { ..suite_of("Small", ["A"]), sold_separately: true },
+    Product { ..suite_of("Large", ["Small"]), free: true },
+  ])
+  files: List<Evidence> = [
+    seen("a", "Large", "1"),
+    seen("b", "Small", "1"),
+    seen("c", "Small", "2").part_of("b"),
+  ]
+  expect summary_by(known, files) == ["Large 1: a b c"]
+  expect summary_by(known, files + [seen("d", "A", "2")]) == ["Large 1: a b", "Small 2: c d"]
+}
