@@ -1,7 +1,7 @@
 // These tests run the real main on a simulated machine.
 import server/scenarios { CommandResult, run_command, write_file }
 import ./purchases { Deal, Deals, Install, Installs, least_shortage }
-import ./samples { plist_text, tag_text }
+import ./samples { plist_text, software_id, tag_text, tag_text_of_2009 }
 
 const terms_text = `
   {
@@ -329,6 +329,43 @@ test "a paid program isn't free for being linked to a component of a free suite"
         pc
           pc/a.swidtag: Starter, version 1, publisher Acme, id starter
           pc/b.swidtag: Draw, version 1, publisher Acme, id draw
+
+    """
+  expect count_company(terms, files) == CommandResult { exit_code: 1, stdout: expected }
+}
+
+test "a link of 2009 doesn't reach another publisher's tag" with scenarios {
+  terms = `
+    {'products': [{'name': 'Big'}, {'name': 'Plot'}],
+     'licenses': [{'id': 'B', 'product': 'Big', 'quantity': 1, 'version': '1'}]}
+    `
+  (acme, zenith) = ("regid.1990-01.com.example.acme", "regid.2001-05.org.example.zenith")
+  big = "<software_creator><name>Acme</name></software_creator>{software_id("suite", acme)}"
+  plot = "<software_creator><name>Zenith</name></software_creator>{software_id("plot", zenith)}"
+    + "<component_of>{software_id("suite", zenith)}</component_of>"
+  files = [("pc/a", tag_text_of_2009("Big", 1, big)), ("pc/b", tag_text_of_2009("Plot", 2, plot))]
+  expected = """
+    License count for 1 computer on 2027-01-07
+    2 needed, 1 licensed, 1 short, 0 unrecognized
+
+    Needed
+      Product  Needed  Licensed  Short
+      Big 1         1         1      0
+      Plot 2        1         0      1
+
+    Licenses
+      License  Bought  Used  Spare  Terms
+      B             1     1      0  Big 1
+
+    Shortages
+      Plot 2: 1
+        pc: no eligible license
+          pc/b.swidtag: Plot, version 2.0.0.0, publisher Zenith, id plot
+
+    Licensed
+      Big 1: 1
+        pc: B
+          pc/a.swidtag: Big, version 1.0.0.0, publisher Acme, id suite
 
     """
   expect count_company(terms, files) == CommandResult { exit_code: 1, stdout: expected }

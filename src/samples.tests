@@ -32,6 +32,24 @@ pub fn tag_text(attributes: Str, children: Str = "") -> Text {
   "<SoftwareIdentity xmlns='{namespace}' {attributes}>{children}</SoftwareIdentity>"
 }
 
+// A blank regid is left out.
+pub fn software_id(unique_id: Str, regid: Str) -> Text {
+  creator = if regid == "" { "" } else { "<tag_creator_regid>{regid}</tag_creator_regid>" }
+  "<software_id><unique_id>{unique_id}</unique_id>{creator}</software_id>"
+}
+
+pub fn tag_text_of_2009(name: Str, major: Int, children: Str) -> Text {
+  """
+    <software_identification_tag xmlns='http://standards.iso.org/iso/19770/-2/2009/schema.xsd'>
+      <product_title>{name}</product_title>
+      <product_version><name>{major}.0</name>
+        <numeric><major>{major}</major><minor>0</minor><build>0</build><review>0</review></numeric>
+      </product_version>
+      {children}
+    </software_identification_tag>
+    """
+}
+
 // Each key is given without its CFBundle.
 pub fn plist_text(entries: [(Str, Str)]) -> Text {
   pairs = entries.map(((key, value)) => "<key>CFBundle{key}</key><string>{value}</string>")
