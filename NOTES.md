@@ -26,6 +26,7 @@ None.
 - A program also folds into the one that its tag is linked to as a component, or whose .app folder it's inside. But a paid program never folds that way into a free or unrecognized one, and one that's sold separately folds only into a suite that lists it, or into another release of itself.
 - No link or folder folds a suite into a product that the terms list in it, at any version or depth. If one would do so through other programs, the suite counts as if it had no link or folder to another product.
 - An application's own tag and helpers count as its release, whatever versions they give. Another paid product's tag isn't folded by its folder. Nor is an application that also has an .app folder which stands alone.
+- A 2009 link, in either direction, leads to no tag whose tag_creator_regid differs from the link's, ignoring case. If either gives none, unique_id decides. A 2015 tag or link never gives one.
 - A part that's linked to several programs folds into the nearest, and then the first by name and version. Links come before folders, and of a part's several copies, the outermost decides. In a circle of links, the last by name and version is the one that counts. Sharing a tagId is no link.
 - A component that may have come in a free suite needs no license, and no link folds a paid program into it. One that's sold separately is free only where that suite is installed, and takes along its own helpers and its free or unrecognized parts.
 - A paid program that would be free only by another product's link or folder counts as if it had no link or folder to any other product. Its own parts stay with it. A suite isn't folded into a free release of itself if that would make a paid component free.

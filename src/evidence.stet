@@ -18,6 +18,7 @@ pub type Source =
 pub data Evidence {
   file: Text,
   key: Text,
+  creator: Text = "",
   source: Source = :tag,
   role: Role = :software,
   name: Text,
@@ -26,10 +27,22 @@ pub data Evidence {
   publisher: Text = "",
   edition: Text = "",
   revision: Int = 0,
-  belongs_to: List<Text> = [],  // These are the keys of what it's part of, patches or adds to.
-  components: List<Text> = [],  // These are the keys of its parts.
-  inside: List<Text> = [],      // These are the keys of the applications around it, nearest first.
+  belongs_to: List<Address> = [],  // This is what it's part of, patches or adds to.
+  components: List<Address> = [],  // These are its parts.
+  inside: List<Text> = [],  // These are the keys of the applications around it, nearest first.
 }
+
+// An id of 2009 is unique only among one creator's tags, so such a tag or link may give that
+// creator's regid too.
+pub data Address { key: Text, creator: Text = "" }
+
+pub fn Address.agrees_with(self, other: Address) -> Bool {
+  @key == other.key and (@creator == other.creator or @creator == "" or other.creator == "")
+}
+
+pub fn Evidence.address(self) -> Address { Address { key: @key, creator: @creator } }
+
+pub fn Evidence.folders(self) -> List<Address> { @inside.map(key => Address { key }) }
 
 pub type Format = swidtag | xml | plist
 
@@ -61,6 +74,7 @@ fn of_tag(file: Str, tag: Tag) -> Evidence {
   Evidence {
     file,
     key: if tag.tag_id.is_blank() { "file:{file}" } else { tag_key(tag.tag_id) },
+    creator: unicode.name_key(tag.creator),
     role,
     name,
     version: tag.version.trim(),
@@ -69,12 +83,12 @@ fn of_tag(file: Str, tag: Tag) -> Evidence {
     edition: tag.edition.trim(),
     revision: revision_of(tag),
     belongs_to: match role {
-      :software => linked_keys(tag, ["parent"])
-      :patch => linked_keys(tag, ["patches"])
-      :supplement => linked_keys(tag, ["supplemental"])
+      :software => links_of(tag, ["parent"])
+      :patch => links_of(tag, ["patches"])
+      :supplement => links_of(tag, ["supplemental"])
       :installer | :outdated => []
     },
-    components: linked_keys(tag, ["component", "feature"]),
+    components: links_of(tag, ["component", "feature"]),
     inside: enclosing_bundles(file).reversed(),
   }
 }
@@ -82,7 +96,7 @@ fn of_tag(file: Str, tag: Tag) -> Evidence {
 fn role_of(tag: Tag) -> Role {
   if is_set("corpus", tag.corpus) { return :installer }
   if is_set("supplemental", tag.supplemental) { return :supplement }
-  if is_set("patch", tag.patch) or linked_keys(tag, ["patches"]).size > 0 { return :patch }
+  if is_set("patch", tag.patch) or links_of(tag, ["patches"]).size > 0 { return :patch }
   :software
 }
 
@@ -102,8 +116,10 @@ fn revision_of(tag: Tag) -> Int {
 
 fn tag_key(id: Str) -> Text { "swid:" + id.trim().lower_ascii().trim_prefix("swid:") }
 
-fn linked_keys(tag: Tag, relations: [Str]) -> List<Text> {
-  tag.links.filter(link => relations.has(link.relation.trim())).map(link => tag_key(link.target))
+fn links_of(tag: Tag, relations: [Str]) -> List<Address> {
+  tag.links
+    .filter(link => relations.has(link.relation.trim()))
+    .map(link => Address { key: tag_key(link.target), creator: unicode.name_key(link.creator) })
 }
 
 fn of_bundle(file: Str, bundle: Bundle) -> Evidence? {

@@ -1,4 +1,4 @@
-import ./samples { plist_text, tag_text }
+import ./samples { link_to, plist_text, tag_text }
 
 fn read_file(file: Str, contents: [u8]) -> Evidence? {
   read(file, Format.of_file(file) else panic("the name has a known ending"), contents)
@@ -26,7 +26,7 @@ test "a tag of 2015" {
     publisher: "Acme",
     edition: "Pro",
     revision: 2,
-    components: ["swid:write 1"],
+    components: [link_to("swid:write 1")],
   }
 }
 
@@ -49,7 +49,7 @@ test "a tag of 2009" {
     version: "13.1",
     id: "paint",
     publisher: "Acme",
-    belongs_to: ["swid:studio"],
+    belongs_to: [link_to("swid:studio")],
   }
 }
 
@@ -59,7 +59,7 @@ test "a tag's flags and links give its role" {
   expect read_tag("name='a' corpus='true' patch='true'").role == :installer
   expect read_tag("name='a' supplemental='true'").role == :supplement
   unflagged = read_tag("name='a'", "<Link rel='patches' href='swid:b'/>")
-  expect unflagged.role == :patch and unflagged.belongs_to == ["swid:b"]
+  expect unflagged.role == :patch and unflagged.belongs_to == [link_to("swid:b")]
 }
 
 test "a tag that can't be trusted is refused" {

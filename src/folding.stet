@@ -2,7 +2,7 @@
 // those are settled, and are then only cited.
 import ./catalog { Catalog }
 import ./corrections { is_corrected, mark_corrected }
-import ./evidence { Evidence }
+import ./evidence { Address, Evidence }
 import ./links { Links }
 import ./programs {
   Program, Sighting, are_consistent, are_merged, are_one, find_programs, identify,
@@ -135,9 +135,9 @@ fn additions_with_bases(
 ) -> List<Addition> {
   claim every addition in result { addition.file.role != :software }
 
-  var owners = Map<Text, Size>()
+  var owners = Map<Address, Size>()
   for at, installation in settled {
-    for file in installation.files { owners[file.key] = at }
+    for file in installation.files { owners[file.address()] = at }
   }
 
   links = Links(files)
@@ -145,7 +145,8 @@ fn additions_with_bases(
     role = if is_patch(file, updaters, catalog) { :patch } else { file.role }
     if role == :software { return none }
     if role == :installer { return Addition { file, base: none } }
-    linked = links.nearest([file.key], key => owners.has(key)).first().map(key => owners[key])
+    nearest = links.nearest(links.targets_of(file.address()), address => owners.has(address))
+    linked = nearest.first().map(address => owners[address])
     if role == :outdated { return Addition { file, base: linked } }
     Addition {
       file: Evidence { ..file, role },

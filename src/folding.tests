@@ -1,7 +1,7 @@
 import random
 import ./catalog { Product }
 import ./evidence { Role }
-import ./samples { plist_text, sample_catalog, seen, summary_of, tag_text }
+import ./samples { link_to, plist_text, sample_catalog, seen, summary_of, tag_text }
 import ./sketches { Sketch, crowded_computer, files_of, one_of }
 import ./tangles { drawn_products, linked_files, lists }
 
@@ -12,7 +12,7 @@ fn summary(files: [Evidence]) -> List<Text> {
 }
 
 fn patch(file: Str, name: Str, base: Str) -> Evidence {
-  Evidence { ..seen(file, name, "99"), role: :patch, belongs_to: [base] }
+  Evidence { ..seen(file, name, "99"), role: :patch, belongs_to: [link_to(base)] }
 }
 
 test "a patch is cited with the suite of what it patches, even through another patch" {
@@ -40,7 +40,13 @@ test "an installer isn't an installation" {
 }
 
 test "what an installer could install isn't thereby part of anything" {
-  installer = Evidence { ..seen("b", "Pro", "2"), key: "a", role: :installer, components: ["c"] }
+  installer = Evidence {
+    ..seen("b", "Pro", "2"),
+    key: "a",
+    role: :installer,
+    components: [link_to("c")],
+  }
+
   expect summary([seen("a", "Pro", "2"), installer, seen("c", "Draw", "3")])
     == ["Pro 2: a", "Draw 3: c", "installer b"]
 }
@@ -49,8 +55,8 @@ test "a supplement can list a suite's components" {
   supplement = Evidence {
     ..seen("b", "More", ""),
     role: :supplement,
-    belongs_to: ["a"],
-    components: ["c"],
+    belongs_to: [link_to("a")],
+    components: [link_to("c")],
   }
 
   expect summary([seen("a", "Pro", "2"), supplement, seen("c", "Draw", "3")]) == ["Pro 2: a c b"]
@@ -85,23 +91,23 @@ test "a patch that only shares a tag's id corrects nothing" {
 test "a link that a correction leaves out no longer folds anything" {
   (plot, draw) = (seen("a", "Plot", "1.0"), seen("b", "Draw", "3"))
   new_draw = seen("c", "Draw", "3").correcting("b")
-  expect summary([plot, Evidence { ..draw, belongs_to: ["a"] }, new_draw])
+  expect summary([plot, Evidence { ..draw, belongs_to: [link_to("a")] }, new_draw])
     == ["Plot 1.0: a", "Draw 3: c b"]
   new_plot = seen("c", "Plot", "1.0").correcting("a")
-  expect summary([Evidence { ..plot, components: ["b"] }, draw, new_plot])
+  expect summary([Evidence { ..plot, components: [link_to("b")] }, draw, new_plot])
     == ["Draw 3: b", "Plot 1.0: c a"]
 }
 
 test "a file with no version joins the same release, whichever file comes first" {
   (older, newer) = (seen("a", "Draw", "2"), seen("b", "Draw", "3"))
-  vague = Evidence { ..seen("d", "Draw", ""), belongs_to: ["c"] }
+  vague = Evidence { ..seen("d", "Draw", ""), belongs_to: [link_to("c")] }
   var files: List<Evidence> = [seen("c", "Pro", "1")]
   for file in [older, newer, vague] { files.insert(each(0..=files.size), file) }
   expect needs(files) == [["Draw 3"], ["Pro 1"]]
 }
 
 test "a second file with no version hides no other release" {
-  first = Evidence { ..seen("b", "Draw", "3"), belongs_to: ["c"] }
+  first = Evidence { ..seen("b", "Draw", "3"), belongs_to: [link_to("c")] }
   second = Evidence { ..first, file: "d", key: each("b", "d"), version: "" }
   expect needs([seen("a", "Draw", "2"), first, seen("c", "Pro", "1"), second])
     == [["Draw 2"], ["Pro 1"]]
@@ -172,7 +178,9 @@ fn counts(files: [Evidence]) -> List<Text> {
 fn renamed(files: [Evidence], edit rng: random.Rng) -> List<Evidence> {
   var keys = Map<Text, Text>()
   for file in files {
-    for key in [file.key] + file.belongs_to + file.components + file.inside {
+    for key in [file.key]
+        + (file.belongs_to + file.components).map(link => link.key)
+        + file.inside {
       keys[key] = "{rng.below(99)} {key}"
     }
   }
@@ -183,8 +191,8 @@ fn renamed(files: [Evidence], edit rng: random.Rng) -> List<Evidence> {
       ..file,
       file: "{rng.below(99)} {file.file}",
       key: keys[file.key],
-      belongs_to: file.belongs_to.map(key => keys[key]),
-      components: file.components.map(key => keys[key]),
+      belongs_to: file.belongs_to.map(link => link_to(keys[link.key])),
+      components: file.components.map(link => link_to(keys[link.key])),
       inside: file.inside.map(key => keys[key]),
     })
   }
@@ -267,7 +275,7 @@ test "a helper with no version joins the release that's bundled beside it" {
 }
 
 test "a part with no version doesn't make one of two releases side by side" {
-  part = Evidence { ..seen("c", "Draw", ""), belongs_to: ["b"] }
+  part = Evidence { ..seen("c", "Draw", ""), belongs_to: [link_to("b")] }
   expect summary([seen("a", "Draw", "2"), seen("b", "Draw", "3"), part])
     == ["Draw 2: a", "Draw 3: b c"]
 }
@@ -286,8 +294,8 @@ test "files with no version that are linked to a release of theirs change no nee
     files.push(seen("{next}", one_of(names, edit rng), ""))
     (part, whole) = if runs_down { (next, last) } else { (last, next) }
     match rng.below(2) {
-      0 => files[part].belongs_to.push("{whole}")
-      else => files[whole].components.push("{part}")
+      0 => files[part].belongs_to.push(link_to("{whole}"))
+      else => files[whole].components.push(link_to("{part}"))
     }
 
     last = next

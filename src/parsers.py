@@ -64,21 +64,24 @@ def tag_of_2015(root):
         publisher=entity("softwareCreator") or entity("tagCreator"),
         edition=first_attribute(root.findall("{*}Meta"), "edition"),
         tag_id=root.get("tagId", ""),
+        creator="",
         tag_version=root.get("tagVersion", ""),
         patch=root.get("patch", ""),
         corpus=root.get("corpus", ""),
         supplemental=root.get("supplemental", ""),
-        links=[Link(link.get("rel", ""), unquote(link.get("href", ""))) for link in root.findall("{*}Link")],
+        links=[Link(link.get("rel", ""), unquote(link.get("href", "")), "") for link in root.findall("{*}Link")],
     )
 
 
 def tag_of_2009(root):
-    def texts(path):
-        in_any_namespace = "/".join("{*}" + step for step in path.split("/"))
-        return [(element.text or "").strip() for element in root.findall(in_any_namespace)]
+    def elements(path, parent=root):
+        return parent.findall("/".join("{*}" + step for step in path.split("/")))
 
-    def text(path):
-        return next(iter(texts(path)), "")
+    def texts(path, parent=root):
+        return [(element.text or "").strip() for element in elements(path, parent)]
+
+    def text(path, parent=root):
+        return next(iter(texts(path, parent)), "")
 
     numbers = [text("product_version/numeric/" + part) for part in ["major", "minor", "build", "review"]]
     is_numbered = any(number.strip("0") for number in numbers)
@@ -88,14 +91,16 @@ def tag_of_2009(root):
         publisher=text("software_creator/name"),
         edition="",
         tag_id=text("software_id/unique_id"),
+        creator=text("software_id/tag_creator_regid"),
         tag_version="",
         patch="",
         corpus="",
         supplemental="",
         links=[
-            Link(relation, target)
+            Link(relation, target, text("tag_creator_regid", software_id))
             for relation, element in [("parent", "component_of"), ("component", "complex_of")]
-            for target in texts(element + "/software_id/unique_id")
+            for software_id in elements(element + "/software_id")
+            for target in texts("unique_id", software_id)
         ],
     )
 

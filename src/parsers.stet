@@ -1,7 +1,8 @@
 // Asks Python's xml.etree.ElementTree and plistlib what a file says. parsers.py answers the port.
 // It only copies out fields, with "" for one that's missing. What they mean is decided in Stet.
 
-pub data Link { relation: Text, target: Text }
+// Here and in a tag, `creator` is a tag_creator_regid, which only a tag of 2009 has.
+pub data Link { relation: Text, target: Text, creator: Text }
 
 // A software identification tag, of ISO/IEC 19770-2:2015 or 2009.
 pub data Tag {
@@ -10,6 +11,7 @@ pub data Tag {
   publisher: Text,
   edition: Text,
   tag_id: Text,
+  creator: Text,
   tag_version: Text,
   patch: Text,
   corpus: Text,

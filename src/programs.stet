@@ -217,11 +217,11 @@ fn closest_to(file: Evidence, others: [Sighting], links: Links) -> Sighting? {
   claim if result is some(closest) { others.has(closest) } else { others.is_empty() }
 
   if others.is_empty() { return none }
-  keys = Set.of(others.map(other => other.file.key) + [file.key])
-  holders = links.holders_of(file, key => keys.has(key))
+  addresses = Set.of(others.map(other => other.file.address()) + [file.address()])
+  holders = links.holders_of(file, address => addresses.has(address))
   others.min_by(other => {
-    is_nested = holders.has(other.file.key)
-      or links.holders_of(other.file, key => keys.has(key)).has(file.key)
+    is_nested = holders.has(other.file.address())
+      or links.holders_of(other.file, address => addresses.has(address)).has(file.address())
     is_sibling = links.are_siblings(file, other.file)
     (other.file.key != file.key, not is_nested, not is_sibling, other.release.version.parts[..])
   })

@@ -1,7 +1,7 @@
 // Evidence and a catalog, for tests.
 import json
 import ./catalog { Catalog, Product }
-import ./evidence { Evidence }
+import ./evidence { Address, Evidence }
 import ./suites { Installation }
 
 // Basic and Pro are suites, and Complete is a suite with Pro inside it.
@@ -26,6 +26,8 @@ pub fn sample_catalog() -> Catalog { Catalog(json.decode_strict<List<Product>>(s
 pub fn seen(file: Str, name: Str, version: Str) -> Evidence {
   Evidence { file, key: file, name, version }
 }
+
+pub fn link_to(key: Str) -> Address { Address { key } }
 
 pub fn tag_text(attributes: Str, children: Str = "") -> Text {
   namespace = "http://standards.iso.org/iso/19770/-2/2015/schema.xsd"

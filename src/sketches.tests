@@ -1,7 +1,7 @@
 // Drawn evidence for one computer, about the products in the sample catalog.
 import random
 import ./evidence { Evidence, Role }
-import ./samples { seen }
+import ./samples { link_to, seen }
 
 pub type Title =
   | draw
@@ -55,8 +55,8 @@ pub fn files_of(sketches: [Sketch]) -> List<Evidence> {
       key: sketch.tag.name,
       role: sketch.role else :software,
       revision: Int(sketch.is_correction),
-      belongs_to: if sketch.whole is some(tag) { [tag.name] } else { [] },
-      components: if sketch.component is some(tag) { [tag.name] } else { [] },
+      belongs_to: if sketch.whole is some(tag) { [link_to(tag.name)] } else { [] },
+      components: if sketch.component is some(tag) { [link_to(tag.name)] } else { [] },
     }
   })
 }

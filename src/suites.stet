@@ -1,7 +1,7 @@
 // Folds one computer's programs into installations: a suite and its components are one.
 import ./catalog { Catalog }
 import ./distinct { Distinct, could_be_same }
-import ./evidence { Evidence }
+import ./evidence { Address, Evidence }
 import ./links { Links }
 import ./placement { Hosts, Place, Placement, is_listed_in, may_be_from_free_suite }
 import ./programs { Program, Standing }
@@ -126,16 +126,16 @@ fn installation_at(
 // Finds what each program's publisher says that it's part of, or else shipped it inside. If that's
 // another product, the program can fall back on a release of its own.
 fn find_hosts(programs: [Program], links: Links, catalog: Catalog) -> List<Hosts> {
-  var owners = Map<Text, List<Size>>()
+  var owners = Map<Address, List<Size>>()
   for at, program in programs {
-    for file in program.files { owners.get_or_insert(file.key, []).push_unique(at) }
+    for file in program.files { owners.get_or_insert(file.address(), []).push_unique(at) }
   }
 
   List.filled_by(programs.size, at => {
     var hosts = List<Size>()
     for is_own_only in [false, true] {
-      wholes = nearest_wholes(programs[at], programs, links, key => {
-        (owners.get(key) else []).filter(owner => {
+      wholes = nearest_wholes(programs[at], programs, links, address => {
+        (owners.get(address) else []).filter(owner => {
           may_include(programs, owner, at, catalog)
             and (not is_own_only or programs[owner].is_release_of(programs[at]))
         })
@@ -148,22 +148,22 @@ fn find_hosts(programs: [Program], links: Links, catalog: Catalog) -> List<Hosts
   })
 }
 
-// `hosts` gives the programs with a key that may include this one.
+// `hosts` gives the programs at an address that may include this one.
 fn nearest_wholes(
   part: Program,
   programs: [Program],
   links: Links,
-  hosts: fn(Text) -> List<Size>,
+  hosts: fn(Address) -> List<Size>,
 ) -> List<Size> {
   above = part.files.flat_map(file => links.wholes_of(file))
-  linked = links.nearest(above, key => hosts(key).size > 0)
+  linked = links.nearest(above, address => hosts(address).size > 0)
   if linked.size > 0 { return linked.flat_map(hosts) }
 
   var around = List<(Int, Size)>()
   for file in part.files {
     // Another paid product's tag may be for the application's suite or edition, so it has to count.
     needs_same_product = file.source == :tag and part.standing == :paid
-    nearest = file.inside.flat_map(hosts).first_where(host => {
+    nearest = file.folders().flat_map(hosts).first_where(host => {
       not needs_same_product or programs[host].name_key == part.name_key
     })
 

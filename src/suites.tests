@@ -1,6 +1,6 @@
 import ./catalog { Component, Product }
 import ./programs { find_programs, identify }
-import ./samples { sample_catalog, seen, summary_of }
+import ./samples { link_to, sample_catalog, seen, summary_of }
 import ./version { Version }
 
 fn installations_by(known: Catalog, files: [Evidence]) -> List<Installation> {
@@ -57,10 +57,12 @@ test "a component of a free suite is free" {
   expect installations_by(known, [seen("a", "Saw", "1")])[0].standing == :free
 }
 
-fn Evidence.part_of(self, whole: Str) -> Evidence { Evidence { ..self, belongs_to: [whole] } }
+fn Evidence.part_of(self, whole: Str) -> Evidence {
+  Evidence { ..self, belongs_to: [link_to(whole)] }
+}
 
 test "a link from either end folds a component, whatever its version" {
-  suite = Evidence { ..seen("a", "Pro", "2"), components: ["b", "not installed"] }
+  suite = Evidence { ..seen("a", "Pro", "2"), components: [link_to("b"), link_to("not installed")] }
   files = [
     suite,
     seen("b", "Sheet", "9"),
@@ -103,16 +105,16 @@ test "programs that each claim to be part of the other count once" {
 
 test "a part that two programs share doesn't make them one" {
   files = [
-    Evidence { ..seen("a", "Draw", "2"), components: ["c"] },
-    Evidence { ..seen("b", "Pro", "2"), components: ["c"] },
+    Evidence { ..seen("a", "Draw", "2"), components: [link_to("c")] },
+    Evidence { ..seen("b", "Pro", "2"), components: [link_to("c")] },
     seen("c", each("Helper", "Viewer", "Sheet"), "2"),
   ]
   expect summary(files) == ["Draw 2: a c", "Pro 2: b"]
 }
 
 test "a part that two programs share goes to the same one, whichever file comes first" {
-  draw = Evidence { ..seen("a", "Draw", "2"), components: ["c"] }
-  pro = Evidence { ..seen("b", "Pro", "2"), components: ["c"] }
+  draw = Evidence { ..seen("a", "Draw", "2"), components: [link_to("c")] }
+  pro = Evidence { ..seen("b", "Pro", "2"), components: [link_to("c")] }
   expect summary([seen("c", "Helper", "2"), pro, draw]) == ["Pro 2: b", "Draw 2: a c"]
 }
 

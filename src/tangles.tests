@@ -2,7 +2,7 @@
 import random
 import ./catalog { Component, Product }
 import ./evidence { Evidence }
-import ./samples { seen }
+import ./samples { link_to, seen }
 import ./sketches { one_of }
 
 // The first half are applications. Each of the rest may list any that come before it.
@@ -29,8 +29,8 @@ pub fn linked_files(products: [Product], edit rng: random.Rng) -> List<Evidence>
   for at in 0..files.size {
     other = rng.below(files.size)
     match rng.below(4) {
-      0 => files[at].belongs_to.push("{other}")
-      1 => files[other].components.push("{at}")
+      0 => files[at].belongs_to.push(link_to("{other}"))
+      1 => files[other].components.push(link_to("{at}"))
       2 if other < at => {
         (files[at].source, files[other].source) = (:application, :application)
         files[at].inside = ["{other}"] + files[other].inside
