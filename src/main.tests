@@ -1,4 +1,5 @@
 // These tests run the real main on a simulated machine.
+import random
 import server/scenarios { CommandResult, run_command, write_file }
 import ./purchases { Deal, Deals, Install, Installs, least_shortage }
 import ./samples { plist_text, software_id, tag_text, tag_text_of_2009 }
@@ -247,7 +248,7 @@ test "every printed number and the exit code agree with a plain model" (
 }
 
 // Counts a company with these terms, in which ' stands for ", and these files.
-fn count_company(terms: Str, files: [(Str, Text)]) -> CommandResult {
+fn count_company(terms: Str, files: [(Text, Text)]) -> CommandResult {
   var ran = CommandResult {}
   scenarios.run(main, autostart: false, () => {
     write_file("terms.json", terms.replace("'", "\""))
@@ -271,7 +272,10 @@ test "a suite that names its own component as its parent still needs a license" 
        {'name': 'Draw', 'sold_separately': true}],
      'licenses': [{'id': 'D', 'product': 'Draw', 'quantity': 1, 'version': '15'}]}
     `
-  files = [("pc/a", acme_tag("Office", "16", "draw")), ("pc/b", acme_tag("Draw", "15"))]
+  files: List<(Text, Text)> = [
+    ("pc/a", acme_tag("Office", "16", "draw")),
+    ("pc/b", acme_tag("Draw", "15")),
+  ]
   expected = """
     License count for 1 computer on 2027-01-07
     2 needed, 1 licensed, 1 short, 0 unrecognized
@@ -306,7 +310,7 @@ test "a paid program isn't free for being linked to a component of a free suite"
        {'name': 'Draw', 'sold_separately': true}, {'name': 'Plot'}],
      'licenses': []}
     `
-  files = [
+  files: List<(Text, Text)> = [
     ("pc/a", acme_tag("Starter", "1")),
     ("pc/b", acme_tag("Draw", "1")),
     ("pc/c", acme_tag("Plot", "2", "draw")),
@@ -343,7 +347,10 @@ test "a link of 2009 doesn't reach another publisher's tag" with scenarios {
   big = "<software_creator><name>Acme</name></software_creator>{software_id("suite", acme)}"
   plot = "<software_creator><name>Zenith</name></software_creator>{software_id("plot", zenith)}"
     + "<component_of>{software_id("suite", zenith)}</component_of>"
-  files = [("pc/a", tag_text_of_2009("Big", 1, big)), ("pc/b", tag_text_of_2009("Plot", 2, plot))]
+  files: List<(Text, Text)> = [
+    ("pc/a", tag_text_of_2009("Big", 1, big)),
+    ("pc/b", tag_text_of_2009("Plot", 2, plot)),
+  ]
   expected = """
     License count for 1 computer on 2027-01-07
     2 needed, 1 licensed, 1 short, 0 unrecognized
@@ -369,4 +376,37 @@ test "a link of 2009 doesn't reach another publisher's tag" with scenarios {
 
     """
   expect count_company(terms, files) == CommandResult { exit_code: 1, stdout: expected }
+}
+
+// Counts a company whose `computers` each have all the components of `size` suites of three. Many
+// other suites of three overlap those, so `size` is the fewest, but it's hard to find.
+fn count_tangle(size: Size, computers: [Str]) -> CommandResult {
+  var rng = random.new(1), suites = List<List<Int>>()
+  for at in 0..size {
+    suites.push([3 * at, 3 * at + 1, 3 * at + 2])
+    for _ in 0..4 { suites.push(List.filled_by(3, _ => rng.below(3 * size))) }
+  }
+
+  rng.shuffle(edit suites)
+  var products = List.filled_by(3 * size, at => "\{'name': 'C{at}'}")
+  for at, suite in suites {
+    components = suite.map(part => "\{'product': 'C{part}'}").join(", ")
+    products.push("\{'name': 'S{at}', 'components': [{components}]}")
+  }
+
+  var files: List<(Text, Text)> = [("plain/a", acme_tag("Zap", "1"))]
+  for computer in computers {
+    for at in 0..3 * size { files.push(("{computer}/{at}", acme_tag("C{at}", "1"))) }
+  }
+
+  count_company("\{'products': [{products.join(", ")}], 'licenses': []}", files)
+}
+
+const not_settled = "Suites not settled, so the counts may be too high"
+
+test "computers whose search for suites stops early are listed, just before Needed" with scenarios {
+  set_time_limit(120s)
+  ran = count_tangle(30, ["pc-2", "pc-1"])
+  expect ran.exit_code == 1
+  expect ran.stdout.contains(" unrecognized\n\n{not_settled}\n  pc-1\n  pc-2\n\nNeeded\n")
 }
