@@ -410,3 +410,12 @@ test "computers whose search for suites stops early are listed, just before Need
   expect ran.exit_code == 1
   expect ran.stdout.contains(" unrecognized\n\n{not_settled}\n  pc-1\n  pc-2\n\nNeeded\n")
 }
+
+test "a tangle of any size is counted as the fewest suites, or is listed" with scenarios {
+  set_time_limit(120s)
+  size = each(1, 4, 8, 12, 16, 20, 25)
+  ran = count_tangle(size, ["pc"])
+  listed = lines_under(not_settled, ran.stdout)
+  expect ran.stdout.lines()[1].starts_with("{size} needed") or listed == ["pc"]
+  if size <= 8 { expect listed.is_empty() }
+}
