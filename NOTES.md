@@ -30,7 +30,7 @@ None.
 - A part that's linked to several programs folds into the nearest, and then the first by name and version. Links come before folders, and of a part's several copies, the outermost decides. In a circle of links, the last by name and version is the one that counts. Sharing a tagId is no link.
 - A component that may have come in a free suite needs no license, and no link folds a paid program into it. One that's sold separately is free only where that suite is installed, and takes along its own helpers and its free or unrecognized parts.
 - A paid program that would be free only by another product's link or folder counts as if it had no link or folder to any other product. Its own parts stay with it. A suite isn't folded into a free release of itself if that would make a paid component free.
-- Components that aren't sold separately count as the fewest suites that include them all. Where suites overlap so much that 10,000 steps of search don't settle that, the fewest found so far are used.
+- Components that aren't sold separately count as the fewest suites that include them all. Where suites overlap so much that 10,000 steps of search don't settle that, the fewest found so far are used, and the computer is listed as not settled.
 - Where suites list only some versions of a component, the other versions count as the component itself, and can be licensed. So does a version that's too vague to tell, unless a suite that could have it is installed.
 - A suite that's known only by components which several suites share can take a license for any of those suites.
 - A way to count a computer is any of the equally few sets of suites that its files allow. A suite that could be any of several may also be narrowed to those that include separately sold components on that computer, and then takes them in. Separately sold programs alone show no suite.

@@ -44,6 +44,8 @@ Licensed
 
 `--on` is the day on which expiry is judged, and is today (in UTC) if you leave it out. Give a later day to see what would be short without a renewal. The exit code is 0 if nothing is short, 1 for a shortage, 2 if there's no report, and 3 if some evidence couldn't be read, whether or not anything is short.
 
+If a computer's suites overlap so much that the search for them stops early, the report lists it under "Suites not settled, so the counts may be too high". That doesn't change the exit code.
+
 ## The inventory
 The inventory has one folder for each computer, named after it. Every `.swidtag`, `.xml` and `.plist` file below that is read: tags of ISO/IEC 19770-2 (2015 or 2009), and property lists in XML or binary.
 

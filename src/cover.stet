@@ -6,8 +6,11 @@ import graph
 // found.
 const max_steps = 10_000
 
+// What a search found, and whether it ran to its end.
+pub data Searched<T> { found: T, is_complete: Bool }
+
 // Each item is the list of its options. Of equally small answers, the same one is always given.
-pub fn fewest(items: [List<Size>], step_limit: Int = max_steps) -> List<Size> {
+pub fn fewest(items: [List<Size>], step_limit: Int = max_steps) -> Searched<List<Size>> {
   require items.all(options => options.size > 0)
 
   // Items that have no options in common are searched apart.
@@ -16,17 +19,18 @@ pub fn fewest(items: [List<Size>], step_limit: Int = max_steps) -> List<Size> {
     for option in options { _ = related.union(options[0], option) }
   }
 
-  var chosen = List<Size>()
+  var chosen = List<Size>(), is_complete = true
   for _, family in items.group_by(options => related.find(options[0])) {
     var search = Search { steps_left: step_limit }
     search.extend([], family)
     chosen.extend(search.best else panic("a search goes on until it has an answer"))
+    if search.has_stopped { is_complete = false }
   }
 
-  chosen
+  Searched { found: chosen, is_complete }
 }
 
-type Search { best: List<Size>? = none, steps_left: Int }
+type Search { best: List<Size>? = none, steps_left: Int, has_stopped: Bool = false }
 
 fn Search.extend(edit self, chosen: [Size], uncovered: [List<Size>]) {
   @steps_left -= 1
@@ -39,8 +43,13 @@ fn Search.extend(edit self, chosen: [Size], uncovered: [List<Size>]) {
 
   var tried = List<Size>()
   for option in hardest.sorted_by(option => -gains[option]) {
-    if not @could_improve(at_least) or (@best is not none and @steps_left <= 0) { return }
+    if not @could_improve(at_least) { return }
     if tried.any(earlier => does_as_much(earlier, option, uncovered)) { continue }
+    if @best is not none and @steps_left <= 0 {
+      @has_stopped = true
+      return
+    }
+
     tried.push(option)
     @extend(chosen + [option], uncovered.filter(options => not options.has(option)))
   }

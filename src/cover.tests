@@ -8,13 +8,13 @@ fn covers(chosen: [Size], items: [List<Size>]) -> Bool {
 const misleading: List<List<Size>> = [[0, 1], [0, 1], [0, 2], [0, 2], [1, 3], [2, 4]]
 
 test "the option that covers the most isn't always chosen" {
-  expect fewest(misleading).sorted() == [1, 2]
-  expect fewest([]).is_empty()
+  expect fewest(misleading).found.sorted() == [1, 2]
+  expect fewest([]).found.is_empty()
 }
 
-test "a search that runs out of steps still covers everything" {
+test "a search that runs out of steps still covers everything, and says that it stopped" {
   chosen = fewest(misleading, step_limit: 0)
-  expect covers(chosen, misleading) and chosen.size == 3
+  expect covers(chosen.found, misleading) and chosen.found.size == 3 and not chosen.is_complete
 }
 
 fn drawn_items(count: Size, option_count: Size, edit rng: random.Rng) -> List<List<Size>> {
@@ -30,7 +30,10 @@ test "matches trying every set of options" (seed: u64) {
     if covers(subset, items) { least = min(least, subset.size) }
   }
 
-  expect covers(fewest(items), items) and fewest(items).size == least
+  chosen = fewest(items)
+  expect covers(chosen.found, items) and chosen.found.size == least and chosen.is_complete
+  hurried = fewest(items, step_limit: rng.below(6))
+  expect hurried.found.size == least or not hurried.is_complete
 }
 
 test "many families don't multiply the search" {
@@ -39,11 +42,11 @@ test "many families don't multiply the search" {
       misleading.map(options => options.map(option => Size(option + 5 * family)))
     })
     .flat_map(family => family)
-  expect fewest(items).size == 200
+  expect fewest(items).found.size == 200
 }
 
 test "a tangle that's too large to search is still covered" {
   var rng = random.new(1)
   items = drawn_items(200, 150, edit rng)
-  expect covers(fewest(items), items)
+  expect covers(fewest(items).found, items)
 }

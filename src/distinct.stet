@@ -1,5 +1,5 @@
 // Tells apart the things on one computer. Each is known by the releases that it could be.
-import ./cover
+import ./cover { Searched }
 import ./version { Release }
 
 pub type Distinct { pub readonly things: List<List<Release>> = [] }
@@ -56,27 +56,29 @@ pub fn Distinct.describe(edit self, releases: [Release]) -> Size {
 
 // Takes in the descriptions as the fewest things that they could be, and returns each one's
 // position.
-pub fn Distinct.describe_all(edit self, descriptions: [List<Release>]) -> List<Size> {
+pub fn Distinct.describe_all(edit self, descriptions: [List<Release>]) -> Searched<List<Size>> {
+  explanations = fewest_explanations(descriptions)
   var positions = List.filled(descriptions.size, Size(0))
-  for _, explanation in fewest_explanations(descriptions) {
+  for _, explanation in explanations.found {
     thing = @describe(explanation.releases)
     for at in explanation.described_by { positions[at] = thing }
   }
 
-  positions
+  Searched { found: positions, is_complete: explanations.is_complete }
 }
 
 // The releases that some of the descriptions all allow.
 type Explanation { releases: List<Release>, described_by: List<Size> = [] }
 
-fn fewest_explanations(descriptions: [List<Release>]) -> Map<Size, Explanation> {
+fn fewest_explanations(descriptions: [List<Release>]) -> Searched<Map<Size, Explanation>> {
   mentioned = Set.of(descriptions.flat_map(releases => releases)).keys()
   numbers = List.filled_by(mentioned.size, number => Size(number))
   var options = descriptions.map(releases => {
     numbers.filter(number => releases.any(wide => is_within(mentioned[number], wide)))
   })
 
-  chosen = Set.of(cover.fewest(options))
+  fewest = cover.fewest(options)
+  chosen = Set.of(fewest.found)
   for edit list in options { list.retain(number => chosen.has(number)) }
 
   // A description that has a choice goes last, and to where it rules out the fewest releases.
@@ -92,7 +94,7 @@ fn fewest_explanations(descriptions: [List<Release>]) -> Map<Size, Explanation> 
     explanation.described_by.push(at)
   }
 
-  found
+  Searched { found, is_complete: fewest.is_complete }
 }
 
 pub fn is_within(narrow: Release, wide: Release) -> Bool {

@@ -4,13 +4,18 @@ import ./catalog { Catalog }
 import ./corrections { is_corrected, mark_corrected }
 import ./evidence { Address, Evidence }
 import ./links { Links }
+import ./placement { Placement }
 import ./programs {
   Program, Sighting, are_consistent, are_merged, are_one, find_programs, identify,
 }
-import ./suites { Installation, are_distinct, are_made_of, find_installations }
+import ./suites { Installation, are_distinct, are_made_of, find_hosts, find_installations }
 
 // The uncounted files are installers, and additions or outdated tags whose software wasn't found.
-pub data Folded { installations: List<Installation>, uncounted: List<Evidence> }
+pub data Folded {
+  installations: List<Installation>,
+  uncounted: List<Evidence> = [],
+  is_settled: Bool,  // Otherwise a search for suites stopped early, and there may be too many.
+}
 
 // Returns the keys of the applications that are patches. All that's inside one is part of the
 // patch.
@@ -44,15 +49,20 @@ pub fn fold(files: [Evidence], catalog: Catalog) -> Folded {
     settle(
       without_patches(mark_corrected(files), updaters_among(files, catalog), catalog),
       catalog,
-    ),
+    ).installations,
   )
 
   marked = mark_corrected(files)
   updaters = updaters_among(files, catalog)
   kept = without_patches(marked, updaters, catalog)
   settled = settle(kept, catalog)
-  folded = cite_additions(settled, additions_with_bases(marked, updaters, settled, catalog))
-  proof additions_change_no_count(folded.installations, settled, software_among(kept, catalog))
+  additions = additions_with_bases(marked, updaters, settled.installations, catalog)
+  folded = cite_additions(settled, additions)
+  proof additions_change_no_count(
+    folded.installations,
+    settled.installations,
+    software_among(kept, catalog),
+  )
   folded
 }
 
@@ -112,16 +122,17 @@ spec fn have_same_needs(a: [Installation], b: [Installation]) -> Bool {
   }
 }
 
-fn settle(files: [Evidence], catalog: Catalog) -> List<Installation> {
-  claim counts_once(result, software_among(files, catalog))
-  claim are_distinct(result)
+fn settle(files: [Evidence], catalog: Catalog) -> Folded {
+  claim counts_once(result.installations, software_among(files, catalog))
+  claim are_distinct(result.installations)
 
   links = Links(files.filter(file => file.role != :installer))
   software = software_among(files, catalog)
   programs = find_programs(software, links)
-  installations = find_installations(programs, links, catalog)
+  placed = Placement(programs, find_hosts(programs, links, catalog), catalog)
+  installations = find_installations(programs, placed, catalog)
   proof whole_programs_count_once(installations, programs, software)
-  installations
+  Folded { installations, is_settled: placed.grouping.is_settled }
 }
 
 // A file that isn't software, and the position of the installation that it adds to.
@@ -168,12 +179,12 @@ fn only_installation(file: Evidence, settled: [Installation], catalog: Catalog) 
   found
 }
 
-fn cite_additions(settled: [Installation], additions: [Addition]) -> Folded {
+fn cite_additions(settled: Folded, additions: [Addition]) -> Folded {
   proved require every addition in additions { addition.file.role != :software }
-  claim have_same_needs(result.installations, settled)
-  claim cite_same_software(result.installations, settled)
+  claim have_same_needs(result.installations, settled.installations)
+  claim cite_same_software(result.installations, settled.installations)
 
-  var installations = copy settled, uncounted = List<Evidence>()
+  var installations = copy settled.installations, uncounted = List<Evidence>()
   for addition in additions {
     if addition.base is some(at) {
       installations[at].files.push(addition.file)
@@ -182,7 +193,7 @@ fn cite_additions(settled: [Installation], additions: [Addition]) -> Folded {
     }
   }
 
-  Folded { installations, uncounted }
+  Folded { ..settled, installations, uncounted }
 }
 
 spec fn cite_same_software(a: [Installation], b: [Installation]) -> Bool {

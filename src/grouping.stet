@@ -5,8 +5,9 @@ import ./programs { Program }
 import ./version { Release }
 
 // For each thing, `members` has the positions of its programs, with the one that best shows it
-// first. A thing that's inside another has none.
-pub data Grouping { distinct: Distinct, members: List<List<Size>> }
+// first. A thing that's inside another has none. It's settled unless the search for the fewest
+// suites stopped early.
+pub data Grouping { distinct: Distinct, members: List<List<Size>>, is_settled: Bool }
 
 // `heads` has the position of the program that each has been linked into, or else its own.
 pub fn Grouping.new(programs: [Program], heads: [Size], catalog: Catalog) -> Grouping {
@@ -15,9 +16,9 @@ pub fn Grouping.new(programs: [Program], heads: [Size], catalog: Catalog) -> Gro
   things = distinct.describe_all(candidates.map(candidate => candidate.description(catalog)))
 
   var groups = List.filled(distinct.things.size, Group {})
-  for at, candidate in candidates { groups[things[at]].merge(candidate) }
+  for at, candidate in candidates { groups[things.found[at]].merge(candidate) }
   fold_into_suites(edit groups, heads, catalog)
-  Grouping { distinct, members: groups.map(group => group.members) }
+  Grouping { distinct, members: groups.map(group => group.members), is_settled: things.is_complete }
 }
 
 type Group {

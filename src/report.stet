@@ -36,12 +36,16 @@ pub fn Report.new(found: Inventory, licenses: [License], day: time.Date) -> Repo
   for at, given in assignment { paid[at].license = given }
   unrecognized = entries(found, :unrecognized)
   unread = found.unread.map(missed => "{missed.path}: {missed.reason}")
+  unsettled: List<Text> = found.computers.filter_map(computer => {
+    if computer.found.is_settled { none } else { computer.name }
+  })
 
   text = in_order([
     "License count for {found.computers.size.with_noun("computer", "computers")} on {day}\n",
     totals(assignment),
     ", {unrecognized.size} unrecognized\n",
     section("Not read, so the counts may be wrong", unread),
+    section("Suites not settled, so the counts may be too high", unsettled),
     section("Needed", needs_table(paid)),
     licenses_section(licenses, assignment, day),
     section(

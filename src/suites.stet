@@ -40,13 +40,11 @@ pub spec fn cites_all(files: [Evidence], program: Program) -> Bool {
 
 pub fn find_installations(
   programs: [Program],
-  links: Links,
+  placed: Placement,
   catalog: Catalog,
 ) -> List<Installation> {
   claim are_distinct(result)
   claim are_made_of(result, programs)
-
-  placed = Placement(programs, find_hosts(programs, links, catalog), catalog)
 
   // A head's files are cited first.
   positions = List.filled_by(programs.size, at => Size(at))
@@ -125,7 +123,7 @@ fn installation_at(
 
 // Finds what each program's publisher says that it's part of, or else shipped it inside. If that's
 // another product, the program can fall back on a release of its own.
-fn find_hosts(programs: [Program], links: Links, catalog: Catalog) -> List<Hosts> {
+pub fn find_hosts(programs: [Program], links: Links, catalog: Catalog) -> List<Hosts> {
   var owners = Map<Address, List<Size>>()
   for at, program in programs {
     for file in program.files { owners.get_or_insert(file.address(), []).push_unique(at) }

@@ -4,8 +4,9 @@ import ./samples { link_to, sample_catalog, seen, summary_of }
 import ./version { Version }
 
 fn installations_by(known: Catalog, files: [Evidence]) -> List<Installation> {
-  sightings = files.map(file => identify(file, known))
-  find_installations(find_programs(sightings, Links(files)), Links(files), known)
+  programs = find_programs(files.map(file => identify(file, known)), Links(files))
+  placed = Placement(programs, find_hosts(programs, Links(files), known), known)
+  find_installations(programs, placed, known)
 }
 
 fn summary_by(known: Catalog, files: [Evidence]) -> List<Text> {
