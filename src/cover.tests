@@ -50,3 +50,34 @@ test "a tangle that's too large to search is still covered" {
   items = drawn_items(200, 150, edit rng)
   expect covers(fewest(items).found, items)
 }
+
+// An answer is known by what each of its options covers.
+fn coverage(answer: [Size], items: [List<Size>]) -> List<List<Bool>> {
+  answer.map(option => items.map(options => options.has(option))).sorted()
+}
+
+test "all the equally small answers are those that trying every set finds" (seed: u64) {
+  var rng = random.new(seed)
+  items = drawn_items(rng.below(10), 8, edit rng)
+  subsets = List.filled_by(256, bits => {
+    List.filled_by(8, option => Size(option)).filter(option => ((bits >> option) & 1) == 1)
+  })
+
+  covering = subsets.filter(subset => covers(subset, items))
+  least = covering.map(subset => subset.size).min()
+  smallest = covering.filter(subset => subset.size == least)
+  expected = Set.of(smallest.map(subset => coverage(subset, items))).keys().sorted()
+  all = all_fewest(items, 100)
+  expect all.is_complete and all.found.map(answer => coverage(answer, items)).sorted() == expected
+
+  hurried = all_fewest(items, 1 + rng.below(4), step_limit: rng.below(20))
+  expect hurried.found.size > 0 and hurried.found.all(answer => covers(answer, items))
+  expect hurried.found.size == expected.size or not hurried.is_complete
+}
+
+test "combinations stop at their limit, and say so" {
+  choices: List<List<List<Int>>> = [[[1], [2]], [[3, 4], []]]
+  expect combinations(choices, 4)
+    == Searched<List<List<Int>>> { found: [[1, 3, 4], [1], [2, 3, 4], [2]], is_complete: true }
+  expect combinations(choices, 3).found.size == 3 and not combinations(choices, 3).is_complete
+}
