@@ -57,29 +57,49 @@ pub fn Distinct.describe(edit self, releases: [Release]) -> Size {
 // Takes in the descriptions as the fewest things that they could be, and returns each one's
 // position.
 pub fn Distinct.describe_all(edit self, descriptions: [List<Release>]) -> Searched<List<Size>> {
-  explanations = fewest_explanations(descriptions)
+  options = options_for(descriptions)
+  chosen = cover.fewest(options)
   var positions = List.filled(descriptions.size, Size(0))
-  for _, explanation in explanations.found {
+  for _, explanation in explanations(descriptions, options, chosen.found) {
     thing = @describe(explanation.releases)
     for at in explanation.described_by { positions[at] = thing }
   }
 
-  Searched { found: positions, is_complete: explanations.is_complete }
+  Searched { found: positions, is_complete: chosen.is_complete }
+}
+
+// The positions of the descriptions of each thing.
+pub type Division = List<List<Size>>
+
+// Divides the descriptions among equally few things, in every way or else in `most` ways.
+pub fn all_divisions(descriptions: [List<Release>], most: Size) -> Searched<List<Division>> {
+  options = options_for(descriptions)
+  answers = cover.all_fewest(options, most)
+  found = answers.found.map(chosen => {
+    explanations(descriptions, options, chosen).values().map(one => one.described_by.sorted())
+  })
+
+  Searched { found, is_complete: answers.is_complete }
+}
+
+// Numbers the releases that are mentioned, and returns those that each description allows.
+fn options_for(descriptions: [List<Release>]) -> List<List<Size>> {
+  mentioned = Set.of(descriptions.flat_map(releases => releases)).keys()
+  numbers = List.filled_by(mentioned.size, number => Size(number))
+  descriptions.map(releases => {
+    numbers.filter(number => releases.any(wide => is_within(mentioned[number], wide)))
+  })
 }
 
 // The releases that some of the descriptions all allow.
 type Explanation { releases: List<Release>, described_by: List<Size> = [] }
 
-fn fewest_explanations(descriptions: [List<Release>]) -> Searched<Map<Size, Explanation>> {
-  mentioned = Set.of(descriptions.flat_map(releases => releases)).keys()
-  numbers = List.filled_by(mentioned.size, number => Size(number))
-  var options = descriptions.map(releases => {
-    numbers.filter(number => releases.any(wide => is_within(mentioned[number], wide)))
-  })
-
-  fewest = cover.fewest(options)
-  chosen = Set.of(fewest.found)
-  for edit list in options { list.retain(number => chosen.has(number)) }
+fn explanations(
+  descriptions: [List<Release>],
+  all_options: [List<Size>],
+  chosen: [Size],
+) -> Map<Size, Explanation> {
+  options = all_options.map(list => list.filter(number => chosen.has(number)))
 
   // A description that has a choice goes last, and to where it rules out the fewest releases.
   var found = Map<Size, Explanation>()
@@ -94,7 +114,7 @@ fn fewest_explanations(descriptions: [List<Release>]) -> Searched<Map<Size, Expl
     explanation.described_by.push(at)
   }
 
-  Searched { found, is_complete: fewest.is_complete }
+  found
 }
 
 pub fn is_within(narrow: Release, wide: Release) -> Bool {

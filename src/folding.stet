@@ -3,8 +3,9 @@
 import ./catalog { Catalog }
 import ./corrections { is_corrected, mark_corrected }
 import ./evidence { Address, Evidence }
+import ./grouping { Showing }
 import ./links { Links }
-import ./placement { Placement }
+import ./placement { Outline, Placement }
 import ./programs {
   Program, Sighting, are_consistent, are_merged, are_one, find_programs, identify,
 }
@@ -34,7 +35,7 @@ fn without_patches(files: [Evidence], updaters: [Text], catalog: Catalog) -> Lis
   files.filter(file => not is_patch(file, updaters, catalog))
 }
 
-pub fn fold(files: [Evidence], catalog: Catalog) -> Folded {
+pub fn fold(files: [Evidence], catalog: Catalog, way: [Showing] = []) -> Folded {
   claim if installed_software(files, catalog) returns software {
     counts_once(result.installations, software)
   }
@@ -49,13 +50,14 @@ pub fn fold(files: [Evidence], catalog: Catalog) -> Folded {
     settle(
       without_patches(mark_corrected(files), updaters_among(files, catalog), catalog),
       catalog,
+      way,
     ).installations,
   )
 
   marked = mark_corrected(files)
   updaters = updaters_among(files, catalog)
   kept = without_patches(marked, updaters, catalog)
-  settled = settle(kept, catalog)
+  settled = settle(kept, catalog, way)
   additions = additions_with_bases(marked, updaters, settled.installations, catalog)
   folded = cite_additions(settled, additions)
   proof additions_change_no_count(
@@ -122,17 +124,29 @@ spec fn have_same_needs(a: [Installation], b: [Installation]) -> Bool {
   }
 }
 
-fn settle(files: [Evidence], catalog: Catalog) -> Folded {
+fn settle(files: [Evidence], catalog: Catalog, way: [Showing]) -> Folded {
   claim counts_once(result.installations, software_among(files, catalog))
   claim are_distinct(result.installations)
 
-  links = Links(files.filter(file => file.role != :installer))
-  software = software_among(files, catalog)
-  programs = find_programs(software, links)
-  placed = Placement(programs, find_hosts(programs, links, catalog), catalog)
-  installations = find_installations(programs, placed, catalog)
-  proof whole_programs_count_once(installations, programs, software)
+  outlined = outline_of(files, catalog)
+  placed = Placement(outlined, way, catalog)
+  installations = find_installations(outlined.programs, placed, catalog)
+  proof whole_programs_count_once(installations, outlined.programs, software_among(files, catalog))
   Folded { installations, is_settled: placed.grouping.is_settled }
+}
+
+// Returns what `fold` makes its installations from, whichever way it's given.
+pub fn outline(files: [Evidence], catalog: Catalog) -> Outline {
+  kept = without_patches(mark_corrected(files), updaters_among(files, catalog), catalog)
+  outline_of(kept, catalog)
+}
+
+fn outline_of(files: [Evidence], catalog: Catalog) -> Outline {
+  claim are_merged(result.programs, software_among(files, catalog))
+
+  links = Links(files.filter(file => file.role != :installer))
+  programs = find_programs(software_among(files, catalog), links)
+  Outline { programs, hosts: find_hosts(programs, links, catalog) }
 }
 
 // A file that isn't software, and the position of the installation that it adds to.

@@ -1,6 +1,7 @@
 // Groups one computer's recognized programs by the suites that the catalog lists them in.
 import ./catalog { Catalog }
-import ./distinct { Distinct, allowed_by_both, could_be_same, is_within }
+import ./cover { Searched, combinations }
+import ./distinct { Distinct, all_divisions, allowed_by_both, could_be_same, is_within }
 import ./programs { Program }
 import ./version { Release }
 
@@ -9,9 +10,26 @@ import ./version { Release }
 // suites stopped early.
 pub data Grouping { distinct: Distinct, members: List<List<Size>>, is_settled: Bool }
 
+// A way to count a computer says which suites some of its programs are taken to show. The usual way
+// says nothing, and leaves that to the catalog.
+pub type Way = List<Showing>
+pub data Showing { program: Release, suites: List<Release> }
+
 // `heads` has the position of the program that each has been linked into, or else its own.
-pub fn Grouping.new(programs: [Program], heads: [Size], catalog: Catalog) -> Grouping {
-  candidates = candidates_in_order(programs, heads, catalog)
+pub fn Grouping.new(
+  programs: [Program],
+  heads: [Size],
+  way: [Showing],
+  catalog: Catalog,
+) -> Grouping {
+  var candidates = candidates_in_order(programs, heads, catalog)
+  for edit candidate in candidates {
+    release = programs[candidate.members[0]].release
+    if way.first_where(showing => showing.program == release) is some(showing) {
+      candidate.could_be = showing.suites
+    }
+  }
+
   var distinct = Distinct()
   things = distinct.describe_all(candidates.map(candidate => candidate.description(catalog)))
 
@@ -19,6 +37,61 @@ pub fn Grouping.new(programs: [Program], heads: [Size], catalog: Catalog) -> Gro
   for at, candidate in candidates { groups[things.found[at]].merge(candidate) }
   fold_into_suites(edit groups, heads, catalog)
   Grouping { distinct, members: groups.map(group => group.members), is_settled: things.is_complete }
+}
+
+// Returns each of the equally few sets of suites, with each narrowing of them. It stops at `most`.
+pub fn ways_to_group(
+  programs: [Program],
+  heads: [Size],
+  catalog: Catalog,
+  most: Size,
+) -> Searched<List<Way>> {
+  candidates = candidates_in_order(programs, heads, catalog)
+  sold_separately = candidates.filter(candidate => {
+    product = catalog.product(programs[candidate.members[0]].release.product)
+    product.sold_separately and not product.free
+  })
+
+  divisions = all_divisions(candidates.map(candidate => candidate.description(catalog)), most)
+  var ways = List<Way>()
+  for division in divisions.found {
+    var groups = List.filled(division.size, Group {})
+    for thing, together in division {
+      for at in together { groups[thing].merge(candidates[at]) }
+    }
+
+    // What's inside another suite is no sign of one that could take more in.
+    var folded = copy groups
+    fold_into_suites(edit folded, heads, catalog)
+    choices = List.filled_by(groups.size, at => {
+      parts = if folded[at].members.is_empty() { sold_separately[..0] } else { sold_separately }
+      narrowings(groups[at].could_be, parts, most).map(suites => {
+        groups[at].members.map(member => Showing { program: programs[member].release, suites })
+      })
+    })
+
+    combined = combinations(choices, most - ways.size)
+    ways.extend(combined.found)
+    if not combined.is_complete { return Searched { found: ways, is_complete: false } }
+  }
+
+  Searched { found: ways, is_complete: divisions.is_complete }
+}
+
+// Returns these suites, and then those of them that include each choice of the parts. It stops once
+// it has more than `most`.
+fn narrowings(suites: [Release], parts: [Group], most: Size) -> List<List<Release>> {
+  var found = Set<List<Release>>()
+  _ = found.add(suites)
+  for part in parts {
+    if found.size > most { break }
+    for wider in found.keys() {
+      narrower = wider.filter(suite => could_be_same([suite], part.suites))
+      if narrower.size > 0 { _ = found.add(narrower) }
+    }
+  }
+
+  found.keys()
 }
 
 type Group {

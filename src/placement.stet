@@ -1,11 +1,15 @@
 // Decides what each of a computer's programs counts as, by its links and then by the catalog.
 import ./catalog { Catalog }
-import ./grouping { Grouping }
+import ./grouping { Grouping, Showing }
 import ./programs { Program }
+import ./version { Release }
 
 // The programs that one may be folded into by a link or a folder. It goes to the first, unless that
 // would hide it.
 pub type Hosts = List<Size>
+
+// A computer's programs, with the hosts of each.
+pub data Outline { programs: List<Program>, hosts: List<Hosts> }
 
 // What a program counts as: one of the things that the catalog tells apart, or else the
 // unrecognized program at this position.
@@ -20,24 +24,24 @@ pub type Placement {
 
 // Where a link leads in the end is known only once everything is placed. So this places the
 // programs again, without the links that hid any, until none is hidden.
-pub fn Placement.new(programs: [Program], hosts: [Hosts], catalog: Catalog) -> Placement {
-  var trusted = copy hosts
+pub fn Placement.new(outline: Outline, way: [Showing], catalog: Catalog) -> Placement {
+  var trusted = copy outline.hosts
   loop {
-    placed = place(programs, trusted, catalog)
-    hiding = placed.hiding_links(programs, catalog)
+    placed = place(outline.programs, trusted, way, catalog)
+    hiding = placed.hiding_links(outline.programs, catalog)
     if hiding.is_empty() { return placed }
     for at in hiding { trusted[at].remove(0) }
   }
 }
 
-fn place(programs: [Program], hosts: [Hosts], catalog: Catalog) -> Placement {
+fn place(programs: [Program], hosts: [Hosts], way: [Showing], catalog: Catalog) -> Placement {
   positions = List.filled_by(programs.size, at => Size(at))
   var linked = Joins { heads: positions, wholes: List.filled(programs.size, none) }
   for at in positions.sorted_by(at => programs[at].rank()) {
     if hosts[at].first() is some(host) { linked.join(at, host) }
   }
 
-  grouping = Grouping(programs, linked.heads, catalog)
+  grouping = Grouping(programs, linked.heads, way, catalog)
   var joins = copy linked, own_places = positions.map(at => Place.unrecognized(at))
   for thing, together in grouping.members {
     for at in together {
@@ -52,6 +56,20 @@ fn place(programs: [Program], hosts: [Hosts], catalog: Catalog) -> Placement {
 pub fn Placement.places(self) -> List<Place> { @joins.heads.map(head => @own_places[head]) }
 
 pub fn Placement.is_head(self, at: Size) -> Bool { @joins.heads[at] == at }
+
+pub fn Placement.linked_heads(self) -> List<Size> { @linked.heads }
+
+// Returns the releases that each paid installation could be.
+pub fn Placement.needs(self, catalog: Catalog) -> List<List<Release>> {
+  var needs = List<List<Release>>()
+  for place in Set.of(@places()) {
+    :thing(thing) = place else continue
+    releases = @grouping.distinct.things[thing]
+    if not catalog.has_free(releases) { needs.push(releases) }
+  }
+
+  needs
+}
 
 // Returns the programs whose link or folder hides them, or hides a component that goes with them.
 fn Placement.hiding_links(self, programs: [Program], catalog: Catalog) -> Set<Size> {

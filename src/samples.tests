@@ -1,6 +1,6 @@
 // Evidence and a catalog, for tests.
 import json
-import ./catalog { Catalog, Product }
+import ./catalog { Catalog, Component, Product }
 import ./evidence { Address, Evidence }
 import ./suites { Installation }
 
@@ -63,3 +63,20 @@ pub fn summary_of(installation: Installation) -> Text {
   releases = installation.releases.map(release => "{release.product} {release.version}")
   "{releases.join(" or ")}: {installation.files.map(found => found.file).join(" ")}"
 }
+
+// Each suite has the components in its name.
+pub fn lettered(suites: [Str], sold_separately: Str = "", free: [Str] = []) -> Catalog {
+  var products = Map<Text, Product>()
+  for suite in suites {
+    components = suite.char_list().map(letter => Component { product: "{letter}" })
+    products[suite] = Product { name: suite, free: free.has(suite), components }
+    for component in components {
+      name = component.product
+      products[name] = Product { name, sold_separately: sold_separately.contains(name) }
+    }
+  }
+
+  Catalog(products.values())
+}
+
+pub fn installed(names: Str) -> List<Evidence> { names.words().map(name => seen(name, name, "1")) }

@@ -1,11 +1,13 @@
 import ./catalog { Component, Product }
+import ./placement { Outline }
 import ./programs { find_programs, identify }
-import ./samples { link_to, sample_catalog, seen, summary_of }
+import ./samples { installed, lettered, link_to, sample_catalog, seen, summary_of }
 import ./version { Version }
 
 fn installations_by(known: Catalog, files: [Evidence]) -> List<Installation> {
   programs = find_programs(files.map(file => identify(file, known)), Links(files))
-  placed = Placement(programs, find_hosts(programs, Links(files), known), known)
+  placed =
+    Placement(Outline { programs, hosts: find_hosts(programs, Links(files), known) }, [], known)
   find_installations(programs, placed, known)
 }
 
@@ -137,23 +139,6 @@ test "a paid program can't hide in a component of a free suite" {
   files = [seen("a", "Saw", "1"), seen("b", "Draw", "3").part_of("a")]
   expect summary_by(known, files) == ["Tools 1: a", "Draw 3: b"]
 }
-
-// Each suite has the components in its name.
-fn lettered(suites: [Str], sold_separately: Str = "", free: [Str] = []) -> Catalog {
-  var products = Map<Text, Product>()
-  for suite in suites {
-    components = suite.char_list().map(letter => Component { product: "{letter}" })
-    products[suite] = Product { name: suite, free: free.has(suite), components }
-    for component in components {
-      name = component.product
-      products[name] = Product { name, sold_separately: sold_separately.contains(name) }
-    }
-  }
-
-  Catalog(products.values())
-}
-
-fn installed(names: Str) -> List<Evidence> { names.words().map(name => seen(name, name, "1")) }
 
 test "components count as the fewest suites that include them all" {
   expect summary_by(lettered(["AB", "AC", "BD", "CE", "DF"]), installed("A B C D"))

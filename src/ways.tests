@@ -1,0 +1,80 @@
+import random
+import ./evidence { Evidence }
+import ./folding { fold, outline }
+import ./samples { installed, lettered, link_to, seen, summary_of }
+import ./tangles { drawn_products, linked_files }
+
+// Returns the installations of each way.
+fn ways_of(known: Catalog, files: [Evidence]) -> List<Text> {
+  countings = countings_of(outline(files, known), known)
+  expect countings.is_complete
+  countings.found.map(counting => {
+    fold(files, known, counting.way).installations.map(summary_of).join("; ")
+  })
+}
+
+test "each of the equally few sets of suites is a way, and no larger set is" {
+  expect ways_of(lettered(["AB", "CD", "AC", "BD", "AE"]), installed("A B C D"))
+    == ["AB 1: B A; CD 1: C D", "BD 1: B D; AC 1: C A"]
+}
+
+test "a suite can be narrowed to those that include what's sold separately" {
+  expect ways_of(lettered(["AE", "AM", "AN", "AMN"], "MN"), installed("A M N")) == [
+    "AE 1 or AM 1 or AN 1 or AMN 1: A; M 1: M; N 1: N",
+    "AM 1 or AMN 1: A M; N 1: N",
+    "AN 1 or AMN 1: A N; M 1: M",
+    "AMN 1: A M N",
+  ]
+}
+
+test "programs that are sold separately show no suite, nor one of another release" {
+  known = lettered(["AE", "AMN"], "MN")
+  expect ways_of(known, installed("M N")) == ["M 1: M; N 1: N"]
+  expect ways_of(known, [seen("A", "A", "1"), seen("M", "M", "2")]) == ["AE 1 or AMN 1: A; M 2: M"]
+}
+
+test "a narrowed suite with no version takes in one release, and stays as vague" {
+  files = [seen("a", "A", ""), seen("b", "M", "1"), seen("c", "M", "2")]
+  expect ways_of(lettered(["AE", "AM"], "M"), files)
+    == ["AE any or AM any: a; M 1: b; M 2: c", "AM any: a b; M 2: c"]
+}
+
+test "a component that may have come in a free suite can be narrowed to a paid one" {
+  expect ways_of(lettered(["AE", "AM"], "M", free: ["AE"]), installed("A M"))
+    == ["AE 1: A; M 1: M", "AM 1: A M"]
+}
+
+test "a component of an installed suite is no sign of a free one beside it" {
+  files = [seen("s", "AE", ""), seen("a", "A", "1"), seen("m", "M", "1")]
+  expect ways_of(lettered(["AE", "AM"], "M", free: ["AM"]), files) == ["AE any: s a; M 1: m"]
+}
+
+test "a way that makes a program free doesn't free what's linked to it" {
+  known = lettered(["AE", "AM", "BE", "BN"], "MN", free: ["AE", "AM"])
+  files = installed("A M N") + [Evidence { ..seen("B", "B", "1"), belongs_to: [link_to("M")] }]
+  ways = ways_of(known, files)
+  expect ways[0] == "AE 1 or AM 1: A; M 1: M B; N 1: N"
+  expect ways.has("AM 1: A M; N 1: N; BE 1 or BN 1: B") and ways.has("AM 1: A M; BN 1: B N")
+}
+
+test "trying the ways stops at its limit, and says so" {
+  known = lettered(["AE", "AM", "AN", "AMN"], "MN")
+  most = each(1..=5)
+  countings = countings_of(outline(installed("A M N"), known), known, most)
+  expect countings.found.size == min(most, 4) and countings.is_complete == (most >= 4)
+}
+
+test "a way needs what folding by it gives, and the first is the usual way" (seed: u64) {
+  var rng = random.new(seed)
+  for _ in 0..20 {
+    products = drawn_products(8, edit rng)
+    (known, files) = (Catalog(products), linked_files(products, edit rng))
+    countings = countings_of(outline(files, known), known).found
+    expect countings[0].way == []
+    for counting in countings {
+      paid = fold(files, known, counting.way).installations.filter(found => found.standing == :paid)
+      expect Set.of(paid.map(found => found.releases)) == Set.of(counting.needs)
+      expect paid.size == counting.needs.size
+    }
+  }
+}
