@@ -1,0 +1,55 @@
+import random
+import ./matching { Choice, assign }
+
+// A menu as the licenses that each installation of each way may use.
+type PlainMenu = List<List<List<Size>>>
+
+fn ways_for(quantities: [Int], plain: [PlainMenu], choosers: [Size]) -> List<Size> {
+  var tally = Tally(quantities)
+  menus = plain.map(menu => menu.map(way => way.map(licenses => tally.kind_for(licenses))))
+  for menu in choosers {
+    for kind in menus[menu][0] { tally.add(kind) }
+  }
+
+  decide(edit tally, menus, choosers)
+}
+
+test "a chooser tries again once a later one has freed a license" {
+  needs_first: PlainMenu = [[[]], [[0]]]
+  frees_first: PlainMenu = [[[0], []], [[1]]]
+  expect ways_for([1, 1], [needs_first, frees_first], [0, 1]) == [1, 1]
+}
+
+test "a chooser goes back to its usual way once the other is no better" {
+  either: PlainMenu = [[[0]], [[1]]]
+  frees_first: PlainMenu = [[[0], []], [[2]]]
+  expect ways_for([1, 1, 1], [either, frees_first], [0, 1]) == [0, 1]
+}
+
+test "no one chooser could do better, or as well in its usual way" (seed: u64) {
+  var rng = random.new(seed)
+  quantities = List.filled_by(5, _ => Int(rng.below(3)))
+  menus = List.filled_by(4, _ => List.filled_by(1 + rng.below(3), _ => {
+    List.filled_by(rng.below(3), _ => {
+      List.filled_by(5, at => Size(at)).filter(_ => rng.below(4) == 0)
+    })
+  }))
+
+  choosers = List.filled_by(rng.below(9), _ => Size(rng.below(4)))
+  chosen = ways_for(quantities, menus, choosers)
+  least = shortage(quantities, menus, choosers, chosen)
+  for at, menu in choosers {
+    for way in 0..menus[menu].size {
+      var other = copy chosen
+      other[at] = way
+      is_left = way == 0 and chosen[at] != 0
+      expect shortage(quantities, menus, choosers, other) >= least + Int(is_left)
+    }
+  }
+}
+
+fn shortage(quantities: [Int], menus: [PlainMenu], choosers: [Size], ways: [Size]) -> Int {
+  needs = List.filled_by(choosers.size, at => menus[choosers[at]][ways[at]]).flat_map(way => way)
+  choices = needs.map(list => Frozen.of(list.map(license => Choice { license, cost: 0 })))
+  assign(choices, quantities).count(given => given is none)
+}
