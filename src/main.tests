@@ -419,3 +419,179 @@ test "a tangle of any size is counted as the fewest suites, or is listed" with s
   expect ran.stdout.lines()[1].starts_with("{size} needed") or listed == ["pc"]
   if size <= 8 { expect listed.is_empty() }
 }
+
+// Each license is for one unit of release 1, and its id is its product's first letter.
+fn terms_with(products: Str, bought: [Str]) -> Text {
+  licenses = bought.map(name => {
+    "\{'id': '{name.first_bytes(1)}', 'product': '{name}', 'quantity': 1, 'version': '1'}"
+  })
+
+  "\{'products': [{products}], 'licenses': [{licenses.join(", ")}]}"
+}
+
+const office_products = `
+  {'name': 'Home', 'components': [{'product': 'Sheet'}]},
+  {'name': 'Business', 'components': [{'product': 'Sheet'}, {'product': 'Mail'}]},
+  {'name': 'Sheet'}, {'name': 'Mail', 'sold_separately': true}
+  `
+
+// Counts a company with Sheet on some computers, and Mail on some.
+fn count_office(bought: [Str], with_sheet: [Str], with_mail: [Str]) -> CommandResult {
+  files = with_sheet.map(computer => ("{computer}/a", acme_tag("Sheet", "1")))
+    + with_mail.map(computer => ("{computer}/b", acme_tag("Mail", "1")))
+  count_company(terms_with(office_products, bought), files)
+}
+
+test "a suite that was bought takes in its separately sold component" with scenarios {
+  expected = """
+    License count for 1 computer on 2027-01-07
+    1 needed, 1 licensed, 0 short, 0 unrecognized
+
+    Needed
+      Product     Needed  Licensed  Short
+      Business 1       1         1      0
+
+    Licenses
+      License  Bought  Used  Spare  Terms
+      B             1     1      0  Business 1
+
+    Licensed
+      Business 1: 1
+        pc: B
+          pc/a.swidtag: Sheet, version 1, publisher Acme, id sheet
+          pc/b.swidtag: Mail, version 1, publisher Acme, id mail
+
+    """
+  expect count_office(["Business"], ["pc"], ["pc"]) == CommandResult { stdout: expected }
+}
+
+test "a suite's license goes to the computer that can use all of it" with scenarios {
+  expected = """
+    License count for 3 computers on 2027-01-07
+    3 needed, 3 licensed, 0 short, 0 unrecognized
+
+    Needed
+      Product               Needed  Licensed  Short
+      Business 1                 1         1      0
+      Business 1 or Home 1       1         1      0
+      Mail 1                     1         1      0
+
+    Licenses
+      License  Bought  Used  Spare  Terms
+      B             1     1      0  Business 1
+      H             1     1      0  Home 1
+      M             1     1      0  Mail 1
+
+    Licensed
+      Business 1: 1
+        pc-2: B
+          pc-2/a.swidtag: Sheet, version 1, publisher Acme, id sheet
+          pc-2/b.swidtag: Mail, version 1, publisher Acme, id mail
+      Business 1 or Home 1: 1
+        pc-1: H
+          pc-1/a.swidtag: Sheet, version 1, publisher Acme, id sheet
+      Mail 1: 1
+        pc-3: M
+          pc-3/b.swidtag: Mail, version 1, publisher Acme, id mail
+
+    """
+  expect count_office(["Business", "Home", "Mail"], ["pc-1", "pc-2"], ["pc-2", "pc-3"])
+    == CommandResult { stdout: expected }
+}
+
+test "a computer keeps its usual way if another leaves as many short" with scenarios {
+  expected = """
+    License count for 1 computer on 2027-01-07
+    2 needed, 1 licensed, 1 short, 0 unrecognized
+
+    Needed
+      Product               Needed  Licensed  Short
+      Business 1 or Home 1       1         1      0
+      Mail 1                     1         0      1
+
+    Licenses
+      License  Bought  Used  Spare  Terms
+      H             1     1      0  Home 1
+
+    Shortages
+      Mail 1: 1
+        pc: no eligible license
+          pc/b.swidtag: Mail, version 1, publisher Acme, id mail
+
+    Licensed
+      Business 1 or Home 1: 1
+        pc: H
+          pc/a.swidtag: Sheet, version 1, publisher Acme, id sheet
+
+    """
+  expect count_office(["Home"], ["pc"], ["pc"]) == CommandResult { exit_code: 1, stdout: expected }
+}
+
+test "one suite that's short is better than two programs" with scenarios {
+  expected = """
+    License count for 2 computers on 2027-01-07
+    2 needed, 1 licensed, 1 short, 0 unrecognized
+
+    Needed
+      Product     Needed  Licensed  Short
+      Business 1       2         1      1
+
+    Licenses
+      License  Bought  Used  Spare  Terms
+      B             1     1      0  Business 1
+
+    Shortages
+      Business 1: 1
+        pc-2: nothing left of B
+          pc-2/a.swidtag: Sheet, version 1, publisher Acme, id sheet
+          pc-2/b.swidtag: Mail, version 1, publisher Acme, id mail
+
+    Licensed
+      Business 1: 1
+        pc-1: B
+          pc-1/a.swidtag: Sheet, version 1, publisher Acme, id sheet
+          pc-1/b.swidtag: Mail, version 1, publisher Acme, id mail
+
+    """
+  expect count_office(["Business"], ["pc-1", "pc-2"], ["pc-1", "pc-2"])
+    == CommandResult { exit_code: 1, stdout: expected }
+}
+
+test "the licenses choose between equally few suites" with scenarios {
+  products = `
+    {'name': 'Print', 'components': [{'product': 'Page'}, {'product': 'Paint'}]},
+    {'name': 'Online', 'components': [{'product': 'Site'}, {'product': 'Video'}]},
+    {'name': 'Press', 'components': [{'product': 'Page'}, {'product': 'Site'}]},
+    {'name': 'Motion', 'components': [{'product': 'Paint'}, {'product': 'Video'}]},
+    {'name': 'Page'}, {'name': 'Paint'}, {'name': 'Site'}, {'name': 'Video'}
+    `
+  names: List<Text> = ["Page", "Paint", "Site", "Video"]
+  files = names.map(name => ("pc/{name.lower_ascii()}", acme_tag(name, "1")))
+  expected = """
+    License count for 1 computer on 2027-01-07
+    2 needed, 2 licensed, 0 short, 0 unrecognized
+
+    Needed
+      Product   Needed  Licensed  Short
+      Motion 1       1         1      0
+      Press 1        1         1      0
+
+    Licenses
+      License  Bought  Used  Spare  Terms
+      P             1     1      0  Press 1
+      M             1     1      0  Motion 1
+
+    Licensed
+      Motion 1: 1
+        pc: M
+          pc/paint.swidtag: Paint, version 1, publisher Acme, id paint
+          pc/video.swidtag: Video, version 1, publisher Acme, id video
+      Press 1: 1
+        pc: P
+          pc/page.swidtag: Page, version 1, publisher Acme, id page
+          pc/site.swidtag: Site, version 1, publisher Acme, id site
+
+    """
+  expect count_company(terms_with(products, ["Press", "Motion"]), files)
+    == CommandResult { stdout: expected }
+}
