@@ -595,3 +595,20 @@ test "the licenses choose between equally few suites" with scenarios {
   expect count_company(terms_with(products, ["Press", "Motion"]), files)
     == CommandResult { stdout: expected }
 }
+
+// Each two of the four programs are a suite.
+test "nothing is short for whoever bought any two suites that have it all" with scenarios {
+  names: List<Text> = ["A", "B", "C", "D"]
+  apart = each("", "A", "D")
+  var products = names.map(name => "\{'name': '{name}', 'sold_separately': {name == apart}}")
+  for at, first in names {
+    for second in names[at + 1..] {
+      components = "\{'product': '{first}'}, \{'product': '{second}'}"
+      products.push("\{'name': '{first}{second}', 'components': [{components}]}")
+    }
+  }
+
+  terms = terms_with(products.join(", "), each(["AB", "CD"], ["AC", "BD"], ["AD", "BC"]))
+  ran = count_company(terms, names.map(name => ("pc/{name}", acme_tag(name, "1"))))
+  expect ran.exit_code == 0 and ran.stdout.contains("2 needed, 2 licensed")
+}
