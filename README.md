@@ -44,7 +44,9 @@ Licensed
 
 `--on` is the day on which expiry is judged, and is today (in UTC) if you leave it out. Give a later day to see what would be short without a renewal. The exit code is 0 if nothing is short, 1 for a shortage, 2 if there's no report, and 3 if some evidence couldn't be read, whether or not anything is short.
 
-If a computer's suites overlap so much that the search for them stops early, the report lists it under "Suites not settled, so the counts may be too high". That doesn't change the exit code.
+Where a computer's files allow several ways to count its suites, the licenses choose. A way is any of the equally few sets of suites that the files allow. A suite that could be any of several may also be narrowed to those that include separately sold components on that computer, and then takes them in. A computer leaves its usual way only if the company is then fewer installations short.
+
+If a computer's suites overlap so much that the search for them, or trying its ways, stops early, the report lists it under "Suites not settled, so the counts may be too high". That doesn't change the exit code.
 
 ## The inventory
 The inventory has one folder for each computer, named after it. Every `.swidtag`, `.xml` and `.plist` file below that is read: tags of ISO/IEC 19770-2 (2015 or 2009), and property lists in XML or binary.
@@ -72,6 +74,7 @@ The terms are a JSON file like [example/terms.json](example/terms.json). In a *p
 | `expires` | The last day on which it can be used. |
 
 ## Limits
+- No other way for any one computer would leave fewer installations short, unless it's listed as not settled. Changing several computers at once isn't tried, and might.
 - A unit covers one release on one computer. Two releases side by side need two.
 - A versionless tag's link takes its whole release along.
 - Versionless suites choose their components in turn, and take no version from a linked one.

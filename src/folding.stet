@@ -16,6 +16,7 @@ pub data Folded {
   installations: List<Installation>,
   uncounted: List<Evidence> = [],
   is_settled: Bool,  // Otherwise a search for suites stopped early, and there may be too many.
+  has_choice: Bool,  // Otherwise there's no other way to count its suites.
 }
 
 // Returns the keys of the applications that are patches. All that's inside one is part of the
@@ -132,13 +133,20 @@ fn settle(files: [Evidence], catalog: Catalog, way: [Showing]) -> Folded {
   placed = Placement(outlined, way, catalog)
   installations = find_installations(outlined.programs, placed, catalog)
   proof whole_programs_count_once(installations, outlined.programs, software_among(files, catalog))
-  Folded { installations, is_settled: placed.grouping.is_settled }
+  Folded {
+    installations,
+    is_settled: placed.grouping.is_settled,
+    has_choice: placed.grouping.has_choice,
+  }
 }
 
-// Returns what `fold` makes its installations from, whichever way it's given.
+// Returns what `fold` makes its installations from, whichever way it's given. The files are left
+// out, so that computers with the same programs have equal outlines.
 pub fn outline(files: [Evidence], catalog: Catalog) -> Outline {
   kept = without_patches(mark_corrected(files), updaters_among(files, catalog), catalog)
-  outline_of(kept, catalog)
+  var outlined = outline_of(kept, catalog)
+  for edit program in outlined.programs { program.files.clear() }
+  outlined
 }
 
 fn outline_of(files: [Evidence], catalog: Catalog) -> Outline {

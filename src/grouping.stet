@@ -6,9 +6,13 @@ import ./programs { Program }
 import ./version { Release }
 
 // For each thing, `members` has the positions of its programs, with the one that best shows it
-// first. A thing that's inside another has none. It's settled unless the search for the fewest
-// suites stopped early.
-pub data Grouping { distinct: Distinct, members: List<List<Size>>, is_settled: Bool }
+// first. A thing that's inside another has none.
+pub data Grouping {
+  distinct: Distinct,
+  members: List<List<Size>>,
+  is_settled: Bool,  // Otherwise the search for the fewest suites stopped early.
+  has_choice: Bool,  // Otherwise no program could show several suites, so there's only one way.
+}
 
 // A way to count a computer says which suites some of its programs are taken to show. The usual way
 // says nothing, and leaves that to the catalog.
@@ -36,7 +40,12 @@ pub fn Grouping.new(
   var groups = List.filled(distinct.things.size, Group {})
   for at, candidate in candidates { groups[things.found[at]].merge(candidate) }
   fold_into_suites(edit groups, heads, catalog)
-  Grouping { distinct, members: groups.map(group => group.members), is_settled: things.is_complete }
+  Grouping {
+    distinct,
+    members: groups.map(group => group.members),
+    is_settled: things.is_complete,
+    has_choice: candidates.any(candidate => candidate.could_be.size > 1),
+  }
 }
 
 // Returns each of the equally few sets of suites, with each narrowing of them. It stops at `most`.

@@ -6,7 +6,13 @@ import ./evidence { Evidence, Format }
 import ./folding { Folded }
 import ./parsers { Malformed }
 
-pub data Computer { name: Text, found: Folded }
+// The files are kept only if they may have to be folded in another way.
+pub data Computer { name: Text, found: Folded, files: List<Evidence> = [] }
+
+pub fn Computer.new(name: Str, take files: List<Evidence>, products: Catalog) -> Computer {
+  found = folding.fold(files, products)
+  if found.has_choice { Computer { name, found, files } } else { Computer { name, found } }
+}
 
 // Something that may hold evidence, but couldn't be used. Its path starts at the inventory.
 pub data Unread { path: Text, reason: Text }
@@ -23,7 +29,7 @@ pub fn Inventory.read(root: Path, products: Catalog) -> Inventory {
   for entry in io.list(root) {
     if entry.stat.kind == :folder {
       files = inventory.collect("{root}/{entry.name}", entry.name)
-      inventory.computers.push(Computer { name: entry.name, found: folding.fold(files, products) })
+      inventory.computers.push(Computer(entry.name, files, products))
     } else if entry.stat.kind == :link {
       inventory.miss(entry.name, "a link can't stand for a computer")
     } else if Format.of_file(entry.name) is not none {

@@ -6,6 +6,7 @@ import system
 import time
 import ./allocation { can_all_be_licensed }
 import ./catalog { Mistake }
+import ./choosing { choose_ways }
 import ./inventory { Inventory }
 import ./license { License }
 import ./report { Report, needs_of }
@@ -40,11 +41,13 @@ fn run(options: Options) -> u8 {
   claim if succeeds { last print_report returned code and code == result }
 
   entered = read_terms(options.terms)
-  found = Inventory.read(options.inventory.path(), entered.catalog) catch e {
+  var found = Inventory.read(options.inventory.path(), entered.catalog) catch e {
     fail Failure { message: e.unquoted() }
   }
 
-  print_report(found, entered.licenses, options.on else time.date(Clock.now()))
+  day = options.on else time.date(Clock.now())
+  choose_ways(edit found.computers, entered, day)
+  print_report(found, entered.licenses, day)
 }
 
 // Returns the exit code.
