@@ -1,0 +1,132 @@
+// Checks the chosen ways against a plain model of the ways, on drawn companies.
+import random
+import ./allocation { Need, allocate }
+import ./catalog { Component, Product }
+import ./license { License }
+import ./pattern { Pattern }
+import ./samples { seen }
+import ./sketches { one_of }
+import ./version { Release, Version }
+
+// The releases that each of a computer's paid installations could be.
+type Needs = List<List<Release>>
+
+fn today() -> time.Date { time.date(Moment.epoch()) }
+
+fn needs_on(computer: Computer) -> Needs {
+  paid = computer.found.installations.filter(found => found.standing == :paid)
+  paid.map(found => found.releases)
+}
+
+fn shortage(company: [Needs], licenses: [License]) -> Int {
+  var all = List<Need>()
+  for at, needs in company {
+    for releases in needs { all.push(Need { computer: Name("pc{at}"), releases }) }
+  }
+
+  allocate(all, licenses, today()).count(given => given is none)
+}
+
+// A suite's name is the letters of its components. Some letters are sold separately.
+type Vendor { suites: List<Text>, apart: Text }
+
+const letters: List<Text> = ["A", "B", "C", "D", "E"]
+
+fn drawn_vendor(edit rng: random.Rng) -> Vendor {
+  // The digit is a component that's never installed, and makes the names differ.
+  suites = List.filled_by(2 + rng.below(5), at => {
+    letters.filter(_ => rng.below(5) < 2).join("") + "{at}"
+  })
+
+  apart = letters.filter(letter => rng.below(3) == 0 or not suites.join("").contains(letter))
+  Vendor { suites, apart: apart.join("") }
+}
+
+fn Vendor.catalog(self) -> Catalog {
+  Catalog(
+    (letters + List.filled_by(@suites.size, at => "{at}")).map(name => {
+      Product { name, sold_separately: @apart.contains(name) }
+    })
+      + @suites.map(name => {
+        Product {
+          name: "S{name}",
+          components: name.char_list().map(c => Component { product: "{c}" }),
+        }
+      })
+  )
+}
+
+fn release(product: Str, major: Int) -> Release {
+  Release { product, version: Version { parts: [major] } }
+}
+
+// Tries every set of suites for the programs of one release. Each is counted as that very suite,
+// and takes in all that it includes.
+fn Vendor.ways(self, programs: [Text], major: Int) -> List<Needs> {
+  sets = List.filled_by(1 << @suites.size, bits => {
+    List
+      .filled_by(@suites.size, at => at)
+      .filter(at => ((bits >> at) & 1) == 1)
+      .map(at => @suites[at])
+  })
+
+  allowed = sets.filter(set => programs.all(name => (@apart + set.join("")).contains(name)))
+  fewest = allowed.map(set => set.size).min()
+  allowed.filter(set => set.size == fewest).map(set => {
+    beside = programs.filter(name => not set.join("").contains(name))
+    (set.map(name => "S{name}") + beside).map(name => List.filled(1, release(name, major)))
+  })
+}
+
+fn Vendor.drawn_license(self, id: Int, edit rng: random.Rng) -> License {
+  names = @suites.map(name => "S{name}") + letters.filter(name => @apart.contains(name))
+  License {
+    id: "L{id}",
+    product: one_of(names, edit rng),
+    quantity: rng.below(3),
+    version: Version { parts: [1 + rng.below(2)] },
+    downgrade_to: if rng.below(2) == 0 { Version {} } else { none },
+    also_covers: if rng.below(4) == 0 { [one_of(names, edit rng)] } else { [] },
+    computers: if rng.below(4) == 0 { [Pattern("pc{rng.below(4)}")] } else { none },
+    expires: if rng.below(6) == 0 { time.Date.of(1969 + rng.below(2), 6, 1) } else { none },
+  }
+}
+
+test "each computer ends in a way that the model allows, and none could do better" (seed: u64) {
+  var rng = random.new(seed)
+  for _ in 0..5 {
+    vendor = drawn_vendor(edit rng)
+    licenses = List.filled_by(rng.below(9), id => vendor.drawn_license(id, edit rng))
+    terms = Terms { catalog: vendor.catalog(), licenses }
+    var computers = List<Computer>(), allowed = List<List<Needs>>()
+    for at in 0..1 + rng.below(4) {
+      (older, newer) =
+        (letters.filter(_ => rng.below(4) > 0), letters.filter(_ => rng.below(4) == 0))
+      files =
+        older.map(name => seen("{name}1", name, "1")) + newer.map(name => seen(name, name, "2"))
+      computers.push(Computer("pc{at}", files, terms.catalog))
+      allowed.push(
+        vendor.ways(older, 1).flat_map(way => vendor.ways(newer, 2).map(more => way + more))
+      )
+    }
+
+    usual = computers.map(needs_on)
+    choose_ways(edit computers, terms, today())
+    chosen = computers.map(needs_on)
+    least = shortage(chosen, licenses)
+    for at, computer in computers {
+      expect computer.found.is_settled
+      var other = copy chosen
+      other[at] = usual[at]
+      expect chosen[at] == usual[at] or shortage(other, licenses) > least
+
+      // The best way in the model is exactly as good, so the chosen one hides no shortage either.
+      shortages = allowed[at].map(way => {
+        other[at] = way
+        shortage(other, licenses)
+      })
+
+      expect shortages.min() == least
+    }
+  }
+}
