@@ -138,6 +138,11 @@ pub fn Catalog.lists(self, suite: Str, product: Str) -> Bool {
   graph.reachable(@components_of(suite), inner => @components_of(inner)).has(product)
 }
 
+// Returns each suite paired with each product that's directly in it.
+pub fn Catalog.listings(self) -> List<(Text, Text)> {
+  @products.keys().flat_map(suite => @components_of(suite).map(part => (suite, part)))
+}
+
 fn Catalog.components_of(self, suite: Str) -> List<Text> {
   @product(suite).components.map(component => component.product)
 }

@@ -3,6 +3,7 @@ import time
 import ./catalog { Catalog }
 import ./cover { Searched }
 import ./decisions { Menu, decide }
+import ./families { Families }
 import ./folding { Folded, fold, outline }
 import ./grouping { Way }
 import ./inventory { Computer }
@@ -25,13 +26,17 @@ pub fn choose_ways(edit computers: [Computer], terms: Terms, day: time.Date) {
   }
 
   if stock.tally.shortage() == 0 { return }
+  families = Families(terms)
   var options = Options {}, choosers = List<Chooser>()
   for at, edit computer in computers {
     if not computer.found.has_choice { continue }
-    programs = options.number_of(outline(computer.files, terms.catalog), terms.catalog)
-    if not options.countings[programs].is_complete { computer.found.is_settled = false }
-    menu = options.menu_for(programs, stand_ins[at], edit stock)
-    choosers.push(Chooser { computer: at, programs, menu })
+    for family in families.split(outline(computer.files, terms.catalog)) {
+      programs = options.number_of(family, terms.catalog)
+      if not options.countings[programs].is_complete { computer.found.is_settled = false }
+      if options.countings[programs].found.size == 1 { continue }
+      menu = options.menu_for(programs, stand_ins[at], edit stock)
+      choosers.push(Chooser { computer: at, programs, menu })
+    }
   }
 
   var ways = Map<Size, Way>()

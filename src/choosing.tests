@@ -2,10 +2,12 @@
 import random
 import ./allocation { Need, allocate }
 import ./catalog { Component, Product }
+import ./evidence { Evidence }
 import ./license { License }
 import ./pattern { Pattern }
 import ./samples { seen }
 import ./sketches { one_of }
+import ./tangles { drawn_products, linked_files }
 import ./version { Release, Version }
 
 // The releases that each of a computer's paid installations could be.
@@ -129,4 +131,80 @@ test "each computer ends in a way that the model allows, and none could do bette
       expect shortages.min() == least
     }
   }
+}
+
+// Links, free suites and unknown versions are beyond the model. So these ways come from trying each
+// computer whole.
+test "nor could any do better with links, free suites and unknown versions" (seed: u64) {
+  var rng = random.new(seed)
+  for _ in 0..10 {
+    products = drawn_products(8, edit rng)
+    licenses = List.filled_by(rng.below(5), id => License {
+      ..one_of_release_1(one_of(products, edit rng).name),
+      version: one_of([Version {}, Version { parts: [1] }], edit rng),
+      also_covers: if rng.below(3) == 0 { [one_of(products, edit rng).name] } else { [] },
+    })
+
+    known = Catalog(products)
+    files = List.filled_by(3, _ => linked_files(products, edit rng))
+    var computers = List.filled_by(3, at => Computer("pc{at}", files[at], known))
+    choose_ways(edit computers, Terms { catalog: known, licenses }, today())
+    chosen = computers.map(needs_on)
+    for at in 0..3 {
+      var other = copy chosen
+      shortages = countings_of(outline(files[at], known), known).found.map(counting => {
+        other[at] = counting.needs
+        shortage(other, licenses)
+      })
+
+      expect shortages.min() == shortage(chosen, licenses)
+    }
+  }
+}
+
+fn one_of_release_1(product: Str) -> License {
+  License { id: product, product, quantity: 1, version: Version { parts: [1] } }
+}
+
+// Counts a computer that has the Sheet and the Mail of each of several vendors.
+fn with_vendors(count: Size, licenses: [License]) -> Computer {
+  var products = List<Product>(), files = List<Evidence>()
+  for at in 0..count {
+    (sheet, mail) = (Component { product: "Sheet{at}" }, Component { product: "Mail{at}" })
+    products.push(Product { name: "Home{at}", components: [sheet] })
+    products.push(Product { name: "Business{at}", components: [sheet, mail] })
+    products.push(Product { name: sheet.product })
+    products.push(Product { name: mail.product, sold_separately: true })
+    for part in [sheet, mail] { files.push(seen(part.product, part.product, "1")) }
+  }
+
+  terms = Terms { catalog: Catalog(products), licenses }
+  var computers = [Computer("pc", files, terms.catalog)]
+  choose_ways(edit computers, terms, today())
+  computers[0]
+}
+
+test "many unrelated choices on one computer are all settled" {
+  licenses = List.filled_by(30, at => one_of_release_1("Business{at}"))
+  computer = with_vendors(30, licenses)
+  expect computer.found.is_settled and shortage([needs_on(computer)], licenses) == 0
+}
+
+test "two choices are made together if a license covers products of both" {
+  // Either change alone leaves one short, as the usual way does.
+  licenses = [
+    License { ..one_of_release_1("Business0"), also_covers: ["Mail1"] },
+    License { ..one_of_release_1("Home0"), also_covers: ["Business1"] },
+    one_of_release_1("Home1"),
+  ]
+  expect shortage([needs_on(with_vendors(2, licenses))], licenses) == 0
+}
+
+test "a computer with too many related choices isn't settled, unless nothing is short" {
+  set_time_limit(120s)
+  covered = List.filled_by(11, at => ["Home{at}", "Mail{at}"]).flat_map(pair => copy pair[..])
+  quantity = each(21, Int.max_value())
+  site = License { ..one_of_release_1("Home0"), quantity, also_covers: covered }
+  computer = with_vendors(11, [site, License { ..site, id: "more", quantity: quantity - 21 }])
+  expect computer.found.is_settled == (quantity > 21)
 }
