@@ -39,6 +39,7 @@ pub type Catalog {
   products: Map<Text, Product>,
   rules: List<(Rule, Recognition)>,          // The first that a file meets decides.
   memberships: Map<Text, List<Membership>>,  // The key is the component's name.
+  pub readonly version_depth: Size,          // No later part of any version makes a difference.
 }
 
 pub data Recognition { product: Text, is_patch: Bool }
@@ -48,7 +49,17 @@ type Membership { suite: Text, component: Component }
 pub data Mistake { message: Text }
 
 pub fn Catalog.new(products: [Product]) -> Catalog {
-  var catalog = Catalog { products: Map(), rules: rules_of(products), memberships: Map() }
+  depths = products.flat_map(product => {
+    product.components.map(component => component.version.parts.size) + [product.version_parts]
+  })
+
+  var catalog = Catalog {
+    products: Map(),
+    rules: rules_of(products),
+    memberships: Map(),
+    version_depth: depths.max() else 0,
+  }
+
   var names = Set<Text>()
   for product in products {
     if not names.add(Name(product.name).key) {

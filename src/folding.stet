@@ -140,12 +140,16 @@ fn settle(files: [Evidence], catalog: Catalog, way: [Showing]) -> Folded {
   }
 }
 
-// Returns what `fold` makes its installations from, whichever way it's given. The files are left
-// out, so that computers with the same programs have equal outlines.
+// Returns what `fold` makes its installations from, whichever way it's given. The files and
+// build numbers are left out, so that computers with the same programs have equal outlines.
 pub fn outline(files: [Evidence], catalog: Catalog) -> Outline {
   kept = without_patches(mark_corrected(files), updaters_among(files, catalog), catalog)
   var outlined = outline_of(kept, catalog)
-  for edit program in outlined.programs { program.files.clear() }
+  for edit program in outlined.programs {
+    program.files.clear()
+    program.full_version = program.full_version.shortened(catalog.version_depth)
+  }
+
   outlined
 }
 

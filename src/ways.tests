@@ -1,8 +1,10 @@
 import random
+import ./catalog { Component, Product }
 import ./evidence { Evidence }
 import ./folding { fold, outline }
 import ./samples { installed, lettered, link_to, seen, summary_of }
 import ./tangles { drawn_products, linked_files }
+import ./version { Version }
 
 // Returns the installations of each way.
 fn ways_of(known: Catalog, files: [Evidence]) -> List<Text> {
@@ -77,4 +79,12 @@ test "a way needs what folding by it gives, and the first is the usual way" (see
       expect paid.size == counting.needs.size
     }
   }
+}
+
+test "computers share an outline unless a part of a version matters to the terms" {
+  mail = Component { product: "Mail", version: Version.leading("1.2") }
+  known = Catalog([Product { name: "Mail" }, Product { name: "Business", components: [mail] }])
+  first = outline([seen("a", "Mail", "1.2.7")], known)
+  expect outline([seen("b", "Mail", "1.2.8")], known) == first
+  expect outline([seen("a", "Mail", each("1.3.7", "1"))], known) != first
 }
