@@ -8,6 +8,7 @@ pub type Kind = Size
 // As many units as possible are always in use.
 pub type Tally {
   nodes: List<Node>,  // The licenses come first, and then the kinds.
+  license_count: Size,
   edges: List<Edge> = [],
   kinds: Map<List<Size>, Kind> = Map(),
   needed: Int = 0,
@@ -18,8 +19,9 @@ pub type Tally {
 type Node {
   unmatched: Int = 0,  // These are a license's spare units, or a kind's short installations.
   edges: List<Size> = [],
-  last_search: Int = 0,  // This is the last search that reached it,
-  reached_by: Size = 0,  // and this is the edge that it came by.
+  is_stuck: Bool = false,  // If so, no spare unit can be reached from it.
+  last_search: Int = 0,    // This is the last search that reached it,
+  reached_by: Size = 0,    // and this is the edge that it came by.
 }
 
 type Edge { kind: Kind, license: Size, used: Int = 0 }
@@ -29,7 +31,10 @@ fn Edge.other_end(self, node: Size) -> Size {
 }
 
 pub fn Tally.new(quantities: [Int]) -> Tally {
-  Tally { nodes: quantities.map(quantity => Node { unmatched: quantity }) }
+  Tally {
+    nodes: quantities.map(quantity => Node { unmatched: quantity }),
+    license_count: quantities.size,
+  }
 }
 
 pub fn Tally.shortage(self) -> Int { @needed - @licensed }
@@ -88,8 +93,10 @@ fn Tally.offer(edit self, start: Size) {
 }
 
 // Searches for an unmatched node of the other sort. It goes out by any edge, and back by one that's
-// in use.
+// in use. A search that fails shows which nodes are stuck, or no longer are, and that spares later
+// ones from going through all the licenses that are used up.
 fn Tally.find_partner(edit self, start: Size) -> Size? {
+  is_for_unit = start >= @license_count
   @searches += 1
   @nodes[start].last_search = @searches
   var queue: List<(Size, Bool)> = [(start, true)], done = 0
@@ -101,7 +108,7 @@ fn Tally.find_partner(edit self, start: Size) -> Size? {
       if not is_outward and @edges[at].used == 0 { continue }
       other = @edges[at].other_end(node)
       edit reached = @nodes[other]
-      if reached.last_search == @searches { continue }
+      if reached.last_search == @searches or (is_for_unit and reached.is_stuck) { continue }
       reached.last_search = @searches
       reached.reached_by = at
       if is_outward and reached.unmatched > 0 { return other }
@@ -109,5 +116,6 @@ fn Tally.find_partner(edit self, start: Size) -> Size? {
     }
   }
 
+  for (node, _) in queue { @nodes[node].is_stuck = is_for_unit }
   none
 }
