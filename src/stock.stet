@@ -12,7 +12,10 @@ pub type Stock {
   pub tally: Tally,
   day: time.Date,
   pools: List<License>,                      // Each stands for all the licenses with its terms.
+  for_all: List<Size>,                       // These pools may be used on any computer,
+  for_named: List<Size>,                     // and these are the others.
   stand_ins: Map<List<Size>, Name> = Map(),  // The key is the pools that name the computer.
+  named_in: Map<Name, List<Size>> = Map(),   // This is the same, the other way around.
   kinds: Map<Need, Kind> = Map(),
 }
 
@@ -26,28 +29,26 @@ pub fn Stock.new(licenses: [License], day: time.Date) -> Stock {
     pooled = pooled.saturating_add(purchase.quantity)  // Nobody has that many installations.
   }
 
-  Stock { tally: Tally(units.values()), day, pools: units.keys() }
+  pools = units.keys()
+  positions = List.filled_by(pools.size, at => Size(at))
+  for_all = positions.filter(at => pools[at].computers is none)
+  for_named = positions.filter(at => pools[at].computers is not none)
+  Stock { tally: Tally(units.values()), day, pools, for_all, for_named }
 }
 
 // Returns the same name for all the computers that the same licenses may be used on.
 pub fn Stock.stand_in_for(edit self, computer: Str) -> Name {
   name = Name(computer)
-  var named_in = List<Size>()
-  for at, pool in @pools {
-    if pool.computers is not none and pool.allows_computer(name) { named_in.push(at) }
-  }
-
-  @stand_ins.get_or_insert(named_in, name)
+  named_in = @for_named.filter(at => @pools[at].allows_computer(name))
+  stand_in = copy @stand_ins.get_or_insert(named_in, name)
+  @named_in[stand_in] = named_in
+  stand_in
 }
 
-pub fn Stock.kind_of(edit self, computer: Name, releases: [Release]) -> Kind {
-  need = Need { computer, releases }
+pub fn Stock.kind_of(edit self, stand_in: Name, releases: [Release]) -> Kind {
+  need = Need { computer: stand_in, releases }
   if @kinds.get(need) is some(known) { return known }
-  var eligible = List<Size>()
-  for at, pool in @pools {
-    if is_eligible(pool, need, @day) { eligible.push(at) }
-  }
-
+  eligible = (@for_all + @named_in[stand_in]).filter(at => is_eligible(@pools[at], need, @day))
   kind = @tally.kind_for(eligible)
   @kinds[need] = kind
   kind

@@ -8,6 +8,7 @@ pub type Kind = Size
 // As many units as possible are always in use.
 pub type Tally {
   nodes: List<Node>,  // The licenses come first, and then the kinds.
+  marks: List<Mark>,  // There's one for each node.
   license_count: Size,
   edges: List<Edge> = [],
   kinds: Map<List<Size>, Kind> = Map(),
@@ -17,9 +18,14 @@ pub type Tally {
 }
 
 type Node {
-  unmatched: Int = 0,  // These are a license's spare units, or a kind's short installations.
-  edges: List<Size> = [],
-  is_stuck: Bool = false,  // If so, no spare unit can be reached from it.
+  unmatched: Int = 0,         // These are a license's spare units, or a kind's short installations.
+  edges: Set<Size> = Set(),   // A license leaves out the kinds that have no installations now.
+  in_use: Set<Size> = Set(),  // These are the edges that carry a unit.
+}
+
+// What the searches have found out about a node.
+type Mark {
+  is_stuck: Bool = false,  // If so, it's a license from which no spare unit can be reached.
   last_search: Int = 0,    // This is the last search that reached it,
   reached_by: Size = 0,    // and this is the edge that it came by.
 }
@@ -33,6 +39,7 @@ fn Edge.other_end(self, node: Size) -> Size {
 pub fn Tally.new(quantities: [Int]) -> Tally {
   Tally {
     nodes: quantities.map(quantity => Node { unmatched: quantity }),
+    marks: List.filled(quantities.size, Mark {}),
     license_count: quantities.size,
   }
 }
@@ -44,9 +51,9 @@ pub fn Tally.kind_for(edit self, licenses: [Size]) -> Kind {
   if @kinds.get(licenses) is some(known) { return known }
   kind = @nodes.size
   @nodes.push(Node {})
+  @marks.push(Mark {})
   for license in licenses {
-    @nodes[kind].edges.push(@edges.size)
-    @nodes[license].edges.push(@edges.size)
+    _ = @nodes[kind].edges.add(@edges.size)
     @edges.push(Edge { kind, license })
   }
 
@@ -55,6 +62,10 @@ pub fn Tally.kind_for(edit self, licenses: [Size]) -> Kind {
 }
 
 pub fn Tally.add(edit self, kind: Kind) {
+  if @is_absent(kind) {
+    for at in @nodes[kind].edges.keys() { _ = @nodes[@edges[at].license].edges.add(at) }
+  }
+
   @needed += 1
   @offer(kind)
 }
@@ -63,14 +74,28 @@ pub fn Tally.remove(edit self, kind: Kind) {
   @needed -= 1
   if @nodes[kind].unmatched > 0 {
     @nodes[kind].unmatched -= 1
-    return
+  } else {
+    held = @nodes[kind].in_use.keys().first() else panic("only what was added is removed")
+    @change_use(held, -1)
+    @licensed -= 1
+    @offer(@edges[held].license)
   }
 
-  held = @nodes[kind].edges.first_where(at => @edges[at].used > 0)
-    else panic("only an installation that was added is removed")
-  @edges[held].used -= 1
-  @licensed -= 1
-  @offer(@edges[held].license)
+  if @is_absent(kind) {
+    for at in @nodes[kind].edges.keys() { _ = @nodes[@edges[at].license].edges.swap_remove(at) }
+  }
+}
+
+fn Tally.is_absent(self, kind: Kind) -> Bool {
+  @nodes[kind].unmatched == 0 and @nodes[kind].in_use.is_empty()
+}
+
+fn Tally.change_use(edit self, at: Size, change: Int) {
+  @edges[at].used += change
+  for end in [@edges[at].kind, @edges[at].license] {
+    edit in_use = @nodes[end].in_use
+    _ = if @edges[at].used > 0 { in_use.add(at) } else { in_use.swap_remove(at) }
+  }
 }
 
 // Gives a node one more unit or installation, and matches it if moving others makes that possible.
@@ -85,9 +110,9 @@ fn Tally.offer(edit self, start: Size) {
   // The path's edges gain a unit and lose one in turn.
   var change = 1
   while node != start {
-    edit edge = @edges[@nodes[node].reached_by]
-    edge.used += change
-    node = edge.other_end(node)
+    at = @marks[node].reached_by
+    @change_use(at, change)
+    node = @edges[at].other_end(node)
     change = -change
   }
 }
@@ -98,24 +123,24 @@ fn Tally.offer(edit self, start: Size) {
 fn Tally.find_partner(edit self, start: Size) -> Size? {
   is_for_unit = start >= @license_count
   @searches += 1
-  @nodes[start].last_search = @searches
+  @marks[start].last_search = @searches
   var queue: List<(Size, Bool)> = [(start, true)], done = 0
   while done < queue.size {
     (node, is_outward) = queue[done]
     done += 1
-    for index in 0..@nodes[node].edges.size {
-      at = @nodes[node].edges[index]
-      if not is_outward and @edges[at].used == 0 { continue }
+    for at in (if is_outward { @nodes[node].edges } else { @nodes[node].in_use }) {
       other = @edges[at].other_end(node)
-      edit reached = @nodes[other]
-      if reached.last_search == @searches or (is_for_unit and reached.is_stuck) { continue }
-      reached.last_search = @searches
-      reached.reached_by = at
-      if is_outward and reached.unmatched > 0 { return other }
+      edit mark = @marks[other]
+      if mark.last_search == @searches or (is_for_unit and mark.is_stuck) { continue }
+      (mark.last_search, mark.reached_by) = (@searches, at)
+      if is_outward and @nodes[other].unmatched > 0 { return other }
       queue.push((other, not is_outward))
     }
   }
 
-  for (node, _) in queue { @nodes[node].is_stuck = is_for_unit }
+  for (node, _) in queue {
+    @marks[node].is_stuck = is_for_unit and node < @license_count
+  }
+
   none
 }
