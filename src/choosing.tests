@@ -150,7 +150,12 @@ test "nor could any do better with links, free suites and unknown versions" (see
     var computers = List.filled_by(3, at => Computer("pc{at}", files[at], known))
     choose_ways(edit computers, Terms { catalog: known, licenses }, today())
     chosen = computers.map(needs_on)
+
+    // The order of the files, which comes from their names, decides nothing.
+    var renamed = List.filled_by(3, at => Computer("pc{at}", files[at].reversed(), known))
+    choose_ways(edit renamed, Terms { catalog: known, licenses }, today())
     for at in 0..3 {
+      expect Set.of(needs_on(renamed[at])) == Set.of(chosen[at])
       var other = copy chosen
       shortages = countings_of(outline(files[at], known), known).found.map(counting => {
         other[at] = counting.needs

@@ -4,6 +4,7 @@ import ./evidence { Role }
 import ./samples { link_to, plist_text, sample_catalog, seen, summary_of, tag_text }
 import ./sketches { Sketch, crowded_computer, files_of, one_of }
 import ./tangles { drawn_products, linked_files, lists }
+import ./ways { countings_of }
 
 fn summary(files: [Evidence]) -> List<Text> {
   folded = fold(files, sample_catalog())
@@ -367,11 +368,18 @@ test "folders fold the same way, whatever order their files come in" (seed: u64)
   expect counts(renamed(files, edit rng)) == counts(files)
 }
 
+// Returns the installations of every way to count these files.
+fn in_any_way(files: [Evidence], products: [Product]) -> List<Installation> {
+  known = Catalog(products)
+  countings_of(outline(files, known), known).found
+    .flat_map(counting => fold(files, known, counting.way).installations)
+}
+
 test "however they're linked, no suite counts as a product that's listed in it" (seed: u64) {
   var rng = random.new(seed)
   for _ in 0..30 {
     products = drawn_products(6, edit rng)
-    for found in fold(linked_files(products, edit rng), Catalog(products)).installations {
+    for found in in_any_way(linked_files(products, edit rng), products) {
       for file in found.files {
         expect found.releases.all(release => not lists(products, file.name, release.product))
       }
@@ -395,7 +403,7 @@ test "a paid product is free only where the terms put it in a free suite" (seed:
   for _ in 0..100 {
     products = drawn_products(6, edit rng)
     files = linked_files(products, edit rng)
-    for found in fold(files, Catalog(products)).installations {
+    for found in in_any_way(files, products) {
       if found.standing == :paid { continue }
       for product in products {
         cited = found.files.filter(file => file.name == product.name)

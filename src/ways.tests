@@ -29,6 +29,19 @@ test "a suite can be narrowed to those that include what's sold separately" {
   ]
 }
 
+test "a narrowed suite can take in a smaller one that's sold separately" {
+  parts = ["Chat", "Pro"].map(product => Component { product })
+  known = Catalog([
+    Product { name: "Base" },
+    Product { name: "Chat" },
+    Product { name: "Pro", sold_separately: true, components: [Component { product: "Base" }] },
+    Product { name: "Team", components: parts[..1] },
+    Product { name: "Complete", components: parts },
+  ])
+  expect ways_of(known, installed("Pro Base Chat"))
+    == ["Pro 1: Pro Base; Team 1 or Complete 1: Chat", "Complete 1: Chat Pro Base"]
+}
+
 test "programs that are sold separately show no suite, nor one of another release" {
   known = lettered(["AE", "AMN"], "MN")
   expect ways_of(known, installed("M N")) == ["M 1: M; N 1: N"]
