@@ -213,3 +213,11 @@ test "a computer with too many related choices isn't settled, unless nothing is 
   computer = with_vendors(11, [site, License { ..site, id: "more", quantity: quantity - 21 }])
   expect computer.found.is_settled == (quantity > 21)
 }
+
+test "a computer that takes the best way found before stopping is still not settled" {
+  set_time_limit(120s)
+  covered = List.filled_by(11, at => "Business{at}")
+  licenses = [License { ..one_of_release_1("Home0"), quantity: 11, also_covers: covered }]
+  computer = with_vendors(11, licenses)
+  expect not computer.found.is_settled and shortage([needs_on(computer)], licenses) < 11
+}
