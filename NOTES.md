@@ -1,7 +1,8 @@
 # Notes
 
 ## Open questions
-None.
+- **May a component of a free suite show a paid one?** If Sheet is in free Home and in Business, and Mail is sold separately and only in Business, the computer counts as Business where that leaves fewer short. The ticket's narrowing makes no exception for free suites. The alternative is that Sheet always counts as Home, and a Business buyer is told that Mail is short.
+- **Should a folder be held to the rule about a suite and its own component?** The ticket names only links. Here Office.app inside Draw.app counts as Office too, since that hides the same shortage. A helper that's mistaken for the suite then needs a license.
 
 ## Rules that must always hold
 1. One installation described by two files counts once.
@@ -28,13 +29,14 @@ None.
 - An application's own tag and helpers count as its release, whatever versions they give. Another paid product's tag isn't folded by its folder. Nor is an application that also has an .app folder which stands alone.
 - A 2009 link, in either direction, leads to no tag whose tag_creator_regid differs from the link's, ignoring case. If either gives none, unique_id decides. A 2015 tag or link never gives one.
 - A part that's linked to several programs folds into the nearest, and then the first by name and version. Links come before folders, and of a part's several copies, the outermost decides. In a circle of links, the last by name and version is the one that counts. Sharing a tagId is no link.
-- A component that may have come in a free suite needs no license, and no link folds a paid program into it. One that's sold separately is free only where that suite is installed, and takes along its own helpers and its free or unrecognized parts.
+- A component that may have come in a free suite usually needs no license, and no link folds a paid program into it. One that's sold separately is free only where that suite is installed or a chosen way narrows to it, and takes along its own helpers and its free or unrecognized parts.
 - A paid program that would be free only by another product's link or folder counts as if it had no link or folder to any other product. Its own parts stay with it. A suite isn't folded into a free release of itself if that would make a paid component free.
 - Components that aren't sold separately count as the fewest suites that include them all. Where suites overlap so much that 10,000 steps of search don't settle that, the fewest found so far are used, and the computer is listed as not settled.
 - Where suites list only some versions of a component, the other versions count as the component itself, and can be licensed. So does a version that's too vague to tell, unless a suite that could have it is installed.
 - A suite that's known only by components which several suites share can take a license for any of those suites.
 - A way to count a computer is any of the equally few sets of suites that its files allow. A suite that could be any of several may also be narrowed to those that include separately sold components on that computer, and then takes them in. Separately sold programs alone show no suite.
-- A computer's usual way is the one that its files and the products give, without the licenses. It leaves that way only if the company is then fewer installations short, with all licenses reassigned.
+- A computer's usual way is the one that its files and the products give, without the licenses. It leaves that way only if the company is then fewer installations short, with all licenses reassigned. Computers choose in order of name, again and again until none changes. Of equally good ways, one takes its usual way, or else stays as it is, or else takes the one with the fewest new installations.
+- Ways are tried only if something is short. Suites that no component, link or license connects choose apart. Trying stops early after 2,000 ways for connected suites, or 10,000 steps of listing their equally few sets, and the best way found is used.
 - A suite with a vague or unknown version takes in the separately sold components of just one release: the one that it's linked to, or else the one that saves the most licenses, then the one with the most components, then the oldest. Its own version stays as vague. Several such suites choose in turn, after those with exact versions.
 - Unrecognized products take no license, and don't change the exit code.
 - Among the assignments with the least shortage, the fewest units that expire are used, and then the most that were bought for the very release. An expired license has no spare units.

@@ -82,20 +82,23 @@ The terms are a JSON file like [example/terms.json](example/terms.json). In a *p
 - Plug-ins' property lists aren't counted.
 
 ## What's proved
-- **No license is used beyond its quantity, on an installation that isn't eligible, or after its last day. No other assignment of eligible licenses leaves fewer installations short.** A flow algorithm proposes the assignment, and it's checked on every run. What's proved is that an assignment which passes the check has these properties. One that failed would stop the program, and that none does is only tested.
+- **Whichever ways are chosen, no license is used beyond its quantity, on an installation that isn't eligible, or after its last day. No other assignment of eligible licenses leaves fewer of those installations short.** A flow algorithm proposes the assignment, and it's checked on every run. What's proved is that an assignment which passes the check has these properties. One that failed would stop the program, and that none does is only tested. So is that no other way for a computer would leave fewer short.
 - Nobody is short while a license that they could use has a unit spare. That rests on the same check.
 - A license is never eligible for a product that it doesn't name, on a computer that none of its patterns matches, or for a major version outside its range. An unknown version needs a license for any version. A license without `downgrade_to` is eligible for the product and version that were bought, on its computers and through its last day, and a range of major versions allows all of them. Bounds on minor versions, matching a pattern, and that `downgrade_to` and `also_covers` make a license eligible, are only tested.
-- **Two files that describe one installation count once,** through the whole of folding. Every software file that isn't a patch or a corrected tag is cited by an installation. Two files for the same product are always cited together, unless the computer's files show two different releases that they could mean. And no two recognized installations on a computer could be the same release. Telling a file's product and version, which release or suite its installation counts as, and that no file is cited twice, are only tested. So is the converse, that separate installations aren't counted as one.
-- **A patch never needs its own license.** Every installation has a file that's neither a patch, an installer, a supplement nor a tag that a higher tagVersion corrects. Once corrected tags are set aside, removing the patches doesn't change what needs a license. Recognizing patches, and the files inside them, is only tested.
+- **Two files that describe one installation count once,** through the whole of folding and in every way. Every software file that isn't a patch or a corrected tag is cited by an installation. Two files for the same product are always cited together, unless the computer's files show two different releases that they could mean. And no two recognized installations on a computer could be the same release. Telling a file's product and version, which release or suite its installation counts as, and that no file is cited twice, are only tested. So is the converse, that separate installations aren't counted as one.
+- **A patch never needs its own license.** Every installation has a file that's neither a patch, an installer, a supplement nor a tag that a higher tagVersion corrects. Once corrected tags are set aside, removing the patches doesn't change what any one way needs a license for. Recognizing patches, and the files inside them, is only tested.
 - **The report's totals come from that assignment.** The printed report has its numbers needed, licensed and short, and "needed" is the number of paid installations. Each license's Bought, Used and Spare cells are right for it. Laying those cells out as a table, the "Needed" table and the listings are only tested.
-- Once the report is printed, the exit code is 3 if anything wasn't read. Otherwise it's 0 if there's any way to license every paid installation, and 1 if there's none. That each installation is matched under its own computer and releases, and on the right day, is only tested.
+- Once the report is printed, the exit code is 3 if anything wasn't read. Otherwise it's 0 if some assignment licenses every paid installation of the chosen ways, and 1 if none does. That each installation is matched under its own computer and releases, and on the right day, is only tested.
 
 ## What's only tested
 - Folding suites is compared with a plain model on drawn catalogs: the fewest suites are inferred, one release includes all that an installation cites, and nothing is counted beside a suite that surely includes it. Links, free suites and suites with their own numbering are outside that model, and have examples.
+- On drawn companies, the chosen ways are compared with trying every set of suites: no other way for one computer leaves fewer short, and one that left its usual way would leave more short by going back. With links, free suites and unknown versions, they're compared only with the program's own list of ways. Suites inside suites have an example.
+- With drawn links and folders, and in every way, no suite counts as a product that's listed in it, and a paid product is free only where the terms put it in a free suite. Links of 2009 are tried with each pairing of regids.
+- A tangle of suites is counted as the fewest, or its computer is listed as not settled.
 - The counts are the same whatever the files are named, and a second file in other words changes none. Both are tried on drawn computers.
 - In drawn .app folders, an application that stands alone always counts, and neither its own tags and helpers nor a patch's contents add anything.
 - On drawn purchases, licenses that expire are used only for what the others leave short.
 - For drawn companies with one paid product, the printed totals, tables, listings and exit code are compared with trying every assignment.
 - Reading the files and the terms, recognizing products, and citing patches and unread files.
 
-The parsers run in a sandbox, with no access to your files or the network. A run on 10,000 computers with 300,000 files took about 15 seconds and 540 MB.
+The parsers run in a sandbox, with no access to your files or the network. A run on 10,000 computers with 300,000 files took 15 to 25 seconds and 610 MB. On 10,000 computers that each have two choices of suites, a run took 3 to 7 seconds, and with 12 overlapping suites about 35.
