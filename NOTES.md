@@ -1,8 +1,7 @@
 # Notes
 
 ## Open questions
-- **May a component of a free suite show a paid one?** If Sheet is in free Home and in Business, and Mail is sold separately and only in Business, the computer counts as Business where that leaves fewer short. The ticket's narrowing makes no exception for free suites. The alternative is that Sheet always counts as Home, and a Business buyer is told that Mail is short.
-- **Should a folder be held to the rule about a suite and its own component?** The ticket names only links. Here Office.app inside Draw.app counts as Office too, since that hides the same shortage. A helper that's mistaken for the suite then needs a license.
+- **Can programs of unknown version be gathered?** Office 16 doesn't surely include a Word with no version, and leaves it out. But here such programs can be gathered as "Office (version unknown)", which needs a license for any version. That takes them all for one release, as an installed suite does. The alternative is that they always need their own licenses.
 
 ## Rules that must always hold
 1. One installation described by two files counts once.
@@ -10,10 +9,12 @@
 3. A suite and its components on one computer need one license.
 4. No license is used beyond its quantity.
 5. No license is used outside its terms. This and rule 4 hold whichever ways are chosen.
-6. No shortage is reported that reassigning licenses and counting one computer another way would remove, unless that computer is listed as not settled.
+6. No shortage is reported that reassigning licenses, along with another way for one computer or moving one gathered suite, would remove, unless a computer involved is listed as not settled.
 7. No evidence disappears: every file that describes software, or that can't be read, is cited in the report.
 8. The counts are the same whatever the files are named.
 9. No link or folder makes another paid product free.
+10. A gathered suite never takes a license that lacks `covers_components`, and no program is counted both in it and elsewhere.
+11. No more installations are short than if no license had `covers_components`.
 
 ## Other rules
 - A version is the numbers that it begins with. A file with a vague or unknown version joins a more exact one of the same product on its computer: one with the same tagId, or else one that holds it or that it holds, or else one that's part of the same thing, or else the oldest. Alone, an unknown version needs a license for any version.
@@ -25,7 +26,7 @@
 - Installers (corpus tags), and patches and supplements whose software wasn't found, are listed under "Not installations".
 - Frameworks, plug-ins, preferences and other XML describe no software, and only their number is reported. An .app folder's own Info.plist counts whatever its package type. Names that begin with `._` are ignored.
 - A program also folds into the one that its tag is linked to as a component, or whose .app folder it's inside. But a paid program never folds that way into a free or unrecognized one, and one that's sold separately folds only into a suite that lists it, or into another release of itself.
-- No link or folder folds a suite into a product that the terms list in it, at any version or depth. If one would do so through other programs, the suite counts as if it had no link or folder to another product.
+- No link or folder folds a suite into a product that the terms list in it, at any version or depth. So Office.app inside Draw.app counts as Office too, even if it's a helper that's mistaken for the suite. If one would do so through other programs, the suite counts as if it had no link or folder to another product.
 - An application's own tag and helpers count as its release, whatever versions they give. Another paid product's tag isn't folded by its folder. Nor is an application that also has an .app folder which stands alone.
 - A 2009 link, in either direction, leads to no tag whose tag_creator_regid differs from the link's, ignoring case. If either gives none, unique_id decides. A 2015 tag or link never gives one.
 - A part that's linked to several programs folds into the nearest, and then the first by name and version. Links come before folders, and of a part's several copies, the outermost decides. In a circle of links, the last by name and version is the one that counts. Sharing a tagId is no link.
@@ -34,11 +35,16 @@
 - Components that aren't sold separately count as the fewest suites that include them all. Where suites overlap so much that 10,000 steps of search don't settle that, the fewest found so far are used, and the computer is listed as not settled.
 - Where suites list only some versions of a component, the other versions count as the component itself, and can be licensed. So does a version that's too vague to tell, unless a suite that could have it is installed.
 - A suite that's known only by components which several suites share can take a license for any of those suites.
-- A way to count a computer is any of the equally few sets of suites that its files allow. A suite that could be any of several may also be narrowed to those that include separately sold components on that computer, and then takes them in. Separately sold programs alone show no suite.
+- A way to count a computer is any of the equally few sets of suites that its files allow. A suite that could be any of several may also be narrowed to those that include separately sold components on that computer, and then takes them in. That goes for a component of a free suite too, which may be narrowed to a paid one. Separately sold programs alone show no suite, but any way may gather them.
 - A computer's usual way is the one that its files and the products give, without the licenses. It leaves that way only if the company is then fewer installations short, with all licenses reassigned. Computers choose in order of name, again and again until none changes. Of equally good ways, one takes its usual way, or else stays as it is, or else takes the one with the fewest new installations.
 - Ways are tried only if something is short. Suites that no component, link or license connects choose apart. Trying stops early after 2,000 ways for connected suites, or 10,000 steps of listing their equally few sets, and the best way found is used.
+- A suite that's sold separately can be gathered into a larger one, with all that it holds. A release that's only sold inside a larger suite isn't on offer. A gathered suite cites its programs' files in the order of their headings, and then their patches. A patch for the suite itself stays under "Not installations".
+- Whether suites take in the very same programs is judged for each as if it were gathered alone. Such an installation is ordered by its heading. One that earlier suites leave no program isn't gathered.
+- Computers first choose as if no license had `covers_components`, and gather only if something is still short. Of equally good ways, a computer then takes one with the fewest gathered suites, then one that's otherwise its usual way, and then, if it gathers any, one with the fewest installations.
+- A gathered suite may move to a computer that gathers any release of it, or of any suite in its heading. Both computers otherwise keep their ways. Among computers that it would suit equally, the first by name gives it up or gathers it.
+- A computer's search for what to gather stops early after 10,000 sets of connected suites, and the best found is used. Each suite that it gathers still lessens the shortage.
 - A suite with a vague or unknown version takes in the separately sold components of just one release: the one that it's linked to, or else the one that saves the most licenses, then the one with the most components, then the oldest. Its own version stays as vague. Several such suites choose in turn, after those with exact versions.
 - Unrecognized products take no license, and don't change the exit code.
 - Among the assignments with the least shortage, the fewest units that expire are used, and then the most that were bought for the very release. An expired license has no spare units.
 - A symbolic link that leaves its computer's folder or leads nowhere, a tag that's wrapped in other XML, and evidence that's in no computer's folder, are listed as not read.
-- Terms with an unknown field, a repeated name or id, or a license that could never apply as written (for an unlisted product, a component that counts as its suite at those versions, or a version finer than `version_parts`) are refused.
+- Terms with an unknown field, a repeated name or id, or a license that could never apply as written (for an unlisted product, a component that counts as its suite at those versions, or a version finer than `version_parts`) are refused. So is `covers_components`, unless the license's own product is a paid suite that lists, at any version or depth, a paid program that's sold separately.
