@@ -6,7 +6,7 @@ import ./pattern { Name }
 import ./version { Release }
 
 // An installation that needs a license, for any one of these releases.
-pub data Need { computer: Name, releases: List<Release> }
+pub data Need { computer: Name, releases: List<Release>, is_gathered: Bool = false }
 
 pub fn is_eligible(purchase: License, need: Need, day: time.Date) -> Bool {
   // A license is never used for a product, or on a computer, that its terms don't name.
@@ -31,6 +31,7 @@ pub fn is_eligible(purchase: License, need: Need, day: time.Date) -> Bool {
 
   // The purchaser can use what was bought, on any computer that it names, through its last day.
   claim if purchase.downgrade_to is none
+      and (if need.is_gathered { purchase.covers_components })
       and (any release in need.releases {
         release.product == purchase.product
           and purchase.version.parts.is_prefix_of(release.version.parts)
@@ -43,6 +44,7 @@ pub fn is_eligible(purchase: License, need: Need, day: time.Date) -> Bool {
   }
 
   need.releases.any(release => purchase.allows_release(release))
+    and (purchase.covers_components or not need.is_gathered)
     and purchase.allows_computer(need.computer)
     and not purchase.has_expired(day)
 }
@@ -91,6 +93,11 @@ pub fn allocate(needs: [Need], licenses: [License], day: time.Date) -> Assignmen
   // Nobody is told that they're covered by a license that has run out.
   claim every given in result {
     if given is some(used) and licenses[used].expires is some(last) { day <= last }
+  }
+
+  // Nor that a suite which isn't installed is covered by a license that doesn't allow that.
+  claim every at, given in result {
+    if given is some(used) and needs[at].is_gathered { licenses[used].covers_components }
   }
 
   choices = shared_choices(needs, licenses, day)

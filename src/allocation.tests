@@ -21,6 +21,15 @@ test "a license with rights to older versions is kept for whoever needs them" {
   expect allocate([draw_on("a", 3), draw_on("b", 2)], licenses, january(7)) == [1, 0]
 }
 
+test "a gathered suite takes only a license that covers components, and any suite may" {
+  (installed, plain) = (draw_on("a", 3), one_for(3))
+  gathered = Need { ..installed, is_gathered: true }
+  covering = License { ..plain, covers_components: true }
+  expect allocate([gathered], [plain], january(7)) == [none]
+  expect allocate([installed], [covering], january(7)) == [0]
+  expect allocate([installed, gathered], [covering, plain], january(7)) == [1, 0]
+}
+
 test "the license that would have to be renewed is the one left spare" {
   yearly = License { ..one_for(2), expires: january(31) }
   forever = License { ..one_for(3), downgrade_to: Version {} }

@@ -145,8 +145,15 @@ pub fn Catalog.has_free(self, releases: [Release]) -> Bool {
 }
 
 // Whether a suite has any version of a product, directly or through another suite.
-pub fn Catalog.lists(self, suite: Str, product: Str) -> Bool {
-  graph.reachable(@components_of(suite), inner => @components_of(inner)).has(product)
+pub fn Catalog.lists(self, suite: Str, product: Str) -> Bool { @contents_of(suite).has(product) }
+
+// Whether this is a paid suite that has, at any version or depth, a program that's sold separately.
+pub fn Catalog.can_gather(self, suite: Str) -> Bool {
+  not @product(suite).free and @contents_of(suite).any(part => @is_sold_separately(part))
+}
+
+fn Catalog.contents_of(self, suite: Str) -> Set<Text> {
+  graph.reachable(@components_of(suite), inner => @components_of(inner))
 }
 
 // Returns each suite paired with each product that's directly in it.
@@ -156,6 +163,12 @@ pub fn Catalog.listings(self) -> List<(Text, Text)> {
 
 fn Catalog.components_of(self, suite: Str) -> List<Text> {
   @product(suite).components.map(component => component.product)
+}
+
+// Whether this product needs a license of its own where it's in none of its suites.
+pub fn Catalog.is_sold_separately(self, name: Str) -> Bool {
+  product = @product(name)
+  product.sold_separately and not product.free
 }
 
 // Whether the only way to buy this product is to buy a suite.

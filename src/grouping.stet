@@ -57,8 +57,7 @@ pub fn ways_to_group(
 ) -> Searched<List<Way>> {
   candidates = candidates_in_order(programs, heads, catalog)
   sold_separately = candidates.filter(candidate => {
-    product = catalog.product(programs[candidate.members[0]].release.product)
-    product.sold_separately and not product.free
+    catalog.is_sold_separately(programs[candidate.members[0]].release.product)
   })
 
   divisions = all_divisions(candidates.map(candidate => candidate.description(catalog)), most)

@@ -12,6 +12,7 @@ pub data License {
   quantity: Quantity,
   version: Version,  // This has no default, since a forgotten one would cover every version.
   downgrade_to: Version? = none,
+  covers_components: Bool = false,  // If so, a gathered suite may use it too.
   also_covers: List<Text> = [],
   computers: List<Pattern>? = none,
   expires: time.Date? = none,  // This is the last day on which it can be used.

@@ -612,3 +612,48 @@ test "nothing is short for whoever bought any two suites that have it all" with 
   ran = count_company(terms, names.map(name => ("pc/{name}", acme_tag(name, "1"))))
   expect ran.exit_code == 0 and ran.stdout.contains("2 needed, 2 licensed")
 }
+
+const separate_products = `
+  {'name': 'Office', 'components': [
+    {'product': 'Word'}, {'product': 'Excel'}, {'product': 'Outlook'}]},
+  {'name': 'Word', 'sold_separately': true},
+  {'name': 'Excel', 'sold_separately': true},
+  {'name': 'Outlook', 'sold_separately': true}
+  `
+
+const covering = ", 'covers_components': true"
+
+fn for_16(id: Str, product: Str, quantity: Int, more: Str = "") -> Text {
+  "\{'id': '{id}', 'product': '{product}', 'quantity': {quantity}, 'version': '16'{more}}"
+}
+
+// Each Mac is given as the names of its applications. They're called mac-1, mac-2 and so on.
+fn count_macs(
+  licenses: [Text],
+  macs: [Str],
+  tags: [(Text, Text)] = [],
+  products: Str = separate_products,
+) -> CommandResult {
+  var ran = CommandResult {}
+  scenarios.run(main, autostart: false, () => {
+    terms = "\{'products': [{products}], 'licenses': [{licenses.join(", ")}]}"
+    write_file("terms.json", terms.replace("'", "\""))
+    for (name, text) in tags { write_file("in/{name}.swidtag", text) }
+    for at, applications in macs {
+      for name in applications.words() {
+        info = plist_text([("Name", name), ("PackageType", "APPL"), ("ShortVersionString", "16.4")])
+        write_file("in/mac-{at + 1}/{name}.app/Contents/Info.plist", info)
+      }
+    }
+
+    ran = count_on("2027-01-07")
+  })
+
+  ran
+}
+
+test "a license for a single program can't cover components" with scenarios {
+  reason = "covers_components needs a paid suite that includes a program that's sold separately"
+  expect count_macs([for_16("PO-9", "Word", 1, covering)], ["Word"])
+    == refused("terms.json: license PO-9: {reason}")
+}

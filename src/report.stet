@@ -207,6 +207,7 @@ fn terms_of(purchase: License, day: time.Date) -> Text {
     text.add(if oldest.is_any() { " or older" } else { " back to {oldest}" })
   }
 
+  if purchase.covers_components { text.add(", covers components") }
   for other in purchase.also_covers { text.add(", also {other}") }
   if purchase.computers is not none { text.add(", named computers only") }
   if purchase.expires is some(last) {

@@ -31,6 +31,8 @@ test "a license's row shows all of its terms" {
 
   expect terms_of(purchase, time.date(Moment.epoch()))
     == "Draw 3 or older, also Lite, named computers only"
+  expect terms_of(License { ..purchase, covers_components: true }, time.date(Moment.epoch()))
+    == "Draw 3 or older, covers components, also Lite, named computers only"
 }
 
 // Returns the rows of the Needed table, for computers that each have one of these programs.

@@ -42,5 +42,9 @@ fn objection(purchase: License, products: Catalog) -> Text? {
     }
   }
 
+  if purchase.covers_components and not products.can_gather(purchase.product) {
+    return "covers_components needs a paid suite that includes a program that's sold separately"
+  }
+
   none
 }

@@ -90,3 +90,24 @@ test "a component's license is refused only if nothing that it covers counts as 
 
   if is_of_use or newest == oldest { expect accepts_paint(newest, oldest) == is_of_use }
 }
+
+test "only a paid suite with a separately sold program may cover components" {
+  listed = `
+    {'name': 'Word', 'sold_separately': true}, {'name': 'Spell'},
+    {'name': 'Viewer', 'sold_separately': true, 'free': true},
+    {'name': 'Office', 'components': [{'product': 'Word'}]},
+    {'name': 'Starter', 'components': [{'product': 'Word'}], 'free': true},
+    {'name': 'Complete', 'components': [{'product': 'Starter'}]},
+    {'name': 'Tools', 'components': [{'product': 'Spell'}, {'product': 'Viewer'}]}
+    `
+  product = each("Word", "Viewer", "Office", "Starter", "Complete", "Tools")
+  covers = each(true, false)
+  purchase = "'id': 'PO', 'product': '{product}', 'quantity': 1, 'version': '1'"
+    + ", 'also_covers': ['Office'], 'covers_components': {covers}"
+  text = "\{'products': [{listed}], 'licenses': [\{{purchase}}]}".replace("'", "\"")
+  if covers and product is not ("Office" | "Complete") {
+    expect Terms.read(text) fails Mistake { .. }
+  } else {
+    expect Terms.read(text).licenses[0].covers_components == covers
+  }
+}
