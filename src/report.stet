@@ -125,20 +125,20 @@ fn entries(found: Inventory, standing: Standing) -> List<Entry> {
 }
 
 fn Entry.need(self) -> Need {
-  Need { computer: Name(@computer), releases: @installation.releases }
+  Need {
+    computer: Name(@computer),
+    releases: @installation.releases,
+    is_gathered: @installation.gathered.size > 0,
+  }
 }
 
 // Returns a title and the entries for each release, in order of name and then version.
 fn by_release(listed: [Entry]) -> List<(Text, List<Entry>)> {
-  groups = listed.group_by(entry => entry.installation.releases.map(sort_key).sorted())
+  groups = listed.group_by(entry => entry.installation.releases.map(Release.sort_key).sorted())
   groups.entry_list().sorted_by(group => group.key[..]).map(group => {
-    releases = group.value[0].installation.releases.sorted_by(sort_key)
+    releases = group.value[0].installation.releases.sorted_by(Release.sort_key)
     (releases.map(release_title).join(" or "), group.value)
   })
-}
-
-fn sort_key(release: Release) -> (Text, List<Int>) {
-  (Name(release.product).key, release.version.parts)
 }
 
 fn release_title(release: Release) -> Text {
@@ -234,12 +234,18 @@ fn listing(listed: [Entry], remark: fn(Entry) -> Text) -> List<Text> {
   for (title, group) in by_release(listed) {
     lines.push("{title}: {group.size}")
     for entry in group {
-      lines.push("  {entry.computer}{remark(entry)}")
+      lines.push("  {entry.computer}{remark(entry)}{gathered_note(entry.installation)}")
       for file in entry.installation.files { lines.push("    {citation(entry.computer, file)}") }
     }
   }
 
   lines
+}
+
+// An auditor has to see that a gathered suite wasn't itself found.
+fn gathered_note(installation: Installation) -> Text {
+  if installation.gathered.is_empty() { return "" }
+  " (for {installation.gathered.map(release_title).join(", ")})"
 }
 
 fn uncounted_lines(found: Inventory) -> List<Text> {

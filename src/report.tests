@@ -67,3 +67,19 @@ test "components share a row, however deeply each suite holds each of them" {
 
   expect rows_for(["A", "B"], products) == ["X 1 or Y 1 or Z 1 2 0 2"]
 }
+
+test "a gathered suite is listed with installed ones, and names its programs" {
+  office = Release { product: "Office", version: Version { parts: [16] } }
+  found = Installation { standing: :paid, releases: [office], files: [] }
+  gathered = [
+    Release { ..office, product: "Excel" },
+    Release { product: "Word", version: Version {} },
+  ]
+  listed = [
+    Entry { computer: "mac", installation: Installation { ..found, gathered } },
+    Entry { computer: "pc", installation: found },
+  ]
+  expect listing(listed, _ => ": S")
+    == ["Office 16: 2", "  mac: S (for Excel 16, Word (version unknown))", "  pc: S"]
+  expect listed.map(entry => entry.need().is_gathered) == [true, false]
+}

@@ -9,7 +9,12 @@ import ./version { Release }
 
 // A paid installation needs one license, for any of its releases. It has several if it's a suite
 // that's known only by components which several suites share.
-pub data Installation { standing: Standing, releases: List<Release>, files: List<Evidence> }
+pub data Installation {
+  standing: Standing,
+  releases: List<Release>,
+  files: List<Evidence>,
+  gathered: List<Release> = [],  // If there are any, it's a suite that stands for these programs.
+}
 
 // No two that the catalog knows could be the same release.
 pub spec fn are_distinct(installations: [Installation]) -> Bool {

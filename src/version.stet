@@ -1,5 +1,7 @@
 // Version numbers, such as 16.0.4266. One stands for all the versions that begin with it, so one
 // with no parts says nothing, and could be any.
+import ./pattern { Name }
+
 pub data Version { parts: List<Int> = [] }
 
 // A product at one version.
@@ -77,3 +79,6 @@ pub fn Release.overlaps(self, other: Release) -> Bool {
   @product == other.product
     and (@version.includes(other.version) or other.version.includes(@version))
 }
+
+// Headings are in this order: by name, and then by version.
+pub fn Release.sort_key(self) -> (Text, List<Int>) { (Name(@product).key, @version.parts) }
