@@ -2,11 +2,12 @@
 import time
 import ./catalog { Catalog }
 import ./cover { Searched }
-import ./decisions { Menu, decide }
+import ./decisions { decide }
 import ./families { Families }
 import ./folding { Folded, fold, outline }
 import ./grouping { Way }
 import ./inventory { Computer }
+import ./menus { Menu, Plan }
 import ./pattern { Name }
 import ./placement { Outline }
 import ./stock { Stock }
@@ -37,8 +38,8 @@ pub fn choose_ways(edit computers: [Computer], terms: Terms, day: time.Date) {
 
   var ways = Map<Size, Way>()
   for at, chosen in decide(edit stock.tally, options.menus.keys(), choosers.map(one => one.menu)) {
-    if chosen == 0 { continue }
-    counting = options.countings[choosers[at].outline].found[chosen]
+    if chosen.found.way == 0 { continue }
+    counting = options.countings[choosers[at].outline].found[chosen.found.way]
     ways.get_or_insert(choosers[at].computer, []).extend(counting.way)
   }
 
@@ -81,7 +82,7 @@ fn Options.number_of(edit self, family: Outline, catalog: Catalog) -> Size {
 fn Options.menu_for(edit self, outline_at: Size, stand_in: Name, edit stock: Stock) -> Size {
   if @known_menus.get((outline_at, stand_in)) is some(known) { return known }
   menu = @countings[outline_at].found.map(counting => {
-    counting.needs.map(releases => stock.kind_of(stand_in, releases))
+    Plan { needs: counting.needs.map(releases => stock.kind_of(stand_in, releases)) }
   })
 
   number = @menus.get_or_insert(menu, @menus.size)

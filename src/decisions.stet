@@ -1,48 +1,49 @@
 // Lets choosers change their ways, one at a time, until none of them can lessen the shortage.
-import ./tally { Kind, Tally }
+import ./cover { Searched }
+import ./menus { Menu, Pick }
+import ./picking { take_best_pick }
+import ./tally { Tally }
 
-// The installations that each of a chooser's ways needs. The usual way is first.
-pub type Menu = List<List<Kind>>
+// Each chooser is the position of its menu, and the tally has to hold their usual ways. Returns
+// each one's pick. They choose first as if nothing could be gathered, so that gathering, which
+// never adds to the shortage, can't end with more short than that.
+pub fn decide(edit tally: Tally, menus: [Menu], choosers: [Size]) -> List<Searched<Pick>> {
+  var chosen = List.filled(choosers.size, Searched { found: Pick {}, is_complete: true })
+  take_turns(edit tally, menus, choosers, edit chosen, may_gather: false)
+  has_offers = menus.any(menu => menu.any(plan => plan.offers.size > 0))
+  if tally.shortage() == 0 or not has_offers { return chosen }
 
-// Each chooser is the position of its menu, and the tally has to hold their usual ways. Returns the
-// position of each one's way. It ends, since each change either lessens the shortage, or leaves it
-// as it is and goes back to a usual way.
-pub fn decide(edit tally: Tally, menus: [Menu], choosers: [Size]) -> List<Size> {
-  var chosen = List.filled(choosers.size, Size(0)), changes = 0
+  take_turns(edit tally, menus, choosers, edit chosen, may_gather: true)
+  chosen
+}
 
-  // For a menu and a way, this has the number of changes when that way was last found the best.
-  // Until the next change, other choosers with that menu and way needn't try.
-  var confirmed = Map<(Size, Size), Int>()
+// This ends, since each change lessens the shortage, or else the number of gathered suites, or else
+// the number of choosers that have left their usual ways, or else the number needed.
+fn take_turns(
+  edit tally: Tally,
+  menus: [Menu],
+  choosers: [Size],
+  edit chosen: [Searched<Pick>],
+  may_gather: Bool,
+) {
+  // For a menu and a pick, this has the number of changes when that pick was last found the best,
+  // and whether that search was complete. Until the next change, others with both needn't try.
+  var confirmed = Map<(Size, Pick), (Int, Bool)>(), changes = 0
   loop {
     changes_before = changes
     for at, menu in choosers {
-      if confirmed.get((menu, chosen[at])) == changes { continue }
-      best = take_best_way(edit tally, menus[menu], chosen[at])
-      if best != chosen[at] { changes += 1 }
+      current = chosen[at].found
+      if confirmed.get((menu, current)) is some((when, is_complete)) and when == changes {
+        chosen[at].is_complete = is_complete
+        continue
+      }
+
+      best = take_best_pick(edit tally, menus[menu], current, may_gather)
+      if best.found != current { changes += 1 }
+      confirmed[(menu, best.found)] = (changes, best.is_complete)
       chosen[at] = best
-      confirmed[(menu, best)] = changes
     }
 
-    if changes == changes_before { return chosen }
+    if changes == changes_before { return }
   }
-}
-
-// Of equally good ways, this takes the usual one, or else the current one, or else the first.
-fn take_best_way(edit tally: Tally, menu: [List<Kind>], current: Size) -> Size {
-  var best = current, least = tally.shortage()
-  for kind in menu[current] { tally.remove(kind) }
-  without_any = tally.shortage()
-  for way, kinds in menu {
-    if way > 0 and least == without_any { break }
-    if way == current { continue }
-    for kind in kinds { tally.add(kind) }
-    if tally.shortage() < least or (tally.shortage() == least and way == 0) {
-      (best, least) = (way, tally.shortage())
-    }
-
-    for kind in kinds { tally.remove(kind) }
-  }
-
-  for kind in menu[best] { tally.add(kind) }
-  best
 }

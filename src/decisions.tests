@@ -1,17 +1,22 @@
 import random
+import ./drawn_menus { all_picks, drawn_company }
 import ./matching { Choice, assign }
+import ./menus { Plan }
 
 // A menu as the licenses that each installation of each way may use.
 type PlainMenu = List<List<List<Size>>>
 
 fn ways_for(quantities: [Int], plain: [PlainMenu], choosers: [Size]) -> List<Size> {
   var tally = Tally(quantities)
-  menus = plain.map(menu => menu.map(way => way.map(licenses => tally.kind_for(licenses))))
+  menus = plain.map(menu => menu.map(way => Plan {
+    needs: way.map(licenses => tally.kind_for(licenses)),
+  }))
+
   for menu in choosers {
-    for kind in menus[menu][0] { tally.add(kind) }
+    for kind in menus[menu][0].needs { tally.add(kind) }
   }
 
-  decide(edit tally, menus, choosers)
+  decide(edit tally, menus, choosers).map(pick => pick.found.way)
 }
 
 test "a chooser tries again once a later one has freed a license" {
@@ -52,4 +57,27 @@ fn shortage(quantities: [Int], menus: [PlainMenu], choosers: [Size], ways: [Size
   needs = List.filled_by(choosers.size, at => menus[choosers[at]][ways[at]]).flat_map(way => way)
   choices = needs.map(list => Frozen.of(list.map(license => Choice { license, cost: 0 })))
   assign(choices, quantities).count(given => given is none)
+}
+
+test "gathering leaves no more short, and no one chooser could gather better" (seed: u64) {
+  var rng = random.new(seed), company = drawn_company(edit rng)
+  choosers = List.filled_by(rng.below(7), _ => Size(rng.below(company.menus.size)))
+  for menu in choosers {
+    for kind in company.menus[menu][0].needs { company.tally.add(kind) }
+  }
+
+  var without_offers = copy company.tally
+  plain = company.menus.map(menu => menu.map(plan => Plan { needs: plan.needs }))
+  _ = decide(edit without_offers, plain, choosers)
+  chosen = decide(edit company.tally, company.menus, choosers).map(pick => pick.found)
+  (least, _) = company.outcome(choosers, chosen)
+  expect least <= without_offers.shortage()
+  for at, menu in choosers {
+    for pick in all_picks(company.menus[menu]) {
+      var other = copy chosen
+      other[at] = pick
+      gathers_less = pick.gathered.size < chosen[at].gathered.size
+      expect company.outcome(choosers, other).0 >= least + Int(gathers_less)
+    }
+  }
 }

@@ -12,7 +12,7 @@ pub type Tally {
   license_count: Size,
   edges: List<Edge> = [],
   kinds: Map<List<Size>, Kind> = Map(),
-  needed: Int = 0,
+  pub readonly needed: Int = 0,
   licensed: Int = 0,
   searches: Int = 0,
 }
