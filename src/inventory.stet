@@ -6,13 +6,24 @@ import ./evidence { Evidence, Format }
 import ./folding { Folded }
 import ./parsers { Malformed }
 
-// The files are kept only if they may have to be folded in another way.
+// The files are kept only if they may have to be counted in another way.
 pub data Computer { name: Text, found: Folded, files: List<Evidence> = [] }
 
-pub fn Computer.new(name: Str, take files: List<Evidence>, products: Catalog) -> Computer {
+pub fn Computer.new(
+  name: Str,
+  take files: List<Evidence>,
+  products: Catalog,
+  may_gather: Bool = false,
+) -> Computer {
   found = folding.fold(files, products)
-  if found.has_choice { Computer { name, found, files } } else { Computer { name, found } }
+  if found.has_choice or may_gather {
+    Computer { name, found, files }
+  } else {
+    Computer { name, found }
+  }
 }
+
+pub fn Computer.may_change(self) -> Bool { @files.size > 0 }
 
 // Something that may hold evidence, but couldn't be used. Its path starts at the inventory.
 pub data Unread { path: Text, reason: Text }
@@ -24,12 +35,12 @@ pub data Inventory {
 }
 
 // This fails only if the folder itself can't be listed.
-pub fn Inventory.read(root: Path, products: Catalog) -> Inventory {
+pub fn Inventory.read(root: Path, products: Catalog, may_gather: Bool = false) -> Inventory {
   var inventory = Inventory {}
   for entry in io.list(root) {
     if entry.stat.kind == :folder {
       files = inventory.collect("{root}/{entry.name}", entry.name)
-      inventory.computers.push(Computer(entry.name, files, products))
+      inventory.computers.push(Computer(entry.name, files, products, may_gather))
     } else if entry.stat.kind == :link {
       inventory.miss(entry.name, "a link can't stand for a computer")
     } else if Format.of_file(entry.name) is not none {

@@ -41,7 +41,8 @@ fn run(options: Options) -> u8 {
   claim if succeeds { last print_report returned code and code == result }
 
   entered = read_terms(options.terms)
-  var found = Inventory.read(options.inventory.path(), entered.catalog) catch e {
+  may_gather = entered.allows_gathering()
+  var found = Inventory.read(options.inventory.path(), entered.catalog, may_gather) catch e {
     fail Failure { message: e.unquoted() }
   }
 

@@ -657,3 +657,213 @@ test "a license for a single program can't cover components" with scenarios {
   expect count_macs([for_16("PO-9", "Word", 1, covering)], ["Word"])
     == refused("terms.json: license PO-9: {reason}")
 }
+
+test "one suite license covers the separate programs on a computer" with scenarios {
+  licenses = [for_16("S", "Office", 2, covering), for_16("W", "Word", 1)]
+  expected = """
+    License count for 3 computers on 2027-01-07
+    3 needed, 3 licensed, 0 short, 0 unrecognized
+
+    Needed
+      Product    Needed  Licensed  Short
+      Office 16       2         2      0
+      Word 16         1         1      0
+
+    Licenses
+      License  Bought  Used  Spare  Terms
+      S             2     2      0  Office 16, covers components
+      W             1     1      0  Word 16
+
+    Licensed
+      Office 16: 2
+        mac-1: S (for Excel 16, Outlook 16, Word 16)
+          mac-1/Excel.app/Contents/Info.plist: Excel, version 16.4
+          mac-1/Outlook.app/Contents/Info.plist: Outlook, version 16.4
+          mac-1/Word.app/Contents/Info.plist: Word, version 16.4
+        mac-2: S (for Excel 16, Outlook 16, Word 16)
+          mac-2/Excel.app/Contents/Info.plist: Excel, version 16.4
+          mac-2/Outlook.app/Contents/Info.plist: Outlook, version 16.4
+          mac-2/Word.app/Contents/Info.plist: Word, version 16.4
+      Word 16: 1
+        mac-3: W
+          mac-3/Word.app/Contents/Info.plist: Word, version 16.4
+
+    """
+  expect count_macs(licenses, ["Excel Outlook Word", "Excel Outlook Word", "Word"])
+    == CommandResult { stdout: expected }
+}
+
+test "a suite is on offer only where a license that covers components is eligible" with scenarios {
+  licenses = [
+    for_16("N", "Office", 2),
+    for_16("S", "Office", 2, ", 'computers': ['mac-1']{covering}"),
+  ]
+  tags: List<(Text, Text)> = [("pc/office", acme_tag("Office", "16"))]
+  expected = """
+    License count for 3 computers on 2027-01-07
+    4 needed, 2 licensed, 2 short, 0 unrecognized
+
+    Needed
+      Product    Needed  Licensed  Short
+      Excel 16        1         0      1
+      Office 16       2         2      0
+      Word 16         1         0      1
+
+    Licenses
+      License  Bought  Used  Spare  Terms
+      N             2     1      1  Office 16
+      S             2     1      1  Office 16, covers components, named computers only
+
+    Shortages
+      Excel 16: 1
+        mac-2: no eligible license
+          mac-2/Excel.app/Contents/Info.plist: Excel, version 16.4
+      Word 16: 1
+        mac-2: no eligible license
+          mac-2/Word.app/Contents/Info.plist: Word, version 16.4
+
+    Licensed
+      Office 16: 2
+        mac-1: S (for Excel 16, Word 16)
+          mac-1/Excel.app/Contents/Info.plist: Excel, version 16.4
+          mac-1/Word.app/Contents/Info.plist: Word, version 16.4
+        pc: N
+          pc/office.swidtag: Office, version 16, publisher Acme, id office
+
+    """
+  expect count_macs(licenses, ["Excel Word", "Excel Word"], tags)
+    == CommandResult { exit_code: 1, stdout: expected }
+}
+
+test "a gathered suite is short once its license has expired" with scenarios {
+  licenses = [
+    for_16("S", "Office", 3, ", 'expires': '2027-01-06'{covering}"),
+    for_16("W", "Word", 1),
+  ]
+  expected = """
+    License count for 3 computers on 2027-01-07
+    3 needed, 1 licensed, 2 short, 0 unrecognized
+
+    Needed
+      Product    Needed  Licensed  Short
+      Excel 16        1         0      1
+      Office 16       1         0      1
+      Word 16         1         1      0
+
+    Licenses
+      License  Bought  Used  Spare  Terms
+      S             3     0      0  Office 16, covers components, expired 2027-01-06
+      W             1     1      0  Word 16
+
+    Shortages
+      Excel 16: 1
+        mac-3: no eligible license
+          mac-3/Excel.app/Contents/Info.plist: Excel, version 16.4
+      Office 16: 1
+        mac-1: no eligible license (for Excel 16, Outlook 16, Word 16)
+          mac-1/Excel.app/Contents/Info.plist: Excel, version 16.4
+          mac-1/Outlook.app/Contents/Info.plist: Outlook, version 16.4
+          mac-1/Word.app/Contents/Info.plist: Word, version 16.4
+
+    Licensed
+      Word 16: 1
+        mac-2: W
+          mac-2/Word.app/Contents/Info.plist: Word, version 16.4
+
+    """
+  expect count_macs(licenses, ["Excel Outlook Word", "Word", "Excel"])
+    == CommandResult { exit_code: 1, stdout: expected }
+}
+
+test "a computer can gather several releases, with their patches" with scenarios {
+  licenses = [for_16("S", "Office", 3, ", 'downgrade_to': '14'{covering}")]
+  children =
+    "<Entity name='Acme' role='softwareCreator tagCreator'/><Link rel='patches' href='swid:word'/>"
+  tags: List<(Text, Text)> = [
+    ("pc/a", acme_tag("Excel", "14.1")),
+    ("pc/b", acme_tag("Word", "14.2")),
+    ("pc/c", tag_text("name='Security Fix' tagId='fix' version='3' patch='true'", children)),
+    ("pc/d", acme_tag("Outlook", "16.0")),
+    ("pc/e", acme_tag("Word", "12.0").replace("'word'", "'old-word'")),
+  ]
+  expected = """
+    License count for 1 computer on 2027-01-07
+    3 needed, 2 licensed, 1 short, 0 unrecognized
+
+    Needed
+      Product    Needed  Licensed  Short
+      Office 14       1         1      0
+      Office 16       1         1      0
+      Word 12         1         0      1
+
+    Licenses
+      License  Bought  Used  Spare  Terms
+      S             3     2      1  Office 16 back to 14, covers components
+
+    Shortages
+      Word 12: 1
+        pc: no eligible license
+          pc/e.swidtag: Word, version 12.0, publisher Acme, id old-word
+
+    Licensed
+      Office 14: 1
+        pc: S (for Excel 14, Word 14)
+          pc/a.swidtag: Excel, version 14.1, publisher Acme, id excel
+          pc/b.swidtag: Word, version 14.2, publisher Acme, id word
+          pc/c.swidtag: Security Fix, version 3, publisher Acme, id fix (patch)
+      Office 16: 1
+        pc: S (for Outlook 16)
+          pc/d.swidtag: Outlook, version 16.0, publisher Acme, id outlook
+
+    """
+  expect count_macs(licenses, [], tags) == CommandResult { exit_code: 1, stdout: expected }
+}
+
+test "suites that would take in the same programs are one installation" with scenarios {
+  basic = "\{'name': 'Basic', 'components': [\{'product': 'Word'}, \{'product': 'Excel'}]}"
+  products = "{basic}, {separate_products.replace("Office", "Pro")}"
+  licenses = [for_16("B", "Basic", 1, covering), for_16("P", "Pro", 1, covering)]
+  expected = """
+    License count for 2 computers on 2027-01-07
+    2 needed, 2 licensed, 0 short, 0 unrecognized
+
+    Needed
+      Product             Needed  Licensed  Short
+      Basic 16 or Pro 16       1         1      0
+      Pro 16                   1         1      0
+
+    Licenses
+      License  Bought  Used  Spare  Terms
+      B             1     1      0  Basic 16, covers components
+      P             1     1      0  Pro 16, covers components
+
+    Licensed
+      Basic 16 or Pro 16: 1
+        mac-1: B (for Excel 16, Word 16)
+          mac-1/Excel.app/Contents/Info.plist: Excel, version 16.4
+          mac-1/Word.app/Contents/Info.plist: Word, version 16.4
+      Pro 16: 1
+        mac-2: P (for Excel 16, Outlook 16, Word 16)
+          mac-2/Excel.app/Contents/Info.plist: Excel, version 16.4
+          mac-2/Outlook.app/Contents/Info.plist: Outlook, version 16.4
+          mac-2/Word.app/Contents/Info.plist: Word, version 16.4
+
+    """
+  expect count_macs(licenses, ["Excel Word", "Excel Outlook Word"], [], products)
+    == CommandResult { stdout: expected }
+}
+
+test "an expired license offers its suite only on the computers that it names" with scenarios {
+  named = each("mac-1", "mac-2")
+  more = ", 'expires': '2027-01-06', 'computers': ['{named}']{covering}"
+  ran = count_macs([for_16("S", "Office", 2, more)], ["Excel Word", "Excel Word"])
+  expect ran.stdout.lines()[1].starts_with("3 needed, 0 licensed")
+  expect ran.stdout.contains("{named}: no eligible license (for Excel 16, Word 16)")
+}
+
+test "a suite that's narrowed isn't gathered as well" with scenarios {
+  licenses = [for_16("B", "Business", 2, covering), for_16("H", "Home", each(0, 1))]
+  ran = count_macs(licenses, ["Sheet Mail"], [], office_products)
+  expect ran.stdout.lines()[1].starts_with("1 needed, 1 licensed")
+  expect ran.stdout.contains("mac-1: B\n")
+}

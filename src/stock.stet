@@ -22,11 +22,13 @@ pub type Stock {
 pub fn Stock.new(licenses: [License], day: time.Date) -> Stock {
   var units = Map<License, Int>()
   for purchase in licenses {
-    if purchase.has_expired(day) { continue }
+    // An expired license has no units, but still puts a suite on offer.
+    if purchase.has_expired(day) and not purchase.covers_components { continue }
+    quantity = if purchase.has_expired(day) { 0 } else { purchase.quantity }
     var terms = copy purchase
     (terms.id, terms.quantity, terms.expires) = ("", 0, none)
     edit pooled = units.get_or_insert(terms, 0)
-    pooled = pooled.saturating_add(purchase.quantity)  // Nobody has that many installations.
+    pooled = pooled.saturating_add(quantity)  // Nobody has that many installations.
   }
 
   pools = units.keys()
@@ -45,11 +47,21 @@ pub fn Stock.stand_in_for(edit self, computer: Str) -> Name {
   stand_in
 }
 
-pub fn Stock.kind_of(edit self, stand_in: Name, releases: [Release]) -> Kind {
-  need = Need { computer: stand_in, releases }
+pub fn Stock.kind_of(
+  edit self,
+  stand_in: Name,
+  releases: [Release],
+  is_gathered: Bool = false,
+) -> Kind {
+  need = Need { computer: stand_in, releases, is_gathered }
   if @kinds.get(need) is some(known) { return known }
   eligible = (@for_all + @named_in[stand_in]).filter(at => is_eligible(@pools[at], need, @day))
   kind = @tally.kind_for(eligible)
   @kinds[need] = kind
   kind
+}
+
+// Whether any license would be eligible for this suite if it were gathered, expiry aside.
+pub fn Stock.offers(edit self, stand_in: Name, suite: Release) -> Bool {
+  @kind_of(stand_in, [suite], is_gathered: true) != @tally.kind_for([])
 }

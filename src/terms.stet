@@ -26,6 +26,10 @@ pub fn Terms.read(contents: [u8]) -> Terms {
   Terms { catalog: products, licenses: entered.licenses }
 }
 
+pub fn Terms.allows_gathering(self) -> Bool {
+  @licenses.any(purchase => purchase.covers_components)
+}
+
 fn objection(purchase: License, products: Catalog) -> Text? {
   (oldest, newest) = (purchase.oldest_version(), purchase.version)
   if oldest.compared_to(newest) > 0 { return "downgrade_to is newer than version" }
