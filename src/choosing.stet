@@ -118,6 +118,7 @@ fn Options.menu_for(
       needs: counting.needs.map(releases => stock.kind_of(stand_in, releases)),
       offers: offered.map(gathering => Offer {
         kind: stock.kind_of(stand_in, gathering.suites, is_gathered: true),
+        products: Set.of(gathering.suites.map(suite => suite.product)).keys(),
         takes: gathering.programs.map(program => {
           counting.needs.find([program]) else panic("only what's needed is gathered")
         }),

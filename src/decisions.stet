@@ -1,6 +1,7 @@
-// Lets choosers change their ways, one at a time, until none of them can lessen the shortage.
+// Lets choosers change their ways, one at a time or by moving a suite, until neither helps.
 import ./cover { Searched }
 import ./menus { Menu, Pick }
+import ./moves { move_suites }
 import ./picking { take_best_pick }
 import ./tally { Tally }
 
@@ -13,12 +14,15 @@ pub fn decide(edit tally: Tally, menus: [Menu], choosers: [Size]) -> List<Search
   has_offers = menus.any(menu => menu.any(plan => plan.offers.size > 0))
   if tally.shortage() == 0 or not has_offers { return chosen }
 
-  take_turns(edit tally, menus, choosers, edit chosen, may_gather: true)
-  chosen
+  loop {
+    take_turns(edit tally, menus, choosers, edit chosen, may_gather: true)
+    if not move_suites(edit tally, menus, choosers, edit chosen) { return chosen }
+  }
 }
 
 // This ends, since each change lessens the shortage, or else the number of gathered suites, or else
-// the number of choosers that have left their usual ways, or else the number needed.
+// the number of choosers that have left their usual ways, or else the number needed. So does
+// each move.
 fn take_turns(
   edit tally: Tally,
   menus: [Menu],

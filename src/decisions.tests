@@ -59,7 +59,9 @@ fn shortage(quantities: [Int], menus: [PlainMenu], choosers: [Size], ways: [Size
   assign(choices, quantities).count(given => given is none)
 }
 
-test "gathering leaves no more short, and no one chooser could gather better" (seed: u64) {
+test "gathering leaves no more short, and neither one chooser nor one move could do better" (
+  seed: u64,
+) {
   var rng = random.new(seed), company = drawn_company(edit rng)
   choosers = List.filled_by(rng.below(7), _ => Size(rng.below(company.menus.size)))
   for menu in choosers {
@@ -70,7 +72,7 @@ test "gathering leaves no more short, and no one chooser could gather better" (s
   plain = company.menus.map(menu => menu.map(plan => Plan { needs: plan.needs }))
   _ = decide(edit without_offers, plain, choosers)
   chosen = decide(edit company.tally, company.menus, choosers).map(pick => pick.found)
-  (least, _) = company.outcome(choosers, chosen)
+  (least, needed) = company.outcome(choosers, chosen)
   expect least <= without_offers.shortage()
   for at, menu in choosers {
     for pick in all_picks(company.menus[menu]) {
@@ -78,6 +80,21 @@ test "gathering leaves no more short, and no one chooser could gather better" (s
       other[at] = pick
       gathers_less = pick.gathered.size < chosen[at].gathered.size
       expect company.outcome(choosers, other).0 >= least + Int(gathers_less)
+    }
+  }
+
+  plans = List.filled_by(choosers.size, at => company.menus[choosers[at]][chosen[at].way])
+  for giver, pick in chosen {
+    for given in pick.gathered {
+      for taker, plan in plans {
+        for number, offer in plan.offers {
+          if taker == giver or offer.products != plans[giver].offers[given].products { continue }
+          var other = copy chosen
+          other[giver].gathered.retain(held => held != given)
+          other[taker].gathered = (other[taker].gathered + [number]).sorted()
+          expect company.outcome(choosers, other) >= (least, needed)
+        }
+      }
     }
   }
 }

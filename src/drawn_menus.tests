@@ -23,7 +23,11 @@ pub fn drawn_company(edit rng: random.Rng) -> Company {
     menu = List.filled_by(1 + rng.below(2), _ => {
       needs = List.filled_by(1 + rng.below(5), _ => company.drawn_kind(edit rng))
       offers = List.filled_by(rng.below(5), _ => {
-        Offer { kind: company.drawn_kind(edit rng), takes: some_of(needs.size, 2, edit rng) }
+        Offer {
+          kind: company.drawn_kind(edit rng),
+          takes: some_of(needs.size, 2, edit rng),
+          products: ["S{rng.below(2)}"],
+        }
       })
 
       Plan { needs, offers }

@@ -867,3 +867,81 @@ test "a suite that's narrowed isn't gathered as well" with scenarios {
   expect ran.stdout.lines()[1].starts_with("1 needed, 1 licensed")
   expect ran.stdout.contains("mac-1: B\n")
 }
+
+test "a gathered suite moves to where it leaves fewer short" with scenarios {
+  licenses = [for_16("S", "Office", 1, covering), for_16("W", "Word", 1), for_16("X", "Excel", 1)]
+  expected = """
+    License count for 2 computers on 2027-01-07
+    3 needed, 3 licensed, 0 short, 0 unrecognized
+
+    Needed
+      Product    Needed  Licensed  Short
+      Excel 16        1         1      0
+      Office 16       1         1      0
+      Word 16         1         1      0
+
+    Licenses
+      License  Bought  Used  Spare  Terms
+      S             1     1      0  Office 16, covers components
+      W             1     1      0  Word 16
+      X             1     1      0  Excel 16
+
+    Licensed
+      Excel 16: 1
+        mac-1: X
+          mac-1/Excel.app/Contents/Info.plist: Excel, version 16.4
+      Office 16: 1
+        mac-2: S (for Excel 16, Outlook 16, Word 16)
+          mac-2/Excel.app/Contents/Info.plist: Excel, version 16.4
+          mac-2/Outlook.app/Contents/Info.plist: Outlook, version 16.4
+          mac-2/Word.app/Contents/Info.plist: Word, version 16.4
+      Word 16: 1
+        mac-1: W
+          mac-1/Word.app/Contents/Info.plist: Word, version 16.4
+
+    """
+  expect count_macs(licenses, ["Excel Word", "Excel Outlook Word"])
+    == CommandResult { stdout: expected }
+}
+
+test "a gathered suite moves to where it frees the most licenses" with scenarios {
+  licenses = [
+    for_16("S", "Office", 1, covering),
+    for_16("W", "Word", 1),
+    for_16("X", "Excel", 1),
+    for_16("Y", "Outlook", 1),
+  ]
+  expected = """
+    License count for 2 computers on 2027-01-07
+    3 needed, 3 licensed, 0 short, 0 unrecognized
+
+    Needed
+      Product    Needed  Licensed  Short
+      Excel 16        1         1      0
+      Office 16       1         1      0
+      Word 16         1         1      0
+
+    Licenses
+      License  Bought  Used  Spare  Terms
+      S             1     1      0  Office 16, covers components
+      W             1     1      0  Word 16
+      X             1     1      0  Excel 16
+      Y             1     0      1  Outlook 16
+
+    Licensed
+      Excel 16: 1
+        mac-1: X
+          mac-1/Excel.app/Contents/Info.plist: Excel, version 16.4
+      Office 16: 1
+        mac-2: S (for Excel 16, Outlook 16, Word 16)
+          mac-2/Excel.app/Contents/Info.plist: Excel, version 16.4
+          mac-2/Outlook.app/Contents/Info.plist: Outlook, version 16.4
+          mac-2/Word.app/Contents/Info.plist: Word, version 16.4
+      Word 16: 1
+        mac-1: W
+          mac-1/Word.app/Contents/Info.plist: Word, version 16.4
+
+    """
+  expect count_macs(licenses, ["Excel Word", "Excel Outlook Word"])
+    == CommandResult { stdout: expected }
+}

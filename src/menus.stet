@@ -8,7 +8,11 @@ pub type Menu = List<Plan>
 pub data Plan { needs: List<Kind>, offers: List<Offer> = [] }
 
 // `takes` has positions among the needs. One that two gathered offers take goes to the first.
-pub data Offer { kind: Kind, takes: List<Size> }
+pub data Offer {
+  kind: Kind,
+  takes: List<Size>,
+  products: List<Text> = [],  // It may move to a chooser whose offer has any of these suites.
+}
 
 // The position of a way, and those of the offers that are gathered, in order. Each takes something.
 pub data Pick { way: Size = 0, gathered: List<Size> = [] }

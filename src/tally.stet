@@ -86,6 +86,26 @@ pub fn Tally.remove(edit self, kind: Kind) {
   }
 }
 
+// Marks the kinds that can use only the licenses which short installations are waiting for. Those
+// are all taken by such kinds. So after any change, the shortage is at least what it is now, plus
+// the marked installations that came, less those that went.
+pub fn Tally.scarce_kinds(self) -> List<Bool> {
+  var is_scarce = List.filled(@nodes.size, false)
+  var queue = @kinds.values().filter(kind => @nodes[kind].unmatched > 0)
+  while queue.pop() is some(node) {
+    if replace(edit is_scarce[node], true) { continue }
+    for at in (if node >= @license_count { @nodes[node].edges } else { @nodes[node].in_use }) {
+      queue.push(@edges[at].other_end(node))
+    }
+  }
+
+  for licenses, kind in @kinds {
+    is_scarce[kind] = licenses.all(license => is_scarce[license])
+  }
+
+  is_scarce
+}
+
 fn Tally.is_absent(self, kind: Kind) -> Bool {
   @nodes[kind].unmatched == 0 and @nodes[kind].in_use.is_empty()
 }

@@ -31,3 +31,29 @@ test "the shortage is always what matching everything again gives" (seed: u64) {
     expect tally.shortage() == assign(choices, quantities).count(given => given is none)
   }
 }
+
+test "the scarce kinds give a least shortage for any change" (seed: u64) {
+  var rng = random.new(seed), tally = Tally(List.filled_by(5, _ => Int(rng.below(3))))
+  kinds = List.filled_by(8, _ => {
+    tally.kind_for(List.filled_by(5, at => Size(at)).filter(_ => rng.below(3) == 0))
+  })
+
+  var present = List.filled_by(rng.below(12), _ => kinds[rng.below(kinds.size)])
+  for kind in present { tally.add(kind) }
+  is_scarce = tally.scarce_kinds()
+  var least = tally.shortage()
+  for _ in 0..20 {
+    if rng.below(12) < present.size {
+      kind = present.remove(rng.below(present.size))
+      tally.remove(kind)
+      least -= Int(is_scarce[kind])
+    } else {
+      kind = kinds[rng.below(kinds.size)]
+      tally.add(kind)
+      present.push(kind)
+      least += Int(is_scarce[kind])
+    }
+
+    expect tally.shortage() >= least
+  }
+}
