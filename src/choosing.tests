@@ -5,7 +5,7 @@ import ./catalog { Component, Product }
 import ./evidence { Evidence }
 import ./license { License }
 import ./pattern { Pattern }
-import ./samples { seen }
+import ./samples { installed, lettered, seen }
 import ./sketches { one_of }
 import ./tangles { drawn_products, linked_files }
 import ./version { Release, Version }
@@ -220,4 +220,198 @@ test "a computer that takes the best way found before stopping is still not sett
   licenses = [License { ..one_of_release_1("Home0"), quantity: 11, also_covers: covered }]
   computer = with_vendors(11, licenses)
   expect not computer.found.is_settled and shortage([needs_on(computer)], licenses) < 11
+}
+
+// This is a plain model of gathering, from the ticket's words. Each of a computer's installations
+// has the releases that it could be, and the programs that it was gathered from, if any.
+data Counted { releases: List<Release>, gathered: List<Release> = [] }
+
+fn counted_on(computer: Computer) -> List<Counted> {
+  paid = computer.found.installations.filter(found => found.standing == :paid)
+  paid.map(found => Counted { releases: found.releases, gathered: found.gathered })
+}
+
+// Returns the numbers short and needed.
+fn outcome(company: [List<Counted>], licenses: [License]) -> (Int, Int) {
+  var all = List<Need>()
+  for at, counted in company {
+    for one in counted {
+      all.push(Need {
+        computer: Name("pc{at}"),
+        releases: one.releases,
+        is_gathered: one.gathered.size > 0,
+      })
+    }
+  }
+
+  (allocate(all, licenses, today()).count(given => given is none), all.size)
+}
+
+fn ungathered(counted: [Counted]) -> Needs {
+  counted.flat_map(one => {
+    if one.gathered.is_empty() {
+      List.filled(1, one.releases)
+    } else {
+      one.gathered.map(program => List.filled(1, program))
+    }
+  })
+}
+
+// Returns the suites on offer in order of name and version, each with all that it would take in.
+fn Vendor.offers(self, needs: Needs, computer: Int, licenses: [License]) -> List<Counted> {
+  var offers = List<Counted>()
+  for name in @suites.sorted() {
+    for major in 1..=2 {
+      suite = release("S{name}", major)
+      is_on_offer = licenses.any(purchase => {
+        purchase.covers_components
+          and purchase.allows_release(suite)
+          and purchase.allows_computer(Name("pc{computer}"))
+      })
+
+      programs = letters
+        .filter(letter => name.contains(letter) and @apart.contains(letter))
+        .map(letter => release(letter, major))
+        .filter(program => needs.any(releases => releases == [program]))
+      if not is_on_offer or programs.is_empty() { continue }
+      if offers.find_where(offer => offer.gathered == programs) is some(same) {
+        offers[same].releases.push(suite)
+      } else {
+        offers.push(Counted { releases: [suite], gathered: programs })
+      }
+    }
+  }
+
+  offers
+}
+
+fn with_gathered(needs: Needs, offers: [Counted]) -> List<Counted> {
+  var left = copy needs, suites = List<Counted>()
+  for offer in offers {
+    taken = offer.gathered.filter(program => left.any(releases => releases == [program]))
+    left.retain(releases => not taken.has(releases[0]))
+    if taken.size > 0 { suites.push(Counted { ..offer, gathered: taken }) }
+  }
+
+  left.map(releases => Counted { releases }) + suites
+}
+
+fn subsets_of(offers: [Counted]) -> List<List<Counted>> {
+  var subsets: List<List<Counted>> = [[]]
+  for offer in offers { subsets += subsets.map(subset => subset + [offer]) }
+  subsets
+}
+
+fn holds(counted: [Counted], offer: Counted) -> Bool {
+  counted.any(one => one.gathered.size > 0 and one.releases == offer.releases)
+}
+
+fn without_the_field(licenses: [License]) -> List<License> {
+  licenses.map(purchase => License { ..purchase, covers_components: false })
+}
+
+fn chosen_for(files: [List<Evidence>], known: Catalog, licenses: [License]) -> List<Computer> {
+  terms = Terms { catalog: known, licenses }
+  var computers =
+    List.filled_by(files.size, at => Computer("pc{at}", files[at], known, terms.allows_gathering()))
+  choose_ways(edit computers, terms, today())
+  computers
+}
+
+test "what's gathered is what the model allows, and no way or move could do better" (seed: u64) {
+  var rng = random.new(seed)
+  var vendor = drawn_vendor(edit rng)
+  vendor.apart += letters.filter(_ => rng.below(4) > 0).join("")
+  licenses = List.filled_by(2 + rng.below(12), id => {
+    purchase = vendor.drawn_license(id, edit rng)
+    License { ..purchase, covers_components: purchase.product.size > 1 and rng.below(4) > 0 }
+  })
+
+  programs = List.filled_by(2 + rng.below(4), _ => {
+    (letters.filter(_ => rng.below(3) > 0), letters.filter(_ => rng.below(5) == 0))
+  })
+
+  files = programs.map(((older, newer)) => {
+    older.map(name => seen("{name}1", name, "1")) + newer.map(name => seen(name, name, "2"))
+  })
+
+  computers = chosen_for(files, vendor.catalog(), licenses)
+  expect computers.all(computer => computer.found.is_settled)
+  chosen = computers.map(counted_on)
+  (least, needed) = outcome(chosen, licenses)
+  plain = chosen_for(files, vendor.catalog(), without_the_field(licenses))
+  expect least <= shortage(plain.map(needs_on), licenses)
+
+  needs = chosen.map(ungathered)
+  offers = List.filled_by(chosen.size, at => vendor.offers(needs[at], at, licenses))
+  for at, (older, newer) in programs {
+    var other = copy chosen
+    for way in vendor.ways(older, 1)
+        .flat_map(way => vendor.ways(newer, 2).map(more => way + more)) {
+      for subset in subsets_of(vendor.offers(way, at, licenses)) {
+        other[at] = with_gathered(way, subset)
+        expect outcome(other, licenses).0 >= least
+      }
+    }
+
+    held = offers[at].filter(offer => holds(chosen[at], offer))
+    expect Set.of(chosen[at]) == Set.of(with_gathered(needs[at], held))
+    for given in held {
+      other[at] = with_gathered(needs[at], held.filter(offer => offer != given))
+      expect outcome(other, licenses).0 > least
+      for taker in 0..chosen.size {
+        for taken in offers[taker] {
+          is_same_suite =
+            taken.releases.any(one => given.releases.any(suite => suite.product == one.product))
+          if taker == at or not is_same_suite { continue }
+          var moved = copy other
+          more = offers[taker].filter(offer => offer == taken or holds(chosen[taker], offer))
+          moved[taker] = with_gathered(needs[taker], more)
+          expect outcome(moved, licenses) >= (least, needed)
+        }
+      }
+    }
+  }
+}
+
+test "with links, free suites and unknown versions, gathering cites each file once and does no harm" (
+  seed: u64,
+) {
+  var rng = random.new(seed)
+  for _ in 0..10 {
+    products = drawn_products(8, edit rng)
+    known = Catalog(products)
+    licenses = List.filled_by(rng.below(7), _ => {
+      name = one_of(products, edit rng).name
+      version = one_of([Version {}, Version { parts: [1] }], edit rng)
+      License { ..one_of_release_1(name), version, covers_components: known.can_gather(name) }
+    })
+
+    files = List.filled_by(4, _ => linked_files(products, edit rng))
+    computers = chosen_for(files, known, licenses)
+    plain = chosen_for(files, known, without_the_field(licenses))
+    expect outcome(computers.map(counted_on), licenses).0 <= shortage(plain.map(needs_on), licenses)
+    renamed = chosen_for(files.map(list => list.reversed()), known, licenses)
+    for at, computer in computers {
+      expect Set.of(counted_on(renamed[at])) == Set.of(counted_on(computer))
+      cited = computer.found.installations.flat_map(found => found.files.map(one => one.file))
+      expect cited.sorted() == files[at].map(one => one.file).sorted()
+    }
+  }
+}
+
+test "a computer with too many suites to gather isn't settled, but gathers what it can" {
+  set_time_limit(120s)
+  names = "ABCDEFGHIJKL".char_list()
+  var pairs = List<Text>()
+  for at, first in names {
+    for second in names[at + 1..] { pairs.push("{first}{second}") }
+  }
+
+  known = lettered(pairs.map(pair => pair[..]), "ABCDEFGHIJKL")
+  licenses =
+    pairs.map(pair => License { ..one_of_release_1(pair), quantity: 0, covers_components: true })
+  computers = chosen_for([installed("A B C D E F G H I J K L"), installed("A B")], known, licenses)
+  expect not computers[0].found.is_settled and needs_on(computers[0]).size < 12
+  expect computers[1].found.is_settled and needs_on(computers[1]).size == 1
 }
