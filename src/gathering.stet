@@ -1,6 +1,7 @@
 // Counts a computer's separately sold programs as a suite that wasn't found on it.
 import ./catalog { Catalog }
 import ./distinct { is_within }
+import ./evidence { Evidence }
 import ./programs { Program }
 import ./suites { Installation }
 import ./version { Release, Version }
@@ -61,15 +62,51 @@ fn Separate.is_surely_in(self, suite: Release) -> Bool {
 
 // Makes one installation of the programs of each gathering. One that's in two goes to the first.
 pub fn gather(installations: [Installation], chosen: [Gathering]) -> List<Installation> {
+  // No file is lost, and none is counted both in a gathered suite and elsewhere.
+  claim every file: Evidence { citations(result, file) == citations(installations, file) }
+
+  // Installations go in whole, so what was counted once still is, and no patch stands alone.
+  claim every part in installations {
+    any found in result { cites_all_of(found, part) }
+  }
+
+  claim every found in result { is_made_of(found, installations) }
+
+  // All but the gathered suites are as they were, and none of those is left for a suite to take.
+  claim every found in result {
+    if found.gathered.is_empty() {
+      installations.has(found) and not chosen.any(gathering => gathering.takes_in(found))
+    }
+  }
+
   var counted = copy installations
   for gathering in chosen {
+    invariant every file: Evidence { citations(counted, file) == citations(installations, file) }
+    invariant every found in counted { is_made_of(found, installations) }
+
     parts = counted.filter(found => gathering.takes_in(found))
     if parts.is_empty() { continue }
     counted.retain(found => not gathering.takes_in(found))
-    counted.push(as_suite(gathering.suites, parts))
+    suite = as_suite(gathering.suites, parts)
+    proof made_of_in_turn(suite, parts, installations)
+    counted.push(suite)
   }
 
   counted
+}
+
+spec fn citations(installations: [Installation], file: Evidence) -> Int {
+  installations.sum(found => found.files.count(cited => cited == file))
+}
+
+spec fn cites_all_of(whole: Installation, part: Installation) -> Bool {
+  every file in part.files { whole.files.has(file) }
+}
+
+spec fn is_made_of(whole: Installation, parts: [Installation]) -> Bool {
+  (any part in parts { cites_all_of(whole, part) }) and every file in whole.files {
+    any part in parts { part.files.has(file) and cites_all_of(whole, part) }
+  }
 }
 
 fn Gathering.takes_in(self, found: Installation) -> Bool {
@@ -81,11 +118,53 @@ fn Gathering.takes_in(self, found: Installation) -> Bool {
 
 // Patches are cited last, as they are for a suite that's installed.
 fn as_suite(suites: [Release], parts: [Installation]) -> Installation {
+  claim every file: Evidence {
+    result.files.count(cited => cited == file) == citations(parts, file)
+  }
+
+  claim every part in parts { cites_all_of(result, part) }
+  claim every file in result.files {
+    any part in parts { part.files.has(file) }
+  }
+
+  claim result.gathered.size == parts.size
+
   in_order = parts.sorted_by(part => part.releases[0].sort_key())
+  files = files_of(in_order)
+  prove every file: Evidence { citations(in_order, file) == citations(parts, file) }
   Installation {
     standing: :paid,
     releases: suites,
-    files: in_order.flat_map(part => part.files).sorted_by(file => file.role != :software),
+    files: files.sorted_by(file => file.role != :software),
     gathered: in_order.map(part => part.releases[0]),
   }
+}
+
+fn files_of(parts: [Installation]) -> List<Evidence> {
+  claim every file: Evidence {
+    result.count(cited => cited == file) == citations(parts, file)
+  }
+
+  var files = List<Evidence>()
+  for at, part in parts {
+    invariant every file: Evidence {
+      files.count(cited => cited == file) == citations(parts[..at], file)
+    }
+
+    files.extend(part.files)
+  }
+
+  files
+}
+
+proof fn made_of_in_turn(whole: Installation, parts: [Installation], sources: [Installation]) {
+  require parts.size > 0
+  require every part in parts { cites_all_of(whole, part) and is_made_of(part, sources) }
+  require every file in whole.files {
+    any part in parts { part.files.has(file) }
+  }
+
+  claim is_made_of(whole, sources)
+
+  prove is_made_of(parts[0], sources) and cites_all_of(whole, parts[0])
 }
