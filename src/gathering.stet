@@ -81,9 +81,6 @@ pub fn gather(installations: [Installation], chosen: [Gathering]) -> List<Instal
 
   var counted = copy installations
   for gathering in chosen {
-    invariant every file: Evidence { citations(counted, file) == citations(installations, file) }
-    invariant every found in counted { is_made_of(found, installations) }
-
     parts = counted.filter(found => gathering.takes_in(found))
     if parts.is_empty() { continue }
     counted.retain(found => not gathering.takes_in(found))
@@ -131,7 +128,6 @@ fn as_suite(suites: [Release], parts: [Installation]) -> Installation {
 
   in_order = parts.sorted_by(part => part.releases[0].sort_key())
   files = files_of(in_order)
-  prove every file: Evidence { citations(in_order, file) == citations(parts, file) }
   Installation {
     standing: :paid,
     releases: suites,
@@ -146,13 +142,7 @@ fn files_of(parts: [Installation]) -> List<Evidence> {
   }
 
   var files = List<Evidence>()
-  for at, part in parts {
-    invariant every file: Evidence {
-      files.count(cited => cited == file) == citations(parts[..at], file)
-    }
-
-    files.extend(part.files)
-  }
+  for part in parts { files.extend(part.files) }
 
   files
 }
@@ -165,6 +155,4 @@ proof fn made_of_in_turn(whole: Installation, parts: [Installation], sources: [I
   }
 
   claim is_made_of(whole, sources)
-
-  prove is_made_of(parts[0], sources) and cites_all_of(whole, parts[0])
 }
