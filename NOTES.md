@@ -38,10 +38,10 @@
 - A way to count a computer is any of the equally few sets of suites that its files allow. A suite that could be any of several may also be narrowed to those that include separately sold components on that computer, and then takes them in. That goes for a component of a free suite too, which may be narrowed to a paid one. Separately sold programs alone show no suite, but any way may gather them.
 - A computer's usual way is the one that its files and the products give, without the licenses. It leaves that way only if the company is then fewer installations short, with all licenses reassigned. Computers choose in order of name, again and again until none changes. Of equally good ways, one takes its usual way, or else stays as it is, or else takes the one with the fewest new installations.
 - Ways are tried only if something is short. Suites that no component, link or license connects choose apart. Trying stops early after 2,000 ways for connected suites, or 10,000 steps of listing their equally few sets, and the best way found is used.
-- A suite that's sold separately can be gathered into a larger one, with all that it holds. A release that's only sold inside a larger suite isn't on offer. A gathered suite cites its programs' files in the order of their headings, and then their patches. A patch for the suite itself stays under "Not installations".
+- A suite that's sold separately can be gathered into a larger one, with all that it holds. Only the releases that the terms give for the programs' versions can be on offer, so a `suite_version` of "any" needs a license for any version. A release that's only sold inside a larger suite never is. A gathered suite cites its programs' files in the order of their headings, and then their patches. A patch for the suite itself stays under "Not installations".
 - Whether suites take in the very same programs is judged for each as if it were gathered alone. Such an installation is ordered by its heading. One that earlier suites leave no program isn't gathered.
 - Computers first choose as if no license had `covers_components`, and gather only if something is still short. Of equally good ways, a computer then takes one with the fewest gathered suites, then one that's otherwise its usual way, and then, if it gathers any, one with the fewest installations.
-- A gathered suite may move to a computer that gathers any release of it, or of any suite in its heading. Both computers otherwise keep their ways. Among computers that it would suit equally, the first by name gives it up or gathers it.
+- A gathered suite may move to a computer that gathers any release of it, or of any suite in its heading. Both computers otherwise keep their ways. Which of several helpful moves is made can depend on the computers' names.
 - A computer's search for what to gather stops early after 10,000 sets of connected suites, and the best found is used. Each suite that it gathers still lessens the shortage.
 - A suite with a vague or unknown version takes in the separately sold components of just one release: the one that it's linked to, or else the one that saves the most licenses, then the one with the most components, then the oldest. Its own version stays as vague. Several such suites choose in turn, after those with exact versions.
 - Unrecognized products take no license, and don't change the exit code.

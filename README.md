@@ -46,7 +46,7 @@ Licensed
 
 Where a computer's files allow several ways to count its suites, the licenses choose. A way is any of the equally few sets of suites that the files allow. A suite that could be any of several may also be narrowed to those that include separately sold components on that computer, and then takes them in. A computer leaves its usual way only if the company is then fewer installations short.
 
-If a computer's suites overlap so much that the search for them, or trying its ways, stops early, the report lists it under "Suites not settled, so the counts may be too high". That doesn't change the exit code.
+If a computer's suites overlap so much that the search for them, for its best way or for what to gather stops early, the report lists it under "Suites not settled, so the counts may be too high". That doesn't change the exit code.
 
 ## The inventory
 The inventory has one folder for each computer, named after it. Every `.swidtag`, `.xml` and `.plist` file below that is read: tags of ISO/IEC 19770-2 (2015 or 2009), and property lists in XML or binary.
@@ -69,12 +69,37 @@ The terms are a JSON file like [example/terms.json](example/terms.json). In a *p
 | `id`, `product`, `quantity` (required) | Each unit covers one installation. |
 | `version` (required) | `"16"` covers every 16.x, and `"any"` covers every version. |
 | `downgrade_to` | The oldest version that it covers, or `"any"` for all older ones. |
+| `covers_components` | `true` if a unit may also cover a computer's separately sold programs where the suite itself isn't found. The product has to be a paid suite that includes such a program. |
 | `also_covers` | A list of other products that a unit may be used for instead, at the same versions: a lesser edition, or one separately sold component. |
 | `computers` | A list of patterns for the only computers that may use it. |
 | `expires` | The last day on which it can be used. |
 
+### One suite license for separate programs
+A Mac has no tag for its suite. If your vendor lets an Office license cover Word, Excel and Outlook, which are also sold separately, say so:
+
+```json
+{"id": "S", "product": "Office", "quantity": 2, "version": "16", "covers_components": true}
+```
+
+A computer may then be counted with a *gathered* suite. That's one installation of one release, and it takes in all of the computer's separately sold programs that the release surely includes and that would otherwise need their own licenses. It's listed with the installed ones, and its line shows that the suite itself wasn't found:
+
+```
+Licensed
+  Office 16: 1
+    mac-1: S (for Excel 16, Outlook 16, Word 16)
+      mac-1/Excel.app/Contents/Info.plist: Excel, version 16.4
+      mac-1/Outlook.app/Contents/Info.plist: Outlook, version 16.4
+      mac-1/Word.app/Contents/Info.plist: Word, version 16.4
+```
+
+- A gathered suite takes only a license with the field, under all of its other terms. It's on offer wherever such a license would be eligible, even one that's used up or has expired, so it can be short.
+- A computer may gather several. A program that two include goes to the first by name and version. Suites that would take in the very same programs are one installation, such as "Basic 16 or Pro 16".
+- A computer gathers a suite only if the company would be more installations short without it. A suite moves to another computer if that leaves fewer short, or as many short with fewer needed.
+
 ## Limits
-- No other way for any one computer would leave fewer installations short, unless it's listed as not settled. Changing several computers at once isn't tried, and might.
+- No other way for any one computer would leave fewer installations short, unless it's listed as not settled. Nor would moving one gathered suite, so that one computer gives it up and another gathers it. Larger changes aren't tried, and might.
+- Prices play no part. One suite that's short is preferred to two programs that are, whatever they cost.
+- A computer's search for what to gather stops after 10,000 sets of suites. That's always enough for one way with 13 suites on offer. With a suite for every pair of eight programs, computers that have nearly all eight may not be settled.
 - A unit covers one release on one computer. Two releases side by side need two.
 - A versionless tag's link takes its whole release along.
 - Versionless suites choose their components in turn, and take no version from a linked one.
@@ -83,16 +108,19 @@ The terms are a JSON file like [example/terms.json](example/terms.json). In a *p
 
 ## What's proved
 - **Whichever ways are chosen, no license is used beyond its quantity, on an installation that isn't eligible, or after its last day. No other assignment of eligible licenses leaves fewer of those installations short.** A flow algorithm proposes the assignment, and it's checked on every run. What's proved is that an assignment which passes the check has these properties. One that failed would stop the program, and that none does is only tested. So is that no other way for a computer would leave fewer short.
+- A gathered suite never takes a license without `covers_components`. That rests on the same check. Passing it to the matching as gathered is only tested.
+- **Gathering loses no file, and counts none both in a gathered suite and elsewhere.** Programs go in whole, with all that they cite, and none that a chosen suite takes in is left beside it. Which suites are on offer, what each includes and which are chosen are only tested.
 - Nobody is short while a license that they could use has a unit spare. That rests on the same check.
-- A license is never eligible for a product that it doesn't name, on a computer that none of its patterns matches, or for a major version outside its range. An unknown version needs a license for any version. A license without `downgrade_to` is eligible for the product and version that were bought, on its computers and through its last day, and a range of major versions allows all of them. Bounds on minor versions, matching a pattern, and that `downgrade_to` and `also_covers` make a license eligible, are only tested.
-- **Two files that describe one installation count once,** through the whole of folding and in every way. Every software file that isn't a patch or a corrected tag is cited by an installation. Two files for the same product are always cited together, unless the computer's files show two different releases that they could mean. And no two recognized installations on a computer could be the same release. Telling a file's product and version, which release or suite its installation counts as, and that no file is cited twice, are only tested. So is the converse, that separate installations aren't counted as one.
-- **A patch never needs its own license.** Every installation has a file that's neither a patch, an installer, a supplement nor a tag that a higher tagVersion corrects. Once corrected tags are set aside, removing the patches doesn't change what any one way needs a license for. Recognizing patches, and the files inside them, is only tested.
+- A license is never eligible for a product that it doesn't name, on a computer that none of its patterns matches, or for a major version outside its range. An unknown version needs a license for any version. A license without `downgrade_to` is eligible for the product and version that were bought, on its computers and through its last day (for a gathered suite, if it has `covers_components`), and a range of major versions allows all of them. Bounds on minor versions, matching a pattern, and that `downgrade_to` and `also_covers` make a license eligible, are only tested.
+- **Two files that describe one installation count once,** through the whole of folding and in every way. Every software file that isn't a patch or a corrected tag is cited by an installation. Two files for the same product are always cited together, unless the computer's files show two different releases that they could mean. And no two recognized installations on a computer, gathered suites aside, could be the same release. Telling a file's product and version, which release or suite its installation counts as, and that no file is cited twice, are only tested. So is the converse, that separate installations aren't counted as one.
+- **A patch never needs its own license.** Every installation has a file that's neither a patch, an installer, a supplement nor a tag that a higher tagVersion corrects. Once corrected tags are set aside, removing the patches doesn't change what any one way needs a license for, before anything is gathered. Recognizing patches, and the files inside them, is only tested.
 - **The report's totals come from that assignment.** The printed report has its numbers needed, licensed and short, and "needed" is the number of paid installations. Each license's Bought, Used and Spare cells are right for it. Laying those cells out as a table, the "Needed" table and the listings are only tested.
 - Once the report is printed, the exit code is 3 if anything wasn't read. Otherwise it's 0 if some assignment licenses every paid installation of the chosen ways, and 1 if none does. That each installation is matched under its own computer and releases, and on the right day, is only tested.
 
 ## What's only tested
 - Folding suites is compared with a plain model on drawn catalogs: the fewest suites are inferred, one release includes all that an installation cites, and nothing is counted beside a suite that surely includes it. Links, free suites and suites with their own numbering are outside that model, and have examples.
 - On drawn companies, the chosen ways are compared with trying every set of suites: no other way for one computer leaves fewer short, and one that left its usual way would leave more short by going back. With links, free suites and unknown versions, they're compared only with the program's own list of ways. Suites inside suites have an example.
+- On drawn companies, gathering is compared with a plain model that tries every set of suites: no more are short than without `covers_components`, each gathered suite lessens the shortage, no other way for one computer leaves fewer short, and no move leaves fewer short or as many with fewer needed. With links, free suites and unknown versions, only the first of those is checked, along with the citations. Suites inside suites, and those with their own numbering, have examples.
 - With drawn links and folders, and in every way, no suite counts as a product that's listed in it, and a paid product is free only where the terms put it in a free suite. Links of 2009 are tried with each pairing of regids.
 - A tangle of suites is counted as the fewest, or its computer is listed as not settled.
 - The counts are the same whatever the files are named, and a second file in other words changes none. Both are tried on drawn computers.
@@ -101,4 +129,4 @@ The terms are a JSON file like [example/terms.json](example/terms.json). In a *p
 - For drawn companies with one paid product, the printed totals, tables, listings and exit code are compared with trying every assignment.
 - Reading the files and the terms, recognizing products, and citing patches and unread files.
 
-The parsers run in a sandbox, with no access to your files or the network. A run on 10,000 computers with 300,000 files took 15 to 25 seconds and 610 MB. On 10,000 computers that each have two choices of suites, a run took 3 to 7 seconds, and with 12 overlapping suites about 35.
+The parsers run in a sandbox, with no access to your files or the network. A run on 10,000 computers with 300,000 files took 15 to 25 seconds and 610 MB. On 10,000 computers that each have two choices of suites, a run took 3 to 7 seconds, and with 12 overlapping suites about 35. With varied mixes of eight separately sold programs and up to 12 suites to gather, it took 5 to 25 seconds, nearly all of it for reading the files.
