@@ -129,4 +129,4 @@ Licensed
 - For drawn companies with one paid product, the printed totals, tables, listings and exit code are compared with trying every assignment.
 - Reading the files and the terms, recognizing products, and citing patches and unread files.
 
-The parsers run in a sandbox, with no access to your files or the network. A run on 10,000 computers with 300,000 files took 15 to 25 seconds and 610 MB. On 10,000 computers that each have two choices of suites, a run took 3 to 7 seconds, and with 12 overlapping suites about 35. With varied mixes of eight separately sold programs and up to 12 suites to gather, it took 5 to 25 seconds, nearly all of it for reading the files.
+The parsers run in a sandbox, with no access to your files or the network. A run on 10,000 computers with 300,000 files took 15 to 25 seconds and 610 MB. On 10,000 computers that each have two choices of suites, a run took 3 to 7 seconds, and with 12 overlapping suites about 35. With varied mixes of eight separately sold programs and up to 12 suites to gather, it took 5 to 25 seconds, of which the search took about 3 at most.
