@@ -1,7 +1,7 @@
 # Notes
 
 ## Open questions
-- **Can programs of unknown version be gathered?** Office 16 doesn't surely include a Word with no version, and leaves it out. But here such programs can be gathered as "Office (version unknown)", which needs a license for any version. That takes them all for one release, as an installed suite does. The alternative is that they always need their own licenses.
+- **May a free or unrecognized program supersede another paid product?** The ticket says that the link decides, but doesn't name rule 9, so rule 9 is kept. If the free Viewer, or a Canvas that the terms don't list, supersedes Draw 3, then Draw 3 still needs its license. For a renamed program, adding the new name to the terms ends that. The alternative is to exempt `supersedes` from rule 9, and then any tag could hide a shortage.
 
 ## Rules that must always hold
 1. One installation described by two files counts once.
@@ -15,6 +15,7 @@
 9. No link or folder makes another paid product free.
 10. A gathered suite never takes a license that lacks `covers_components`, and no program is counted both in it and elsewhere.
 11. No more installations are short than if no license had `covers_components`.
+12. A tag that's cited as superseded needs no license, and whatever finally replaced it is counted on the same computer.
 
 ## Other rules
 - A version is the numbers that it begins with. A file with a vague or unknown version joins a more exact one of the same product on its computer: one with the same tagId, or else one that holds it or that it holds, or else one that's part of the same thing, or else the oldest. Alone, an unknown version needs a license for any version.
@@ -23,6 +24,9 @@
 - A property list's version is CFBundleShortVersionString, or else CFBundleVersion if that has a dot. A 2009 tag's is its numbers, or else its version's name if they're all zero.
 - A tag with a higher tagVersion speaks for those with the same tagId on its computer, even if it's a patch, an installer or a supplement. They're cited as outdated, and neither they nor their links count.
 - A tag is a patch if it says so, or links to what it patches. Its version never changes an installation's. Whatever is inside a patch's .app folder is a patch too.
+- A software tag doesn't count if another on its computer has a `supersedes` link to its tagId, whatever their names, and even if that one is superseded too. Its other kinds of link go with it, and every other file counts as it would without it. Patches, installers, supplements and outdated tags neither supersede nor are superseded. A link that leads back to its own tagId, directly or through other such links, is ignored. A 2009 tag can be superseded, but has no such link.
+- By rule 9, a tag that would count as a paid product gives way only if what finally replaced it is the same product, or is part of a paid installation in every way to count that computer. Otherwise it counts, and supersedes older tags as usual. Where the ways are too many to try, the replacement has to be a paid product that no free suite lists.
+- A superseded tag is cited once, among the patches, with the installation that finally replaced it. Of several that it may give way to, that's the first by the name and version in its heading, before anything is gathered. Its patches, supplements and outdated tags go there too. A patch with several links follows the first that finds a tag.
 - Installers (corpus tags), and patches and supplements whose software wasn't found, are listed under "Not installations".
 - Frameworks, plug-ins, preferences and other XML describe no software, and only their number is reported. An .app folder's own Info.plist counts whatever its package type. Names that begin with `._` are ignored.
 - A program also folds into the one that its tag is linked to as a component, or whose .app folder it's inside. But a paid program never folds that way into a free or unrecognized one, and one that's sold separately folds only into a suite that lists it, or into another release of itself.
@@ -39,6 +43,7 @@
 - A computer's usual way is the one that its files and the products give, without the licenses. It leaves that way only if the company is then fewer installations short, with all licenses reassigned. Computers choose in order of name, again and again until none changes. Of equally good ways, one takes its usual way, or else stays as it is, or else takes the one with the fewest new installations.
 - Ways are tried only if something is short. Suites that no component, link or license connects choose apart. Trying stops early after 2,000 ways for connected suites, or 10,000 steps of listing their equally few sets, and the best way found is used.
 - A suite that's sold separately can be gathered into a larger one, with all that it holds. Only the releases that the terms give for the programs' versions can be on offer, so a `suite_version` of "any" needs a license for any version. A release that's only sold inside a larger suite never is. A gathered suite cites its programs' files in the order of their headings, and then their patches. A patch for the suite itself stays under "Not installations".
+- Programs of unknown version can be gathered, as in "Office (version unknown)", on a license for any version. Office 16 leaves them out.
 - Whether suites take in the very same programs is judged for each as if it were gathered alone. Such an installation is ordered by its heading. One that earlier suites leave no program isn't gathered.
 - Computers first choose as if no license had `covers_components`, and gather only if something is still short. Of equally good ways, a computer then takes one with the fewest gathered suites, then one that's otherwise its usual way, and then, if it gathers any, one with the fewest installations.
 - A gathered suite may move to a computer that gathers any release of it, or of any suite in its heading. Both computers otherwise keep their ways. Which of several helpful moves is made can depend on the computers' names.
