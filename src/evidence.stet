@@ -29,6 +29,7 @@ pub data Evidence {
   revision: Int = 0,
   belongs_to: List<Address> = [],  // This is what it's part of, patches or adds to.
   components: List<Address> = [],  // These are its parts.
+  supersedes: List<Text> = [],  // These are keys, since only a link of 2009 could give a regid.
   inside: List<Text> = [],  // These are the keys of the applications around it, nearest first.
 }
 
@@ -89,6 +90,7 @@ fn of_tag(file: Str, tag: Tag) -> Evidence {
       :installer | :outdated => []
     },
     components: links_of(tag, ["component", "feature"]),
+    supersedes: links_of(tag, ["supersedes"]).map(link => link.key),
     inside: enclosing_bundles(file).reversed(),
   }
 }

@@ -15,6 +15,7 @@ test "a tag of 2015" {
       <Entity name='Packager' role='tagCreator'/><Entity name='Acme' role='licensor softwareCreator'/>
       <Meta product='Office'/><Meta edition='Pro'/>
       <Link rel='component' href='swid:Write%201'/><Link rel='requires' href='swid:system'/>
+      <Link rel='supersedes' href='SWID:AB%2D0'/>
       """,
   )
   expect found == Evidence {
@@ -27,6 +28,7 @@ test "a tag of 2015" {
     edition: "Pro",
     revision: 2,
     components: [link_to("swid:write 1")],
+    supersedes: ["swid:ab-0"],
   }
 }
 

@@ -27,6 +27,11 @@ pub fn seen(file: Str, name: Str, version: Str) -> Evidence {
   Evidence { file, key: file, name, version }
 }
 
+// `older` has the keys that it supersedes, with spaces between them.
+pub fn upgrade(file: Str, name: Str, version: Str, older: Str) -> Evidence {
+  Evidence { ..seen(file, name, version), supersedes: older.words().map(key => copy key) }
+}
+
 pub fn link_to(key: Str) -> Address { Address { key } }
 
 pub fn tag_text(attributes: Str, children: Str = "") -> Text {
