@@ -8,6 +8,7 @@ pub type Role =
   | supplement  // It adds to another tag.
   | installer   // It could be installed.
   | outdated    // Another tag corrects it, which only the computer's other files can show.
+  | superseded  // An upgrade left it behind, which only those can show too.
 
 pub type Source =
   | tag
@@ -87,7 +88,7 @@ fn of_tag(file: Str, tag: Tag) -> Evidence {
       :software => links_of(tag, ["parent"])
       :patch => links_of(tag, ["patches"])
       :supplement => links_of(tag, ["supplemental"])
-      :installer | :outdated => []
+      :installer | :outdated | :superseded => []
     },
     components: links_of(tag, ["component", "feature"]),
     supersedes: links_of(tag, ["supersedes"]).map(link => link.key),

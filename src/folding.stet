@@ -1,5 +1,5 @@
-// Turns one computer's evidence into installations. Outdated tags and patches are set aside until
-// those are settled, and are then only cited.
+// Turns one computer's evidence into installations. Outdated tags, patches and superseded tags are
+// set aside until those are settled, and are then only cited.
 import ./catalog { Catalog }
 import ./corrections { is_corrected, mark_corrected }
 import ./evidence { Address, Evidence }
@@ -10,6 +10,7 @@ import ./programs {
   Program, Sighting, are_consistent, are_merged, are_one, find_programs, identify,
 }
 import ./suites { Installation, are_distinct, are_made_of, find_hosts, find_installations }
+import ./upgrades { Replacements, follow_upgrades, without_superseded }
 
 // The uncounted files are installers, and additions or outdated tags whose software wasn't found.
 pub data Folded {
@@ -58,13 +59,16 @@ pub fn fold(files: [Evidence], catalog: Catalog, way: [Showing] = []) -> Folded 
   marked = mark_corrected(files)
   updaters = updaters_among(files, catalog)
   kept = without_patches(marked, updaters, catalog)
-  settled = settle(kept, catalog, way)
-  additions = additions_with_bases(marked, updaters, settled.installations, catalog)
+  replacements = follow_upgrades(kept)
+  current = without_superseded(kept, replacements)
+  settled = settle(current, catalog, way)
+  superseded = replacing_installations(replacements, kept, settled.installations)
+  additions = additions_with_bases(marked, updaters, superseded, settled.installations, catalog)
   folded = cite_additions(settled, additions)
   proof additions_change_no_count(
     folded.installations,
     settled.installations,
-    software_among(kept, catalog),
+    software_among(current, catalog),
   )
   folded
 }
@@ -144,7 +148,7 @@ fn settle(files: [Evidence], catalog: Catalog, way: [Showing]) -> Folded {
 // build numbers are left out, so that computers with the same programs have equal outlines.
 pub fn outline(files: [Evidence], catalog: Catalog) -> Outline {
   kept = without_patches(mark_corrected(files), updaters_among(files, catalog), catalog)
-  var outlined = outline_of(kept, catalog)
+  var outlined = outline_of(without_superseded(kept, follow_upgrades(kept)), catalog)
   for edit program in outlined.programs {
     program.files.clear()
     program.full_version = program.full_version.shortened(catalog.version_depth)
@@ -161,24 +165,52 @@ fn outline_of(files: [Evidence], catalog: Catalog) -> Outline {
   Outline { programs, hosts: find_hosts(programs, links, catalog) }
 }
 
+// Returns each superseded tag with the position of the first installation that replaced it.
+fn replacing_installations(
+  replacements: Replacements,
+  files: [Evidence],
+  settled: [Installation],
+) -> Map<Evidence, Size> {
+  var bases = Map<Evidence, Size>()
+  if replacements.is_empty() { return bases }
+  var owners = Map<Text, Size>()
+  for at, installation in settled {
+    for file in installation.files { owners[file.file] = at }
+  }
+
+  ranks = settled.map(found => (found.sort_key(), Int(found.standing)))
+  for tag, latest in replacements {
+    bases[tag] = latest.map(at => owners[files[at].file]).min_by(owner => ranks[owner])
+      else panic("something replaced it")
+  }
+
+  bases
+}
+
 // A file that isn't software, and the position of the installation that it adds to.
 type Addition { file: Evidence, base: Size? }
 
 fn additions_with_bases(
   files: [Evidence],
   updaters: [Text],
+  superseded: Map<Evidence, Size>,
   settled: [Installation],
   catalog: Catalog,
 ) -> List<Addition> {
   claim every addition in result { addition.file.role != :software }
 
   var owners = Map<Address, Size>()
+  for tag, at in superseded { owners[tag.address()] = at }
   for at, installation in settled {
     for file in installation.files { owners[file.address()] = at }
   }
 
-  links = Links(files)
+  links = Links(files, Set.of(superseded.keys()))
   files.filter_map(file => {
+    if superseded.get(file) is some(at) {
+      return Addition { file: Evidence { ..file, role: :superseded }, base: at }
+    }
+
     role = if is_patch(file, updaters, catalog) { :patch } else { file.role }
     if role == :software { return none }
     if role == :installer { return Addition { file, base: none } }

@@ -9,12 +9,14 @@ pub type Links {
 
 type Listing { part: Address, whole: Address }
 
-pub fn Links.new(files: [Evidence]) -> Links {
+// A superseded tag's own links don't count, but its patches can still find it.
+pub fn Links.new(files: [Evidence], superseded: Set<Evidence> = Set()) -> Links {
   var links = Links { addresses: Map(), belongs_to: Map(), listed_by: Map() }
   for file in files {
     if file.role == :outdated { continue }
     own = file.address()
     links.addresses.get_or_insert(file.key, []).push_unique(own)
+    if superseded.has(file) { continue }
     for whole in file.belongs_to { links.belongs_to.get_or_insert(own, []).push(whole) }
     for part in file.components {
       links.listed_by.get_or_insert(part.key, []).push(Listing { part, whole: own })

@@ -247,12 +247,13 @@ test "every printed number and the exit code agree with a plain model" (
   })
 }
 
-// Counts a company with these terms, in which ' stands for ", and these files.
-fn count_company(terms: Str, files: [(Text, Text)]) -> CommandResult {
+// Counts a company with these terms, in which ' stands for ", these tags and any other files.
+fn count_company(terms: Str, files: [(Text, Text)], others: [(Text, Text)] = []) -> CommandResult {
   var ran = CommandResult {}
   scenarios.run(main, autostart: false, () => {
     write_file("terms.json", terms.replace("'", "\""))
     for (name, text) in files { write_file("in/{name}.swidtag", text) }
+    for (path, text) in others { write_file("in/{path}", text) }
     ran = count_on("2027-01-07")
   })
 
@@ -944,4 +945,325 @@ test "a gathered suite moves to where it frees the most licenses" with scenarios
     """
   expect count_macs(licenses, ["Excel Word", "Excel Outlook Word"])
     == CommandResult { stdout: expected }
+}
+
+// `older` has the ids that it supersedes, with spaces between them.
+fn release_tag(name: Str, major: Int, older: Str = "") -> Text {
+  tag_text(
+    "name='{name}' version='{major}.0' tagId='{name.lower_ascii()}-{major}'",
+    superseding(older),
+  )
+}
+
+fn superseding(ids: Str) -> Text {
+  ids.words().map(id => "<Link rel='supersedes' href='swid:{id}'/>").join("")
+}
+
+fn fix_for_draw_3(number: Int, older: Str = "") -> Text {
+  links = "<Link rel='patches' href='swid:draw-3'/>{superseding(older)}"
+  tag_text("name='Fix' version='{number}.0' tagId='fix-{number}' patch='true'", links)
+}
+
+fn draw_terms(license: Str) -> Text {
+  "\{'products': [\{'name': 'Draw'}], 'licenses': [\{'id': 'D', 'product': 'Draw', {license}}]}"
+}
+
+test "the old tag of an upgrade doesn't count, but the same tag on another computer does"
+    with scenarios {
+  terms = draw_terms("'quantity': 2, 'version': '4', 'downgrade_to': '3'")
+  tags: List<(Text, Text)> = [
+    ("pc-1/draw3", release_tag("Draw", 3)),
+    ("pc-1/draw4", release_tag("Draw", 4, "draw-3")),
+    ("pc-2/draw3", release_tag("Draw", 3)),
+  ]
+  expected = """
+    License count for 2 computers on 2027-01-07
+    2 needed, 2 licensed, 0 short, 0 unrecognized
+
+    Needed
+      Product  Needed  Licensed  Short
+      Draw 3        1         1      0
+      Draw 4        1         1      0
+
+    Licenses
+      License  Bought  Used  Spare  Terms
+      D             2     2      0  Draw 4 back to 3
+
+    Licensed
+      Draw 3: 1
+        pc-2: D
+          pc-2/draw3.swidtag: Draw, version 3.0, id draw-3
+      Draw 4: 1
+        pc-1: D
+          pc-1/draw4.swidtag: Draw, version 4.0, id draw-4
+          pc-1/draw3.swidtag: Draw, version 3.0, id draw-3 (superseded)
+
+    """
+  expect count_company(terms, tags) == CommandResult { stdout: expected }
+}
+
+test "only the last of several upgrades counts, and it cites the old tags among the patches"
+    with scenarios {
+  terms = draw_terms("'quantity': 1, 'version': '5'")
+  tags: List<(Text, Text)> = [
+    ("pc/draw3", release_tag("Draw", 3)),
+    ("pc/draw3fix", fix_for_draw_3(1)),
+    ("pc/draw4", release_tag("Draw", 4, "draw-3")),
+    ("pc/draw5", release_tag("Draw", 5, "draw-4")),
+    ("pc/old", release_tag("Draw", 3)),
+  ]
+  expected = """
+    License count for 1 computer on 2027-01-07
+    1 needed, 1 licensed, 0 short, 0 unrecognized
+
+    Needed
+      Product  Needed  Licensed  Short
+      Draw 5        1         1      0
+
+    Licenses
+      License  Bought  Used  Spare  Terms
+      D             1     1      0  Draw 5
+
+    Licensed
+      Draw 5: 1
+        pc: D
+          pc/draw5.swidtag: Draw, version 5.0, id draw-5
+          pc/draw3.swidtag: Draw, version 3.0, id draw-3 (superseded)
+          pc/draw3fix.swidtag: Fix, version 1.0, id fix-1 (patch)
+          pc/draw4.swidtag: Draw, version 4.0, id draw-4 (superseded)
+          pc/old.swidtag: Draw, version 3.0, id draw-3 (superseded)
+
+    """
+  expect count_company(terms, tags) == CommandResult { stdout: expected }
+}
+
+test "the old release's property list still shows an installation" with scenarios {
+  terms = draw_terms("'quantity': 1, 'version': '4'")
+  tags: List<(Text, Text)> = [
+    ("mac/draw3", release_tag("Draw", 3)),
+    ("mac/draw4", release_tag("Draw", 4, "draw-3")),
+  ]
+  expected = """
+    License count for 1 computer on 2027-01-07
+    2 needed, 1 licensed, 1 short, 0 unrecognized
+
+    Needed
+      Product  Needed  Licensed  Short
+      Draw 3        1         0      1
+      Draw 4        1         1      0
+
+    Licenses
+      License  Bought  Used  Spare  Terms
+      D             1     1      0  Draw 4
+
+    Shortages
+      Draw 3: 1
+        mac: no eligible license
+          mac/Draw.app/Contents/Info.plist: Draw, version 3.0
+
+    Licensed
+      Draw 4: 1
+        mac: D
+          mac/draw4.swidtag: Draw, version 4.0, id draw-4
+          mac/draw3.swidtag: Draw, version 3.0, id draw-3 (superseded)
+
+    """
+  info = plist_text([("Name", "Draw"), ("PackageType", "APPL"), ("ShortVersionString", "3.0")])
+  expect count_company(terms, tags, [("mac/Draw.app/Contents/Info.plist", info)])
+    == CommandResult { exit_code: 1, stdout: expected }
+}
+
+test "a link supersedes a program of another name" with scenarios {
+  terms = draw_terms("'quantity': 1, 'version': '4'")
+  tags: List<(Text, Text)> = [
+    ("pc/draw4", release_tag("Draw", 4, "SKETCH-2 draw-3")),
+    ("pc/sketch", release_tag("Sketch", 2)),
+  ]
+  expected = """
+    License count for 1 computer on 2027-01-07
+    1 needed, 1 licensed, 0 short, 0 unrecognized
+
+    Needed
+      Product  Needed  Licensed  Short
+      Draw 4        1         1      0
+
+    Licenses
+      License  Bought  Used  Spare  Terms
+      D             1     1      0  Draw 4
+
+    Licensed
+      Draw 4: 1
+        pc: D
+          pc/draw4.swidtag: Draw, version 4.0, id draw-4
+          pc/sketch.swidtag: Sketch, version 2.0, id sketch-2 (superseded)
+
+    """
+  expect count_company(terms, tags) == CommandResult { stdout: expected }
+}
+
+test "patches, installers and outdated tags supersede nothing" with scenarios {
+  terms = draw_terms("'quantity': 3, 'version': '4', 'downgrade_to': '3'")
+  tags: List<(Text, Text)> = [
+    ("pc-1/draw3", release_tag("Draw", 3)),
+    ("pc-1/fix1", fix_for_draw_3(1)),
+    ("pc-1/fix2", fix_for_draw_3(2, "fix-1")),
+    (
+      "pc-1/setup",
+      tag_text("name='Draw' version='4.0' tagId='setup-4' corpus='true'", superseding("draw-3")),
+    ),
+    ("pc-2/draw3", release_tag("Draw", 3)),
+    ("pc-2/draw4", release_tag("Draw", 4, "draw-3")),
+    ("pc-2/new", tag_text("name='Draw' version='4.0' tagId='draw-4' tagVersion='1'")),
+  ]
+  expected = """
+    License count for 2 computers on 2027-01-07
+    3 needed, 3 licensed, 0 short, 0 unrecognized
+
+    Needed
+      Product  Needed  Licensed  Short
+      Draw 3        2         2      0
+      Draw 4        1         1      0
+
+    Licenses
+      License  Bought  Used  Spare  Terms
+      D             3     3      0  Draw 4 back to 3
+
+    Licensed
+      Draw 3: 2
+        pc-1: D
+          pc-1/draw3.swidtag: Draw, version 3.0, id draw-3
+          pc-1/fix1.swidtag: Fix, version 1.0, id fix-1 (patch)
+          pc-1/fix2.swidtag: Fix, version 2.0, id fix-2 (patch)
+        pc-2: D
+          pc-2/draw3.swidtag: Draw, version 3.0, id draw-3
+      Draw 4: 1
+        pc-2: D
+          pc-2/new.swidtag: Draw, version 4.0, id draw-4
+          pc-2/draw4.swidtag: Draw, version 4.0, id draw-4 (outdated)
+
+    Not installations
+      pc-1/setup.swidtag: Draw, version 4.0, id setup-4 (installer)
+
+    """
+  expect count_company(terms, tags) == CommandResult { stdout: expected }
+}
+
+test "a link that leads back to its own tag supersedes nothing" with scenarios {
+  terms = draw_terms("'quantity': 2, 'version': '4'")
+  tags: List<(Text, Text)> = [
+    ("pc-1/draw3", release_tag("Draw", 3, "draw-4")),
+    ("pc-1/draw4", release_tag("Draw", 4, "draw-3")),
+    ("pc-2/draw3", release_tag("Draw", 3)),
+    ("pc-2/draw4", release_tag("Draw", 4, "draw-4 draw-3")),
+  ]
+  expected = """
+    License count for 2 computers on 2027-01-07
+    3 needed, 2 licensed, 1 short, 0 unrecognized
+
+    Needed
+      Product  Needed  Licensed  Short
+      Draw 3        1         0      1
+      Draw 4        2         2      0
+
+    Licenses
+      License  Bought  Used  Spare  Terms
+      D             2     2      0  Draw 4
+
+    Shortages
+      Draw 3: 1
+        pc-1: no eligible license
+          pc-1/draw3.swidtag: Draw, version 3.0, id draw-3
+
+    Licensed
+      Draw 4: 2
+        pc-1: D
+          pc-1/draw4.swidtag: Draw, version 4.0, id draw-4
+        pc-2: D
+          pc-2/draw4.swidtag: Draw, version 4.0, id draw-4
+          pc-2/draw3.swidtag: Draw, version 3.0, id draw-3 (superseded)
+
+    """
+  expect count_company(terms, tags) == CommandResult { exit_code: 1, stdout: expected }
+}
+
+test "a gathered suite cites a superseded tag after its programs" with scenarios {
+  terms = `
+    {'products': [
+      {'name': 'Office', 'components': [{'product': 'Word'}, {'product': 'Excel'}]},
+      {'name': 'Word', 'sold_separately': true}, {'name': 'Excel', 'sold_separately': true}],
+     'licenses': [
+      {'id': 'S', 'product': 'Office', 'quantity': 1, 'version': '16', 'covers_components': true}]}
+    `
+  tags: List<(Text, Text)> = [
+    ("pc/excel15", release_tag("Excel", 15)),
+    ("pc/excel16", release_tag("Excel", 16, "excel-15")),
+    ("pc/word16", release_tag("Word", 16)),
+  ]
+  expected = """
+    License count for 1 computer on 2027-01-07
+    1 needed, 1 licensed, 0 short, 0 unrecognized
+
+    Needed
+      Product    Needed  Licensed  Short
+      Office 16       1         1      0
+
+    Licenses
+      License  Bought  Used  Spare  Terms
+      S             1     1      0  Office 16, covers components
+
+    Licensed
+      Office 16: 1
+        pc: S (for Excel 16, Word 16)
+          pc/excel16.swidtag: Excel, version 16.0, id excel-16
+          pc/word16.swidtag: Word, version 16.0, id word-16
+          pc/excel15.swidtag: Excel, version 15.0, id excel-15 (superseded)
+
+    """
+  expect count_company(terms, tags) == CommandResult { stdout: expected }
+}
+
+test "a component can be superseded, but one that's left still shows the old suite" with scenarios {
+  terms = `
+    {'products': [
+      {'name': 'Office', 'components': [{'product': 'Write'}, {'product': 'Sheet'}]},
+      {'name': 'Write'}, {'name': 'Sheet'}],
+     'licenses': [
+      {'id': 'S', 'product': 'Office', 'quantity': 2, 'version': '16'}]}
+    `
+  tags: List<(Text, Text)> = [
+    ("pc-1/write15", release_tag("Write", 15)),
+    ("pc-1/write16", release_tag("Write", 16, "write-15")),
+    ("pc-2/office15", release_tag("Office", 15)),
+    ("pc-2/office16", release_tag("Office", 16, "office-15")),
+    ("pc-2/sheet15", release_tag("Sheet", 15)),
+  ]
+  expected = """
+    License count for 2 computers on 2027-01-07
+    3 needed, 2 licensed, 1 short, 0 unrecognized
+
+    Needed
+      Product    Needed  Licensed  Short
+      Office 15       1         0      1
+      Office 16       2         2      0
+
+    Licenses
+      License  Bought  Used  Spare  Terms
+      S             2     2      0  Office 16
+
+    Shortages
+      Office 15: 1
+        pc-2: no eligible license
+          pc-2/sheet15.swidtag: Sheet, version 15.0, id sheet-15
+
+    Licensed
+      Office 16: 2
+        pc-1: S
+          pc-1/write16.swidtag: Write, version 16.0, id write-16
+          pc-1/write15.swidtag: Write, version 15.0, id write-15 (superseded)
+        pc-2: S
+          pc-2/office16.swidtag: Office, version 16.0, id office-16
+          pc-2/office15.swidtag: Office, version 15.0, id office-15 (superseded)
+
+    """
+  expect count_company(terms, tags) == CommandResult { exit_code: 1, stdout: expected }
 }

@@ -134,7 +134,7 @@ fn Entry.need(self) -> Need {
 
 // Returns a title and the entries for each release, in order of name and then version.
 fn by_release(listed: [Entry]) -> List<(Text, List<Entry>)> {
-  groups = listed.group_by(entry => entry.installation.releases.map(Release.sort_key).sorted())
+  groups = listed.group_by(entry => entry.installation.sort_key())
   groups.entry_list().sorted_by(group => group.key[..]).map(group => {
     releases = group.value[0].installation.releases.sorted_by(Release.sort_key)
     (releases.map(release_title).join(" or "), group.value)

@@ -16,6 +16,11 @@ pub data Installation {
   gathered: List<Release> = [],  // If there are any, it's a suite that stands for these programs.
 }
 
+// Headings are in this order.
+pub fn Installation.sort_key(self) -> List<(Text, List<Int>)> {
+  @releases.map(Release.sort_key).sorted()
+}
+
 // No two that the catalog knows could be the same release.
 pub spec fn are_distinct(installations: [Installation]) -> Bool {
   every i, one in installations {

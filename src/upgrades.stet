@@ -17,6 +17,14 @@ pub fn follow_upgrades(files: [Evidence]) -> Replacements {
   replacements
 }
 
+pub fn without_superseded(
+  take files: List<Evidence>,
+  replacements: Replacements,
+) -> List<Evidence> {
+  files.retain(file => not replacements.has(file))
+  files
+}
+
 // A tag's position, and those of its links that don't lead back to its own key.
 type Step { at: Size, older: List<Text> }
 
