@@ -1,7 +1,7 @@
 import random
 import ./catalog { Product }
 import ./evidence { Role }
-import ./samples { link_to, plist_text, sample_catalog, seen, summary_of, tag_text }
+import ./samples { link_to, plist_text, sample_catalog, seen, summary_of, tag_text, upgrade }
 import ./sketches { Sketch, crowded_computer, files_of, one_of }
 import ./tangles { drawn_products, linked_files, lists }
 import ./ways { countings_of }
@@ -97,6 +97,57 @@ test "a link that a correction leaves out no longer folds anything" {
   new_plot = seen("c", "Plot", "1.0").correcting("a")
   expect summary([Evidence { ..plot, components: [link_to("b")] }, draw, new_plot])
     == ["Draw 3: b", "Plot 1.0: c a"]
+}
+
+test "a superseded tag's patches, supplements and outdated tags go to what replaced it" {
+  files = [
+    seen("a", "Draw", "2"),
+    seen("b", "Draw", "3").correcting("a"),
+    patch("c", "Fix 2", "d"),
+    patch("d", "Fix 1", "a"),
+    Evidence { ..patch("e", "More", "a"), role: :supplement },
+    upgrade("f", "Plot", "4.0", "a"),
+  ]
+  expect summary(files) == ["Plot 4.0: f a b c d e"]
+  expect fold(files, sample_catalog()).installations[0].files.map(file => file.role)
+    == [:software, :outdated, :superseded, :patch, :patch, :supplement]
+}
+
+test "a superseded tag's other links fold nothing, and place no patch" {
+  left_behind = Evidence {
+    ..seen("a", "Draw", "3"),
+    belongs_to: [link_to("b")],
+    components: [link_to("c"), link_to("d")],
+  }
+
+  others: List<Evidence> = [seen("b", "Pro", "1"), seen("c", "Plot", "1.0"), patch("d", "Fix", "x")]
+  expect summary(others + [left_behind]) == ["Pro 1: b c a d"]
+  expect summary(others + [left_behind, upgrade("e", "Draw", "4", "a")])
+    == ["Pro 1: b", "Plot 1.0: c", "Draw 4: e a", "patch d"]
+}
+
+test "a patch that only the catalog or its folder shows neither supersedes nor is superseded" {
+  middle = each(upgrade("b", "Draw Update 7", "7", "a"), Evidence {
+    ..upgrade("b", "Draw", "7", "a"),
+    inside: ["app:u.app/"],
+  })
+
+  updater = application("u.app", "Draw Update 7", "7")
+  expect summary([seen("a", "Draw", "3"), middle, upgrade("c", "Draw", "8", "b"), updater])
+    == ["Draw 3: a", "Draw 8: c", "patch b", "patch u.app/Info.plist"]
+}
+
+test "of the installations that finally replaced a tag, the first by name and version cites it" {
+  (first, second, heading) = each(
+    (upgrade("b", "Draw", "9", "a"), upgrade("c", "Draw", "10", "a"), "Draw 9"),
+    (upgrade("b", "draw", "9", "a"), upgrade("c", "Plot", "1.0", "a"), "Draw 9"),
+    (upgrade("b", "Chat", "9", "a"), upgrade("c", "Acme Draw", "1", "a"), "Complete 9"),
+    (upgrade("b", "canvas", "9", "a"), upgrade("c", "Draw", "1", "a"), "canvas 9"),
+  )
+  var files: List<Evidence> = [seen("a", "Zap", "1"), second]
+  files.insert(each(1, 2), first)
+  expect summary(files).has("{heading}: b a")
+  expect summary(files + [upgrade("d", "Write", "1", "b")]).has("Write 1: d b")
 }
 
 test "a file with no version joins the same release, whichever file comes first" {

@@ -77,3 +77,12 @@ test "a file with no version doesn't join a release by another publisher's id" {
   ]
   expect summary(tags) == ["Draw 2: 0 2", "Draw 3: 1"]
 }
+
+test "a tag of 2009 can be superseded, and its patch still finds it" {
+  tags = [
+    tag_text_of_2009("Draw", 3, software_id("a", each("", "acme"))),
+    tag_text("name='Fix'", "<Link rel='patches' href='swid:a'/>"),
+    tag_text("name='Draw' version='4'", "<Link rel='supersedes' href='swid:a'/>"),
+  ]
+  expect summary(tags) == ["Draw 4: 2 0 1"]
+}
