@@ -95,8 +95,7 @@ fn rules_of(products: [Product]) -> List<(Rule, Recognition)> {
 }
 
 fn Catalog.check_components(self, suite: Product) {
-  around =
-    graph.reachable([suite.name], name => @memberships_of(name).map(each_one => each_one.suite))
+  around = @with_its_suites(suite.name)
   for component in suite.components {
     if not @products.has(component.product) {
       fail Mistake { message: "product {suite.name}: {component.product} isn't among the products" }
@@ -106,6 +105,10 @@ fn Catalog.check_components(self, suite: Product) {
       fail Mistake { message: "product {suite.name} is a component of itself" }
     }
   }
+}
+
+fn Catalog.with_its_suites(self, product: Text) -> Set<Text> {
+  graph.reachable([product], name => @memberships_of(name).map(each_one => each_one.suite))
 }
 
 fn Catalog.memberships_of(self, product: Str) -> [Membership] { @memberships.get(product) else [] }
@@ -146,6 +149,11 @@ pub fn Catalog.has_free(self, releases: [Release]) -> Bool {
 
 // Whether a suite has any version of a product, directly or through another suite.
 pub fn Catalog.lists(self, suite: Str, product: Str) -> Bool { @contents_of(suite).has(product) }
+
+// Whether this product needs a license, whichever suite it came in.
+pub fn Catalog.is_always_paid(self, product: Str) -> Bool {
+  @with_its_suites(product).all(name => not @product(name).free)
+}
 
 // Whether this is a paid suite that has, at any version or depth, a program that's sold separately.
 pub fn Catalog.can_gather(self, suite: Str) -> Bool {

@@ -10,7 +10,8 @@ import ./programs {
   Program, Sighting, are_consistent, are_merged, are_one, find_programs, identify,
 }
 import ./suites { Installation, are_distinct, are_made_of, find_hosts, find_installations }
-import ./upgrades { Replacements, follow_upgrades, without_superseded }
+import ./superseding { find_replacements }
+import ./upgrades { Replacements, without_superseded }
 
 // The uncounted files are installers, and additions or outdated tags whose software wasn't found.
 pub data Folded {
@@ -59,7 +60,7 @@ pub fn fold(files: [Evidence], catalog: Catalog, way: [Showing] = []) -> Folded 
   marked = mark_corrected(files)
   updaters = updaters_among(files, catalog)
   kept = without_patches(marked, updaters, catalog)
-  replacements = follow_upgrades(kept)
+  replacements = find_replacements(kept, catalog)
   current = without_superseded(kept, replacements)
   settled = settle(current, catalog, way)
   superseded = replacing_installations(replacements, kept, settled.installations)
@@ -129,7 +130,7 @@ spec fn have_same_needs(a: [Installation], b: [Installation]) -> Bool {
   }
 }
 
-fn settle(files: [Evidence], catalog: Catalog, way: [Showing]) -> Folded {
+pub fn settle(files: [Evidence], catalog: Catalog, way: [Showing]) -> Folded {
   claim counts_once(result.installations, software_among(files, catalog))
   claim are_distinct(result.installations)
 
@@ -148,7 +149,7 @@ fn settle(files: [Evidence], catalog: Catalog, way: [Showing]) -> Folded {
 // build numbers are left out, so that computers with the same programs have equal outlines.
 pub fn outline(files: [Evidence], catalog: Catalog) -> Outline {
   kept = without_patches(mark_corrected(files), updaters_among(files, catalog), catalog)
-  var outlined = outline_of(without_superseded(kept, follow_upgrades(kept)), catalog)
+  var outlined = outline_of(without_superseded(kept, find_replacements(kept, catalog)), catalog)
   for edit program in outlined.programs {
     program.files.clear()
     program.full_version = program.full_version.shortened(catalog.version_depth)
@@ -157,7 +158,7 @@ pub fn outline(files: [Evidence], catalog: Catalog) -> Outline {
   outlined
 }
 
-fn outline_of(files: [Evidence], catalog: Catalog) -> Outline {
+pub fn outline_of(files: [Evidence], catalog: Catalog) -> Outline {
   claim are_merged(result.programs, software_among(files, catalog))
 
   links = Links(files.filter(file => file.role != :installer))

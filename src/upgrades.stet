@@ -5,11 +5,13 @@ import ./evidence { Evidence }
 // Each superseded tag, with the positions of the files that finally replaced it.
 pub type Replacements = Map<Evidence, List<Size>>
 
-pub fn follow_upgrades(files: [Evidence]) -> Replacements {
+// `may_replace` is given the positions of a tag that counts, and of one that its links lead to.
+pub fn follow_upgrades(files: [Evidence], may_replace: fn(Size, Size) -> Bool) -> Replacements {
   var replacements: Replacements = Map()
   var leading_to = Map<Text, Set<Size>>()  // These tags count, and their links lead to each key.
   for tag, step in newest_first(files) {
     var latest = leading_to.get(tag.key)?.keys() else []
+    latest.retain(at => may_replace(at, step.at))
     if latest.is_empty() { latest.push(step.at) } else { replacements[tag] = latest }
     for key in step.older { leading_to.get_or_insert(key, Set()).extend(latest) }
   }

@@ -3,9 +3,12 @@ import ./samples { upgrade }
 
 fn tag(key: Str, older: Str = "") -> Evidence { upgrade(key, "Draw", "", older) }
 
-// As in "a by b c".
-fn replaced(files: [Evidence]) -> List<Text> {
-  follow_upgrades(files)
+// As in "a by b c". The pairs in `refused` are written in the same way.
+fn replaced(files: [Evidence], refused: [Text] = []) -> List<Text> {
+  follow_upgrades(
+    files,
+    (newer, older) => not refused.has("{files[older].file} by {files[newer].file}"),
+  )
     .map((gone, latest) => "{gone.file} by {latest.map(at => files[at].file).sorted().join(" ")}")
     .sorted()
 }
@@ -39,4 +42,11 @@ test "only software supersedes, is superseded or closes a circle" {
   other = Evidence { ..tag("b", "a c"), role: each(Role.patch, :installer, :supplement, :outdated) }
   expect replaced([tag("a"), other, tag("c", "b")]) == []
   expect replaced([tag("a", "b"), other, tag("c", "a")]) == ["a by c"]
+}
+
+test "a tag that nothing may replace still replaces older ones" {
+  files = [tag("3"), tag("4", "3"), tag("5", "4")]
+  expect replaced(files, ["4 by 5"]) == ["3 by 4"]
+  expect replaced(files, ["3 by 5"]) == ["4 by 5"]
+  expect replaced(files, ["3 by 4"]) == ["3 by 5", "4 by 5"]
 }
