@@ -1,5 +1,10 @@
-import ./folding { fold }
+import random
+import ./corrections { mark_corrected }
+import ./folding { Folded, fold, outline }
 import ./samples { installed, lettered, link_to, sample_catalog, seen, summary_of, upgrade }
+import ./sketches { crowded_computer, files_of, one_of }
+import ./suites { Installation }
+import ./tangles { drawn_products, linked_files }
 
 fn summary(files: [Evidence], known: Catalog) -> List<Text> {
   fold(files, known).installations.map(summary_of)
@@ -48,4 +53,177 @@ test "a program that another way would make free supersedes no other paid produc
   expect summary(files, lettered(suites, "MP", free: ["AE", "AM"]))
     == ["P 1: P", "AE 1 or AM 1: A", "M 1: M"]
   expect summary(files, lettered(suites, "MP", free: ["MZ"])) == ["AE 1 or AM 1: A", "M 1: M P"]
+}
+
+// Gives most files a link or two, which may lead in circles.
+fn with_upgrades(take files: List<Evidence>, edit rng: random.Rng) -> List<Evidence> {
+  keys = files.map(file => file.key) + ["missing"]
+  for edit file in files {
+    file.supersedes = List.filled_by(rng.below(3), _ => one_of(keys, edit rng))
+  }
+
+  files
+}
+
+// The plain model follows the ticket's words, and knows nothing of what's paid for.
+fn leads_to(from: Text, goal: Text, tags: [Evidence]) -> Bool {
+  var reached = Set.of([from])
+  for _ in tags {
+    for tag in tags {
+      if reached.has(tag.key) { reached.extend(tag.supersedes) }
+    }
+  }
+
+  reached.has(goal)
+}
+
+fn final_replacements(tag: Evidence, tags: [Evidence]) -> List<Evidence> {
+  newer =
+    tags.filter(other => other.supersedes.has(tag.key) and not leads_to(tag.key, other.key, tags))
+  newer.flat_map(other => {
+    later = final_replacements(other, tags)
+    if later.is_empty() { [other] } else { later }
+  })
+}
+
+fn software_tags(files: [Evidence]) -> List<Evidence> {
+  files.filter(file => {
+    file.role == :software
+      and not files.any(other => other.key == file.key and other.revision > file.revision)
+  })
+}
+
+fn cites(found: Installation, file: Evidence) -> Bool {
+  found.files.any(cited => cited.file == file.file)
+}
+
+fn all_cited(folded: Folded) -> List<Evidence> {
+  folded.installations.flat_map(found => found.files) + folded.uncounted
+}
+
+fn names_of(files: [Evidence]) -> List<Text> { files.map(file => file.file).sorted() }
+
+fn superseded_in(folded: Folded) -> List<Text> {
+  names_of(all_cited(folded).filter(file => file.role == :superseded))
+}
+
+// Takes away the named files, all outdated tags and all supersedes links.
+fn cleaned_up(files: [Evidence], gone: [Text]) -> List<Evidence> {
+  mark_corrected(files)
+    .filter(file => file.role != :outdated and not gone.has(file.file))
+    .map(file => Evidence { ..file, supersedes: [] })
+}
+
+fn every_way(files: [Evidence], known: Catalog) -> List<Folded> {
+  countings_of(outline(files, known), known).found.map(counting => fold(files, known, counting.way))
+}
+
+fn counted(folded: Folded) -> List<Text> {
+  folded.installations.map(found => {
+    summary_of(Installation { ..found, files: found.files.filter(file => file.role == :software) })
+  })
+}
+
+// Draws either repeated ids, corrections and patches, or free suites and several ways.
+fn drawn_computer(edit rng: random.Rng) -> (List<Evidence>, Catalog) {
+  if rng.below(2) == 0 {
+    // No file is read as superseded, since only folding gives that role.
+    sketches = crowded_computer(edit rng).filter(sketch => sketch.role != :superseded)
+    return (with_upgrades(files_of(sketches), edit rng), sample_catalog())
+  }
+
+  products = drawn_products(6, edit rng)
+  (with_upgrades(linked_files(products, edit rng), edit rng), Catalog(products))
+}
+
+fn is_paid(file: Evidence, folded: Folded, known: Catalog) -> Bool {
+  known.recognize(file) is some(recognized)
+    and not known.product(recognized.product).free
+    and folded.installations.any(found => found.standing == :paid and cites(found, file))
+}
+
+test "the links decide as in the plain model, unless a paid product could be made free" (
+  seed: u64,
+) {
+  var rng = random.new(seed)
+  for _ in 0..30 {
+    (files, known) = drawn_computer(edit rng)
+    tags = software_tags(files)
+    gone = tags.filter(tag => final_replacements(tag, tags).size > 0)
+    before = fold(cleaned_up(files, []), known)
+    unpaid = every_way(cleaned_up(files, names_of(gone)), known)
+      .flat_map(way => way.installations.filter(found => found.standing != :paid))
+    could_be_made_free = gone.any(tag => {
+      is_paid(tag, before, known)
+        and final_replacements(tag, tags).any(newer => unpaid.any(found => cites(found, newer)))
+    })
+
+    for folded in every_way(files, known) {
+      expect superseded_in(folded).all(name => names_of(gone).has(name))
+      if could_be_made_free { continue }
+      expect superseded_in(folded) == names_of(gone)
+      for tag in gone {
+        first = folded.installations
+          .filter(found => final_replacements(tag, tags).any(newer => cites(found, newer)))
+          .min_by(
+            found => found.releases
+              .map(one => (one.product.lower_ascii(), one.version.parts))
+              .sorted()
+          )
+        expect first is some(found) and cites(found, tag)
+      }
+    }
+  }
+}
+
+test "the rest count as they would without the superseded tags, and all are cited once" (
+  seed: u64,
+) {
+  var rng = random.new(seed)
+  for _ in 0..30 {
+    (files, known) = drawn_computer(edit rng)
+    ways = every_way(files, known)
+    expect ways.map(counted)
+      == every_way(cleaned_up(files, superseded_in(ways[0])), known).map(counted)
+    for folded in ways { expect names_of(all_cited(folded)) == names_of(files) }
+  }
+}
+
+test "a superseded tag is cited with a replacement, which makes no other product free" (seed: u64) {
+  var rng = random.new(seed)
+  for _ in 0..100 {
+    (files, known) = drawn_computer(edit rng)
+    (tags, before) = (software_tags(files), fold(cleaned_up(files, []), known))
+    for found in every_way(files, known).flat_map(way => way.installations) {
+      for tag in found.files.filter(file => file.role == :superseded) {
+        newer = found.files.filter(file => {
+          file.role == :software and file.supersedes.any(key => leads_to(key, tag.key, tags))
+        })
+
+        expect newer.size > 0
+        if found.standing != :paid and is_paid(tag, before, known) {
+          expect newer.any(file => file.name == tag.name)
+        }
+      }
+    }
+  }
+}
+
+test "the order of the files changes nothing about upgrades" (seed: u64) {
+  var rng = random.new(seed)
+  for _ in 0..30 {
+    (files, known) = drawn_computer(edit rng)
+    var shuffled = copy files
+    rng.shuffle(edit shuffled)
+    expect places(shuffled, known) == places(files, known)
+  }
+}
+
+// Returns each installation, with its superseded tags.
+fn places(files: [Evidence], known: Catalog) -> List<Text> {
+  fold(files, known).installations
+    .map(
+      found => "{found.releases} {names_of(found.files.filter(file => file.role == :superseded))}"
+    )
+    .sorted()
 }
