@@ -38,6 +38,15 @@ fn without_patches(files: [Evidence], updaters: [Text], catalog: Catalog) -> Lis
   files.filter(file => not is_patch(file, updaters, catalog))
 }
 
+fn corrected_without_patches(files: [Evidence], catalog: Catalog) -> List<Evidence> {
+  without_patches(mark_corrected(files), updaters_among(files, catalog), catalog)
+}
+
+fn still_installed(take kept: List<Evidence>, catalog: Catalog) -> List<Evidence> {
+  replacements = find_replacements(kept, catalog)
+  without_superseded(kept, replacements)
+}
+
 pub fn fold(files: [Evidence], catalog: Catalog, way: [Showing] = []) -> Folded {
   claim if installed_software(files, catalog) returns software {
     counts_once(result.installations, software)
@@ -46,16 +55,23 @@ pub fn fold(files: [Evidence], catalog: Catalog, way: [Showing] = []) -> Folded 
   // Nobody is asked for two licenses for one release on one computer.
   claim are_distinct(result.installations)
 
-  // What needs a license is just what would need one if the patches weren't there, once the tags
-  // have been corrected.
+  // What needs a license is just what would need one if the patches and superseded tags weren't
+  // there, once the tags have been corrected.
   claim have_same_needs(
     result.installations,
     settle(
-      without_patches(mark_corrected(files), updaters_among(files, catalog), catalog),
+      still_installed(corrected_without_patches(files, catalog), catalog),
       catalog,
       way,
     ).installations,
   )
+
+  // A superseded tag is cited as that, and never as software, with a replacement that counts.
+  claim if corrected_without_patches(files, catalog) returns kept
+      and find_replacements(kept, catalog) returns replaced {
+    counts_none_of(result.installations, replaced)
+      and cites_with_replacements(result.installations, replaced, kept)
+  }
 
   marked = mark_corrected(files)
   updaters = updaters_among(files, catalog)
@@ -71,6 +87,25 @@ pub fn fold(files: [Evidence], catalog: Catalog, way: [Showing] = []) -> Folded 
     settled.installations,
     software_among(current, catalog),
   )
+  prove every tag, _ in replacements {
+    marked.has(tag) and tag.role == :software and not current.has(tag)
+  }
+
+  prove counts_none_of(settled.installations, replacements)
+  prove counts_none_of(folded.installations, replacements)
+  prove every tag, _ in replacements {
+    superseded.get(tag) is some(base)
+      and base < folded.installations.size
+      and folded.installations[base].files.has(Evidence { ..tag, role: :superseded })
+  }
+
+  prove every tag, latest in replacements {
+    superseded.get(tag) is some(base)
+      and base < folded.installations.size
+      and cites_any(folded.installations[base], latest, kept)
+  }
+
+  prove cites_with_replacements(folded.installations, replacements, kept)
   folded
 }
 
@@ -94,27 +129,26 @@ spec fn counts_once(installations: [Installation], software: [Sighting]) -> Bool
 
 // Returns what the files that count describe. Only the claim above calls this.
 fn installed_software(files: [Evidence], catalog: Catalog) -> List<Sighting> {
+  spec superseded = find_replacements(corrected_without_patches(files, catalog), catalog)
   claim every seen in result {
     files.has(seen.file)
       and seen == identify(seen.file, catalog)
       and seen.file.role == :software
       and not is_patch(seen.file, updaters_among(files, catalog), catalog)
       and not is_corrected(seen.file, files)
+      and not superseded.has(seen.file)
   }
 
   claim every file in files {
     if file.role == :software
         and not is_patch(file, updaters_among(files, catalog), catalog)
-        and not is_corrected(file, files) {
+        and not is_corrected(file, files)
+        and not superseded.has(file) {
       any seen in result { seen.file == file }
     }
   }
 
-  updaters = updaters_among(files, catalog)
-  software_among(
-    mark_corrected(files).filter(file => not is_patch(file, updaters, catalog)),
-    catalog,
-  )
+  software_among(still_installed(corrected_without_patches(files, catalog), catalog), catalog)
 }
 
 fn software_among(files: [Evidence], catalog: Catalog) -> List<Sighting> {
@@ -133,6 +167,9 @@ spec fn have_same_needs(a: [Installation], b: [Installation]) -> Bool {
 pub fn settle(files: [Evidence], catalog: Catalog, way: [Showing]) -> Folded {
   claim counts_once(result.installations, software_among(files, catalog))
   claim are_distinct(result.installations)
+  claim every found in result.installations {
+    every file in found.files { files.has(file) }
+  }
 
   outlined = outline_of(files, catalog)
   placed = Placement(outlined, way, catalog)
@@ -148,8 +185,8 @@ pub fn settle(files: [Evidence], catalog: Catalog, way: [Showing]) -> Folded {
 // Returns what `fold` makes its installations from, whichever way it's given. The files and
 // build numbers are left out, so that computers with the same programs have equal outlines.
 pub fn outline(files: [Evidence], catalog: Catalog) -> Outline {
-  kept = without_patches(mark_corrected(files), updaters_among(files, catalog), catalog)
-  var outlined = outline_of(without_superseded(kept, find_replacements(kept, catalog)), catalog)
+  kept = corrected_without_patches(files, catalog)
+  var outlined = outline_of(still_installed(kept, catalog), catalog)
   for edit program in outlined.programs {
     program.files.clear()
     program.full_version = program.full_version.shortened(catalog.version_depth)
@@ -160,10 +197,35 @@ pub fn outline(files: [Evidence], catalog: Catalog) -> Outline {
 
 pub fn outline_of(files: [Evidence], catalog: Catalog) -> Outline {
   claim are_merged(result.programs, software_among(files, catalog))
+  claim every program in result.programs {
+    every file in program.files { files.has(file) }
+  }
 
   links = Links(files.filter(file => file.role != :installer))
   programs = find_programs(software_among(files, catalog), links)
   Outline { programs, hosts: find_hosts(programs, links, catalog) }
+}
+
+spec fn counts_none_of(installations: [Installation], replacements: Replacements) -> Bool {
+  every tag, _ in replacements {
+    every found in installations { not found.files.has(tag) }
+  }
+}
+
+spec fn cites_with_replacements(
+  installations: [Installation],
+  replacements: Replacements,
+  files: [Evidence],
+) -> Bool {
+  every tag, latest in replacements {
+    any found in installations {
+      found.files.has(Evidence { ..tag, role: :superseded }) and cites_any(found, latest, files)
+    }
+  }
+}
+
+spec fn cites_any(found: Installation, positions: [Size], files: [Evidence]) -> Bool {
+  any at in positions { at < files.size and found.files.has(files[at]) }
 }
 
 // Returns each superseded tag with the position of the first installation that replaced it.
@@ -172,20 +234,33 @@ fn replacing_installations(
   files: [Evidence],
   settled: [Installation],
 ) -> Map<Evidence, Size> {
-  var bases = Map<Evidence, Size>()
-  if replacements.is_empty() { return bases }
-  var owners = Map<Text, Size>()
-  for at, installation in settled {
-    for file in installation.files { owners[file.file] = at }
+  claim every tag, latest in replacements {
+    result.get(tag) is some(base)
+      and base < settled.size
+      and cites_any(settled[base], latest, files)
   }
 
+  var bases = Map<Evidence, Size>()
+  if replacements.is_empty() { return bases }
+  owners = owners_of_files(settled)
   ranks = settled.map(found => (found.sort_key(), Int(found.standing)))
   for tag, latest in replacements {
-    bases[tag] = latest.map(at => owners[files[at].file]).min_by(owner => ranks[owner])
-      else panic("something replaced it")
+    first = latest.min_by(at => ranks[owners[files[at]]]) else panic("something replaced it")
+    bases[tag] = owners[files[first]]
   }
 
   bases
+}
+
+fn owners_of_files(settled: [Installation]) -> Map<Evidence, Size> {
+  claim every file, at in result { at < settled.size and settled[at].files.has(file) }
+
+  var owners = Map<Evidence, Size>()
+  for at, installation in settled {
+    for file in installation.files { owners[file] = at }
+  }
+
+  owners
 }
 
 // A file that isn't software, and the position of the installation that it adds to.
@@ -199,6 +274,11 @@ fn additions_with_bases(
   catalog: Catalog,
 ) -> List<Addition> {
   claim every addition in result { addition.file.role != :software }
+  claim every file in files {
+    if superseded.get(file) is some(at) {
+      result.has(Addition { file: Evidence { ..file, role: :superseded }, base: at })
+    }
+  }
 
   var owners = Map<Address, Size>()
   for tag, at in superseded { owners[tag.address()] = at }
@@ -242,6 +322,11 @@ fn cite_additions(settled: Folded, additions: [Addition]) -> Folded {
   proved require every addition in additions { addition.file.role != :software }
   claim have_same_needs(result.installations, settled.installations)
   claim cite_same_software(result.installations, settled.installations)
+  claim every addition in additions {
+    if addition.base is some(at) {
+      at < result.installations.size and result.installations[at].files.has(addition.file)
+    }
+  }
 
   var installations = copy settled.installations, uncounted = List<Evidence>()
   for addition in additions {

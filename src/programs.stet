@@ -114,6 +114,11 @@ pub spec fn are_merged(programs: [Program], sightings: [Sighting]) -> Bool {
 
 pub fn find_programs(sightings: [Sighting], links: Links) -> List<Program> {
   claim if are_consistent(sightings) { are_merged(result, sightings) }
+  claim every program in result {
+    every file in program.files {
+      any seen in sightings { seen.file == file }
+    }
+  }
 
   groups = group_by_release(sightings, links).entry_list()
   programs = groups.map(group => merge(group.value, group.key.1))

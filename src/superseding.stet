@@ -3,12 +3,14 @@ import ./catalog { Catalog }
 import ./evidence { Evidence }
 import ./folding { outline_of, settle }
 import ./programs { Sighting, identify }
-import ./upgrades { Replacements, follow_upgrades, without_superseded }
+import ./upgrades { Replacements, are_justified, follow_upgrades, without_superseded }
 import ./ways { countings_of }
 import ./grouping { Showing }
 
 // The files come without their patches, and with outdated tags marked.
 pub fn find_replacements(files: [Evidence], catalog: Catalog) -> Replacements {
+  claim are_justified(result, files)
+
   if files.all(file => file.supersedes.is_empty()) { return Map() }
   sightings = files.map(file => identify(file, catalog))
   paid_before = paid_files(files, [], catalog)
