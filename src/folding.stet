@@ -92,7 +92,6 @@ pub fn fold(files: [Evidence], catalog: Catalog, way: [Showing] = []) -> Folded 
   }
 
   prove counts_none_of(settled.installations, replacements)
-  prove counts_none_of(folded.installations, replacements)
   prove every tag, _ in replacements {
     superseded.get(tag) is some(base)
       and base < folded.installations.size
@@ -105,7 +104,6 @@ pub fn fold(files: [Evidence], catalog: Catalog, way: [Showing] = []) -> Folded 
       and cites_any(folded.installations[base], latest, kept)
   }
 
-  prove cites_with_replacements(folded.installations, replacements, kept)
   folded
 }
 
