@@ -51,6 +51,20 @@ If a computer's suites overlap so much that the search for them, for its best wa
 ## The inventory
 The inventory has one folder for each computer, named after it. Every `.swidtag`, `.xml` and `.plist` file below that is read: tags of ISO/IEC 19770-2 (2015 or 2009), and property lists in XML or binary.
 
+### Tags that an upgrade leaves behind
+If Draw 4's tag has `<Link rel="supersedes" href="swid:draw-3"/>`, that tag no longer counts on the same computer, whatever its name. It's cited, along with its patches, under the installation that finally replaced it, or the first by name and version if several did:
+
+```
+Licensed
+  Draw 4: 1
+    pc-1: D
+      pc-1/draw4.swidtag: Draw, version 4.0, id draw-4
+      pc-1/draw3.swidtag: Draw, version 3.0, id draw-3 (superseded)
+```
+
+- Patches, installers, supplements and outdated tags neither supersede nor are superseded. A link that leads back to its own tagId, directly or through other such links, is ignored.
+- No link makes another paid product free. So a paid product still counts if all that replaced it is another product that's listed as free or unrecognized, or would be in another way to count that computer. If the publisher has renamed it, add the new name to the terms.
+
 ## The terms
 The terms are a JSON file like [example/terms.json](example/terms.json). In a *pattern*, `*` stands for any text, and case doesn't matter.
 
@@ -101,6 +115,7 @@ Licensed
 - Prices play no part. One suite that's short is preferred to two programs that are, whatever they cost.
 - A computer's search for what to gather stops after 10,000 sets of suites. That's always enough for one way with 13 suites on offer. With a suite for every pair of eight programs, computers that have nearly all eight may not be settled.
 - A unit covers one release on one computer. Two releases side by side need two.
+- Only the superseded tag stops counting, along with its other kinds of link. The old release's property list or component still shows an installation.
 - A versionless tag's link takes its whole release along.
 - Versionless suites choose their components in turn, and take no version from a linked one.
 - A patch's property list needs a `patches` rule, or it counts as software.
@@ -112,8 +127,9 @@ Licensed
 - **Gathering loses no file, and counts none both in a gathered suite and elsewhere.** Programs go in whole, with all that they cite, and none that a chosen suite takes in is left beside it. Which suites are on offer, what each includes and which are chosen are only tested.
 - Nobody is short while a license that they could use has a unit spare. That rests on the same check.
 - A license is never eligible for a product that it doesn't name, on a computer that none of its patterns matches, or for a major version outside its range. An unknown version needs a license for any version. A license without `downgrade_to` is eligible for the product and version that were bought, on its computers and through its last day (for a gathered suite, if it has `covers_components`), and a range of major versions allows all of them. Bounds on minor versions, matching a pattern, and that `downgrade_to` and `also_covers` make a license eligible, are only tested.
-- **Two files that describe one installation count once,** through the whole of folding and in every way. Every software file that isn't a patch or a corrected tag is cited by an installation. Two files for the same product are always cited together, unless the computer's files show two different releases that they could mean. And no two recognized installations on a computer, gathered suites aside, could be the same release. Telling a file's product and version, which release or suite its installation counts as, and that no file is cited twice, are only tested. So is the converse, that separate installations aren't counted as one.
+- **Two files that describe one installation count once,** through the whole of folding and in every way. Every software file that isn't a patch, a corrected tag or a superseded one is cited by an installation. Two such files for the same product are always cited together, unless the computer's files show two different releases that they could mean. And no two recognized installations on a computer, gathered suites aside, could be the same release. Telling a file's product and version, which release or suite its installation counts as, and that no file is cited twice, are only tested. So is the converse, that separate installations aren't counted as one.
 - **A patch never needs its own license.** Every installation has a file that's neither a patch, an installer, a supplement nor a tag that a higher tagVersion corrects. Once corrected tags are set aside, removing the patches doesn't change what any one way needs a license for, before anything is gathered. Recognizing patches, and the files inside them, is only tested.
+- **A superseded tag needs no license, and what replaced it is counted on the same computer,** in every way. No installation has it as software, and it's cited as superseded along with a replacement that counts. A tag is superseded only if a software tag with another id has such a link to it. That the links do supersede it, which tags finally replaced it, which of those cites it, and that no other file is cited as superseded, are only tested.
 - **The report's totals come from that assignment.** The printed report has its numbers needed, licensed and short, and "needed" is the number of paid installations. Each license's Bought, Used and Spare cells are right for it. Laying those cells out as a table, the "Needed" table and the listings are only tested.
 - Once the report is printed, the exit code is 3 if anything wasn't read. Otherwise it's 0 if some assignment licenses every paid installation of the chosen ways, and 1 if none does. That each installation is matched under its own computer and releases, and on the right day, is only tested.
 
@@ -122,11 +138,12 @@ Licensed
 - On drawn companies, the chosen ways are compared with trying every set of suites: no other way for one computer leaves fewer short, and one that left its usual way would leave more short by going back. With links, free suites and unknown versions, they're compared only with the program's own list of ways. Suites inside suites have an example.
 - On drawn companies, gathering is compared with a plain model that tries every set of suites: no more are short than without `covers_components`, each gathered suite lessens the shortage, no other way for one computer leaves fewer short, and no move leaves fewer short or as many with fewer needed. With links, free suites and unknown versions, only the first of those is checked, along with the citations. Suites inside suites, and those with their own numbering, have examples.
 - With drawn links and folders, and in every way, no suite counts as a product that's listed in it, and a paid product is free only where the terms put it in a free suite. Links of 2009 are tried with each pairing of regids.
+- On drawn computers, superseding is compared with a plain model, with chains, circles and repeated ids. In every way, the other files count as they would without the superseded tags, and no such link makes another paid product free.
 - A tangle of suites is counted as the fewest, or its computer is listed as not settled.
-- The counts are the same whatever the files are named, and a second file in other words changes none. Both are tried on drawn computers.
+- The counts are the same whatever the files are named, and a second file in other words changes none, unless the first is superseded. Both are tried on drawn computers.
 - In drawn .app folders, an application that stands alone always counts, and neither its own tags and helpers nor a patch's contents add anything.
 - On drawn purchases, licenses that expire are used only for what the others leave short.
 - For drawn companies with one paid product, the printed totals, tables, listings and exit code are compared with trying every assignment.
 - Reading the files and the terms, recognizing products, and citing patches and unread files.
 
-The parsers run in a sandbox, with no access to your files or the network. A run on 10,000 computers with 300,000 files took 15 to 25 seconds and 610 MB. On 10,000 computers that each have two choices of suites, a run took 3 to 7 seconds, and with 12 overlapping suites about 35. With varied mixes of eight separately sold programs and up to 12 suites to gather, it took 5 to 25 seconds, of which the search took about 3 at most.
+The parsers run in a sandbox, with no access to your files or the network. A run on 10,000 computers with 300,000 files took 15 to 25 seconds and 660 MB. On 10,000 computers that each have two choices of suites, a run took 3 to 7 seconds, and with 12 overlapping suites about 35. With varied mixes of eight separately sold programs and up to 12 suites to gather, it took 5 to 25 seconds, of which the search took about 3 at most.
