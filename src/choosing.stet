@@ -25,7 +25,7 @@ pub fn choose_ways(edit computers: [Computer], terms: Terms, day: time.Date) {
   for at, computer in computers { add_needs(edit stock, stand_ins[at], computer.found) }
   if stock.tally.shortage() == 0 { return }
 
-  families = Families(terms)
+  families = Families(terms.catalog, terms.licenses)
   var options = Options { may_gather: terms.allows_gathering() }, choosers = List<Chooser>()
   for at, edit computer in computers {
     if not computer.may_change() { continue }

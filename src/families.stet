@@ -1,19 +1,19 @@
 // Splits a computer's programs into families that can choose their ways apart. Ten choices that
 // have nothing to do with each other are then twenty ways to try, and not a thousand.
 import graph
+import ./catalog { Catalog }
+import ./license { License }
 import ./placement { Outline }
-import ./terms { Terms }
 
 // Products are related if one is listed in the other, or if one license covers both. A change among
 // some related products moves no license that another product could use.
 pub type Families { eldest: Map<Text, Text> }  // One product stands for all that are related to it.
 
-pub fn Families.new(terms: Terms) -> Families {
-  covered_together = terms.licenses.flat_map(purchase => {
-    purchase.also_covers.map(other => (purchase.product, other))
-  })
+pub fn Families.new(catalog: Catalog, licenses: [License]) -> Families {
+  covered_together =
+    licenses.flat_map(purchase => { purchase.also_covers.map(other => (purchase.product, other)) })
 
-  pairs = terms.catalog.listings() + covered_together
+  pairs = catalog.listings() + covered_together
   edges = pairs + pairs.map(((one, other)) => (other, one))
   products = Set.of(edges.map(edge => edge.0)).keys()
   var eldest = Map<Text, Text>()

@@ -1,6 +1,7 @@
 // Decides which tags are superseded. The links do, unless one would make another paid product free.
 import ./catalog { Catalog }
 import ./evidence { Evidence }
+import ./families { Families }
 import ./folding { outline_of, settle }
 import ./programs { Sighting, identify }
 import ./upgrades { Replacements, are_justified, follow_upgrades, without_superseded }
@@ -50,11 +51,15 @@ fn is_always_paid(seen: Sighting, catalog: Catalog) -> Bool {
 fn paid_in_every_way(names: [Text], files: [Evidence], catalog: Catalog) -> Set<Text> {
   if names.is_empty() { return Set() }
   var paid = Set.of(names).intersection(paid_files(files, [], catalog))
-  if paid.is_empty() { return paid }  // Listing the other ways can be slow.
-  countings = countings_of(outline_of(files, catalog), catalog)
-  if not countings.is_complete { return Set() }
-  for counting in countings.found[1..] {
-    paid = paid.intersection(paid_files(files, counting.way, catalog))
+  if paid.is_empty() { return paid }
+  for family in Families(catalog, []).split(outline_of(files, catalog)) {
+    members = Set.of(family.programs.flat_map(program => program.files.map(cited => cited.file)))
+    if paid.intersection(members).is_empty() { continue }
+    countings = countings_of(family, catalog)
+    if not countings.is_complete { paid = paid.difference(members) }
+    for counting in countings.found[1..] {
+      paid = paid.intersection(paid_files(files, counting.way, catalog))
+    }
   }
 
   paid

@@ -227,3 +227,12 @@ fn places(files: [Evidence], known: Catalog) -> List<Text> {
     )
     .sorted()
 }
+
+test "choices among unrelated suites don't stop a helper from superseding" {
+  pairs = ["AB", "CD", "EF", "GH", "IJ", "KL", "MN", "OP", "QR", "ST", "UV"]
+  suites: List<Text> = pairs.flat_map(pair => ["{pair}", pair.first_bytes(1).repeat(2)]) + ["XY"]
+  known = lettered(suites.map(suite => suite[..]), "BDFHJLNPRTVXY")
+  helper = Evidence { ..upgrade("helper", "Zap", "1", "X"), belongs_to: [link_to("Y")] }
+  files = installed("A B C D E F G H I J K L M N O P Q R S T U V X Y") + [helper]
+  expect summary(files, known).has("Y 1: Y helper X")
+}
