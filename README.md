@@ -122,16 +122,31 @@ Licensed
 - Plug-ins' property lists aren't counted.
 
 ## What's proved
-- **Whichever ways are chosen, no license is used beyond its quantity, on an installation that isn't eligible, or after its last day. No other assignment of eligible licenses leaves fewer of those installations short.** A flow algorithm proposes the assignment, and it's checked on every run. What's proved is that an assignment which passes the check has these properties. One that failed would stop the program, and that none does is only tested. So is that no other way for a computer would leave fewer short.
-- A gathered suite never takes a license without `covers_components`. That rests on the same check. Passing it to the matching as gathered is only tested.
-- **Gathering loses no file, and counts none both in a gathered suite and elsewhere.** Programs go in whole, with all that they cite, and none that a chosen suite takes in is left beside it. Which suites are on offer, what each includes and which are chosen are only tested.
-- Nobody is short while a license that they could use has a unit spare. That rests on the same check.
-- A license is never eligible for a product that it doesn't name, on a computer that none of its patterns matches, or for a major version outside its range. An unknown version needs a license for any version. A license without `downgrade_to` is eligible for the product and version that were bought, on its computers and through its last day (for a gathered suite, if it has `covers_components`), and a range of major versions allows all of them. Bounds on minor versions, matching a pattern, and that `downgrade_to` and `also_covers` make a license eligible, are only tested.
-- **Two files that describe one installation count once,** through the whole of folding and in every way. Every software file that isn't a patch, a corrected tag or a superseded one is cited by an installation. Two such files for the same product are always cited together, unless the computer's files show two different releases that they could mean. And no two recognized installations on a computer, gathered suites aside, could be the same release. Telling a file's product and version, which release or suite its installation counts as, and that no file is cited twice, are only tested. So is the converse, that separate installations aren't counted as one.
-- **A patch never needs its own license.** Every installation has a file that's neither a patch, an installer, a supplement nor a tag that a higher tagVersion corrects. Once corrected tags are set aside, removing the patches doesn't change what any one way needs a license for, before anything is gathered. Recognizing patches, and the files inside them, is only tested.
-- **A superseded tag needs no license, and what replaced it is counted on the same computer,** in every way. No installation has it as software, and it's cited as superseded along with a replacement that counts. A tag is superseded only if a software tag with another id has such a link to it. That the links do supersede it, which tags finally replaced it, which of those cites it, and that no other file is cited as superseded, are only tested.
-- **The report's totals come from that assignment.** The printed report has its numbers needed, licensed and short, and "needed" is the number of paid installations. Each license's Bought, Used and Spare cells are right for it. Laying those cells out as a table, the "Needed" table and the listings are only tested.
-- Once the report is printed, the exit code is 3 if anything wasn't read. Otherwise it's 0 if some assignment licenses every paid installation of the chosen ways, and 1 if none does. That each installation is matched under its own computer and releases, and on the right day, is only tested.
+The proofs cover the steps below one at a time. Passing each step's answer to the next is mostly only tested: for example, that an installation is matched under its own computer and releases, on the right day, and as gathered if it is. So is telling a file's product and version, and whether it's a patch.
+
+### Counting installations
+These hold in every way to count a computer. **It isn't proved that separate installations are counted separately,** or that each counts as the right release or suite. That's only tested, and [REVIEWS.md](REVIEWS.md) has cases where it fails and hides a shortage.
+
+- **Two files that describe one installation count once.** Two software files for the same product are cited together, unless the computer's files show two different releases that they could mean. No two recognized installations on a computer could be the same release, gathered suites aside.
+- Every software file that isn't a patch, an outdated tag or a superseded one is cited by an installation. That none is cited twice is only tested.
+- **A patch never needs its own license.** No installation is made only of patches, installers, supplements and outdated tags. A patch can make a tag outdated, by a higher tagVersion. Apart from that, patches don't change what needs a license before suites are gathered.
+- **A superseded tag needs no license.** It's cited as superseded, with an installation on the same computer. A tag is superseded only if a software tag with another id has a `supersedes` link to it. It's only tested that such a link does take effect, that the installation is the one that replaced the tag, and that no other file is cited as superseded.
+- **Gathering loses no file, and counts none both in a gathered suite and elsewhere.** A program goes in whole, with all of its files. Which suites are on offer, which programs each takes in and which suites are chosen are only tested.
+
+### Which licenses are eligible
+- A license is never eligible for a product that it doesn't name, for a later major version than was bought, or on a computer that none of its patterns matches. An unknown version needs a license for any version.
+- A license without `downgrade_to` is eligible for the product and version that were bought, on its computers and through its last day. For a gathered suite, it also needs `covers_components`.
+- The comparison of versions refuses a major version that's older than the license allows, and accepts all of a range such as 16 back to 14. That eligibility follows it in those two cases is only tested. So are bounds on minor versions, matching a pattern, and that `also_covers` makes a license eligible.
+
+### Assigning licenses
+The assignment is checked on every run, and one that passes is proved to keep these rules. One that failed would stop the program, and that none does is only tested.
+
+- **No license is used beyond its quantity, where it isn't eligible, or after its last day.** A gathered suite never takes a license without `covers_components`.
+- **No other assignment of eligible licenses leaves fewer installations short,** and nobody is short while a license that they could use has a unit spare. That's for the installations as they were counted. That counting one computer another way, or moving a gathered suite, wouldn't leave fewer short is only tested.
+
+### The report
+- **The totals come from that assignment.** "Needed" is the number of paid installations, and "licensed" and "short" are how many did and didn't get a license. Each license's Bought, Used and Spare numbers are right too. Laying those out as a table, the "Needed" table and the listings of files are only tested.
+- Once the report is printed, the exit code is 3 if anything was recorded as not read. Otherwise it's 0 if some assignment licenses every paid installation as counted, and 1 if none does. Noticing that a file can't be read is only tested.
 
 ## What's only tested
 - Folding suites is compared with a plain model on drawn catalogs: the fewest suites are inferred, one release includes all that an installation cites, and nothing is counted beside a suite that surely includes it. Links, free suites and suites with their own numbering are outside that model, and have examples.
