@@ -1267,3 +1267,55 @@ test "a component can be superseded, but one that's left still shows the old sui
     """
   expect count_company(terms, tags) == CommandResult { exit_code: 1, stdout: expected }
 }
+
+// The product is found by any name that begins with Draw.
+fn loose_draw_terms(license: Str) -> Text {
+  draw_terms(license).replace("'name': 'Draw'", "'name': 'Draw', 'found_by': [\{'name': 'Draw*'}]")
+}
+
+test "a helper that two releases share hides neither" with scenarios {
+  listing = "<Link rel='component' href='swid:shared'/>"
+  var tags = List<(Text, Text)>()
+  for (computer, version) in [("pc-1", "4.0"), ("pc-2", "3.0")] {
+    for major in [3, 4] {
+      release = tag_text("name='Draw' version='{major}' tagId='draw-{major}'", listing)
+      tags.push(("{computer}/draw{major}", release))
+    }
+
+    helper = tag_text("name='Draw Shared' version='{version}' tagId='shared'")
+    tags.push(("{computer}/shared", helper))
+  }
+
+  expected = """
+    License count for 2 computers on 2027-01-07
+    4 needed, 2 licensed, 2 short, 0 unrecognized
+
+    Needed
+      Product  Needed  Licensed  Short
+      Draw 3        2         2      0
+      Draw 4        2         0      2
+
+    Licenses
+      License  Bought  Used  Spare  Terms
+      D             2     2      0  Draw 3
+
+    Shortages
+      Draw 4: 2
+        pc-1: no eligible license
+          pc-1/draw4.swidtag: Draw, version 4, id draw-4
+          pc-1/shared.swidtag: Draw Shared, version 4.0, id shared
+        pc-2: no eligible license
+          pc-2/draw4.swidtag: Draw, version 4, id draw-4
+
+    Licensed
+      Draw 3: 2
+        pc-1: D
+          pc-1/draw3.swidtag: Draw, version 3, id draw-3
+        pc-2: D
+          pc-2/draw3.swidtag: Draw, version 3, id draw-3
+          pc-2/shared.swidtag: Draw Shared, version 3.0, id shared
+
+    """
+  expect count_company(loose_draw_terms("'quantity': 2, 'version': '3'"), tags)
+    == CommandResult { exit_code: 1, stdout: expected }
+}
