@@ -1,0 +1,67 @@
+// What a helper's links and folders may take along, on drawn computers.
+import random
+import ./evidence { Evidence }
+import ./folding { fold }
+import ./samples { link_to, sample_catalog, seen }
+import ./sketches { one_of }
+import ./suites { Installation }
+
+fn installations_of(files: [Evidence]) -> List<Installation> {
+  fold(files, sample_catalog()).installations
+}
+
+fn needs(files: [Evidence]) -> List<Text> {
+  paid = installations_of(files).filter(found => found.standing == :paid)
+  paid.map(found => "{found.releases}").sorted()
+}
+
+fn are_cited_together(files: [Evidence], one: Str, other: Str) -> Bool {
+  installations_of(files).any(found => {
+    [one, other].all(name => found.files.any(cited => cited.file == name))
+  })
+}
+
+// Links the first file to a whole: from either end, through a tag between them, or by a second
+// copy of its own tag.
+fn link_first_to(whole: Size, edit files: List<Evidence>, edit rng: random.Rng) {
+  (part, target) = (files[0].address(), files[whole].address())
+  new_name = "{files.size}"
+  match rng.below(4) {
+    0 => files[0].belongs_to.push(target)
+    1 => files[whole].components.push(part)
+    2 => files.push(Evidence {
+      ..seen(new_name, "Extras {new_name}", "1"),
+      belongs_to: [target],
+      components: [part],
+    })
+    else => files.push(Evidence { ..files[0], file: new_name, belongs_to: [target] })
+  }
+}
+
+test "a shared helper changes no need, and is cited with the release that it gives" (seed: u64) {
+  var rng = random.new(seed)
+  var releases = ["Draw", "Plot"].flat_map(name => {
+    ["1.0", "2.0", "3.0"].map(version => seen("{name} {version}", name, version))
+  })
+
+  rng.shuffle(edit releases)
+  releases.truncate(2 + rng.below(3))
+  if rng.below(3) == 0 { releases[0].belongs_to.push(releases[1].address()) }
+
+  name = one_of(["Draw", "Plot", "Viewer", "Zap"], edit rng)
+  version = one_of(["", "1", "1.0", "2.0.7", "3.0", "9.0"], edit rng)
+  var files = [seen("helper", name, version)] + releases
+  for at, release in releases {
+    if at == 0 or release.name == name or rng.below(2) == 0 {
+      link_first_to(at + 1, edit files, edit rng)
+    }
+  }
+
+  rng.shuffle(edit files)
+  expect needs(files) == needs(releases)
+  for release in releases {
+    if release.name == name and version.first_bytes(1) == release.version.first_bytes(1) {
+      expect are_cited_together(files, "helper", release.file)
+    }
+  }
+}
