@@ -4,12 +4,13 @@ import ./catalog { Catalog }
 import ./corrections { is_corrected, mark_corrected }
 import ./evidence { Address, Evidence }
 import ./grouping { Showing }
+import ./hosts { find_hosts }
 import ./links { Links }
 import ./placement { Outline, Placement }
 import ./programs {
   Program, Sighting, are_consistent, are_merged, are_one, find_programs, identify,
 }
-import ./suites { Installation, are_distinct, are_made_of, find_hosts, find_installations }
+import ./suites { Installation, are_distinct, are_made_of, find_installations }
 import ./superseding { find_replacements }
 import ./upgrades { Replacements, without_superseded }
 

@@ -1,4 +1,6 @@
 import ./catalog { Component, Product }
+import ./hosts { find_hosts }
+import ./links { Links }
 import ./placement { Outline }
 import ./programs { find_programs, identify }
 import ./samples { installed, lettered, link_to, sample_catalog, seen, summary_of }
