@@ -16,6 +16,7 @@
 10. A gathered suite never takes a license that lacks `covers_components`, and no program is counted both in it and elsewhere.
 11. No more installations are short than if no license had `covers_components`.
 12. A tag that's cited as superseded needs no license, and whatever finally replaced it is counted on the same computer.
+13. Programs that share a helper don't thereby become one installation.
 
 ## Other rules
 - A version is the numbers that it begins with. A file with a vague or unknown version joins a more exact one of the same product on its computer: one with the same tagId, or else one that holds it or that it holds, or else one that's part of the same thing, or else the oldest. Alone, an unknown version needs a license for any version.
@@ -32,6 +33,7 @@
 - A program also folds into the one that its tag is linked to as a component, or whose .app folder it's inside. But a paid program never folds that way into a free or unrecognized one, and one that's sold separately folds only into a suite that lists it, or into another release of itself.
 - No link or folder folds a suite into a product that the terms list in it, at any version or depth. So Office.app inside Draw.app counts as Office too, even if it's a helper that's mistaken for the suite. If one would do so through other programs, the suite counts as if it had no link or folder to another product.
 - An application's own tag and helpers count as its release, whatever versions they give. Another paid product's tag isn't folded by its folder. Nor is an application that also has an .app folder which stands alone.
+- A tag is a helper of a release if it's linked as a part of it, from either end, directly or through other tags. Where it counts as that release itself, none of its links or folders folds the release, and nor do those of a copy with the same id.
 - A 2009 link, in either direction, leads to no tag whose tag_creator_regid differs from the link's, ignoring case. If either gives none, unique_id decides. A 2015 tag or link never gives one.
 - A part that's linked to several programs folds into the nearest, and then the first by name and version. Links come before folders, and of a part's several copies, the outermost decides. In a circle of links, the last by name and version is the one that counts. Sharing a tagId is no link.
 - A component that may have come in a free suite usually needs no license, and no link folds a paid program into it. One that's sold separately is free only where that suite is installed or a chosen way narrows to it, and takes along its own helpers and its free or unrecognized parts.

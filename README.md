@@ -51,6 +51,11 @@ If a computer's suites overlap so much that the search for them, for its best wa
 ## The inventory
 The inventory has one folder for each computer, named after it. Every `.swidtag`, `.xml` and `.plist` file below that is read: tags of ISO/IEC 19770-2 (2015 or 2009), and property lists in XML or binary.
 
+### Helpers and bundled copies
+A program folds into the one that its tag is linked to as a component, or whose .app folder it's inside. Loose patterns such as `Draw*` also match helpers, so these rules keep one from hiding a shortage:
+
+- **A helper never takes a release that it's linked to along into another program,** whatever version it gives, or none. If Draw 3 and Draw 4 both list Draw Shared 4.0, both count, and the helper is cited with Draw 4.
+
 ### Tags that an upgrade leaves behind
 If Draw 4's tag has `<Link rel="supersedes" href="swid:draw-3"/>`, that tag no longer counts on the same computer, whatever its name. It's cited, along with its patches, under the installation that finally replaced it, or the first by name and version if several did:
 
@@ -116,7 +121,7 @@ Licensed
 - A computer's search for what to gather stops after 10,000 sets of suites. That's always enough for one way with 13 suites on offer. With a suite for every pair of eight programs, computers that have nearly all eight may not be settled.
 - A unit covers one release on one computer. Two releases side by side need two.
 - Only the superseded tag stops counting, along with its other kinds of link. The old release's property list or component still shows an installation.
-- A versionless tag's link takes its whole release along.
+- A tag's link still takes along a release that the tag counts as and isn't linked to. If only Draw 3 lists Draw Shared 4.0, a Draw 4 beside it folds into Draw 3. A tag with no version can do the same.
 - Versionless suites choose their components in turn, and take no version from a linked one.
 - A patch's property list needs a `patches` rule, or it counts as software.
 - Plug-ins' property lists aren't counted.
@@ -157,6 +162,7 @@ The assignment is checked on every run, and one that passes is proved to keep th
 - A tangle of suites is counted as the fewest, or its computer is listed as not settled.
 - The counts are the same whatever the files are named, and a second file in other words changes none, unless the first is superseded. Both are tried on drawn computers.
 - In drawn .app folders, an application that stands alone always counts, and neither its own tags and helpers nor a patch's contents add anything.
+- A drawn helper that several releases share changes no need, and is cited with the release that its version gives.
 - On drawn purchases, licenses that expire are used only for what the others leave short.
 - For drawn companies with one paid product, the printed totals, tables, listings and exit code are compared with trying every assignment.
 - Reading the files and the terms, recognizing products, and citing patches and unread files.

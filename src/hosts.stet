@@ -1,6 +1,6 @@
 // Finds the programs that a link or a folder may fold each program into.
 import ./catalog { Catalog }
-import ./evidence { Address }
+import ./evidence { Address, Evidence }
 import ./links { Links }
 import ./placement { Hosts, is_listed_in, may_be_from_free_suite }
 import ./programs { Program }
@@ -14,9 +14,10 @@ pub fn find_hosts(programs: [Program], links: Links, catalog: Catalog) -> List<H
   }
 
   List.filled_by(programs.size, at => {
+    leading = without_helpers(programs[at].files, links)
     var hosts = List<Size>()
     for is_own_only in [false, true] {
-      wholes = nearest_wholes(programs[at], programs, links, address => {
+      wholes = nearest_wholes(programs[at], leading, programs, links, address => {
         (owners.get(address) else []).filter(owner => {
           may_include(programs, owner, at, catalog)
             and (not is_own_only or programs[owner].is_release_of(programs[at]))
@@ -30,19 +31,38 @@ pub fn find_hosts(programs: [Program], links: Links, catalog: Catalog) -> List<H
   })
 }
 
-// `hosts` gives the programs at an address that may include this one.
+// One of a program's files that's linked as a part of another is only its helper, and so is any
+// copy of that tag. Other programs may share it, so it can't say what the whole program is part of.
+fn without_helpers(files: [Evidence], links: Links) -> List<Evidence> {
+  own = Set.of(files.map(Evidence.address))
+  if own.size == 1 { return files }
+  var helpers = Set<Text>()
+  for file in files {
+    wholes = links.nearest(links.wholes_of(file), whole => {
+      own.has(whole) and not whole.agrees_with(file.address())
+    })
+
+    if wholes.size > 0 { helpers.add(file.key) }
+  }
+
+  files.filter(file => not helpers.has(file.key))
+}
+
+// The program goes where its `leading` files do. `hosts` gives the programs at an address that may
+// include it.
 fn nearest_wholes(
   part: Program,
+  leading: [Evidence],
   programs: [Program],
   links: Links,
   hosts: fn(Address) -> List<Size>,
 ) -> List<Size> {
-  above = part.files.flat_map(file => links.wholes_of(file))
+  above = leading.flat_map(file => links.wholes_of(file))
   linked = links.nearest(above, address => hosts(address).size > 0)
   if linked.size > 0 { return linked.flat_map(hosts) }
 
   var around = List<(Int, Size)>()
-  for file in part.files {
+  for file in leading {
     // Another paid product's tag may be for the application's suite or edition, so it has to count.
     needs_same_product = file.source == :tag and part.standing == :paid
     nearest = file.folders().flat_map(hosts).first_where(host => {

@@ -2,7 +2,7 @@
 import random
 import ./evidence { Evidence }
 import ./folding { fold }
-import ./samples { link_to, sample_catalog, seen }
+import ./samples { link_to, sample_catalog, seen, summary_of }
 import ./sketches { one_of }
 import ./suites { Installation }
 
@@ -64,4 +64,40 @@ test "a shared helper changes no need, and is cited with the release that it giv
       expect are_cited_together(files, "helper", release.file)
     }
   }
+}
+
+fn Evidence.part_of(self, wholes: Str) -> Evidence {
+  Evidence { ..self, belongs_to: wholes.words().map(link_to) }
+}
+
+// Its key is its folder, and `around` has the folders that it's inside, nearest first.
+fn application(folder: Str, name: Str, version: Str, around: Str = "") -> Evidence {
+  Evidence { ..seen(folder, name, version).in_folders(around), source: :application }
+}
+
+fn Evidence.in_folders(self, around: Str) -> Evidence {
+  Evidence { ..self, inside: around.words().map(key => copy key) }
+}
+
+fn summary(files: [Evidence]) -> List<Text> { installations_of(files).map(summary_of) }
+
+test "a helper's folder doesn't take along a release that it's linked to" {
+  helper = seen("c", "Draw", "4.0").part_of("b").in_folders("a")
+  expect summary([application("a", "Draw", "3"), seen("b", "Draw", "4"), helper])
+    == ["Draw 3: a", "Draw 4: b c"]
+}
+
+test "a release follows its own link, and its helper goes with it" {
+  files = [
+    seen("a", "Draw", "3"),
+    seen("b", "Draw", "4").part_of("d"),
+    seen("c", "Draw", each("", "4.0")).part_of("b a"),
+    seen("d", "Pro", "1"),
+  ]
+  expect needs(files) == needs([files[0], files[3]])
+}
+
+test "a tag that's linked to its own id is no helper" {
+  files = [seen("a", "Draw", "4").part_of("a c"), seen("b", "Draw", "4"), seen("c", "Pro", "1")]
+  expect summary(files) == ["Pro 1: c a b"]
 }
