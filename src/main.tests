@@ -1319,3 +1319,62 @@ test "a helper that two releases share hides neither" with scenarios {
   expect count_company(loose_draw_terms("'quantity': 2, 'version': '3'"), tags)
     == CommandResult { exit_code: 1, stdout: expected }
 }
+
+// Returns the path and the text of an application's own property list.
+fn application_at(folder: Str, name: Str, version: Str) -> (Text, Text) {
+  info = plist_text([("Name", name), ("PackageType", "APPL"), ("ShortVersionString", version)])
+  ("{folder}.app/Contents/Info.plist", info)
+}
+
+test "a helper that's taken for a suite hides no application outside its folder" with scenarios {
+  terms = `
+    {'products': [
+      {'name': 'Office', 'found_by': [{'name': 'Office*'}], 'components': [{'product': 'Word'}]},
+      {'name': 'Word', 'sold_separately': true}, {'name': 'Draw'}],
+     'licenses': [
+      {'id': 'D', 'product': 'Draw', 'quantity': 1, 'version': '4'},
+      {'id': 'O', 'product': 'Office', 'quantity': 1, 'version': '15'}]}
+    `
+  applications = [
+    application_at("mac-1/Draw", "Draw", "4.0"),
+    application_at("mac-1/Draw.app/Contents/Importer", "Office Importer", "16.0"),
+    application_at("mac-1/Word", "Word", "16.4"),
+    application_at("mac-2/Office", "Office", "15.0"),
+    application_at("mac-2/Office.app/Contents/Updater", "Office Updater", "16.0"),
+    application_at("mac-2/Word", "Word", "16.4"),
+  ]
+  expected = """
+    License count for 2 computers on 2027-01-07
+    4 needed, 2 licensed, 2 short, 0 unrecognized
+
+    Needed
+      Product    Needed  Licensed  Short
+      Draw 4          1         1      0
+      Office 15       1         1      0
+      Word 16         2         0      2
+
+    Licenses
+      License  Bought  Used  Spare  Terms
+      D             1     1      0  Draw 4
+      O             1     1      0  Office 15
+
+    Shortages
+      Word 16: 2
+        mac-1: no eligible license
+          mac-1/Word.app/Contents/Info.plist: Word, version 16.4
+        mac-2: no eligible license
+          mac-2/Word.app/Contents/Info.plist: Word, version 16.4
+
+    Licensed
+      Draw 4: 1
+        mac-1: D
+          mac-1/Draw.app/Contents/Info.plist: Draw, version 4.0
+          mac-1/Draw.app/Contents/Importer.app/Contents/Info.plist: Office Importer, version 16.0
+      Office 15: 1
+        mac-2: O
+          mac-2/Office.app/Contents/Info.plist: Office, version 15.0
+          mac-2/Office.app/Contents/Updater.app/Contents/Info.plist: Office Updater, version 16.0
+
+    """
+  expect count_company(terms, [], applications) == CommandResult { exit_code: 1, stdout: expected }
+}
