@@ -1,10 +1,13 @@
 // What a helper's links and folders may take along, on drawn computers.
 import random
+import ./catalog { Product }
 import ./evidence { Evidence }
-import ./folding { fold }
+import ./folding { fold, outline }
 import ./samples { link_to, sample_catalog, seen, summary_of }
 import ./sketches { one_of }
 import ./suites { Installation }
+import ./tangles { drawn_products, linked_files, lists }
+import ./ways { countings_of }
 
 fn installations_of(files: [Evidence]) -> List<Installation> {
   fold(files, sample_catalog()).installations
@@ -100,4 +103,56 @@ test "a release follows its own link, and its helper goes with it" {
 test "a tag that's linked to its own id is no helper" {
   files = [seen("a", "Draw", "4").part_of("a c"), seen("b", "Draw", "4"), seen("c", "Pro", "1")]
   expect summary(files) == ["Pro 1: c a b"]
+}
+
+// Returns the installations of every way to count these files, as if there were no helper.
+fn ways_apart_from_helper(files: [Evidence], known: Catalog) -> List<List<Text>> {
+  countings_of(outline(files, known), known).found.map(counting => {
+    fold(files, known, counting.way).installations
+      .map(found => Installation {
+        ..found,
+        files: found.files.filter(file => file.file != "helper"),
+      })
+      .map(summary_of)
+  })
+}
+
+// Draws a computer, and a helper that's taken for a suite which the computer doesn't have. Its
+// products include Host, which is in no suite.
+fn computer_and_suite(edit rng: random.Rng) -> (List<Product>, List<Evidence>, Evidence) {
+  products = drawn_products(6, edit rng) + [Product { name: "Host" }]
+  suite = products[3 + rng.below(3)].name
+  files = linked_files(products[..6], edit rng).filter(file => file.name != suite)
+  (products, files, application("helper", suite, one_of(["1", "1", "2", ""], edit rng)))
+}
+
+test "what's outside a folder counts as it would without the suite that it folds" (seed: u64) {
+  var rng = random.new(seed)
+  for _ in 0..30 {
+    (products, outside, suite) = computer_and_suite(edit rng)
+    known = Catalog(products)
+
+    // The folder is another program's, or that of another release of the suite.
+    var hosts = List<Text>()
+    if not known.is_sold_separately(suite.name) { hosts.push("Host") }
+    if known.is_always_paid(suite.name) { hosts.push(suite.name) }
+    for host in hosts {
+      files = outside + [application("app", host, "9")]
+      expect ways_apart_from_helper(files + [suite.in_folders("app")], known)
+        == ways_apart_from_helper(files, known)
+    }
+  }
+}
+
+test "a helper that's taken for a suite takes along no program that it's linked to" (seed: u64) {
+  var rng = random.new(seed)
+  for _ in 0..30 {
+    (products, others, suite) = computer_and_suite(edit rng)
+    known = Catalog(products)
+    if known.is_sold_separately(suite.name) { continue }
+    if not others.any(file => lists(products, suite.name, file.name)) { continue }
+    files = others + [seen("host", "Host", "9")]
+    helper = Evidence { ..suite, source: :tag, belongs_to: files.map(Evidence.address) }
+    expect ways_apart_from_helper(files + [helper], known) == ways_apart_from_helper(files, known)
+  }
 }
