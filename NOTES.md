@@ -6,7 +6,7 @@
 ## Rules that must always hold
 1. One installation described by two files counts once.
 2. A patch never needs its own license.
-3. A suite and its components on one computer need one license.
+3. A suite and its components on one computer need one license, unless the suite is folded away as another program's helper.
 4. No license is used beyond its quantity.
 5. No license is used outside its terms. This and rule 4 hold whichever ways are chosen.
 6. No shortage is reported that reassigning licenses, along with another way for one computer or moving one gathered suite, would remove, unless a computer involved is listed as not settled.
@@ -34,6 +34,7 @@
 - No link or folder folds a suite into a product that the terms list in it, at any version or depth. So Office.app inside Draw.app counts as Office too, even if it's a helper that's mistaken for the suite. If one would do so through other programs, the suite counts as if it had no link or folder to another product.
 - An application's own tag and helpers count as its release, whatever versions they give. Another paid product's tag isn't folded by its folder. Nor is an application that also has an .app folder which stands alone.
 - A tag is a helper of a release if it's linked as a part of it, from either end, directly or through other tags. Where it counts as that release itself, none of its links or folders folds the release, and nor do those of a copy with the same id.
+- A suite that a folder folds takes in a program only if all of that program's files are inside the folder, or a link makes it a part of the suite. The folder is any of its host's that holds the suite. A suite that a link folds takes in no component that it's linked to as a part.
 - A 2009 link, in either direction, leads to no tag whose tag_creator_regid differs from the link's, ignoring case. If either gives none, unique_id decides. A 2015 tag or link never gives one.
 - A part that's linked to several programs folds into the nearest, and then the first by name and version. Links come before folders, and of a part's several copies, the outermost decides. In a circle of links, the last by name and version is the one that counts. Sharing a tagId is no link.
 - A component that may have come in a free suite usually needs no license, and no link folds a paid program into it. One that's sold separately is free only where that suite is installed or a chosen way narrows to it, and takes along its own helpers and its free or unrecognized parts.

@@ -55,6 +55,7 @@ The inventory has one folder for each computer, named after it. Every `.swidtag`
 A program folds into the one that its tag is linked to as a component, or whose .app folder it's inside. Loose patterns such as `Draw*` also match helpers, so these rules keep one from hiding a shortage:
 
 - **A helper never takes a release that it's linked to along into another program,** whatever version it gives, or none. If Draw 3 and Draw 4 both list Draw Shared 4.0, both count, and the helper is cited with Draw 4.
+- **A suite that a folder folds takes in nothing from outside that folder,** unless a link says so. If Draw.app holds an Office Importer that matches `Office*`, a separate Word counts as it would without it. The same goes for an Office Updater 16 inside Office 15's folder.
 
 ### Tags that an upgrade leaves behind
 If Draw 4's tag has `<Link rel="supersedes" href="swid:draw-3"/>`, that tag no longer counts on the same computer, whatever its name. It's cited, along with its patches, under the installation that finally replaced it, or the first by name and version if several did:
@@ -122,6 +123,7 @@ Licensed
 - A unit covers one release on one computer. Two releases side by side need two.
 - Only the superseded tag stops counting, along with its other kinds of link. The old release's property list or component still shows an installation.
 - A tag's link still takes along a release that the tag counts as and isn't linked to. If only Draw 3 lists Draw Shared 4.0, a Draw 4 beside it folds into Draw 3. A tag with no version can do the same.
+- A helper that's taken for a suite is held back only where a folder folds it, or from programs that it's linked to. If a link folds it, it takes in other components from anywhere. If nothing folds it, as when it stands alone or is inside one of the suite's own programs, it counts as the suite, even if those programs share it.
 - Versionless suites choose their components in turn, and take no version from a linked one.
 - A patch's property list needs a `patches` rule, or it counts as software.
 - Plug-ins' property lists aren't counted.
@@ -163,6 +165,7 @@ The assignment is checked on every run, and one that passes is proved to keep th
 - The counts are the same whatever the files are named, and a second file in other words changes none, unless the first is superseded. Both are tried on drawn computers.
 - In drawn .app folders, an application that stands alone always counts, and neither its own tags and helpers nor a patch's contents add anything.
 - A drawn helper that several releases share changes no need, and is cited with the release that its version gives.
+- On drawn catalogs, and in every way, what's outside a folder counts as it would without the suite that the folder folds. So do programs that share a suite which a link folds.
 - On drawn purchases, licenses that expire are used only for what the others leave short.
 - For drawn companies with one paid product, the printed totals, tables, listings and exit code are compared with trying every assignment.
 - Reading the files and the terms, recognizing products, and citing patches and unread files.

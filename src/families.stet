@@ -3,7 +3,7 @@
 import graph
 import ./catalog { Catalog }
 import ./license { License }
-import ./placement { Outline }
+import ./placement { Host, Outline }
 
 // Products are related if one is listed in the other, or if one license covers both. A change among
 // some related products moves no license that another product could use.
@@ -28,7 +28,7 @@ pub fn Families.new(catalog: Catalog, licenses: [License]) -> Families {
 pub fn Families.split(self, whole: Outline) -> List<Outline> {
   var together = graph.UnionFind(), first_of = Map<Text, Size>()
   for at, program in whole.programs {
-    for host in whole.hosts[at] { _ = together.union(at, host) }
+    for host in whole.hosts[at] { _ = together.union(at, host.at) }
     family = @eldest.get(program.release.product) else program.release.product
     _ = together.union(at, first_of.get_or_insert(family, at))
   }
@@ -37,7 +37,14 @@ pub fn Families.split(self, whole: Outline) -> List<Outline> {
   positions.group_by(at => together.find(at)).values().map(members => Outline {
     programs: members.map(at => whole.programs[at]),
     hosts: members.map(at => {
-      whole.hosts[at].map(host => members.find(host) else panic("a host is in the same family"))
+      whole.hosts[at].map(host => Host {
+        at: position_among(members, host.at),
+        may_take: host.may_take.map(parts => parts.map(part => position_among(members, part))),
+      })
     }),
   })
+}
+
+fn position_among(members: [Size], at: Size) -> Size {
+  members.find(at) else panic("a program's hosts and components are in its family")
 }

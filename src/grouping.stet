@@ -19,14 +19,19 @@ pub data Grouping {
 pub type Way = List<Showing>
 pub data Showing { program: Release, suites: List<Release> }
 
-// `heads` has the position of the program that each has been linked into, or else its own.
+// What the links and folders have settled before the programs are grouped.
+pub data Linking {
+  heads: List<Size>,     // Each program has been linked into this one, which may be itself.
+  set_aside: Set<Size>,  // The others are grouped as if these weren't there.
+}
+
 pub fn Grouping.new(
   programs: [Program],
-  heads: [Size],
+  linking: Linking,
   way: [Showing],
   catalog: Catalog,
 ) -> Grouping {
-  var candidates = candidates_in_order(programs, heads, catalog)
+  var candidates = candidates_in_order(programs, linking, catalog)
   for edit candidate in candidates {
     release = programs[candidate.members[0]].release
     if way.first_where(showing => showing.program == release) is some(showing) {
@@ -39,7 +44,7 @@ pub fn Grouping.new(
 
   var groups = List.filled(distinct.things.size, Group {})
   for at, candidate in candidates { groups[things.found[at]].merge(candidate) }
-  fold_into_suites(edit groups, heads, catalog)
+  fold_into_suites(edit groups, linking.heads, catalog)
   Grouping {
     distinct,
     members: groups.map(group => group.members),
@@ -51,11 +56,11 @@ pub fn Grouping.new(
 // Returns each of the equally few sets of suites, with each narrowing of them. It stops at `most`.
 pub fn ways_to_group(
   programs: [Program],
-  heads: [Size],
+  linking: Linking,
   catalog: Catalog,
   most: Size,
 ) -> Searched<List<Way>> {
-  candidates = candidates_in_order(programs, heads, catalog)
+  candidates = candidates_in_order(programs, linking, catalog)
   sold_separately = candidates.filter(candidate => {
     catalog.is_sold_separately(programs[candidate.members[0]].release.product)
   })
@@ -70,7 +75,7 @@ pub fn ways_to_group(
 
     // What's inside another suite is no sign of one that could take more in.
     var folded = copy groups
-    fold_into_suites(edit folded, heads, catalog)
+    fold_into_suites(edit folded, linking.heads, catalog)
     choices = List.filled_by(groups.size, at => {
       parts = if folded[at].members.is_empty() { sold_separately[..0] } else { sold_separately }
       narrowings(groups[at].could_be, parts, most).map(suites => {
@@ -110,17 +115,18 @@ type Group {
 
 // Returns a group for each program. A suite is in fewer suites than its components are, so it comes
 // before them.
-fn candidates_in_order(programs: [Program], heads: [Size], catalog: Catalog) -> List<Group> {
+fn candidates_in_order(programs: [Program], linking: Linking, catalog: Catalog) -> List<Group> {
   var candidates = List<Group>()
   for at, program in programs {
-    if program.standing == :unrecognized { continue }
+    if program.standing == :unrecognized or linking.set_aside.has(at) { continue }
 
     // A vague version can join a suite that lists a more exact one, but is no sign of that suite.
     (product, version) = (program.release.product, program.full_version)
     suites = for_sale(catalog.suites_that_may_include(product, version), catalog)
     if not catalog.counts_as_suite(product, version) {
       candidates.push(Group { members: [at], could_be: [program.release], suites })
-    } else if heads[at] == at {  // A component that a link has placed is no sign of a second suite.
+    } else if linking.heads[at] == at {
+      // A component that a link has placed is no sign of a second suite.
       could_be = for_sale(catalog.suites_including(product, version), catalog)
       candidates.push(Group { members: [at], could_be, suites })
     }

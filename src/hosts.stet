@@ -2,7 +2,7 @@
 import ./catalog { Catalog }
 import ./evidence { Address, Evidence }
 import ./links { Links }
-import ./placement { Hosts, is_listed_in, may_be_from_free_suite }
+import ./placement { Host, Hosts, is_listed_in, is_suite, may_be_from_free_suite }
 import ./programs { Program }
 
 // Finds what each program's publisher says that it's part of, or else shipped it inside. If that's
@@ -13,18 +13,19 @@ pub fn find_hosts(programs: [Program], links: Links, catalog: Catalog) -> List<H
     for file in program.files { owners.get_or_insert(file.address(), []).push_unique(at) }
   }
 
+  leading = programs.map(program => without_helpers(program.files, links))
+  search = Search { programs, leading, links, catalog }
   List.filled_by(programs.size, at => {
-    leading = without_helpers(programs[at].files, links)
-    var hosts = List<Size>()
+    var hosts = List<Host>()
     for is_own_only in [false, true] {
-      wholes = nearest_wholes(programs[at], leading, programs, links, address => {
+      host = search.host_of(at, address => {
         (owners.get(address) else []).filter(owner => {
           may_include(programs, owner, at, catalog)
             and (not is_own_only or programs[owner].is_release_of(programs[at]))
         })
-      })
+      }) else break
 
-      hosts.push_unique(wholes.min_by(whole => programs[whole].rank()) else break)
+      if hosts.all(earlier => earlier.at != host.at) { hosts.push(host) }
     }
 
     hosts
@@ -48,25 +49,41 @@ fn without_helpers(files: [Evidence], links: Links) -> List<Evidence> {
   files.filter(file => not helpers.has(file.key))
 }
 
-// The program goes where its `leading` files do. `hosts` gives the programs at an address that may
-// include it.
-fn nearest_wholes(
-  part: Program,
-  leading: [Evidence],
+type Search {
   programs: [Program],
-  links: Links,
-  hosts: fn(Address) -> List<Size>,
-) -> List<Size> {
-  above = leading.flat_map(file => links.wholes_of(file))
-  linked = links.nearest(above, address => hosts(address).size > 0)
-  if linked.size > 0 { return linked.flat_map(hosts) }
+  leading: [List<Evidence>],  // Each program goes where these of its files do.
+  links: read Links,
+  catalog: read Catalog,
+}
 
+// `hosts` gives the programs at an address that may include this one.
+fn Search.host_of(self, part: Size, hosts: fn(Address) -> List<Size>) -> Host? {
+  linked = @linked_wholes(part, address => hosts(address).size > 0).flat_map(hosts)
+  if linked.min_by(whole => @programs[whole].rank()) is some(at) {
+    return Host { at, may_take: @may_take_by_link(part) }
+  }
+
+  at = try @enclosing_wholes(part, hosts).min_by(whole => @programs[whole].rank())
+  Host { at, may_take: @may_take_by_folder(part, at) }
+}
+
+fn Search.linked_wholes(self, part: Size, is_wanted: fn(Address) -> Bool) -> List<Address> {
+  @links.nearest(@leading[part].flat_map(file => @links.wholes_of(file)), is_wanted)
+}
+
+fn Search.is_linked_to(self, part: Size, whole: Size) -> Bool {
+  addresses = Set.of(@programs[whole].files.map(Evidence.address))
+  @linked_wholes(part, address => addresses.has(address)).size > 0
+}
+
+fn Search.enclosing_wholes(self, at: Size, hosts: fn(Address) -> List<Size>) -> List<Size> {
+  part = @programs[at]
   var around = List<(Int, Size)>()
-  for file in leading {
+  for file in @leading[at] {
     // Another paid product's tag may be for the application's suite or edition, so it has to count.
     needs_same_product = file.source == :tag and part.standing == :paid
     nearest = file.folders().flat_map(hosts).first_where(host => {
-      not needs_same_product or programs[host].name_key == part.name_key
+      not needs_same_product or @programs[host].name_key == part.name_key
     })
 
     if nearest is some(host) {
@@ -79,6 +96,32 @@ fn nearest_wholes(
   // Only its outermost copies decide, so that folders can't lead in a circle.
   outermost = around.map(((depth, _)) => depth).min()
   around.filter(((depth, _)) => depth == outermost).map(((_, host)) => host)
+}
+
+// A suite that's linked as a part of one of its own components is that program's helper.
+fn Search.may_take_by_link(self, suite: Size) -> List<Size>? {
+  components = try @components_of(suite)
+  others = components.filter(component => not @is_linked_to(suite, component))
+  if others.size < components.size { others } else { none }
+}
+
+// A suite inside an application may be only a helper, so it vouches for nothing outside.
+fn Search.may_take_by_folder(self, suite: Size, host: Size) -> List<Size>? {
+  components = try @components_of(suite)
+  around = Set.of(@leading[suite].flat_map(file => file.inside))
+  folders = @programs[host].files.map(file => file.key).filter(key => around.has(key))
+  components.filter(component => {
+    @programs[component].files.all(file => file.inside.any(key => folders.has(key)))
+      or @is_linked_to(component, suite)
+  })
+}
+
+// Returns the programs that the terms list in this one, or none if it's no suite.
+fn Search.components_of(self, suite: Size) -> List<Size>? {
+  if not is_suite(@programs[suite], @catalog) { return none }
+  List
+    .filled_by(@programs.size, at => Size(at))
+    .filter(at => is_listed_in(@programs[at], @programs[suite], @catalog))
 }
 
 // A link mustn't hide a paid program inside one that needs no license, or overrule the purchaser

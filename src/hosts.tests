@@ -1,12 +1,18 @@
 // What a helper's links and folders may take along, on drawn computers.
 import random
+import time
 import ./catalog { Product }
+import ./choosing { choose_ways }
 import ./evidence { Evidence }
 import ./folding { fold, outline }
-import ./samples { link_to, sample_catalog, seen, summary_of }
+import ./inventory { Computer }
+import ./license { License }
+import ./samples { installed, lettered, link_to, sample_catalog, seen, summary_of }
 import ./sketches { one_of }
 import ./suites { Installation }
 import ./tangles { drawn_products, linked_files, lists }
+import ./terms { Terms }
+import ./version { Version }
 import ./ways { countings_of }
 
 fn installations_of(files: [Evidence]) -> List<Installation> {
@@ -155,4 +161,70 @@ test "a helper that's taken for a suite takes along no program that it's linked 
     helper = Evidence { ..suite, source: :tag, belongs_to: files.map(Evidence.address) }
     expect ways_apart_from_helper(files + [helper], known) == ways_apart_from_helper(files, known)
   }
+}
+
+fn summary_by(known: Catalog, files: [Evidence]) -> List<Text> {
+  fold(files, known).installations.map(summary_of)
+}
+
+// D is in no suite with the others, and its folder is "d".
+fn with_suite_inside(others: [Evidence]) -> List<Evidence> {
+  [application("d", "D", "1"), application("s", "AB", "1", "d")] + others
+}
+
+test "a folded suite takes in what's wholly inside the folder, and nothing else" {
+  known = lettered(["AB", "DE"], "ABD", free: each([], ["AB"]))
+  inside = with_suite_inside([application("a", "A", "1", "d"), seen("b", "B", "1").in_folders("d")])
+  expect summary_by(known, inside) == ["D 1: d s a b"]
+  outside = each(application("c", "A", "1"), seen("c", "A", "1"), application("c", "A", "1", "x"))
+  expect summary_by(known, inside + [outside]) == ["D 1: d s b", "A 1: a c"]
+}
+
+test "a component outside the folder shows its suites, as if the helper weren't there" {
+  files = with_suite_inside([application("a", "A", "1")])
+  expect summary_by(lettered(["AB", "AC", "DE"], "D"), files) == ["D 1: d s", "AB 1 or AC 1: a"]
+}
+
+test "a folded suite takes in what a link says is part of it, even if it's free" {
+  known = lettered(["AB", "DE"], "ABD", free: each([], ["AB"]))
+  tags = [
+    seen("t", "AB", "1").in_folders("s d"),
+    seen("a", "A", "1").part_of("t"),
+    seen("b", "B", "1"),
+  ]
+  expect summary_by(known, with_suite_inside(tags)) == ["D 1: d s t a", "B 1: b"]
+}
+
+test "a free suite inside an unrecognized application frees only what's in there with it" {
+  files = with_suite_inside([application("a", "A", "1", "d"), application("b", "B", "1")])
+  expect summary_by(lettered(["AB"], "AB", free: ["AB"]), files) == ["D 1: d s a", "B 1: b"]
+}
+
+test "a suite that's installed can still take in what's beside a folded one" {
+  files = with_suite_inside([application("a", "A", "1", "d"), seen("r", "AA", "1")])
+  expect summary_by(lettered(["AA", "AB", "DE"], "AD"), files) == ["D 1: d s", "AA 1: r a"]
+}
+
+test "a smaller suite inside the folder brings in nothing from outside" {
+  files = [
+    application("d", "Draw", "1"),
+    application("c", "Complete", "1", "d"),
+    application("p", "Pro", "1", "d"),
+    application("w", "Write", "1"),
+  ]
+  expect summary(files) == ["Draw 1: d c p", "Write 1: w"]
+}
+
+test "the licenses can narrow a suite beside a folded one" {
+  known = lettered(["AB", "AM", "DE"], "BDM")
+  files = installed("Zap A M") + with_suite_inside([application("b", "B", "1", "d")])
+  terms = Terms {
+    catalog: known,
+    licenses: [License { id: "S", product: "AM", quantity: 1, version: Version.leading("1") }],
+  }
+
+  var computers = [Computer("pc", files, known)]
+  choose_ways(edit computers, terms, time.date(Moment.epoch()))
+  expect computers[0].found.installations.map(summary_of)
+    == ["Zap 1: Zap", "AM 1: A M", "D 1: d s b"]
 }

@@ -1,12 +1,16 @@
 // Decides what each of a computer's programs counts as, by its links and then by the catalog.
 import ./catalog { Catalog }
-import ./grouping { Grouping, Showing }
+import ./grouping { Grouping, Linking, Showing }
 import ./programs { Program }
 import ./version { Release }
 
-// The programs that one may be folded into by a link or a folder. It goes to the first, unless that
-// would hide it.
-pub type Hosts = List<Size>
+// A program that another may be folded into by a link or a folder. A suite that may be only a
+// helper is confined there: it can take in just the programs in `may_take`, and has no effect on
+// the rest.
+pub data Host { at: Size, may_take: List<Size>? }
+
+// A program goes to the first of its hosts, unless that would hide it.
+pub type Hosts = List<Host>
 
 // A computer's programs, with the hosts of each.
 pub data Outline { programs: List<Program>, hosts: List<Hosts> }
@@ -17,6 +21,7 @@ pub type Place = thing(Size) | unrecognized(Size)
 
 pub type Placement {
   pub readonly grouping: Grouping,
+  pub readonly linking: Linking,
   linked: Joins,            // These are the joins that links and folders make.
   joins: Joins,             // These have the catalog's too.
   own_places: List<Place>,  // Each program would count as this, if it were joined to no other.
@@ -37,12 +42,24 @@ pub fn Placement.new(outline: Outline, way: [Showing], catalog: Catalog) -> Plac
 fn place(programs: [Program], hosts: [Hosts], way: [Showing], catalog: Catalog) -> Placement {
   positions = List.filled_by(programs.size, at => Size(at))
   var linked = Joins { heads: positions, wholes: List.filled(programs.size, none) }
+  var confined = Map<Size, List<Size>>()
   for at in positions.sorted_by(at => programs[at].rank()) {
-    if hosts[at].first() is some(host) { linked.join(at, host) }
+    host = hosts[at].first() else continue
+    linked.join(at, host.at)
+    if linked.heads[at] != at and host.may_take is some(parts) { confined[at] = parts }
   }
 
-  grouping = Grouping(programs, linked.heads, way, catalog)
-  var joins = copy linked, own_places = positions.map(at => Place.unrecognized(at))
+  var joins = copy linked
+  var linking = Linking { heads: linked.heads, set_aside: Set.of(confined.keys()) }
+  for suite, parts in confined {
+    for at in taken_in_by(suite, parts, programs, linking, catalog) {
+      joins.join(at, suite)
+      linking.set_aside.add(at)
+    }
+  }
+
+  grouping = Grouping(programs, linking, way, catalog)
+  var own_places = positions.map(at => Place.unrecognized(at))
   for thing, together in grouping.members {
     for at in together {
       joins.join(at, together[0])
@@ -50,14 +67,34 @@ fn place(programs: [Program], hosts: [Hosts], way: [Showing], catalog: Catalog) 
     }
   }
 
-  Placement { grouping, linked, joins, own_places }
+  Placement { grouping, linking, linked, joins, own_places }
+}
+
+// Returns those of the parts that a confined suite includes, and that no link or other suite takes
+// first.
+fn taken_in_by(
+  suite: Size,
+  parts: [Size],
+  programs: [Program],
+  linking: Linking,
+  catalog: Catalog,
+) -> List<Size> {
+  if parts.is_empty() { return [] }
+  var among = copy linking
+  for at, program in programs {
+    is_rival = is_suite(program, catalog) and not is_listed_in(program, programs[suite], catalog)
+    if not is_rival and not parts.has(at) { among.set_aside.add(at) }
+  }
+
+  _ = among.set_aside.swap_remove(suite)
+  grouping = Grouping(programs, among, [], catalog)
+  together = grouping.members.first_where(members => members.first() == suite) else return []
+  together.filter(at => linking.heads[at] == at)
 }
 
 pub fn Placement.places(self) -> List<Place> { @joins.heads.map(head => @own_places[head]) }
 
 pub fn Placement.is_head(self, at: Size) -> Bool { @joins.heads[at] == at }
-
-pub fn Placement.linked_heads(self) -> List<Size> { @linked.heads }
 
 // Returns the releases that each paid installation could be.
 pub fn Placement.needs(self, catalog: Catalog) -> List<List<Release>> {
@@ -95,7 +132,9 @@ fn Placement.is_wrongly_free(self, at: Size, programs: [Program], catalog: Catal
 fn Placement.is_free_by_terms(self, at: Size, programs: [Program], catalog: Catalog) -> Bool {
   for step in @joins.path(at) {
     if not programs[step].is_release_of(programs[at]) { break }
-    if @is_in_free_thing(step, catalog) or may_be_from_free_suite(programs[step], catalog) {
+    if @is_in_free_thing(step, catalog)
+        or @is_taken_in_by_free_suite(step, programs)
+        or may_be_from_free_suite(programs[step], catalog) {
       return true
     }
   }
@@ -105,6 +144,11 @@ fn Placement.is_free_by_terms(self, at: Size, programs: [Program], catalog: Cata
 
 fn Placement.is_in_free_thing(self, at: Size, catalog: Catalog) -> Bool {
   @own_places[at] is :thing(thing) and catalog.has_free(@grouping.distinct.things[thing])
+}
+
+// A confined suite is no thing of its own.
+fn Placement.is_taken_in_by_free_suite(self, at: Size, programs: [Program]) -> Bool {
+  not @is_linked(at) and @joins.wholes[at] is some(suite) and programs[suite].standing == :free
 }
 
 fn Placement.is_inside_own_component(
@@ -123,6 +167,10 @@ fn Placement.is_linked(self, at: Size) -> Bool { @linked.heads[at] != at }
 pub fn may_be_from_free_suite(program: Program, catalog: Catalog) -> Bool {
   catalog.is_only_in_suites(program.release.product)
     and catalog.has_free(catalog.suites_including(program.release.product, program.full_version))
+}
+
+pub fn is_suite(program: Program, catalog: Catalog) -> Bool {
+  program.standing != :unrecognized and catalog.product(program.release.product).components.size > 0
 }
 
 // Whether the terms list one program's product in the other's, at any version or depth.

@@ -1,7 +1,7 @@
 // Lists the ways in which a computer's files allow its suites to be counted.
 import ./catalog { Catalog }
 import ./cover { Searched }
-import ./grouping { Way, ways_to_group }
+import ./grouping { Linking, Way, ways_to_group }
 import ./placement { Outline, Placement }
 import ./version { Release }
 
@@ -23,13 +23,13 @@ pub fn countings_of(
   var countings = Map.of_pairs([(usual_needs, Counting { way: [], needs: usual_needs })])
 
   // A way can change which links are followed, and so which components have to be explained.
-  var linkings: List<List<Size>> = [usual.linked_heads()]
+  var linkings: List<Linking> = [usual.linking]
   var done = 0, left = most, is_complete = true
   while done < linkings.size {
     ways = ways_to_group(outline.programs, linkings[done], catalog, left)
     for way in ways.found {
       placed = Placement(outline, way, catalog)
-      linkings.push_unique(placed.linked_heads())
+      linkings.push_unique(placed.linking)
       needs = placed.needs(catalog)
       _ = countings.get_or_insert(needs, Counting { way, needs })
     }
