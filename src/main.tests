@@ -1378,3 +1378,49 @@ test "a helper that's taken for a suite hides no application outside its folder"
     """
   expect count_company(terms, [], applications) == CommandResult { exit_code: 1, stdout: expected }
 }
+
+test "a bundled copy hides no installation whose tag gives another version" with scenarios {
+  terms = `
+    {'products': [{'name': 'Draw'}, {'name': 'Plot'}],
+     'licenses': [{'id': 'D', 'product': 'Draw', 'quantity': 2, 'version': '4'}]}
+    `
+  tags: List<(Text, Text)> = [
+    ("mac-1/opt/plot", tag_text("name='Plot' version='2.5' tagId='plot'")),
+    ("mac-2/opt/plot", tag_text("name='Plot' version='2.0.1' tagId='plot'")),
+  ]
+  applications = ["mac-1", "mac-2"].flat_map(mac => [
+    application_at("{mac}/Draw", "Draw", "4.0"),
+    application_at("{mac}/Draw.app/Contents/Plot", "Plot", "2.0"),
+  ])
+  expected = """
+    License count for 2 computers on 2027-01-07
+    3 needed, 2 licensed, 1 short, 0 unrecognized
+
+    Needed
+      Product  Needed  Licensed  Short
+      Draw 4        2         2      0
+      Plot 2        1         0      1
+
+    Licenses
+      License  Bought  Used  Spare  Terms
+      D             2     2      0  Draw 4
+
+    Shortages
+      Plot 2: 1
+        mac-1: no eligible license
+          mac-1/Draw.app/Contents/Plot.app/Contents/Info.plist: Plot, version 2.0
+          mac-1/opt/plot.swidtag: Plot, version 2.5, id plot
+
+    Licensed
+      Draw 4: 2
+        mac-1: D
+          mac-1/Draw.app/Contents/Info.plist: Draw, version 4.0
+        mac-2: D
+          mac-2/Draw.app/Contents/Info.plist: Draw, version 4.0
+          mac-2/Draw.app/Contents/Plot.app/Contents/Info.plist: Plot, version 2.0
+          mac-2/opt/plot.swidtag: Plot, version 2.0.1, id plot
+
+    """
+  expect count_company(terms, tags, applications)
+    == CommandResult { exit_code: 1, stdout: expected }
+}
