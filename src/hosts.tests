@@ -228,3 +228,37 @@ test "the licenses can narrow a suite beside a folded one" {
   expect computers[0].found.installations.map(summary_of)
     == ["Zap 1: Zap", "AM 1: A M", "D 1: d s b"]
 }
+
+// Whether two versions are the same as far as both go.
+fn agree(one: Str, other: Str) -> Bool {
+  (parts, other_parts) = (one.split('.').list(), other.split('.').list())
+  shared = min(parts.size, other_parts.size)
+  one == "" or other == "" or parts[..shared] == other_parts[..shared]
+}
+
+test "a tag in no folder counts, unless a bundled copy could be what it describes" (seed: u64) {
+  var rng = random.new(seed)
+  versions: List<Text> = ["", "2", "2.0", "2.0.1", "2.0.2", "2.5", "2.50"]
+
+  // These are sold alone, sold only in suites, and free.
+  name = each("Draw", "Sheet", "Viewer")
+  host = application("host", each("Plot", "Draw"), "4.0")
+  var copies = List.filled_by(1 + rng.below(2), at => {
+    application("copy-{at}", name, one_of(versions[1..], edit rng), "host")
+  })
+
+  if rng.below(2) == 0 {
+    copies.push(seen("own tag", name, one_of(versions[1..], edit rng)).in_folders("copy-0 host"))
+  }
+
+  tags = List.filled_by(1 + rng.below(2), at => {
+    seen("tag {at}", name, one_of(versions[Int(name == host.name)..], edit rng))
+  })
+
+  var files = [host] + copies + tags
+  rng.shuffle(edit files)
+  follows =
+    name == "Viewer" or tags.all(tag => copies.any(bundled => agree(bundled.version, tag.version)))
+  expect needs(files) == needs(if follows { [host] } else { [host, seen("alone", name, "2")] })
+  expect (copies + tags).all(file => are_cited_together(files, file.file, tags[0].file))
+}
