@@ -35,6 +35,7 @@
 - An application's own tag and helpers count as its release, whatever versions they give. Another paid product's tag isn't folded by its folder. Nor is an application that also has an .app folder which stands alone.
 - A tag is a helper of a release if it's linked as a part of it, from either end, directly or through other tags. Where it counts as that release itself, none of its links or folders folds the release, and nor do those of a copy with the same id.
 - A suite that a folder folds takes in a program only if all of that program's files are inside the folder, or a link makes it a part of the suite. The folder is any of its host's that holds the suite. A suite that a link folds takes in no component that it's linked to as a part.
+- A tag or a bundled copy with no version agrees with any version. A bundled copy's versions are those of all its files in the folder, including its own tag. Of several tags in no folder, each has to agree with one.
 - A 2009 link, in either direction, leads to no tag whose tag_creator_regid differs from the link's, ignoring case. If either gives none, unique_id decides. A 2015 tag or link never gives one.
 - A part that's linked to several programs folds into the nearest, and then the first by name and version. Links come before folders, and of a part's several copies, the outermost decides. In a circle of links, the last by name and version is the one that counts. Sharing a tagId is no link.
 - A component that may have come in a free suite usually needs no license, and no link folds a paid program into it. One that's sold separately is free only where that suite is installed or a chosen way narrows to it, and takes along its own helpers and its free or unrecognized parts.

@@ -56,6 +56,7 @@ A program folds into the one that its tag is linked to as a component, or whose 
 
 - **A helper never takes a release that it's linked to along into another program,** whatever version it gives, or none. If Draw 3 and Draw 4 both list Draw Shared 4.0, both count, and the helper is cited with Draw 4.
 - **A suite that a folder folds takes in nothing from outside that folder,** unless a link says so. If Draw.app holds an Office Importer that matches `Office*`, a separate Word counts as it would without it. The same goes for an Office Updater 16 inside Office 15's folder.
+- **A paid program's tag that's in no .app folder follows bundled copies only if one of their versions agrees with its own,** as far as both go. If Draw.app holds Plot 2.0, a tag for Plot 2.0.1 is taken for that copy. With a tag for Plot 2.5, Plot 2 counts, and cites the copy too.
 
 ### Tags that an upgrade leaves behind
 If Draw 4's tag has `<Link rel="supersedes" href="swid:draw-3"/>`, that tag no longer counts on the same computer, whatever its name. It's cited, along with its patches, under the installation that finally replaced it, or the first by name and version if several did:
@@ -124,6 +125,7 @@ Licensed
 - Only the superseded tag stops counting, along with its other kinds of link. The old release's property list or component still shows an installation.
 - A tag's link still takes along a release that the tag counts as and isn't linked to. If only Draw 3 lists Draw Shared 4.0, a Draw 4 beside it folds into Draw 3. A tag with no version can do the same.
 - A helper that's taken for a suite is held back only where a folder folds it, or from programs that it's linked to. If a link folds it, it takes in other components from anywhere. If nothing folds it, as when it stands alone or is inside one of the suite's own programs, it counts as the suite, even if those programs share it.
+- A separate installation that's known only by its tag is still taken for a bundled copy if their versions agree, or either has none. So is one whose tag is inside some .app folder, or that has only a loose property list. A link folds the whole release, whatever its versions.
 - Versionless suites choose their components in turn, and take no version from a linked one.
 - A patch's property list needs a `patches` rule, or it counts as software.
 - Plug-ins' property lists aren't counted.
@@ -166,6 +168,7 @@ The assignment is checked on every run, and one that passes is proved to keep th
 - In drawn .app folders, an application that stands alone always counts, and neither its own tags and helpers nor a patch's contents add anything.
 - A drawn helper that several releases share changes no need, and is cited with the release that its version gives.
 - On drawn catalogs, and in every way, what's outside a folder counts as it would without the suite that the folder folds. So do programs that share a suite which a link folds.
+- On drawn versions, a tag in no folder follows bundled copies just when it agrees with one.
 - On drawn purchases, licenses that expire are used only for what the others leave short.
 - For drawn companies with one paid product, the printed totals, tables, listings and exit code are compared with trying every assignment.
 - Reading the files and the terms, recognizing products, and citing patches and unread files.

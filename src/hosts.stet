@@ -4,6 +4,7 @@ import ./evidence { Address, Evidence }
 import ./links { Links }
 import ./placement { Host, Hosts, is_listed_in, is_suite, may_be_from_free_suite }
 import ./programs { Program }
+import ./version { Version }
 
 // Finds what each program's publisher says that it's part of, or else shipped it inside. If that's
 // another product, the program can fall back on a release of its own.
@@ -93,9 +94,24 @@ fn Search.enclosing_wholes(self, at: Size, hosts: fn(Address) -> List<Size>) -> 
     }
   }
 
+  if around.size > 0 and @has_separate_tag(at, hosts) { return [] }
+
   // Only its outermost copies decide, so that folders can't lead in a circle.
   outermost = around.map(((depth, _)) => depth).min()
   around.filter(((depth, _)) => depth == outermost).map(((_, host)) => host)
+}
+
+// Whether a paid program has a tag that's in no application, and can't be for a bundled copy.
+fn Search.has_separate_tag(self, at: Size, hosts: fn(Address) -> List<Size>) -> Bool {
+  bundled = @leading[at]
+    .filter(file => file.folders().any(folder => hosts(folder).size > 0))
+    .map(file => Version.leading(file.version))
+  @programs[at].standing == :paid and @programs[at].files.any(file => {
+    own = Version.leading(file.version)
+    file.source == :tag
+      and file.inside.is_empty()
+      and not bundled.any(other => other.agrees_with(own))
+  })
 }
 
 // A suite that's linked as a part of one of its own components is that program's helper.

@@ -262,3 +262,22 @@ test "a tag in no folder counts, unless a bundled copy could be what it describe
   expect needs(files) == needs(if follows { [host] } else { [host, seen("alone", name, "2")] })
   expect (copies + tags).all(file => are_cited_together(files, file.file, tags[0].file))
 }
+
+test "a copy with no version agrees with any tag" {
+  files = [
+    application("a", "Plot", "1.0"),
+    application("b", "Draw", "", "a"),
+    seen("c", "Draw", "2.5"),
+  ]
+  expect summary(files) == ["Plot 1.0: a b c"]
+}
+
+test "a link folds a release whatever versions its tags give" {
+  files = [
+    application("a", "Plot", "1.0"),
+    application("b", "Draw", "2.0", "a"),
+    seen("c", "Draw", "2.5").part_of("d"),
+    seen("d", "Pro", "1"),
+  ]
+  expect summary(files) == ["Plot 1.0: a", "Pro 1: d b c"]
+}

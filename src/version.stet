@@ -59,6 +59,11 @@ pub fn Version.includes(self, other: Version) -> Bool {
   other.parts.first_items(@parts.size) == @parts
 }
 
+// Whether two versions are the same as far as both go.
+pub fn Version.agrees_with(self, other: Version) -> Bool {
+  @includes(other) or other.includes(self)
+}
+
 fn Version.part(self, at: Size) -> Int {
   if at < @parts.size { @parts[at] } else { 0 }
 }
@@ -76,8 +81,7 @@ pub fn Version.compared_to(self, bound: Version) -> Int {
 
 // Whether two descriptions could be of the same release.
 pub fn Release.overlaps(self, other: Release) -> Bool {
-  @product == other.product
-    and (@version.includes(other.version) or other.version.includes(@version))
+  @product == other.product and @version.agrees_with(other.version)
 }
 
 // Headings are in this order: by name, and then by version.
