@@ -1424,3 +1424,112 @@ test "a bundled copy hides no installation whose tag gives another version" with
   expect count_company(terms, tags, applications)
     == CommandResult { exit_code: 1, stdout: expected }
 }
+
+// `bought` has the rest of the fields of a license for Draw Pro 4.
+fn edition_terms(bought: Str) -> Text {
+  products =
+    `{'name': 'Draw Pro', 'found_by': [{'name': 'Draw', 'edition': 'Pro'}]}, {'name': 'Draw'}`
+  license = "\{'id': 'P', 'product': 'Draw Pro', 'version': '4', {bought}}"
+  "\{'products': [{products}], 'licenses': [{license}]}"
+}
+
+fn pro_tag(id: Str, more: Str = "") -> Text {
+  tag_text("name='Draw' version='4.0' tagId='{id}' {more}", "<Meta edition='Pro'/>")
+}
+
+fn acme_tag_of_2009(name: Str, major: Int, id: Str) -> Text {
+  tag_text_of_2009(name, major, software_id(id, "regid.2001-01.com.acme"))
+}
+
+test "an application whose tag gives an edition counts once" with scenarios {
+  tags: List<(Text, Text)> = [
+    ("mac-1/Draw.app/Contents/tag", pro_tag("draw-4")),
+    ("mac-2/Library/tag", pro_tag("draw-4")),
+    ("pc/new", pro_tag("draw-4")),
+    ("pc/old", acme_tag_of_2009("Draw", 4, "draw")),
+  ]
+  applications = [
+    application_at("mac-1/Draw", "Draw", "4.0"),
+    application_at("mac-2/Draw", "Draw", "4.2"),
+  ]
+  expected = """
+    License count for 3 computers on 2027-01-07
+    3 needed, 3 licensed, 0 short, 0 unrecognized
+
+    Needed
+      Product     Needed  Licensed  Short
+      Draw Pro 4       3         3      0
+
+    Licenses
+      License  Bought  Used  Spare  Terms
+      P             3     3      0  Draw Pro 4, also Draw
+
+    Licensed
+      Draw Pro 4: 3
+        mac-1: P
+          mac-1/Draw.app/Contents/Info.plist: Draw, version 4.0
+          mac-1/Draw.app/Contents/tag.swidtag: Draw, version 4.0, edition Pro, id draw-4
+        mac-2: P
+          mac-2/Draw.app/Contents/Info.plist: Draw, version 4.2
+          mac-2/Library/tag.swidtag: Draw, version 4.0, edition Pro, id draw-4
+        pc: P
+          pc/new.swidtag: Draw, version 4.0, edition Pro, id draw-4
+          pc/old.swidtag: Draw, version 4.0.0.0, id draw
+
+    """
+  expect count_company(edition_terms("'quantity': 3, 'also_covers': ['Draw']"), tags, applications)
+    == CommandResult { stdout: expected }
+}
+
+test "no edition comes from another release, from tags that differ or from an installer"
+    with scenarios {
+  tags: List<(Text, Text)> = [
+    ("mac-1/pro", pro_tag("pro-4")),
+    ("mac-2/plain", release_tag("Draw", 4)),
+    ("mac-2/pro", pro_tag("pro-4")),
+    ("mac-3/setup", pro_tag("setup", "corpus='true'")),
+  ]
+  applications = [
+    application_at("mac-1/Draw", "Draw", "3.0"),
+    application_at("mac-2/Draw", "Draw", "4.0"),
+    application_at("mac-3/Draw", "Draw", "4.0"),
+  ]
+  expected = """
+    License count for 3 computers on 2027-01-07
+    5 needed, 2 licensed, 3 short, 0 unrecognized
+
+    Needed
+      Product     Needed  Licensed  Short
+      Draw 3           1         0      1
+      Draw 4           2         0      2
+      Draw Pro 4       2         2      0
+
+    Licenses
+      License  Bought  Used  Spare  Terms
+      P             2     2      0  Draw Pro 4
+
+    Shortages
+      Draw 3: 1
+        mac-1: no eligible license
+          mac-1/Draw.app/Contents/Info.plist: Draw, version 3.0
+      Draw 4: 2
+        mac-2: no eligible license
+          mac-2/Draw.app/Contents/Info.plist: Draw, version 4.0
+          mac-2/plain.swidtag: Draw, version 4.0, id draw-4
+        mac-3: no eligible license
+          mac-3/Draw.app/Contents/Info.plist: Draw, version 4.0
+
+    Licensed
+      Draw Pro 4: 2
+        mac-1: P
+          mac-1/pro.swidtag: Draw, version 4.0, edition Pro, id pro-4
+        mac-2: P
+          mac-2/pro.swidtag: Draw, version 4.0, edition Pro, id pro-4
+
+    Not installations
+      mac-3/setup.swidtag: Draw, version 4.0, edition Pro, id setup (installer)
+
+    """
+  expect count_company(edition_terms("'quantity': 2"), tags, applications)
+    == CommandResult { exit_code: 1, stdout: expected }
+}
