@@ -1,0 +1,86 @@
+// These go from the text of the files to the installations.
+import json
+import random
+import ./catalog { Catalog, Product }
+import ./evidence { Evidence }
+import ./inventory { Computer }
+import ./samples { plist_text, summary_of, tag_text, tag_text_of_2009 }
+import ./sketches { one_of }
+import ./suites { Installation }
+
+const products = `
+  [
+    {"name": "Pro", "found_by": [{"name": "Draw", "edition": "Pro"}],
+     "patches": [{"edition": "Pro", "id": "*fix"}]},
+    {"name": "Home", "found_by": [{"name": "Draw", "edition": "Home"}]},
+    {"name": "Draw"}, {"name": "Plot"}
+  ]
+  `
+
+fn read_file(file: Str, text: Str) -> Evidence {
+  format = evidence.Format.of_file(file) else panic("the name has a known ending")
+  evidence.read(file, format, text) else panic("that describes software")
+}
+
+fn installations_of(files: [Evidence]) -> List<Installation> {
+  Computer("pc", files, Catalog(json.decode_strict<List<Product>>(products))).found.installations
+}
+
+fn tag(id: Str, name: Str, version: Str, edition: Str, more: Str = "") -> Evidence {
+  attributes = "name='{name}' version='{version}' tagId='{id}' {more}"
+  read_file("{id}.swidtag", tag_text(attributes, "<Meta edition='{edition}'/>"))
+}
+
+// Adds a tag for Draw 4 that doesn't count, along with any file that it takes to stop it.
+fn add_uncounted(id: Str, edition: Str, edit files: List<Evidence>, edit rng: random.Rng) {
+  plain = tag(id, "Draw", "4.0", edition)
+  other = tag("{id}-new", "Plot", "1", "")
+  match rng.below(4) {
+    0 => files.extend([plain, Evidence { ..other, key: plain.key, revision: 1 }])
+    1 => files.extend([plain, Evidence { ..other, supersedes: [plain.key] }])
+    2 => files.push(tag("{id}-fix", "Draw", "4.0", "Pro"))
+    else => {
+      flag = one_of(["patch", "corpus", "supplemental"], edit rng)
+      files.push(tag(id, "Draw", "4.0", edition, "{flag}='true'"))
+    }
+  }
+}
+
+test "a file counts as the one edition that its counted tags give, or else as none" (seed: u64) {
+  var rng = random.new(seed)
+  info = plist_text([("Name", "Draw"), ("ShortVersionString", "4.2")])
+  silent = each(
+    read_file("Draw.app/Contents/Info.plist", info),
+    read_file("draw.plist", info),
+    read_file("draw.xml", tag_text_of_2009("Draw", 4, "")),
+  )
+  var files: List<Evidence> = [silent], given = Set<Text>()
+  for at in 0..rng.below(5) {
+    edition = one_of(["Pro", "Pro", "PRO", "Home", ""], edit rng)
+    match rng.below(5) {
+      0 => add_uncounted("{at}", edition, edit files, edit rng)
+      1 => files.push(tag("{at}", "Draw", one_of(["3.0", "40"], edit rng), edition))
+      2 => files.push(tag("{at}", "Plot", "4.0", edition))
+      else => {
+        name = one_of(["Draw", "DRAW"], edit rng)
+        files.push(tag("{at}", name, one_of(["4", "4.0", "v4.7"], edit rng), edition))
+        given.add(edition.lower_ascii())
+      }
+    }
+  }
+
+  rng.shuffle(edit files)
+  product = if given == Set.of(["pro"]) {
+    "Pro"
+  } else if given == Set.of(["home"]) {
+    "Home"
+  } else {
+    "Draw"
+  }
+
+  citing = installations_of(files).filter(found => {
+    found.files.any(file => file.file == silent.file and file.edition == "")
+  })
+
+  expect citing.size == 1 and summary_of(citing[0]).starts_with("{product} 4: ")
+}
