@@ -23,6 +23,7 @@
 - Against a license's versions, a missing part counts as 0, so Plot 2 is taken for 2.0. Where `version_parts` is 1, a license for 16.0 is one for all of 16.
 - Where the files of one release give different versions, the latest decides which suites include it.
 - A property list's version is CFBundleShortVersionString, or else CFBundleVersion if that has a dot. A 2009 tag's is its numbers, or else its version's name if they're all zero.
+- Editions that differ only in case are one. A file with no version takes an edition only from tags with none. An assumed edition meets `patches` rules too. Which tags count is judged before any edition is assumed.
 - A tag with a higher tagVersion speaks for those with the same tagId on its computer, even if it's a patch, an installer or a supplement. They're cited as outdated, and neither they nor their links count.
 - A tag is a patch if it says so, or links to what it patches. Its version never changes an installation's. Whatever is inside a patch's .app folder is a patch too.
 - A software tag doesn't count if another on its computer has a `supersedes` link to its tagId, whatever their names, and even if that one is superseded too. Its other kinds of link go with it, and every other file counts as it would without it. Patches, installers, supplements and outdated tags neither supersede nor are superseded. A link that leads back to its own tagId, directly or through other such links, is ignored. A 2009 tag can be superseded, but has no such link.

@@ -58,6 +58,9 @@ A program folds into the one that its tag is linked to as a component, or whose 
 - **A suite that a folder folds takes in nothing from outside that folder,** unless a link says so. If Draw.app holds an Office Importer that matches `Office*`, a separate Word counts as it would without it. The same goes for an Office Updater 16 inside Office 15's folder.
 - **A paid program's tag that's in no .app folder follows bundled copies only if one of their versions agrees with its own,** as far as both go. If Draw.app holds Plot 2.0, a tag for Plot 2.0.1 is taken for that copy. With a tag for Plot 2.5, Plot 2 counts, and cites the copy too.
 
+### Editions and patches in two files
+- **A property list or 2009 tag can't give an edition.** If its computer's counted 2015 tags with the same name and major version all give one edition, it's matched against the terms as if it gave that too. Its line in the report shows only what it says.
+
 ### Tags that an upgrade leaves behind
 If Draw 4's tag has `<Link rel="supersedes" href="swid:draw-3"/>`, that tag no longer counts on the same computer, whatever its name. It's cited, along with its patches, under the installation that finally replaced it, or the first by name and version if several did:
 
@@ -127,6 +130,7 @@ Licensed
 - A helper that's taken for a suite is held back only where a folder folds it, or from programs that it's linked to. If a link folds it, it takes in other components from anywhere. If nothing folds it, as when it stands alone or is inside one of the suite's own programs, it counts as the suite, even if those programs share it.
 - A separate installation that's known only by its tag is still taken for a bundled copy if their versions agree, or either has none. So is one whose tag is inside some .app folder, or that has only a loose property list. A link folds the whole release, whatever its versions.
 - Versionless suites choose their components in turn, and take no version from a linked one.
+- An application with an edition still counts twice if its files differ in name or major version, or if the product's rule also asks for a publisher or an id that only the tag gives. A separate plain edition that has no 2015 tag is taken for the edition that has one.
 - A patch's property list needs a `patches` rule, or it counts as software.
 - Plug-ins' property lists aren't counted.
 
@@ -169,6 +173,7 @@ The assignment is checked on every run, and one that passes is proved to keep th
 - A drawn helper that several releases share changes no need, and is cited with the release that its version gives.
 - On drawn catalogs, and in every way, what's outside a folder counts as it would without the suite that the folder folds. So do programs that share a suite which a link folds.
 - On drawn versions, a tag in no folder follows bundled copies just when it agrees with one.
+- Among drawn tags, a property list or 2009 tag counts as the one edition that the counted ones give, or else as none.
 - On drawn purchases, licenses that expire are used only for what the others leave short.
 - For drawn companies with one paid product, the printed totals, tables, listings and exit code are compared with trying every assignment.
 - Reading the files and the terms, recognizing products, and citing patches and unread files.

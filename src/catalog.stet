@@ -121,7 +121,8 @@ pub fn Catalog.product(self, name: Str) -> read Product {
 
 pub fn Catalog.recognize(self, found: Evidence) -> Recognition? {
   (name, id) = (Name(found.name), Name(found.id))
-  (publisher, edition) = (Name(found.publisher), Name(found.edition))
+  publisher = Name(found.publisher)
+  edition = Name(if found.edition == "" { found.assumed_edition } else { found.edition })
   for (rule, recognition) in @rules {
     if accepts(rule.name, name)
         and accepts(rule.id, id)

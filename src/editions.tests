@@ -1,8 +1,7 @@
 // These go from the text of the files to the installations.
 import json
 import random
-import ./catalog { Catalog, Product }
-import ./evidence { Evidence }
+import ./catalog { Product }
 import ./inventory { Computer }
 import ./samples { plist_text, summary_of, tag_text, tag_text_of_2009 }
 import ./sketches { one_of }
@@ -83,4 +82,21 @@ test "a file counts as the one edition that its counted tags give, or else as no
   })
 
   expect citing.size == 1 and summary_of(citing[0]).starts_with("{product} 4: ")
+}
+
+fn application(version: Str, id: Str = "") -> Evidence {
+  info = plist_text([("Name", "Draw"), ("ShortVersionString", version), ("Identifier", id)])
+  read_file("a.app/Info.plist", info)
+}
+
+test "a file with no version takes an edition only from tags with none" {
+  expect installations_of([application(""), tag("b", "Draw", "", "Pro")]).map(summary_of)
+    == ["Pro any: a.app/Info.plist b.swidtag"]
+  expect installations_of([application(""), tag("b", "Draw", "4", "Pro")]).map(summary_of)
+    == ["Draw any: a.app/Info.plist", "Pro 4: b.swidtag"]
+}
+
+test "an assumed edition meets the rules for patches too" {
+  found = installations_of([application("4.1", "draw.fix"), tag("b", "Draw", "4", "Pro")])
+  expect found.size == 1 and found[0].files.map(file => file.role) == [:software, :patch]
 }

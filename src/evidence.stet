@@ -11,7 +11,8 @@ pub type Role =
   | superseded  // An upgrade left it behind, which only those can show too.
 
 pub type Source =
-  | tag
+  | tag  // It's a tag of 2015.
+  | tag_of_2009
   | application    // It's the main property list of an .app folder.
   | property_list  // It's any other.
 
@@ -27,6 +28,7 @@ pub data Evidence {
   id: Text = "",
   publisher: Text = "",
   edition: Text = "",
+  assumed_edition: Text = "",  // If it can't give one, the computer's other files may.
   revision: Int = 0,
   belongs_to: List<Address> = [],  // This is what it's part of, patches or adds to.
   components: List<Address> = [],  // These are its parts.
@@ -41,6 +43,8 @@ pub data Address { key: Text, creator: Text = "" }
 pub fn Address.agrees_with(self, other: Address) -> Bool {
   @key == other.key and (@creator == other.creator or @creator == "" or other.creator == "")
 }
+
+pub fn Evidence.is_tag(self) -> Bool { @source is :tag | :tag_of_2009 }
 
 pub fn Evidence.address(self) -> Address { Address { key: @key, creator: @creator } }
 
@@ -77,6 +81,7 @@ fn of_tag(file: Str, tag: Tag) -> Evidence {
     file,
     key: if tag.tag_id.is_blank() { "file:{file}" } else { tag_key(tag.tag_id) },
     creator: unicode.name_key(tag.creator),
+    source: if tag.is_of_2009 { :tag_of_2009 } else { :tag },
     role,
     name,
     version: tag.version.trim(),

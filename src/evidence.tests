@@ -47,6 +47,7 @@ test "a tag of 2009" {
   expect read_file("a.XML", text) == Evidence {
     file: "a.XML",
     key: "swid:paint",
+    source: :tag_of_2009,
     name: "Paint",
     version: "13.1",
     id: "paint",

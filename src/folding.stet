@@ -48,6 +48,12 @@ fn still_installed(take kept: List<Evidence>, catalog: Catalog) -> List<Evidence
   without_superseded(kept, replacements)
 }
 
+// Returns the files that show an installation.
+pub fn counted_files(files: [Evidence], catalog: Catalog) -> List<Evidence> {
+  still_installed(corrected_without_patches(files, catalog), catalog)
+    .filter(file => file.role == :software)
+}
+
 pub fn fold(files: [Evidence], catalog: Catalog, way: [Showing] = []) -> Folded {
   claim if installed_software(files, catalog) returns software {
     counts_once(result.installations, software)

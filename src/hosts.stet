@@ -82,7 +82,7 @@ fn Search.enclosing_wholes(self, at: Size, hosts: fn(Address) -> List<Size>) -> 
   var around = List<(Int, Size)>()
   for file in @leading[at] {
     // Another paid product's tag may be for the application's suite or edition, so it has to count.
-    needs_same_product = file.source == :tag and part.standing == :paid
+    needs_same_product = file.is_tag() and part.standing == :paid
     nearest = file.folders().flat_map(hosts).first_where(host => {
       not needs_same_product or @programs[host].name_key == part.name_key
     })
@@ -108,9 +108,7 @@ fn Search.has_separate_tag(self, at: Size, hosts: fn(Address) -> List<Size>) -> 
     .map(file => Version.leading(file.version))
   @programs[at].standing == :paid and @programs[at].files.any(file => {
     own = Version.leading(file.version)
-    file.source == :tag
-      and file.inside.is_empty()
-      and not bundled.any(other => other.agrees_with(own))
+    file.is_tag() and file.inside.is_empty() and not bundled.any(other => other.agrees_with(own))
   })
 }
 

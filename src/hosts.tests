@@ -281,3 +281,11 @@ test "a link folds a release whatever versions its tags give" {
   ]
   expect summary(files) == ["Plot 1.0: a", "Pro 1: d b c"]
 }
+
+test "a tag of 2009 is a tag too, inside an application or beside a bundled copy" {
+  plot = application("a", "Plot", "1.0")
+  tag = Evidence { ..seen("c", "Draw", "2.5"), source: :tag_of_2009 }
+  expect summary([plot, tag.in_folders("a")]) == ["Plot 1.0: a", "Draw 2: c"]
+  expect summary([plot, application("b", "Draw", "2.0", "a"), tag])
+    == ["Plot 1.0: a", "Draw 2: b c"]
+}

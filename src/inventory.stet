@@ -2,6 +2,7 @@
 import io
 import system
 import ./catalog { Catalog }
+import ./editions { with_assumed_editions }
 import ./evidence { Evidence, Format }
 import ./folding { Folded }
 import ./parsers { Malformed }
@@ -11,10 +12,11 @@ pub data Computer { name: Text, found: Folded, files: List<Evidence> = [] }
 
 pub fn Computer.new(
   name: Str,
-  take files: List<Evidence>,
+  take as_read: List<Evidence>,
   products: Catalog,
   may_gather: Bool = false,
 ) -> Computer {
+  files = with_assumed_editions(as_read, products)
   found = folding.fold(files, products)
   if found.has_choice or may_gather {
     Computer { name, found, files }

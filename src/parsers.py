@@ -59,6 +59,7 @@ def tag_of_2015(root):
         return first_attribute([each for each in entities if role in each.get("role", "").split()], "name")
 
     return Tag(
+        is_of_2009=False,
         name=root.get("name", ""),
         version=root.get("version", ""),
         publisher=entity("softwareCreator") or entity("tagCreator"),
@@ -86,6 +87,7 @@ def tag_of_2009(root):
     numbers = [text("product_version/numeric/" + part) for part in ["major", "minor", "build", "review"]]
     is_numbered = any(number.strip("0") for number in numbers)
     return Tag(
+        is_of_2009=True,
         name=text("product_title"),
         version=".".join(numbers).rstrip(".") if is_numbered else text("product_version/name"),
         publisher=text("software_creator/name"),

@@ -6,6 +6,7 @@ pub data Link { relation: Text, target: Text, creator: Text }
 
 // A software identification tag, of ISO/IEC 19770-2:2015 or 2009.
 pub data Tag {
+  is_of_2009: Bool,
   name: Text,
   version: Text,
   publisher: Text,

@@ -254,7 +254,7 @@ fn uncounted_lines(found: Inventory) -> List<Text> {
   )
 }
 
-// This shows all that a rule in the catalog can match.
+// This shows all that the file says and that a rule in the catalog can match.
 fn citation(computer: Str, file: Evidence) -> Text {
   var text = "{computer}/{file.file}: {file.name}"
   details = [
