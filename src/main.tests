@@ -1533,3 +1533,39 @@ test "no edition comes from another release, from tags that differ or from an in
   expect count_company(edition_terms("'quantity': 2"), tags, applications)
     == CommandResult { exit_code: 1, stdout: expected }
 }
+
+test "a patch that's tagged in both formats needs no license" with scenarios {
+  fix = "name='Draw Fix' version='1' tagId='fix' patch='true'"
+  tags: List<(Text, Text)> = [
+    ("pc-1/draw", release_tag("Draw", 4)),
+    ("pc-1/fix", tag_text(fix, "<Link rel='patches' href='swid:draw-4'/>")),
+    ("pc-1/old", acme_tag_of_2009("Draw Fix", 1, "fix")),
+    ("pc-2/draw", acme_tag_of_2009("Draw", 4, "draw-4")),
+    ("pc-2/fix", tag_text("name='Draw' version='4.0.1' tagId='draw-4' patch='true'")),
+  ]
+  expected = """
+    License count for 2 computers on 2027-01-07
+    2 needed, 2 licensed, 0 short, 0 unrecognized
+
+    Needed
+      Product  Needed  Licensed  Short
+      Draw 4        2         2      0
+
+    Licenses
+      License  Bought  Used  Spare  Terms
+      D             2     2      0  Draw 4
+
+    Licensed
+      Draw 4: 2
+        pc-1: D
+          pc-1/draw.swidtag: Draw, version 4.0, id draw-4
+          pc-1/fix.swidtag: Draw Fix, version 1, id fix (patch)
+          pc-1/old.swidtag: Draw Fix, version 1.0.0.0, id fix (patch)
+        pc-2: D
+          pc-2/draw.swidtag: Draw, version 4.0.0.0, id draw-4
+          pc-2/fix.swidtag: Draw, version 4.0.1, id draw-4 (patch)
+
+    """
+  expect count_company(loose_draw_terms("'quantity': 2, 'version': '4'"), tags)
+    == CommandResult { stdout: expected }
+}
