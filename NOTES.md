@@ -26,6 +26,7 @@
 - Editions that differ only in case are one. A file with no version takes an edition only from tags with none. An assumed edition meets `patches` rules too. Which tags count is judged before any edition is assumed.
 - A tag with a higher tagVersion speaks for those with the same tagId on its computer, even if it's a patch, an installer or a supplement. They're cited as outdated, and neither they nor their links count.
 - A tag is a patch if it says so, or links to what it patches. Its version never changes an installation's. Whatever is inside a patch's .app folder is a patch too.
+- A 2009 tag is the same patch as a 2015 tag that's a patch by its own words or by a `patches` rule, whatever its tagVersion, but not as one that's outdated or only inside a patch's folder. Ids and names are compared ignoring case, and versions with no numbers by their text. The 2009 tag's own `component_of` links are ignored.
 - A software tag doesn't count if another on its computer has a `supersedes` link to its tagId, whatever their names, and even if that one is superseded too. Its other kinds of link go with it, and every other file counts as it would without it. Patches, installers, supplements and outdated tags neither supersede nor are superseded. A link that leads back to its own tagId, directly or through other such links, is ignored. A 2009 tag can be superseded, but has no such link.
 - By rule 9, a tag that would count as a paid product gives way only if what finally replaced it is the same product, or is part of a paid installation in every way to count that computer. Otherwise it counts, and supersedes older tags as usual. Where the ways are too many to try, the replacement has to be a paid product that no free suite lists.
 - A superseded tag is cited once, among the patches, with the installation that finally replaced it. Of several that it may give way to, that's the first by the name and version in its heading, before anything is gathered. Its patches, supplements and outdated tags go there too. A patch with several links follows the first that finds a tag.

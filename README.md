@@ -60,6 +60,7 @@ A program folds into the one that its tag is linked to as a component, or whose 
 
 ### Editions and patches in two files
 - **A property list or 2009 tag can't give an edition.** If its computer's counted 2015 tags with the same name and major version all give one edition, it's matched against the terms as if it gave that too. Its line in the report shows only what it says.
+- **A 2009 tag with a patch tag's id, name and version is that patch too,** where 1 is the same as 1.0.0.0. It's cited as a patch, wherever the other goes.
 
 ### Tags that an upgrade leaves behind
 If Draw 4's tag has `<Link rel="supersedes" href="swid:draw-3"/>`, that tag no longer counts on the same computer, whatever its name. It's cited, along with its patches, under the installation that finally replaced it, or the first by name and version if several did:
@@ -131,7 +132,7 @@ Licensed
 - A separate installation that's known only by its tag is still taken for a bundled copy if their versions agree, or either has none. So is one whose tag is inside some .app folder, or that has only a loose property list. A link folds the whole release, whatever its versions.
 - Versionless suites choose their components in turn, and take no version from a linked one.
 - An application with an edition still counts twice if its files differ in name or major version, or if the product's rule also asks for a publisher or an id that only the tag gives. A separate plain edition that has no 2015 tag is taken for the edition that has one.
-- A patch's property list needs a `patches` rule, or it counts as software.
+- A patch's property list and its components need a `patches` rule, or they count as software. So does its 2009 tag, unless a 2015 tag has the same id, name and version. Only a version's leading numbers are compared, so a patch "4.0 SP1" with its software's own id and name is taken for that software's 2009 tag at 4.0.
 - Plug-ins' property lists aren't counted.
 
 ## What's proved
@@ -174,6 +175,7 @@ The assignment is checked on every run, and one that passes is proved to keep th
 - On drawn catalogs, and in every way, what's outside a folder counts as it would without the suite that the folder folds. So do programs that share a suite which a link folds.
 - On drawn versions, a tag in no folder follows bundled copies just when it agrees with one.
 - Among drawn tags, a property list or 2009 tag counts as the one edition that the counted ones give, or else as none.
+- On drawn computers, a patch's 2009 tag is cited beside its 2015 tag, and changes nothing else.
 - On drawn purchases, licenses that expire are used only for what the others leave short.
 - For drawn companies with one paid product, the printed totals, tables, listings and exit code are compared with trying every assignment.
 - Reading the files and the terms, recognizing products, and citing patches and unread files.

@@ -6,6 +6,7 @@ import ./evidence { Address, Evidence }
 import ./grouping { Showing }
 import ./hosts { find_hosts }
 import ./links { Links }
+import ./patches { Patches }
 import ./placement { Outline, Placement }
 import ./programs {
   Program, Sighting, are_consistent, are_merged, are_one, find_programs, identify,
@@ -22,25 +23,13 @@ pub data Folded {
   has_choice: Bool,  // Otherwise there's no other way to count its suites.
 }
 
-// Returns the keys of the applications that are patches. All that's inside one is part of the
-// patch.
-fn updaters_among(files: [Evidence], catalog: Catalog) -> List<Text> {
-  files
-    .filter(file => file.source == :application and catalog.recognize(file)?.is_patch == true)
-    .map(file => file.key)
-}
-
-fn is_patch(file: Evidence, updaters: [Text], catalog: Catalog) -> Bool {
-  if file.role != :software { return file.role == :patch }
-  catalog.recognize(file)?.is_patch == true or file.inside.any(key => updaters.has(key))
-}
-
-fn without_patches(files: [Evidence], updaters: [Text], catalog: Catalog) -> List<Evidence> {
-  files.filter(file => not is_patch(file, updaters, catalog))
+fn without_patches(files: [Evidence], patches: Patches, catalog: Catalog) -> List<Evidence> {
+  files.filter(file => not patches.has(file, catalog))
 }
 
 fn corrected_without_patches(files: [Evidence], catalog: Catalog) -> List<Evidence> {
-  without_patches(mark_corrected(files), updaters_among(files, catalog), catalog)
+  marked = mark_corrected(files)
+  without_patches(marked, Patches(marked, catalog), catalog)
 }
 
 fn still_installed(take kept: List<Evidence>, catalog: Catalog) -> List<Evidence> {
@@ -81,13 +70,13 @@ pub fn fold(files: [Evidence], catalog: Catalog, way: [Showing] = []) -> Folded 
   }
 
   marked = mark_corrected(files)
-  updaters = updaters_among(files, catalog)
-  kept = without_patches(marked, updaters, catalog)
+  patches = Patches(marked, catalog)
+  kept = without_patches(marked, patches, catalog)
   replacements = find_replacements(kept, catalog)
   current = without_superseded(kept, replacements)
   settled = settle(current, catalog, way)
   superseded = replacing_installations(replacements, kept, settled.installations)
-  additions = additions_with_bases(marked, updaters, superseded, settled.installations, catalog)
+  additions = additions_with_bases(marked, patches, superseded, settled.installations, catalog)
   folded = cite_additions(settled, additions)
   proof additions_change_no_count(
     folded.installations,
@@ -135,18 +124,19 @@ spec fn counts_once(installations: [Installation], software: [Sighting]) -> Bool
 // Returns what the files that count describe. Only the claim above calls this.
 fn installed_software(files: [Evidence], catalog: Catalog) -> List<Sighting> {
   spec superseded = find_replacements(corrected_without_patches(files, catalog), catalog)
+  spec patches = Patches(mark_corrected(files), catalog)
   claim every seen in result {
     files.has(seen.file)
       and seen == identify(seen.file, catalog)
       and seen.file.role == :software
-      and not is_patch(seen.file, updaters_among(files, catalog), catalog)
+      and not patches.has(seen.file, catalog)
       and not is_corrected(seen.file, files)
       and not superseded.has(seen.file)
   }
 
   claim every file in files {
     if file.role == :software
-        and not is_patch(file, updaters_among(files, catalog), catalog)
+        and not patches.has(file, catalog)
         and not is_corrected(file, files)
         and not superseded.has(file) {
       any seen in result { seen.file == file }
@@ -273,7 +263,7 @@ type Addition { file: Evidence, base: Size? }
 
 fn additions_with_bases(
   files: [Evidence],
-  updaters: [Text],
+  patches: Patches,
   superseded: Map<Evidence, Size>,
   settled: [Installation],
   catalog: Catalog,
@@ -291,21 +281,27 @@ fn additions_with_bases(
     for file in installation.files { owners[file.address()] = at }
   }
 
-  links = Links(files, Set.of(superseded.keys()))
+  // A patch that has a tag in each format goes where the one of 2015 does.
+  linking = files.map(file => {
+    if patches.tag_of_2015_for(file) is none { file } else { Evidence { ..file, belongs_to: [] } }
+  })
+
+  links = Links(linking, Set.of(superseded.keys()))
   files.filter_map(file => {
     if superseded.get(file) is some(at) {
       return Addition { file: Evidence { ..file, role: :superseded }, base: at }
     }
 
-    role = if is_patch(file, updaters, catalog) { :patch } else { file.role }
+    role = if patches.has(file, catalog) { :patch } else { file.role }
     if role == :software { return none }
     if role == :installer { return Addition { file, base: none } }
-    nearest = links.nearest(links.targets_of(file.address()), address => owners.has(address))
+    leading = patches.tag_of_2015_for(file) else file
+    nearest = links.nearest(links.targets_of(leading.address()), address => owners.has(address))
     linked = nearest.first().map(address => owners[address])
     if role == :outdated { return Addition { file, base: linked } }
     Addition {
       file: Evidence { ..file, role },
-      base: linked else only_installation(file, settled, catalog),
+      base: linked else only_installation(leading, settled, catalog),
     }
   })
 }

@@ -1,6 +1,8 @@
 import random
-import ./evidence { Evidence }
+import ./catalog { Product, Rule }
+import ./evidence { Address }
 import ./folding { Folded, fold }
+import ./pattern { Pattern }
 import ./samples { link_to, sample_catalog, seen, summary_of }
 import ./sketches { Tag, crowded_computer, files_of, one_of }
 
@@ -16,7 +18,7 @@ fn of_2009(file: Str, key: Str, name: Str, version: Str) -> Evidence {
   Evidence { ..seen(file, name, version), key, creator: "acme", source: :tag_of_2009 }
 }
 
-fn some_link(edit rng: random.Rng) -> List<evidence.Address> {
+fn some_link(edit rng: random.Rng) -> List<Address> {
   if rng.below(2) == 0 { [] } else { [link_to(one_of(Tag.all, edit rng).name)] }
 }
 
@@ -59,4 +61,47 @@ test "a tag that differs from a patch in its id, name, version or format is soft
     Evidence { ..seen("a", "Draw", "4.1"), key: "fix" },
   )
   expect fold([other, patch], sample_catalog()).installations.map(summary_of) == ["Draw 4: a fix"]
+}
+
+fn summary(files: [Evidence], known: Catalog = sample_catalog()) -> List<Text> {
+  fold(files, known).installations.map(summary_of)
+}
+
+test "versions with no numbers have to read the same" {
+  patch = Evidence { ..seen("fix", "Draw", "CS6 Update"), role: :patch }
+  expect summary([of_2009("a", "fix", "Draw", each("CS6", "")), patch]) == ["Draw any: a fix"]
+}
+
+test "a tag that only the terms show to be a patch speaks for its tag of 2009" {
+  hotfixes: List<Rule> = [Rule { edition: Pattern("Hotfix") }]
+  known = Catalog([Product { name: "Draw" }, Product { name: "Plot", patches: hotfixes }])
+  patch = Evidence { ..seen("fix", "Draw", "1"), edition: "Hotfix" }
+  files = [seen("a", "Draw", "4"), seen("b", "Plot", "2"), patch, of_2009("c", "fix", "Draw", "1")]
+  expect summary(files, known) == ["Draw 4: a", "Plot 2: b fix c"]
+}
+
+test "the copy of a tag that an updater carries doesn't make the installed one a patch" {
+  updater = Evidence { ..seen("u", "Draw Update 7", "7"), source: :application }
+  carried = Evidence { ..seen("b", "Draw", "4"), inside: ["u"] }
+  expect summary([of_2009("a", "b", "Draw", "4"), updater, carried]) == ["Draw 4: a u b"]
+}
+
+test "a patch that's been corrected speaks for no tag" {
+  files = [
+    of_2009("a", "fix", "Draw", "1"),
+    Evidence { ..seen("fix", "Draw", "1"), role: :patch },
+    Evidence { ..seen("b", "Draw", "1"), key: "fix", revision: 1 },
+  ]
+  expect citations(fold(files, sample_catalog()))[0].1
+    == ["b software", "a outdated", "fix outdated"]
+}
+
+test "a patch's component is software unless a rule says otherwise" {
+  files: List<Evidence> = [
+    seen("a", "Write", "4"),
+    Evidence { ..seen("fix", "Fix", "1"), role: :patch, belongs_to: [link_to("a")] },
+    Evidence { ..of_2009("b", "fix", "Fix", "1"), components: [link_to("c")] },
+  ]
+  expect summary(files + [seen("c", "Draw", "1")]) == ["Write 4: a fix b", "Draw 1: c"]
+  expect summary(files + [seen("c", "Draw Update 1", "1")]) == ["Write 4: a fix b c"]
 }
