@@ -1569,3 +1569,40 @@ test "a patch that's tagged in both formats needs no license" with scenarios {
   expect count_company(loose_draw_terms("'quantity': 2, 'version': '4'"), tags)
     == CommandResult { stdout: expected }
 }
+
+test "preferences and plug-ins with no package type need no license" with scenarios {
+  versions: List<(Text, Text)> = [
+    ("mac-1/Draw.app/Contents/Info.plist", "4.0"),
+    ("mac-1/Library/Preferences/com.acme.draw.plist", "3.0"),
+    ("mac-1/Library/QuickLook/Draw.qlgenerator/Contents/Info.plist", "1.0"),
+    ("mac-2/draw.plist", "4.0"),
+  ]
+  files = versions.map(((path, version)) => {
+    (path, plist_text([("Name", "Draw"), ("ShortVersionString", version)]))
+  })
+
+  expected = """
+    License count for 2 computers on 2027-01-07
+    2 needed, 2 licensed, 0 short, 0 unrecognized
+
+    Needed
+      Product  Needed  Licensed  Short
+      Draw 4        2         2      0
+
+    Licenses
+      License  Bought  Used  Spare  Terms
+      D             2     2      0  Draw 4
+
+    Licensed
+      Draw 4: 2
+        mac-1: D
+          mac-1/Draw.app/Contents/Info.plist: Draw, version 4.0
+        mac-2: D
+          mac-2/draw.plist: Draw, version 4.0
+
+    Files that describe no software: 2
+
+    """
+  expect count_company(draw_terms("'quantity': 2, 'version': '4'"), [], files)
+    == CommandResult { stdout: expected }
+}
