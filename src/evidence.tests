@@ -196,3 +196,26 @@ test "a tag of 2009 gives its release, in whichever of its two fields that is" {
   if numbers.has(30) or name == "30.0" { expect version_of_2009(name, numbers).starts_with("30") }
   expect version_of_2009(name, [0, 9]) == "0.9"
 }
+
+test "a property list's type and folder decide whether it describes software" {
+  (file, is_own, counts_untyped) = each(
+    ("a.plist", false, true),
+    ("Library/Preferences/a.plist", false, false),
+    ("PREFERENCES/a.xml", false, false),
+    ("a.pkg/contents/Info.plist", false, false),
+    ("a.framework/Resources/Info.plist", false, false),
+    ("a.app/Contents/version.plist", false, false),
+    ("a.app/Contents/Resources/Info.plist", false, false),
+    ("Preferences/ByHost/a.plist", false, true),
+    ("My Preferences/a.plist", false, true),
+    ("a/Resources.plist", false, true),
+    ("a.app/Contents/Info.plist", true, true),
+    ("Resources/a.APP/CONTENTS/info.plist", true, true),
+    ("Preferences/a.app/Info.plist", true, true),
+  )
+  package_type = each("", " ", "APPL", "BNDL")
+  found = read_file(file, plist_text([("Name", "Draw"), ("PackageType", package_type)]))
+  expect (found is not none)
+    == (is_own or package_type == "APPL" or (package_type.is_blank() and counts_untyped))
+  expect read_file("{file}.xml", tag_text("name='Draw'")) is not none
+}
