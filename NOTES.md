@@ -31,7 +31,7 @@
 - By rule 9, a tag that would count as a paid product gives way only if what finally replaced it is the same product, or is part of a paid installation in every way to count that computer. Otherwise it counts, and supersedes older tags as usual. Where the ways are too many to try, the replacement has to be a paid product that no free suite lists.
 - A superseded tag is cited once, among the patches, with the installation that finally replaced it. Of several that it may give way to, that's the first by the name and version in its heading, before anything is gathered. Its patches, supplements and outdated tags go there too. A patch with several links follows the first that finds a tag.
 - Installers (corpus tags), and patches and supplements whose software wasn't found, are listed under "Not installations".
-- Frameworks, plug-ins, preferences and other XML describe no software, and only their number is reported. An .app folder's own Info.plist counts whatever its package type. Names that begin with `._` are ignored.
+- Frameworks, plug-ins, preferences and other XML describe no software, and only their number is reported. An .app folder's own Info.plist counts whatever its package type. A computer that's named Preferences, Contents or Resources isn't taken for such a folder. Names that begin with `._` are ignored.
 - A program also folds into the one that its tag is linked to as a component, or whose .app folder it's inside. But a paid program never folds that way into a free or unrecognized one, and one that's sold separately folds only into a suite that lists it, or into another release of itself.
 - No link or folder folds a suite into a product that the terms list in it, at any version or depth. So Office.app inside Draw.app counts as Office too, even if it's a helper that's mistaken for the suite. If one would do so through other programs, the suite counts as if it had no link or folder to another product.
 - An application's own tag and helpers count as its release, whatever versions they give. Another paid product's tag isn't folded by its folder. Nor is an application that also has an .app folder which stands alone.

@@ -131,12 +131,7 @@ fn links_of(tag: Tag, relations: [Str]) -> List<Address> {
 }
 
 fn of_bundle(file: Str, bundle: Bundle) -> Evidence? {
-  // Frameworks, plug-ins and services have types of their own. Some applications leave theirs out,
-  // or misspell it.
-  if bundle.package_type.trim() is not "APPL" | "" and not is_main_property_list(file) {
-    return none
-  }
-
+  if not describes_application(file, bundle) { return none }
   names = [bundle.display_name, bundle.name, bundle.identifier]
   name = try names.first_where(each_name => not each_name.is_blank())
 
@@ -155,6 +150,22 @@ fn of_bundle(file: Str, bundle: Bundle) -> Evidence? {
     id: bundle.identifier.trim(),
     inside: bundles.reversed(),
   }
+}
+
+// Frameworks, plug-ins and services have types of their own. Some applications leave theirs out, or
+// misspell it. But so do preferences and other bundles, which only their folders then show.
+fn describes_application(file: Str, bundle: Bundle) -> Bool {
+  is_main_property_list(file) or match bundle.package_type.trim() {
+    "APPL" => true
+    "" => folder_of(file).lower_ascii() is not "preferences" | "contents" | "resources"
+    else => false
+  }
+}
+
+// Returns the name of the folder that a file is directly in, or "" if that's its computer's.
+fn folder_of(file: Str) -> Str {
+  (path, some(_)) = file.cut_last('/') else return ""
+  path.cut_last('/').1 else path
 }
 
 fn is_main_property_list(file: Str) -> Bool {
