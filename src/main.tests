@@ -1606,3 +1606,34 @@ test "preferences and plug-ins with no package type need no license" with scenar
   expect count_company(draw_terms("'quantity': 2, 'version': '4'"), [], files)
     == CommandResult { stdout: expected }
 }
+
+test "a version that's too large isn't taken for the release beside it" with scenarios {
+  nines = "9".repeat(30)
+  tags: List<(Text, Text)> = [
+    ("pc/a", tag_text("name='Draw' version='1.0.{nines}' tagId='a'")),
+    ("pc/b", tag_text("name='Draw' version='{nines}' tagId='b'")),
+  ]
+  expected = """
+    License count for 1 computer on 2027-01-07
+    1 needed, 1 licensed, 0 short, 0 unrecognized
+
+    Not read, so the counts may be wrong
+      pc/b.swidtag: the version is too large
+
+    Needed
+      Product  Needed  Licensed  Short
+      Draw 1        1         1      0
+
+    Licenses
+      License  Bought  Used  Spare  Terms
+      D             1     1      0  Draw 1
+
+    Licensed
+      Draw 1: 1
+        pc: D
+          pc/a.swidtag: Draw, version 1.0.999999999999999999999999999999, id a
+
+    """
+  expect count_company(draw_terms("'quantity': 1, 'version': '1'"), tags)
+    == CommandResult { exit_code: 3, stdout: expected }
+}
