@@ -1,4 +1,5 @@
-import ./samples { link_to, plist_text, tag_text }
+import ./samples { link_to, plist_text, tag_text, tag_text_of_2009 }
+import ./version { Version }
 
 fn read_file(file: Str, contents: [u8]) -> Evidence? {
   read(file, Format.of_file(file) else panic("the name has a known ending"), contents)
@@ -218,4 +219,26 @@ test "a property list's type and folder decide whether it describes software" {
   expect (found is not none)
     == (is_own or package_type == "APPL" or (package_type.is_blank() and counts_untyped))
   expect read_file("{file}.xml", tag_text("name='Draw'")) is not none
+}
+
+test "a first number of any length is either read exactly or refused" {
+  major = each("1", "9") + each("0", "9").repeat(each(0, 16, 17, 18, 19, 29))
+  version = each("", " Version ", "v") + major + each("", ".0", "b.{"9".repeat(30)}")
+  numeric = "<product_version><numeric><major>{version}</major></numeric></product_version>"
+  (file, text) = each(
+    ("a.swidtag", tag_text("name='a' version='{version}'")),
+    ("a.swidtag", tag_text("name='a' version='{version}' patch='true'")),
+    (
+      "a.xml",
+      tag_text_of_2009("a", 0, "").replace("<product_version>", "{numeric}<product_version>"),
+    ),
+    ("a.plist", plist_text([("Name", "a"), ("ShortVersionString", version)])),
+    ("a.plist", plist_text([("Name", "a"), ("Version", "{version}.1")])),
+  )
+  if major.size > 18 {
+    expect read_file(file, text) fails Malformed { reason: "the version is too large" }
+  } else {
+    found = read_file(file, text) else panic("that describes software")
+    expect "{Version.leading(found.version).shortened(1)}" == major
+  }
 }
