@@ -19,7 +19,7 @@
 13. Programs that share a helper don't thereby become one installation.
 
 ## Other rules
-- A version is the numbers that it begins with. A file with a vague or unknown version joins a more exact one of the same product on its computer: one with the same tagId, or else one that holds it or that it holds, or else one that's part of the same thing, or else the oldest. Alone, an unknown version needs a license for any version.
+- A version is the numbers that it begins with. A file with a vague or unknown version joins a more exact one of the same product on its computer: one with the same tagId, or else one that holds it or that it holds, or else one that's part of the same thing, or else the oldest. Alone, an unknown version needs a license for any version. Zeros at the start of a first number count toward its 18 digits.
 - Against a license's versions, a missing part counts as 0, so Plot 2 is taken for 2.0. Where `version_parts` is 1, a license for 16.0 is one for all of 16.
 - Where the files of one release give different versions, the latest decides which suites include it.
 - A property list's version is CFBundleShortVersionString, or else CFBundleVersion if that has a dot. A 2009 tag's is its numbers, or else its version's name if they're all zero.

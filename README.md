@@ -51,7 +51,7 @@ If a computer's suites overlap so much that the search for them, for its best wa
 ## The inventory
 The inventory has one folder for each computer, named after it. Every `.swidtag`, `.xml` and `.plist` file below that is read: tags of ISO/IEC 19770-2 (2015 or 2009), and property lists in XML or binary.
 
-A property list with no package type describes no software if it's directly in a folder named Preferences, Contents or Resources, ignoring case. An .app folder's own still counts.
+A property list with no package type describes no software if it's directly in a folder named Preferences, Contents or Resources, ignoring case. An .app folder's own still counts. A file whose version begins with a number of over 18 digits is listed as not read.
 
 ### Helpers and bundled copies
 A program folds into the one that its tag is linked to as a component, or whose .app folder it's inside. Loose patterns such as `Draw*` also match helpers, so these rules keep one from hiding a shortage:
@@ -135,6 +135,7 @@ Licensed
 - Versionless suites choose their components in turn, and take no version from a linked one.
 - An application with an edition still counts twice if its files differ in name or major version, or if the product's rule also asks for a publisher or an id that only the tag gives. A separate plain edition that has no 2015 tag is taken for the edition that has one.
 - A patch's property list and its components need a `patches` rule, or they count as software. So does its 2009 tag, unless a 2015 tag has the same id, name and version. Only a version's leading numbers are compared, so a patch "4.0 SP1" with its software's own id and name is taken for that software's 2009 tag at 4.0.
+- Only a version's first number is refused for its size. A later one that's too large ends the version there, which leaves it vaguer.
 - Plug-ins' property lists aren't counted. But one with no package type counts as software if it's anywhere but directly in Preferences, Contents or Resources, and so do preferences that name an application, as in Preferences/ByHost.
 
 ## What's proved

@@ -1,6 +1,7 @@
 // What one file says about software, in the same form for a tag and for a property list.
 import unicode
 import ./parsers { Bundle, Malformed, Parsers, Tag }
+import ./version { is_too_large }
 
 pub type Role =
   | software    // It's installed.
@@ -84,7 +85,7 @@ fn of_tag(file: Str, tag: Tag) -> Evidence {
     source: if tag.is_of_2009 { :tag_of_2009 } else { :tag },
     role,
     name,
-    version: tag.version.trim(),
+    version: checked_version(tag.version),
     id: tag.tag_id.trim(),
     publisher: tag.publisher.trim(),
     edition: tag.edition.trim(),
@@ -122,6 +123,12 @@ fn revision_of(tag: Tag) -> Int {
   tag.tag_version.trim().to_int() else fail Malformed { reason: "tagVersion isn't a whole number" }
 }
 
+// An unknown version would join whichever release is beside it, so one that's too large is refused.
+fn checked_version(text: Str) -> Text {
+  if is_too_large(text) { fail Malformed { reason: "the version is too large" } }
+  text.trim()
+}
+
 fn tag_key(id: Str) -> Text { "swid:" + id.trim().lower_ascii().trim_prefix("swid:") }
 
 fn links_of(tag: Tag, relations: [Str]) -> List<Address> {
@@ -146,7 +153,7 @@ fn of_bundle(file: Str, bundle: Bundle) -> Evidence? {
     key: own_key else "file:{file}",
     source: if own_key is none { :property_list } else { :application },
     name: unicode.trim(name),
-    version: version.trim(),
+    version: checked_version(version),
     id: bundle.identifier.trim(),
     inside: bundles.reversed(),
   }

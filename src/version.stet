@@ -28,13 +28,25 @@ const decimal_digits = ascii_set("0123456789")
 // Takes the numbers that a publisher's version begins with, such as 4.2 from "v4.2b1 (build 7)".
 pub fn Version.leading(text: Str) -> Version {
   var parts = List<Int>()
-  for piece in text.trim().lower_ascii().trim_prefix("version ").trim_prefix("v").split('.') {
+  for piece in without_label(text).split('.') {
     end = piece.bytes.skip(0, decimal_digits)
     parts.push(piece.bytes[..end].parse_digits(10) else break)
     if end < piece.size { break }
   }
 
   Version { parts }
+}
+
+// Any number of this many digits fits in an Int.
+const max_major_digits = 18
+
+// Whether a publisher's version begins with a number that `Version.leading` might take for none.
+pub fn is_too_large(text: Str) -> Bool {
+  without_label(text).bytes.skip(0, decimal_digits) > max_major_digits
+}
+
+fn without_label(text: Str) -> Text {
+  text.trim().lower_ascii().trim_prefix("version ").trim_prefix("v")
 }
 
 pub fn Version.is_any(self) -> Bool { @parts.is_empty() }
