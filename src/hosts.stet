@@ -36,8 +36,8 @@ pub fn find_hosts(programs: [Program], links: Links, catalog: Catalog) -> List<H
 // One of a program's files that's linked as a part of another is only its helper, and so is any
 // copy of that tag. Other programs may share it, so it can't say what the whole program is part of.
 fn without_helpers(files: [Evidence], links: Links) -> List<Evidence> {
-  own = Set.of(files.map(Evidence.address))
-  if own.size == 1 { return files }
+  own = Set.of(files.filter(Evidence.is_tag).map(Evidence.address))
+  if own.size <= 1 { return files }
   var helpers = Set<Text>()
   for file in files {
     wholes = links.nearest(links.wholes_of(file), whole => {
