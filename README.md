@@ -139,14 +139,15 @@ Licensed
 - Plug-ins' property lists aren't counted. But one with no package type counts as software if it's anywhere but directly in Preferences, Contents or Resources, and so do preferences that name an application, as in Preferences/ByHost.
 
 ## What's proved
-The proofs cover the steps below one at a time. Passing each step's answer to the next is mostly only tested: for example, that an installation is matched under its own computer and releases, on the right day, and as gathered if it is. So is telling a file's product and version, and whether it's a patch.
+The proofs cover the steps below one at a time. Passing each step's answer to the next is mostly only tested: for example, that an installation is matched under its own computer and releases, on the right day, and as gathered if it is. So is telling a file's product, version and edition, and whether it's a patch.
 
 ### Counting installations
-These hold in every way to count a computer. **It isn't proved that separate installations are counted separately,** or that each counts as the right release or suite. That's only tested, and [REVIEWS.md](REVIEWS.md) has cases where it fails and hides a shortage.
+These hold in every way to count a computer. **It isn't proved that separate installations are counted separately,** or that each counts as the right release or suite. That's only tested, as are all the rules for helpers and bundled copies. The limits above and [REVIEWS.md](REVIEWS.md) have cases where it fails and hides a shortage.
 
 - **Two files that describe one installation count once.** Two software files for the same product are cited together, unless the computer's files show two different releases that they could mean. No two recognized installations on a computer could be the same release, gathered suites aside.
+- Assuming an edition loses no file, and changes nothing that a file says. Which edition is assumed, and that no patch has a say in it, are only tested.
 - Every software file that isn't a patch, an outdated tag or a superseded one is cited by an installation. That none is cited twice is only tested.
-- **A patch never needs its own license.** No installation is made only of patches, installers, supplements and outdated tags. A patch can make a tag outdated, by a higher tagVersion. Apart from that, patches don't change what needs a license before suites are gathered.
+- **A patch never needs its own license.** No installation is made only of patches, installers, supplements and outdated tags. A patch can make a tag outdated, by a higher tagVersion. One whose 2015 tag says that it's a patch makes its 2009 tag a patch too, though comparing their names and versions is only tested. Apart from that, patches don't change what needs a license before suites are gathered.
 - **A superseded tag needs no license.** It's cited as superseded, with an installation on the same computer. A tag is superseded only if a software tag with another id has a `supersedes` link to it. It's only tested that such a link does take effect, that the installation is the one that replaced the tag, and that no other file is cited as superseded.
 - **Gathering loses no file, and counts none both in a gathered suite and elsewhere.** A program goes in whole, with all of its files. Which suites are on offer, which programs each takes in and which suites are chosen are only tested.
 

@@ -133,9 +133,8 @@ fn Search.may_take_by_folder(self, suite: Size, host: Size) -> List<Size>? {
 // Returns the programs that the terms list in this one, or none if it's no suite.
 fn Search.components_of(self, suite: Size) -> List<Size>? {
   if not is_suite(@programs[suite], @catalog) { return none }
-  List
-    .filled_by(@programs.size, at => Size(at))
-    .filter(at => is_listed_in(@programs[at], @programs[suite], @catalog))
+  positions = List.filled_by(@programs.size, at => Size(at))
+  positions.filter(at => is_listed_in(@programs[at], @programs[suite], @catalog))
 }
 
 // A link mustn't hide a paid program inside one that needs no license, or overrule the purchaser

@@ -11,6 +11,18 @@ pub type Patches {
 
 // The files come with outdated tags marked.
 pub fn Patches.new(files: [Evidence], catalog: Catalog) -> Patches {
+  // A patch that's tagged in both formats is a patch in both.
+  claim every tag in files {
+    every other in files {
+      if tag.source == :tag
+          and tag.role == :patch
+          and other.source == :tag_of_2009
+          and identity_of(other) == identity_of(tag) {
+        result.has(other, catalog)
+      }
+    }
+  }
+
   updaters = files.filter(file => file.source == :application and is_patch_alone(file, catalog))
   keys_of_2009 = Set.of(files.filter(file => file.source == :tag_of_2009).map(file => file.key))
 
