@@ -1,7 +1,7 @@
 # Notes
 
 ## Open questions
-- **May a free or unrecognized program supersede another paid product?** The ticket says that the link decides, but doesn't name rule 9, so rule 9 is kept. If the free Viewer, or a Canvas that the terms don't list, supersedes Draw 3, then Draw 3 still needs its license. For a renamed program, adding the new name to the terms ends that. The alternative is to exempt `supersedes` from rule 9, and then any tag could hide a shortage.
+- **Should a helper that's taken for a suite count as that suite, where only the suite's own programs list it?** If Word and Excel both list an Office Shared that matches `Office*`, nothing can fold it, since no link folds a suite into its own component. It then counts as Office and takes both in, by rule 3, just as it would with no links. That sits badly with rule 13, but the same files could be a real suite with a wrong link. A tighter pattern avoids it.
 
 ## Rules that must always hold
 1. One installation described by two files counts once.
@@ -28,7 +28,7 @@
 - A tag is a patch if it says so, or links to what it patches. Its version never changes an installation's. Whatever is inside a patch's .app folder is a patch too.
 - A 2009 tag is the same patch as a 2015 tag that's a patch by its own words or by a `patches` rule, whatever its tagVersion, but not as one that's outdated or only inside a patch's folder. Ids and names are compared ignoring case, and versions with no numbers by their text. The 2009 tag's own `component_of` links are ignored.
 - A software tag doesn't count if another on its computer has a `supersedes` link to its tagId, whatever their names, and even if that one is superseded too. Its other kinds of link go with it, and every other file counts as it would without it. Patches, installers, supplements and outdated tags neither supersede nor are superseded. A link that leads back to its own tagId, directly or through other such links, is ignored. A 2009 tag can be superseded, but has no such link.
-- By rule 9, a tag that would count as a paid product gives way only if what finally replaced it is the same product, or is part of a paid installation in every way to count that computer. Otherwise it counts, and supersedes older tags as usual. Where the ways are too many to try, the replacement has to be a paid product that no free suite lists.
+- A free or unrecognized program doesn't supersede another paid product. By rule 9, a tag that would count as a paid product gives way only if what finally replaced it is the same product, or is part of a paid installation in every way to count that computer. Otherwise it counts, and supersedes older tags as usual. Where the ways are too many to try, the replacement has to be a paid product that no free suite lists.
 - A superseded tag is cited once, among the patches, with the installation that finally replaced it. Of several that it may give way to, that's the first by the name and version in its heading, before anything is gathered. Its patches, supplements and outdated tags go there too. A patch with several links follows the first that finds a tag.
 - Installers (corpus tags), and patches and supplements whose software wasn't found, are listed under "Not installations".
 - Frameworks, plug-ins, preferences and other XML describe no software, and only their number is reported. An .app folder's own Info.plist counts whatever its package type. A computer that's named Preferences, Contents or Resources isn't taken for such a folder. Names that begin with `._` are ignored.

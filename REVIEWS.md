@@ -1,4 +1,5 @@
 # Reviews
+Bugs 1, 2, 4, 6, 9 and 10 have since been fixed, within the limits in README.md. In bug 10, a patch's component still needs a `patches` rule, as the owner decided. The other bugs are open.
 
 ## 2027-01-08, at a1ac05e
 
