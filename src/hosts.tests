@@ -1,7 +1,7 @@
 // What a helper's links and folders may take along, on drawn computers.
 import random
 import time
-import ./catalog { Product }
+import ./catalog { Component, Product }
 import ./choosing { choose_ways }
 import ./evidence { Evidence }
 import ./folding { fold, outline }
@@ -126,8 +126,13 @@ fn ways_apart_from_helper(files: [Evidence], known: Catalog) -> List<List<Text>>
 // Draws a computer, and a helper that's taken for a suite which the computer doesn't have. Its
 // products include Host, which is in no suite.
 fn computer_and_suite(edit rng: random.Rng) -> (List<Product>, List<Evidence>, Evidence) {
-  products = drawn_products(6, edit rng) + [Product { name: "Host" }]
-  suite = products[3 + rng.below(3)].name
+  var products = drawn_products(6, edit rng) + [Product { name: "Host" }]
+  at = 3 + rng.below(3)
+  if products[at].components.is_empty() {
+    products[at].components.push(Component { product: "P0" })
+  }
+
+  suite = products[at].name
   files = linked_files(products[..6], edit rng).filter(file => file.name != suite)
   (products, files, application("helper", suite, one_of(["1", "1", "2", ""], edit rng)))
 }
