@@ -38,16 +38,10 @@ pub fn find_hosts(programs: [Program], links: Links, catalog: Catalog) -> List<H
 fn without_helpers(files: [Evidence], links: Links) -> List<Evidence> {
   own = Set.of(files.filter(Evidence.is_tag).map(Evidence.address))
   if own.size <= 1 { return files }
-  var helpers = Set<Text>()
-  for file in files {
-    wholes = links.nearest(links.wholes_of(file), whole => {
-      own.has(whole) and not whole.agrees_with(file.address())
-    })
-
-    if wholes.size > 0 { helpers.add(file.key) }
-  }
-
-  files.filter(file => not helpers.has(file.key))
+  files.filter(file => {
+    copies = links.targets_of(file.address())
+    links.nearest(copies, whole => own.has(whole) and not copies.has(whole)).is_empty()
+  })
 }
 
 type Search {

@@ -106,6 +106,18 @@ test "a release follows its own link, and its helper goes with it" {
   expect needs(files) == needs([files[0], files[3]])
 }
 
+test "a helper's copy takes no release along, even if the other copy joins another release" {
+  helper = seen("helper", "Draw", "").part_of("newer older")
+  files = [
+    seen("older", "Draw", "1"),
+    seen("newer", "Draw", "3").part_of("older"),
+    seen("plot", "Plot", "1.0"),
+    helper,
+    Evidence { ..helper.part_of("plot"), file: "copy" },
+  ]
+  expect summary(files) == ["Draw 1: older copy newer helper", "Plot 1.0: plot"]
+}
+
 test "a tag that's linked to its own id is no helper" {
   files = [seen("a", "Draw", "4").part_of("a c"), seen("b", "Draw", "4"), seen("c", "Pro", "1")]
   expect summary(files) == ["Pro 1: c a b"]
