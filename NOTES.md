@@ -1,8 +1,5 @@
 # Notes
 
-## Open questions
-- **Should a helper that's taken for a suite count as that suite, where only the suite's own programs list it?** If Word and Excel both list an Office Shared that matches `Office*`, nothing can fold it, since no link folds a suite into its own component. It then counts as Office and takes both in, by rule 3, just as it would with no links. That sits badly with rule 13, but the same files could be a real suite with a wrong link. A tighter pattern avoids it.
-
 ## Rules that must always hold
 1. One installation described by two files counts once.
 2. A patch never needs its own license.
@@ -16,7 +13,7 @@
 10. A gathered suite never takes a license that lacks `covers_components`, and no program is counted both in it and elsewhere.
 11. No more installations are short than if no license had `covers_components`.
 12. A tag that's cited as superseded needs no license, and whatever finally replaced it is counted on the same computer.
-13. Programs that share a helper don't thereby become one installation.
+13. Programs that share a helper don't thereby become one installation. But a helper that the terms take for a suite, and that nothing folds, counts as that suite and takes in its components, even if only the suite's own programs list it.
 
 ## Other rules
 - A version is the numbers that it begins with. A file with a vague or unknown version joins a more exact one of the same product on its computer: one with the same tagId, or else one that holds it or that it holds, or else one that's part of the same thing, or else the oldest. Alone, an unknown version needs a license for any version. Zeros at the start of a first number count toward its 18 digits.
