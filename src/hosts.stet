@@ -1,84 +1,66 @@
 // Finds the programs that a link or a folder may fold each program into.
 import ./catalog { Catalog }
-import ./evidence { Address, Evidence }
+import ./evidence { Address }
 import ./links { Links }
-import ./placement { Host, Hosts, is_listed_in, is_suite, may_be_from_free_suite }
+import ./placement { Host, Hosts }
 import ./programs { Program }
+import ./ties { Ties }
 import ./version { Version }
 
-// Finds what each program's publisher says that it's part of, or else shipped it inside. If that's
-// another product, the program can fall back on a release of its own.
+// Finds what each program's publisher says that it's part of, or else shipped it inside.
 pub fn find_hosts(programs: [Program], links: Links, catalog: Catalog) -> List<Hosts> {
   var owners = Map<Address, List<Size>>()
   for at, program in programs {
     for file in program.files { owners.get_or_insert(file.address(), []).push_unique(at) }
   }
 
-  leading = programs.map(program => without_helpers(program.files, links))
-  search = Search { programs, leading, links, catalog }
-  List.filled_by(programs.size, at => {
-    var hosts = List<Host>()
-    for is_own_only in [false, true] {
-      host = search.host_of(at, address => {
-        (owners.get(address) else []).filter(owner => {
-          may_include(programs, owner, at, catalog)
-            and (not is_own_only or programs[owner].is_release_of(programs[at]))
-        })
-      }) else break
+  ties = Ties(programs, links)
+  List.filled_by(programs.size, part => hosts_of(part, ties, catalog, address => {
+    (owners.get(address) else []).filter(owner => {
+      owner != part and may_include(programs[owner], programs[part], catalog)
+    })
+  }))
+}
 
-      if hosts.all(earlier => earlier.at != host.at) { hosts.push(host) }
-    }
-
-    hosts
+// If a program's best host is another product, it can fall back on a release of its own. Here and
+// below, `candidates` gives the programs at an address that may include the part.
+fn hosts_of(
+  part: Size,
+  ties: Ties,
+  catalog: Catalog,
+  candidates: fn(Address) -> List<Size>,
+) -> Hosts {
+  best = best_host(part, ties, catalog, candidates) else return []
+  fallback = best_host(part, ties, catalog, address => {
+    candidates(address).filter(host => ties.programs[host].is_release_of(ties.programs[part]))
   })
+
+  if fallback is some(own) and own.at != best.at { [best, own] } else { [best] }
 }
 
-// One of a program's files that's linked as a part of another is only its helper, and so is any
-// copy of that tag. Other programs may share it, so it can't say what the whole program is part of.
-fn without_helpers(files: [Evidence], links: Links) -> List<Evidence> {
-  own = Set.of(files.filter(Evidence.is_tag).map(Evidence.address))
-  if own.size <= 1 { return files }
-  files.filter(file => {
-    copies = links.targets_of(file.address())
-    links.nearest(copies, whole => own.has(whole) and not copies.has(whole)).is_empty()
-  })
-}
-
-type Search {
-  programs: [Program],
-  leading: [List<Evidence>],  // Each program goes where these of its files do.
-  links: read Links,
-  catalog: read Catalog,
-}
-
-// `hosts` gives the programs at an address that may include this one.
-fn Search.host_of(self, part: Size, hosts: fn(Address) -> List<Size>) -> Host? {
-  linked = @linked_wholes(part, address => hosts(address).size > 0).flat_map(hosts)
-  if linked.min_by(whole => @programs[whole].rank()) is some(at) {
-    return Host { at, may_take: @may_take_by_link(part) }
+fn best_host(
+  part: Size,
+  ties: Ties,
+  catalog: Catalog,
+  candidates: fn(Address) -> List<Size>,
+) -> Host? {
+  linked = ties.linked_wholes(part, address => candidates(address).size > 0).flat_map(candidates)
+  if linked.min_by(host => ties.programs[host].rank()) is some(at) {
+    return Host { at, may_take: may_take_by_link(part, ties, catalog) }
   }
 
-  at = try @enclosing_wholes(part, hosts).min_by(whole => @programs[whole].rank())
-  Host { at, may_take: @may_take_by_folder(part, at) }
+  at = try enclosing_hosts(part, ties, candidates).min_by(host => ties.programs[host].rank())
+  Host { at, may_take: may_take_by_folder(part, at, ties, catalog) }
 }
 
-fn Search.linked_wholes(self, part: Size, is_wanted: fn(Address) -> Bool) -> List<Address> {
-  @links.nearest(@leading[part].flat_map(file => @links.wholes_of(file)), is_wanted)
-}
-
-fn Search.is_linked_to(self, part: Size, whole: Size) -> Bool {
-  addresses = Set.of(@programs[whole].files.map(Evidence.address))
-  @linked_wholes(part, address => addresses.has(address)).size > 0
-}
-
-fn Search.enclosing_wholes(self, at: Size, hosts: fn(Address) -> List<Size>) -> List<Size> {
-  part = @programs[at]
+fn enclosing_hosts(part: Size, ties: Ties, candidates: fn(Address) -> List<Size>) -> List<Size> {
+  program = ties.programs[part]
   var around = List<(Int, Size)>()
-  for file in @leading[at] {
+  for file in ties.main_files[part] {
     // Another paid product's tag may be for the application's suite or edition, so it has to count.
-    needs_same_product = file.is_tag() and part.standing == :paid
-    nearest = file.folders().flat_map(hosts).first_where(host => {
-      not needs_same_product or @programs[host].name_key == part.name_key
+    needs_same_product = file.is_tag() and program.standing == :paid
+    nearest = file.folders().flat_map(candidates).first_where(host => {
+      not needs_same_product or ties.programs[host].name_key == program.name_key
     })
 
     if nearest is some(host) {
@@ -88,7 +70,7 @@ fn Search.enclosing_wholes(self, at: Size, hosts: fn(Address) -> List<Size>) -> 
     }
   }
 
-  if around.size > 0 and @has_separate_tag(at, hosts) { return [] }
+  if around.size > 0 and has_separate_tag(part, ties, candidates) { return [] }
 
   // Only its outermost copies decide, so that folders can't lead in a circle.
   outermost = around.map(((depth, _)) => depth).min()
@@ -96,51 +78,52 @@ fn Search.enclosing_wholes(self, at: Size, hosts: fn(Address) -> List<Size>) -> 
 }
 
 // Whether a paid program has a tag that's in no application, and can't be for a bundled copy.
-fn Search.has_separate_tag(self, at: Size, hosts: fn(Address) -> List<Size>) -> Bool {
-  bundled = @leading[at]
-    .filter(file => file.folders().any(folder => hosts(folder).size > 0))
+fn has_separate_tag(part: Size, ties: Ties, candidates: fn(Address) -> List<Size>) -> Bool {
+  // A helper may be shared, so its folder doesn't show that the program itself is bundled there.
+  bundled = ties.main_files[part]
+    .filter(file => file.folders().any(folder => candidates(folder).size > 0))
     .map(file => Version.leading(file.version))
-  @programs[at].standing == :paid and @programs[at].files.any(file => {
+
+  // But the folder would fold all of the program's files, so a helper's tag has to agree too.
+  program = ties.programs[part]
+  program.standing == :paid and program.files.any(file => {
     own = Version.leading(file.version)
     file.is_tag() and file.inside.is_empty() and not bundled.any(other => other.agrees_with(own))
   })
 }
 
 // A suite that's linked as a part of one of its own components is that program's helper.
-fn Search.may_take_by_link(self, suite: Size) -> List<Size>? {
-  components = try @components_of(suite)
-  others = components.filter(component => not @is_linked_to(suite, component))
+fn may_take_by_link(suite: Size, ties: Ties, catalog: Catalog) -> List<Size>? {
+  components = try components_of(suite, ties.programs, catalog)
+  others = components.filter(component => not ties.is_linked_as_part(suite, component))
   if others.size < components.size { others } else { none }
 }
 
 // A suite inside an application may be only a helper, so it vouches for nothing outside.
-fn Search.may_take_by_folder(self, suite: Size, host: Size) -> List<Size>? {
-  components = try @components_of(suite)
-  around = Set.of(@leading[suite].flat_map(file => file.inside))
-  folders = @programs[host].files.map(file => file.key).filter(key => around.has(key))
+fn may_take_by_folder(suite: Size, host: Size, ties: Ties, catalog: Catalog) -> List<Size>? {
+  components = try components_of(suite, ties.programs, catalog)
+  folders = ties.folders_around(suite, host)
   components.filter(component => {
-    @programs[component].files.all(file => file.inside.any(key => folders.has(key)))
-      or @is_linked_to(component, suite)
+    ties.programs[component].files.all(file => file.inside.any(key => folders.has(key)))
+      or ties.is_linked_as_part(component, suite)
   })
 }
 
 // Returns the programs that the terms list in this one, or none if it's no suite.
-fn Search.components_of(self, suite: Size) -> List<Size>? {
-  if not is_suite(@programs[suite], @catalog) { return none }
-  positions = List.filled_by(@programs.size, at => Size(at))
-  positions.filter(at => is_listed_in(@programs[at], @programs[suite], @catalog))
+fn components_of(suite: Size, programs: [Program], catalog: Catalog) -> List<Size>? {
+  if not programs[suite].is_suite(catalog) { return none }
+  positions = List.filled_by(programs.size, at => Size(at))
+  positions.filter(at => programs[at].is_listed_in(programs[suite], catalog))
 }
 
-// A link mustn't hide a paid program inside one that needs no license, or overrule the purchaser
+// A host mustn't hide a paid program inside one that needs no license, or overrule the purchaser
 // about which is the suite, or about a program that's sold separately.
-fn may_include(programs: [Program], whole_at: Size, part_at: Size, catalog: Catalog) -> Bool {
-  if whole_at == part_at { return false }
-  (whole, part) = (programs[whole_at], programs[part_at])
-  if is_listed_in(whole, part, catalog) { return false }
+fn may_include(host: Program, part: Program, catalog: Catalog) -> Bool {
+  if host.is_listed_in(part, catalog) { return false }
   if part.standing != :paid { return true }
-  if whole.standing != :paid or may_be_from_free_suite(whole, catalog) { return false }
+  if host.standing != :paid or host.may_be_from_free_suite(catalog) { return false }
   not catalog.product(part.release.product).sold_separately
-    or whole.name_key == part.name_key
+    or host.name_key == part.name_key
     or catalog.suites_that_may_include(part.release.product, part.full_version)
-      .any(suite => suite.product == whole.release.product)
+      .any(suite => suite.product == host.release.product)
 }

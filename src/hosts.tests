@@ -289,6 +289,19 @@ test "a copy with no version agrees with any tag" {
   expect summary(files) == ["Plot 1.0: a b c"]
 }
 
+test "a helper's tag has to agree with a bundled copy, but is no bundled copy itself" {
+  files: List<Evidence> = [
+    application("a", "Plot", "1.0"),
+    application("b", "Draw", "2.0", "a"),
+    seen("c", "Draw", "2.0"),
+  ]
+  helper = seen("h", "Draw", "2.5").part_of("c")
+  expect summary(files) == ["Plot 1.0: a b c"]
+  expect summary(files + [helper]) == ["Plot 1.0: a", "Draw 2: b c h"]
+  expect summary(files + [helper.in_folders("a"), seen("d", "Draw", "2.5")])
+    == ["Plot 1.0: a", "Draw 2: b c h d"]
+}
+
 test "a link folds a release whatever versions its tags give" {
   files = [
     application("a", "Plot", "1.0"),

@@ -82,7 +82,7 @@ fn taken_in_by(
   if parts.is_empty() { return [] }
   var among = copy linking
   for at, program in programs {
-    is_rival = is_suite(program, catalog) and not is_listed_in(program, programs[suite], catalog)
+    is_rival = program.is_suite(catalog) and not program.is_listed_in(programs[suite], catalog)
     if not is_rival and not parts.has(at) { among.set_aside.add(at) }
   }
 
@@ -134,7 +134,7 @@ fn Placement.is_free_by_terms(self, at: Size, programs: [Program], catalog: Cata
     if not programs[step].is_release_of(programs[at]) { break }
     if @is_in_free_thing(step, catalog)
         or @is_taken_in_by_free_suite(step, programs)
-        or may_be_from_free_suite(programs[step], catalog) {
+        or programs[step].may_be_from_free_suite(catalog) {
       return true
     }
   }
@@ -158,27 +158,11 @@ fn Placement.is_inside_own_component(
   catalog: Catalog,
 ) -> Bool {
   @is_linked(at) and @joins.path(at).any(step => {
-    @is_linked(step) and is_listed_in(programs[@linked.heads[step]], programs[at], catalog)
+    @is_linked(step) and programs[@linked.heads[step]].is_listed_in(programs[at], catalog)
   })
 }
 
 fn Placement.is_linked(self, at: Size) -> Bool { @linked.heads[at] != at }
-
-pub fn may_be_from_free_suite(program: Program, catalog: Catalog) -> Bool {
-  catalog.is_only_in_suites(program.release.product)
-    and catalog.has_free(catalog.suites_including(program.release.product, program.full_version))
-}
-
-pub fn is_suite(program: Program, catalog: Catalog) -> Bool {
-  program.standing != :unrecognized and catalog.product(program.release.product).components.size > 0
-}
-
-// Whether the terms list one program's product in the other's, at any version or depth.
-pub fn is_listed_in(part: Program, suite: Program, catalog: Catalog) -> Bool {
-  part.standing != :unrecognized
-    and suite.standing != :unrecognized
-    and catalog.lists(suite.release.product, part.release.product)
-}
 
 // Programs that have been joined are one installation. Each has the position of the one that heads
 // it, and of the one that it was joined to.

@@ -26,6 +26,22 @@ pub fn Program.is_release_of(self, other: Program) -> Bool {
   @standing == other.standing and @name_key == other.name_key
 }
 
+pub fn Program.is_suite(self, catalog: Catalog) -> Bool {
+  @standing != :unrecognized and catalog.product(@release.product).components.size > 0
+}
+
+// Whether the terms list this program's product in the other's, at any version or depth.
+pub fn Program.is_listed_in(self, suite: Program, catalog: Catalog) -> Bool {
+  @standing != :unrecognized
+    and suite.standing != :unrecognized
+    and catalog.lists(suite.release.product, @release.product)
+}
+
+pub fn Program.may_be_from_free_suite(self, catalog: Catalog) -> Bool {
+  catalog.is_only_in_suites(@release.product)
+    and catalog.has_free(catalog.suites_including(@release.product, @full_version))
+}
+
 // What one file describes.
 pub data Sighting { standing: Standing, release: Release, name_key: Text, file: Evidence }
 
