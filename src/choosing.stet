@@ -10,7 +10,7 @@ import ./grouping { Way }
 import ./inventory { Computer }
 import ./menus { Menu, Offer, Plan }
 import ./pattern { Name }
-import ./placement { Outline }
+import ./outlines { Outline }
 import ./programs { Program }
 import ./stock { Stock }
 import ./terms { Terms }

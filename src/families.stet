@@ -3,7 +3,7 @@
 import graph
 import ./catalog { Catalog }
 import ./license { License }
-import ./placement { Host, Outline }
+import ./outlines { Outline }
 
 // Products are related if one is listed in the other, or if one license covers both. A change among
 // some related products moves no license that another product could use.
@@ -24,7 +24,7 @@ pub fn Families.new(catalog: Catalog, licenses: [License]) -> Families {
   Families { eldest }
 }
 
-// A program stays with those that it's linked to, since it goes where they go.
+// A program stays with its hosts, since it goes where they go.
 pub fn Families.split(self, whole: Outline) -> List<Outline> {
   var together = graph.UnionFind(), first_of = Map<Text, Size>()
   for at, program in whole.programs {
@@ -34,17 +34,5 @@ pub fn Families.split(self, whole: Outline) -> List<Outline> {
   }
 
   positions = List.filled_by(whole.programs.size, at => Size(at))
-  positions.group_by(at => together.find(at)).values().map(members => Outline {
-    programs: members.map(at => whole.programs[at]),
-    hosts: members.map(at => {
-      whole.hosts[at].map(host => Host {
-        at: position_among(members, host.at),
-        may_take: host.may_take.map(parts => parts.map(part => position_among(members, part))),
-      })
-    }),
-  })
-}
-
-fn position_among(members: [Size], at: Size) -> Size {
-  members.find(at) else panic("a program's hosts and components are in its family")
+  positions.group_by(at => together.find(at)).values().map(members => whole.only(members))
 }

@@ -7,7 +7,8 @@ import ./grouping { Showing }
 import ./hosts { find_hosts }
 import ./links { Links }
 import ./patches { Patches }
-import ./placement { Outline, Placement }
+import ./outlines { Outline }
+import ./placement { Placement }
 import ./programs {
   Program, Sighting, are_consistent, are_merged, are_one, find_programs, identify,
 }

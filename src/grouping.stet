@@ -5,13 +5,14 @@ import ./distinct { Distinct, all_divisions, allowed_by_both, could_be_same, is_
 import ./programs { Program }
 import ./version { Release }
 
-// For each thing, `members` has the positions of its programs, with the one that best shows it
-// first. A thing that's inside another has none.
+// The positions of programs that count as one, with the one that best shows what that is first.
+pub data Together { members: List<Size>, is_free: Bool }
+
 pub data Grouping {
   distinct: Distinct,
-  members: List<List<Size>>,
-  is_settled: Bool,  // Otherwise the search for the fewest suites stopped early.
-  has_choice: Bool,  // Otherwise no program could show several suites, so there's only one way.
+  groups: List<Together>,  // There's one for each thing, which is empty if it's inside another.
+  is_settled: Bool,        // Otherwise the search for the fewest suites stopped early.
+  has_choice: Bool,        // Otherwise no program could show several suites, so there's one way.
 }
 
 // A way to count a computer says which suites some of its programs are taken to show. The usual way
@@ -20,18 +21,21 @@ pub type Way = List<Showing>
 pub data Showing { program: Release, suites: List<Release> }
 
 // What the links and folders have settled before the programs are grouped.
-pub data Linking {
-  heads: List<Size>,     // Each program has been linked into this one, which may be itself.
-  set_aside: Set<Size>,  // The others are grouped as if these weren't there.
+pub data Scope {
+  among: List<Size>,  // Only the programs at these positions are grouped.
+  heads: List<Size>,  // Each program's hosts lead to this one, which may be itself.
 }
+
+// Whether a link or a folder has folded this program into another.
+pub fn Scope.is_hosted(self, at: Size) -> Bool { @heads[at] != at }
 
 pub fn Grouping.new(
   programs: [Program],
-  linking: Linking,
+  scope: Scope,
   way: [Showing],
   catalog: Catalog,
 ) -> Grouping {
-  var candidates = candidates_in_order(programs, linking, catalog)
+  var candidates = candidates_in_order(programs, scope, catalog)
   for edit candidate in candidates {
     release = programs[candidate.members[0]].release
     if way.first_where(showing => showing.program == release) is some(showing) {
@@ -44,10 +48,15 @@ pub fn Grouping.new(
 
   var groups = List.filled(distinct.things.size, Group {})
   for at, candidate in candidates { groups[things.found[at]].merge(candidate) }
-  fold_into_suites(edit groups, linking.heads, catalog)
+  fold_into_suites(edit groups, scope, catalog)
+  found = List.filled_by(groups.size, thing => Together {
+    members: groups[thing].members,
+    is_free: catalog.has_free(distinct.things[thing]),
+  })
+
   Grouping {
     distinct,
-    members: groups.map(group => group.members),
+    groups: found,
     is_settled: things.is_complete,
     has_choice: candidates.any(candidate => candidate.could_be.size > 1),
   }
@@ -56,11 +65,11 @@ pub fn Grouping.new(
 // Returns each of the equally few sets of suites, with each narrowing of them. It stops at `most`.
 pub fn ways_to_group(
   programs: [Program],
-  linking: Linking,
+  scope: Scope,
   catalog: Catalog,
   most: Size,
 ) -> Searched<List<Way>> {
-  candidates = candidates_in_order(programs, linking, catalog)
+  candidates = candidates_in_order(programs, scope, catalog)
   sold_separately = candidates.filter(candidate => {
     catalog.is_sold_separately(programs[candidate.members[0]].release.product)
   })
@@ -75,7 +84,7 @@ pub fn ways_to_group(
 
     // What's inside another suite is no sign of one that could take more in.
     var folded = copy groups
-    fold_into_suites(edit folded, linking.heads, catalog)
+    fold_into_suites(edit folded, scope, catalog)
     choices = List.filled_by(groups.size, at => {
       parts = if folded[at].members.is_empty() { sold_separately[..0] } else { sold_separately }
       narrowings(groups[at].could_be, parts, most).map(suites => {
@@ -115,18 +124,19 @@ type Group {
 
 // Returns a group for each program. A suite is in fewer suites than its components are, so it comes
 // before them.
-fn candidates_in_order(programs: [Program], linking: Linking, catalog: Catalog) -> List<Group> {
+fn candidates_in_order(programs: [Program], scope: Scope, catalog: Catalog) -> List<Group> {
   var candidates = List<Group>()
-  for at, program in programs {
-    if program.standing == :unrecognized or linking.set_aside.has(at) { continue }
+  for at in scope.among {
+    program = programs[at]
+    if program.standing == :unrecognized { continue }
 
     // A vague version can join a suite that lists a more exact one, but is no sign of that suite.
     (product, version) = (program.release.product, program.full_version)
     suites = for_sale(catalog.suites_that_may_include(product, version), catalog)
     if not catalog.counts_as_suite(product, version) {
       candidates.push(Group { members: [at], could_be: [program.release], suites })
-    } else if linking.heads[at] == at {
-      // A component that a link has placed is no sign of a second suite.
+    } else if not scope.is_hosted(at) {
+      // A component that's folded into a host is no sign of a second suite.
       could_be = for_sale(catalog.suites_including(product, version), catalog)
       candidates.push(Group { members: [at], could_be, suites })
     }
@@ -166,7 +176,7 @@ fn Group.take_in(edit self, part: Group) {
 // A program that's sold separately says nothing of which suite is installed. So it joins one only
 // if it's included whichever that is. Suites with vague versions go last, and choose from what's
 // left.
-fn fold_into_suites(edit groups: [Group], heads: [Size], catalog: Catalog) {
+fn fold_into_suites(edit groups: [Group], scope: Scope, catalog: Catalog) {
   positions = List.filled_by(groups.size, at => Size(at))
   for whole in positions.sorted_by(at => (groups[at].is_vague(catalog), groups[at].suites.size)) {
     could_be = groups[whole].could_be
@@ -176,7 +186,7 @@ fn fold_into_suites(edit groups: [Group], heads: [Size], catalog: Catalog) {
     })
 
     for suite in could_be {
-      exact = fullest_release(suite, groups[whole], parts.map(at => groups[at]), heads, catalog)
+      exact = fullest_release(suite, groups[whole], parts.map(at => groups[at]), scope, catalog)
         else break
       parts.retain(at => groups[at].is_included_in(exact))
     }
@@ -204,18 +214,18 @@ fn fullest_release(
   suite: Release,
   whole: Group,
   parts: [Group],
-  heads: [Size],
+  scope: Scope,
   catalog: Catalog,
 ) -> Release? {
   possible = allowed_by_both([suite], parts.flat_map(part => part.suites))
   possible.min_by(release => {
     inside = parts.filter(part => part.is_included_in(release))
-    linked = inside.count(part => heads[part.members[0]] == heads[whole.members[0]])
-    saved = inside.count(part => part.needs_license(heads, catalog))
+    linked = inside.count(part => scope.heads[part.members[0]] == scope.heads[whole.members[0]])
+    saved = inside.count(part => part.needs_license(scope, catalog))
     (-linked, -saved, -inside.size, release.version.parts[..])
   })
 }
 
-fn Group.needs_license(self, heads: [Size], catalog: Catalog) -> Bool {
-  heads[@members[0]] == @members[0] and not catalog.has_free(@could_be)
+fn Group.needs_license(self, scope: Scope, catalog: Catalog) -> Bool {
+  not scope.is_hosted(@members[0]) and not catalog.has_free(@could_be)
 }

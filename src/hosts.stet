@@ -1,11 +1,21 @@
 // Finds the programs that a link or a folder may fold each program into.
 import ./catalog { Catalog }
+import ./confinement { Confinement }
 import ./evidence { Address }
 import ./links { Links }
-import ./placement { Host, Hosts }
 import ./programs { Program }
 import ./ties { Ties }
 import ./version { Version }
+
+// The position of a program that another may be folded into, and how that one is confined there.
+pub data Host { at: Size, confinement: Confinement }
+
+// A program goes to the first of its hosts, unless that would hide it.
+pub type Hosts = List<Host>
+
+pub fn Host.renumbered(self, new_position: fn(Size) -> Size) -> Host {
+  Host { at: new_position(@at), confinement: @confinement.renumbered(new_position) }
+}
 
 // Finds what each program's publisher says that it's part of, or else shipped it inside.
 pub fn find_hosts(programs: [Program], links: Links, catalog: Catalog) -> List<Hosts> {
@@ -46,11 +56,11 @@ fn best_host(
 ) -> Host? {
   linked = ties.linked_wholes(part, address => candidates(address).size > 0).flat_map(candidates)
   if linked.min_by(host => ties.programs[host].rank()) is some(at) {
-    return Host { at, may_take: may_take_by_link(part, ties, catalog) }
+    return Host { at, confinement: Confinement.by_link(part, ties, catalog) }
   }
 
   at = try enclosing_hosts(part, ties, candidates).min_by(host => ties.programs[host].rank())
-  Host { at, may_take: may_take_by_folder(part, at, ties, catalog) }
+  Host { at, confinement: Confinement.by_folder(part, at, ties, catalog) }
 }
 
 fn enclosing_hosts(part: Size, ties: Ties, candidates: fn(Address) -> List<Size>) -> List<Size> {
@@ -90,30 +100,6 @@ fn has_separate_tag(part: Size, ties: Ties, candidates: fn(Address) -> List<Size
     own = Version.leading(file.version)
     file.is_tag() and file.inside.is_empty() and not bundled.any(other => other.agrees_with(own))
   })
-}
-
-// A suite that's linked as a part of one of its own components is that program's helper.
-fn may_take_by_link(suite: Size, ties: Ties, catalog: Catalog) -> List<Size>? {
-  components = try components_of(suite, ties.programs, catalog)
-  others = components.filter(component => not ties.is_linked_as_part(suite, component))
-  if others.size < components.size { others } else { none }
-}
-
-// A suite inside an application may be only a helper, so it vouches for nothing outside.
-fn may_take_by_folder(suite: Size, host: Size, ties: Ties, catalog: Catalog) -> List<Size>? {
-  components = try components_of(suite, ties.programs, catalog)
-  folders = ties.folders_around(suite, host)
-  components.filter(component => {
-    ties.programs[component].files.all(file => file.inside.any(key => folders.has(key)))
-      or ties.is_linked_as_part(component, suite)
-  })
-}
-
-// Returns the programs that the terms list in this one, or none if it's no suite.
-fn components_of(suite: Size, programs: [Program], catalog: Catalog) -> List<Size>? {
-  if not programs[suite].is_suite(catalog) { return none }
-  positions = List.filled_by(programs.size, at => Size(at))
-  positions.filter(at => programs[at].is_listed_in(programs[suite], catalog))
 }
 
 // A host mustn't hide a paid program inside one that needs no license, or overrule the purchaser

@@ -1,7 +1,7 @@
 import ./catalog { Component, Product }
 import ./hosts { find_hosts }
 import ./links { Links }
-import ./placement { Outline }
+import ./outlines { Outline }
 import ./programs { find_programs, identify }
 import ./samples { installed, lettered, link_to, sample_catalog, seen, summary_of }
 import ./version { Version }

@@ -1,8 +1,9 @@
 // Lists the ways in which a computer's files allow its suites to be counted.
 import ./catalog { Catalog }
 import ./cover { Searched }
-import ./grouping { Linking, Way, ways_to_group }
-import ./placement { Outline, Placement }
+import ./grouping { Scope, Way, ways_to_group }
+import ./outlines { Outline }
+import ./placement { Placement }
 import ./version { Release }
 
 // Choices multiply, so no more than this many ways are tried.
@@ -19,18 +20,18 @@ pub fn countings_of(
   most: Size = max_ways,
 ) -> Searched<List<Counting>> {
   usual = Placement(outline, [], catalog)
-  usual_needs = usual.needs(catalog)
+  usual_needs = usual.needs()
   var countings = Map.of_pairs([(usual_needs, Counting { way: [], needs: usual_needs })])
 
   // A way can change which links are followed, and so which components have to be explained.
-  var linkings: List<Linking> = [usual.linking]
+  var scopes: List<Scope> = [usual.scope]
   var done = 0, left = most, is_complete = true
-  while done < linkings.size {
-    ways = ways_to_group(outline.programs, linkings[done], catalog, left)
+  while done < scopes.size {
+    ways = ways_to_group(outline.programs, scopes[done], catalog, left)
     for way in ways.found {
       placed = Placement(outline, way, catalog)
-      linkings.push_unique(placed.linking)
-      needs = placed.needs(catalog)
+      scopes.push_unique(placed.scope)
+      needs = placed.needs()
       _ = countings.get_or_insert(needs, Counting { way, needs })
     }
 
