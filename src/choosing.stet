@@ -4,7 +4,7 @@ import ./catalog { Catalog }
 import ./cover { Searched }
 import ./decisions { decide }
 import ./families { Families }
-import ./folding { Folded, fold, outline }
+import ./folding { fold, outline }
 import ./gathering { Gathering, gather, possible_gatherings }
 import ./grouping { Way }
 import ./inventory { Computer }
@@ -12,6 +12,7 @@ import ./menus { Menu, Offer, Plan }
 import ./pattern { Name }
 import ./outlines { Outline }
 import ./programs { Program }
+import ./settling { Folded }
 import ./stock { Stock }
 import ./terms { Terms }
 import ./ways { Counting, countings_of }

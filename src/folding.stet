@@ -4,25 +4,14 @@ import ./catalog { Catalog }
 import ./corrections { is_corrected, mark_corrected }
 import ./evidence { Address, Evidence }
 import ./grouping { Showing }
-import ./hosts { find_hosts }
 import ./links { Links }
 import ./patches { Patches }
 import ./outlines { Outline }
-import ./placement { Placement }
-import ./programs {
-  Program, Sighting, are_consistent, are_merged, are_one, find_programs, identify,
-}
-import ./suites { Installation, are_distinct, are_made_of, find_installations }
+import ./programs { Sighting, identify, software_among }
+import ./settling { Folded, counts_once, settle }
+import ./suites { Installation, are_distinct }
 import ./superseding { find_replacements }
-import ./upgrades { Replacements, without_superseded }
-
-// The uncounted files are installers, and additions or outdated tags whose software wasn't found.
-pub data Folded {
-  installations: List<Installation>,
-  uncounted: List<Evidence> = [],
-  is_settled: Bool,  // Otherwise a search for suites stopped early, and there may be too many.
-  has_choice: Bool,  // Otherwise there's no other way to count its suites.
-}
+import ./supersedes_links { Replacements, without_superseded }
 
 fn without_patches(files: [Evidence], patches: Patches, catalog: Catalog) -> List<Evidence> {
   files.filter(file => not patches.has(file, catalog))
@@ -104,24 +93,6 @@ pub fn fold(files: [Evidence], catalog: Catalog, way: [Showing] = []) -> Folded 
   folded
 }
 
-// Each of these files is in an installation, each installation has one of them, and two that
-// describe one installation are always cited together.
-spec fn counts_once(installations: [Installation], software: [Sighting]) -> Bool {
-  (every seen in software {
-    any found in installations { found.files.has(seen.file) }
-  })
-    and (every found in installations {
-      any seen in software { found.files.has(seen.file) }
-    })
-    and (every a in software {
-      every b in software {
-        if are_one(a, b, software) {
-          every found in installations { found.files.has(a.file) == found.files.has(b.file) }
-        }
-      }
-    })
-}
-
 // Returns what the files that count describe. Only the claim above calls this.
 fn installed_software(files: [Evidence], catalog: Catalog) -> List<Sighting> {
   spec superseded = find_replacements(corrected_without_patches(files, catalog), catalog)
@@ -147,34 +118,9 @@ fn installed_software(files: [Evidence], catalog: Catalog) -> List<Sighting> {
   software_among(still_installed(corrected_without_patches(files, catalog), catalog), catalog)
 }
 
-fn software_among(files: [Evidence], catalog: Catalog) -> List<Sighting> {
-  claim are_consistent(result)
-  claim every seen in result { seen.file.role == :software }
-
-  files.filter(file => file.role == :software).map(file => identify(file, catalog))
-}
-
 spec fn have_same_needs(a: [Installation], b: [Installation]) -> Bool {
   a.size == b.size and every at in 0..a.size {
     a[at].standing == b[at].standing and a[at].releases == b[at].releases
-  }
-}
-
-pub fn settle(files: [Evidence], catalog: Catalog, way: [Showing]) -> Folded {
-  claim counts_once(result.installations, software_among(files, catalog))
-  claim are_distinct(result.installations)
-  claim every found in result.installations {
-    every file in found.files { files.has(file) }
-  }
-
-  outlined = outline_of(files, catalog)
-  placed = Placement(outlined, way, catalog)
-  installations = find_installations(outlined.programs, placed, catalog)
-  proof whole_programs_count_once(installations, outlined.programs, software_among(files, catalog))
-  Folded {
-    installations,
-    is_settled: placed.grouping.is_settled,
-    has_choice: placed.grouping.has_choice,
   }
 }
 
@@ -182,24 +128,13 @@ pub fn settle(files: [Evidence], catalog: Catalog, way: [Showing]) -> Folded {
 // build numbers are left out, so that computers with the same programs have equal outlines.
 pub fn outline(files: [Evidence], catalog: Catalog) -> Outline {
   kept = corrected_without_patches(files, catalog)
-  var outlined = outline_of(still_installed(kept, catalog), catalog)
+  var outlined = Outline(still_installed(kept, catalog), catalog)
   for edit program in outlined.programs {
     program.files.clear()
     program.full_version = program.full_version.shortened(catalog.version_depth)
   }
 
   outlined
-}
-
-pub fn outline_of(files: [Evidence], catalog: Catalog) -> Outline {
-  claim are_merged(result.programs, software_among(files, catalog))
-  claim every program in result.programs {
-    every file in program.files { files.has(file) }
-  }
-
-  links = Links(files.filter(file => file.role != :installer))
-  programs = find_programs(software_among(files, catalog), links)
-  Outline { programs, hosts: find_hosts(programs, links, catalog) }
 }
 
 spec fn counts_none_of(installations: [Installation], replacements: Replacements) -> Bool {
@@ -358,13 +293,4 @@ proof fn additions_change_no_count(
   require counts_once(settled, software), cite_same_software(cited, settled)
   require every seen in software { seen.file.role == :software }
   claim counts_once(cited, software)
-}
-
-proof fn whole_programs_count_once(
-  installations: [Installation],
-  programs: [Program],
-  software: [Sighting],
-) {
-  require are_merged(programs, software), are_made_of(installations, programs)
-  claim counts_once(installations, software)
 }

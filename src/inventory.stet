@@ -4,8 +4,9 @@ import system
 import ./catalog { Catalog }
 import ./editions { with_assumed_editions }
 import ./evidence { Evidence, Format }
-import ./folding { Folded }
+import ./folding { fold }
 import ./parsers { Malformed }
+import ./settling { Folded }
 
 // The files are kept only if they may have to be counted in another way.
 pub data Computer { name: Text, found: Folded, files: List<Evidence> = [] }
@@ -17,7 +18,7 @@ pub fn Computer.new(
   may_gather: Bool = false,
 ) -> Computer {
   files = with_assumed_editions(as_read, products)
-  found = folding.fold(files, products)
+  found = fold(files, products)
   if found.has_choice or may_gather {
     Computer { name, found, files }
   } else {

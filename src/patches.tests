@@ -1,9 +1,10 @@
 import random
 import ./catalog { Product, Rule }
 import ./evidence { Address }
-import ./folding { Folded, fold }
+import ./folding { fold }
 import ./pattern { Pattern }
 import ./samples { link_to, sample_catalog, seen, summary_of }
+import ./settling { Folded }
 import ./sketches { Tag, crowded_computer, files_of, one_of }
 
 // Returns what's counted and cited, with each file's role.

@@ -67,6 +67,13 @@ pub fn identify(file: Evidence, catalog: Catalog) -> Sighting {
   }
 }
 
+pub fn software_among(files: [Evidence], catalog: Catalog) -> List<Sighting> {
+  claim are_consistent(result)
+  claim every seen in result { seen.file.role == :software }
+
+  files.filter(file => file.role == :software).map(file => identify(file, catalog))
+}
+
 type ProductKey = (Standing, Text)
 
 fn Sighting.product(self) -> ProductKey { (@standing, @name_key) }

@@ -1,12 +1,16 @@
-// Decides which tags are superseded. The links do, unless one would make another paid product free.
+// Decides which tags are superseded. It trusts the `supersedes` links, unless one would make
+// another paid product free.
 import ./catalog { Catalog }
 import ./evidence { Evidence }
 import ./families { Families }
-import ./folding { outline_of, settle }
-import ./programs { Sighting, identify }
-import ./upgrades { Replacements, are_justified, follow_upgrades, without_superseded }
-import ./ways { countings_of }
 import ./grouping { Showing }
+import ./outlines { Outline }
+import ./programs { Sighting, identify }
+import ./settling { settle }
+import ./supersedes_links {
+  Replacements, are_justified, follow_supersedes_links, without_superseded,
+}
+import ./ways { countings_of }
 
 // The files come without their patches, and with outdated tags marked.
 pub fn find_replacements(files: [Evidence], catalog: Catalog) -> Replacements {
@@ -21,7 +25,7 @@ pub fn find_replacements(files: [Evidence], catalog: Catalog) -> Replacements {
   var distrusted = Set<Size>()
   loop {
     var relied_on = Set<Size>()
-    replacements = follow_upgrades(files, (newer, older) => {
+    replacements = follow_supersedes_links(files, (newer, older) => {
       if not could_hide(sightings[newer], sightings[older], paid_before) { return true }
       if distrusted.has(newer) { return false }
       relied_on.add(newer)
@@ -52,7 +56,7 @@ fn paid_in_every_way(names: [Text], files: [Evidence], catalog: Catalog) -> Set<
   if names.is_empty() { return Set() }
   var paid = Set.of(names).intersection(paid_files(files, [], catalog))
   if paid.is_empty() { return paid }
-  for family in Families(catalog, []).split(outline_of(files, catalog)) {
+  for family in Families(catalog, []).split(Outline(files, catalog)) {
     members = Set.of(family.programs.flat_map(program => program.files.map(cited => cited.file)))
     if paid.intersection(members).is_empty() { continue }
     countings = countings_of(family, catalog)

@@ -1,7 +1,8 @@
 import random
 import ./corrections { mark_corrected }
-import ./folding { Folded, fold, outline }
+import ./folding { fold, outline }
 import ./samples { installed, lettered, link_to, sample_catalog, seen, summary_of, upgrade }
+import ./settling { Folded }
 import ./sketches { crowded_computer, files_of, one_of }
 import ./suites { Installation }
 import ./tangles { drawn_products, linked_files }

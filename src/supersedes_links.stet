@@ -1,4 +1,6 @@
 // An upgrade may leave the old tag on the disk. The new tag then has a link that supersedes it.
+// This module only follows such links through their chains and circles, and knows nothing of the
+// terms.
 import graph
 import ./evidence { Evidence }
 
@@ -27,7 +29,10 @@ pub spec fn is_linked_to(key: Text, files: [Evidence]) -> Bool {
 }
 
 // `may_replace` is given the positions of a tag that counts, and of one that its links lead to.
-pub fn follow_upgrades(files: [Evidence], may_replace: fn(Size, Size) -> Bool) -> Replacements {
+pub fn follow_supersedes_links(
+  files: [Evidence],
+  may_replace: fn(Size, Size) -> Bool,
+) -> Replacements {
   claim are_justified(result, files)
 
   var replacements: Replacements = Map()

@@ -5,7 +5,7 @@ fn tag(key: Str, older: Str = "") -> Evidence { upgrade(key, "Draw", "", older) 
 
 // As in "a by b c". The pairs in `refused` are written in the same way.
 fn replaced(files: [Evidence], refused: [Text] = []) -> List<Text> {
-  follow_upgrades(
+  follow_supersedes_links(
     files,
     (newer, older) => not refused.has("{files[older].file} by {files[newer].file}"),
   )
