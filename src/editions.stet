@@ -1,8 +1,8 @@
 // Only a tag of 2015 can give an edition, so it speaks for the other files about its installation.
 import ./catalog { Catalog }
 import ./evidence { Evidence }
-import ./folding { counted_files }
 import ./pattern { Name }
+import ./sifting { Sifted }
 import ./version { Version }
 
 // A name and a major version.
@@ -25,7 +25,7 @@ pub fn with_assumed_editions(take files: List<Evidence>, catalog: Catalog) -> Li
     return files
   }
 
-  editions = agreed_editions(counted_files(files, catalog))
+  editions = agreed_editions(Sifted(files, catalog).counted())
   files.map(file => {
     if file.source != :tag and editions.get(subject_of(file)) is some(edition) {
       Evidence { ..file, assumed_edition: edition }

@@ -1,37 +1,21 @@
 // Turns one computer's evidence into installations. Outdated tags, patches and superseded tags are
 // set aside until those are settled, and are then only cited.
 import ./catalog { Catalog }
-import ./corrections { is_corrected, mark_corrected }
 import ./evidence { Address, Evidence }
+import ./folding_spec {
+  cite_same_software, cites_any, cites_with_replacements, corrected_without_patches, counts_none_of,
+  have_same_needs, installed_software, still_installed,
+}
 import ./grouping { Showing }
 import ./links { Links }
 import ./patches { Patches }
 import ./outlines { Outline }
-import ./programs { Sighting, identify, software_among }
+import ./programs { Sighting, software_among }
 import ./settling { Folded, counts_once, settle }
+import ./sifting { Sifted }
 import ./suites { Installation, are_distinct }
 import ./superseding { find_replacements }
-import ./supersedes_links { Replacements, without_superseded }
-
-fn without_patches(files: [Evidence], patches: Patches, catalog: Catalog) -> List<Evidence> {
-  files.filter(file => not patches.has(file, catalog))
-}
-
-fn corrected_without_patches(files: [Evidence], catalog: Catalog) -> List<Evidence> {
-  marked = mark_corrected(files)
-  without_patches(marked, Patches(marked, catalog), catalog)
-}
-
-fn still_installed(take kept: List<Evidence>, catalog: Catalog) -> List<Evidence> {
-  replacements = find_replacements(kept, catalog)
-  without_superseded(kept, replacements)
-}
-
-// Returns the files that show an installation.
-pub fn counted_files(files: [Evidence], catalog: Catalog) -> List<Evidence> {
-  still_installed(corrected_without_patches(files, catalog), catalog)
-    .filter(file => file.role == :software)
-}
+import ./supersedes_links { Replacements }
 
 pub fn fold(files: [Evidence], catalog: Catalog, way: [Showing] = []) -> Folded {
   claim if installed_software(files, catalog) returns software {
@@ -59,104 +43,47 @@ pub fn fold(files: [Evidence], catalog: Catalog, way: [Showing] = []) -> Folded 
       and cites_with_replacements(result.installations, replaced, kept)
   }
 
-  marked = mark_corrected(files)
-  patches = Patches(marked, catalog)
-  kept = without_patches(marked, patches, catalog)
-  replacements = find_replacements(kept, catalog)
-  current = without_superseded(kept, replacements)
-  settled = settle(current, catalog, way)
-  superseded = replacing_installations(replacements, kept, settled.installations)
-  additions = additions_with_bases(marked, patches, superseded, settled.installations, catalog)
+  sifted = Sifted(files, catalog)
+  settled = settle(sifted.current, catalog, way)
+  superseded = replacing_installations(sifted.replacements, sifted.kept, settled.installations)
+  additions =
+    additions_with_bases(sifted.marked, sifted.patches, superseded, settled.installations, catalog)
   folded = cite_additions(settled, additions)
   proof additions_change_no_count(
     folded.installations,
     settled.installations,
-    software_among(current, catalog),
+    software_among(sifted.current, catalog),
   )
-  prove every tag, _ in replacements {
-    marked.has(tag) and tag.role == :software and not current.has(tag)
+  prove every tag, _ in sifted.replacements {
+    sifted.marked.has(tag) and tag.role == :software and not sifted.current.has(tag)
   }
 
-  prove counts_none_of(settled.installations, replacements)
-  prove every tag, _ in replacements {
+  prove counts_none_of(settled.installations, sifted.replacements)
+  prove every tag, _ in sifted.replacements {
     superseded.get(tag) is some(base)
       and base < folded.installations.size
       and folded.installations[base].files.has(Evidence { ..tag, role: :superseded })
   }
 
-  prove every tag, latest in replacements {
+  prove every tag, latest in sifted.replacements {
     superseded.get(tag) is some(base)
       and base < folded.installations.size
-      and cites_any(folded.installations[base], latest, kept)
+      and cites_any(folded.installations[base], latest, sifted.kept)
   }
 
   folded
 }
 
-// Returns what the files that count describe. Only the claim above calls this.
-fn installed_software(files: [Evidence], catalog: Catalog) -> List<Sighting> {
-  spec superseded = find_replacements(corrected_without_patches(files, catalog), catalog)
-  spec patches = Patches(mark_corrected(files), catalog)
-  claim every seen in result {
-    files.has(seen.file)
-      and seen == identify(seen.file, catalog)
-      and seen.file.role == :software
-      and not patches.has(seen.file, catalog)
-      and not is_corrected(seen.file, files)
-      and not superseded.has(seen.file)
-  }
-
-  claim every file in files {
-    if file.role == :software
-        and not patches.has(file, catalog)
-        and not is_corrected(file, files)
-        and not superseded.has(file) {
-      any seen in result { seen.file == file }
-    }
-  }
-
-  software_among(still_installed(corrected_without_patches(files, catalog), catalog), catalog)
-}
-
-spec fn have_same_needs(a: [Installation], b: [Installation]) -> Bool {
-  a.size == b.size and every at in 0..a.size {
-    a[at].standing == b[at].standing and a[at].releases == b[at].releases
-  }
-}
-
 // Returns what `fold` makes its installations from, whichever way it's given. The files and
 // build numbers are left out, so that computers with the same programs have equal outlines.
 pub fn outline(files: [Evidence], catalog: Catalog) -> Outline {
-  kept = corrected_without_patches(files, catalog)
-  var outlined = Outline(still_installed(kept, catalog), catalog)
+  var outlined = Outline(Sifted(files, catalog).current, catalog)
   for edit program in outlined.programs {
     program.files.clear()
     program.full_version = program.full_version.shortened(catalog.version_depth)
   }
 
   outlined
-}
-
-spec fn counts_none_of(installations: [Installation], replacements: Replacements) -> Bool {
-  every tag, _ in replacements {
-    every found in installations { not found.files.has(tag) }
-  }
-}
-
-spec fn cites_with_replacements(
-  installations: [Installation],
-  replacements: Replacements,
-  files: [Evidence],
-) -> Bool {
-  every tag, latest in replacements {
-    any found in installations {
-      found.files.has(Evidence { ..tag, role: :superseded }) and cites_any(found, latest, files)
-    }
-  }
-}
-
-spec fn cites_any(found: Installation, positions: [Size], files: [Evidence]) -> Bool {
-  any at in positions { at < files.size and found.files.has(files[at]) }
 }
 
 // Returns each superseded tag with the position of the first installation that replaced it.
@@ -275,14 +202,6 @@ fn cite_additions(settled: Folded, additions: [Addition]) -> Folded {
   }
 
   Folded { ..settled, installations, uncounted }
-}
-
-spec fn cite_same_software(a: [Installation], b: [Installation]) -> Bool {
-  a.size == b.size and every at in 0..a.size {
-    every file: Evidence {
-      if file.role == :software { a[at].files.has(file) == b[at].files.has(file) }
-    }
-  }
 }
 
 proof fn additions_change_no_count(

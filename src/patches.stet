@@ -45,6 +45,10 @@ pub fn Patches.has(self, file: Evidence, catalog: Catalog) -> Bool {
     or @tag_of_2015_for(file) is not none
 }
 
+pub fn Patches.removed_from(self, files: [Evidence], catalog: Catalog) -> List<Evidence> {
+  files.filter(file => not @has(file, catalog))
+}
+
 // If this is a patch's tag of 2009, returns the tag that shows it to be one.
 pub fn Patches.tag_of_2015_for(self, file: Evidence) -> read Evidence? {
   if file.source == :tag_of_2009 { @tags.get(identity_of(file)) } else { none }
