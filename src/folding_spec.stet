@@ -31,7 +31,28 @@ pub fn installed_software(files: [Evidence], catalog: Catalog) -> List<Sighting>
     }
   }
 
-  software_among(still_installed(corrected_without_patches(files, catalog), catalog), catalog)
+  kept = corrected_without_patches(files, catalog)
+  prove every file in kept {
+    if file.role == :software {
+      files.has(file) and not is_corrected(file, files) and not patches.has(file, catalog)
+    }
+  }
+
+  prove every at, file in files {
+    if not is_corrected(file, files) and not patches.has(file, catalog) {
+      mark_corrected(files)[at] == file and kept.has(file)
+    }
+  }
+
+  current = still_installed(kept, catalog)
+  prove every file in current { kept.has(file) and not superseded.has(file) }
+  prove every file in kept { superseded.has(file) or current.has(file) }
+  software = software_among(current, catalog)
+  prove every seen in software {
+    current.has(seen.file) and seen == identify(seen.file, catalog)
+  }
+
+  software
 }
 
 pub fn corrected_without_patches(files: [Evidence], catalog: Catalog) -> List<Evidence> {
@@ -39,7 +60,7 @@ pub fn corrected_without_patches(files: [Evidence], catalog: Catalog) -> List<Ev
   Patches(marked, catalog).removed_from(marked, catalog)
 }
 
-pub fn still_installed(take kept: List<Evidence>, catalog: Catalog) -> List<Evidence> {
+pub fn still_installed(kept: [Evidence], catalog: Catalog) -> List<Evidence> {
   replacements = find_replacements(kept, catalog)
   without_superseded(kept, replacements)
 }

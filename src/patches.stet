@@ -49,8 +49,19 @@ pub fn Patches.removed_from(self, files: [Evidence], catalog: Catalog) -> List<E
   files.filter(file => not @has(file, catalog))
 }
 
+// Returns the file that says what this one patches. A patch that has a tag in each format goes
+// where the one of 2015 does.
+pub fn Patches.speaker_for(self, file: read Evidence) -> read Evidence {
+  @tag_of_2015_for(file) else file
+}
+
+// A tag that another speaks for has no say in what it belongs to.
+pub fn Patches.without_overruled_links(self, file: Evidence) -> Evidence {
+  if @tag_of_2015_for(file) is none { file } else { Evidence { ..file, belongs_to: [] } }
+}
+
 // If this is a patch's tag of 2009, returns the tag that shows it to be one.
-pub fn Patches.tag_of_2015_for(self, file: Evidence) -> read Evidence? {
+fn Patches.tag_of_2015_for(self, file: Evidence) -> read Evidence? {
   if file.source == :tag_of_2009 { @tags.get(identity_of(file)) } else { none }
 }
 
