@@ -4,7 +4,7 @@ import ./catalog { Catalog }
 import ./cover { Searched }
 import ./decisions { decide }
 import ./families { Families }
-import ./folding { fold, outline }
+import ./folding { fold }
 import ./gathering { Gathering, gather, possible_gatherings }
 import ./grouping { Way }
 import ./inventory { Computer }
@@ -30,7 +30,7 @@ pub fn choose_ways(edit computers: [Computer], terms: Terms, day: time.Date) {
   var options = Options { may_gather: terms.allows_gathering() }, choosers = List<Chooser>()
   for at, edit computer in computers {
     if not computer.may_change() { continue }
-    for family in families.split(outline(computer.files, terms.catalog)) {
+    for family in families.split(computer.found.outline) {
       number = options.number_of(family, terms.catalog)
       if not options.countings[number].is_complete { computer.found.is_settled = false }
       menu = options.menu_for(number, stand_ins[at], terms.catalog, edit stock) else continue

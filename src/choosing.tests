@@ -157,7 +157,7 @@ test "nor could any do better with links, free suites and unknown versions" (see
     for at in 0..3 {
       expect Set.of(needs_on(renamed[at])) == Set.of(chosen[at])
       var other = copy chosen
-      shortages = countings_of(outline(files[at], known), known).found.map(counting => {
+      shortages = countings_of(fold(files[at], known).outline, known).found.map(counting => {
         other[at] = counting.needs
         shortage(other, licenses)
       })

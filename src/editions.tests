@@ -2,7 +2,7 @@
 import json
 import random
 import ./catalog { Product }
-import ./inventory { Computer }
+import ./folding { fold }
 import ./samples { plist_text, summary_of, tag_text, tag_text_of_2009 }
 import ./sketches { one_of }
 import ./suites { Installation }
@@ -22,7 +22,7 @@ fn read_file(file: Str, text: Str) -> Evidence {
 }
 
 fn installations_of(files: [Evidence]) -> List<Installation> {
-  Computer("pc", files, Catalog(json.decode_strict<List<Product>>(products))).found.installations
+  fold(files, Catalog(json.decode_strict<List<Product>>(products))).installations
 }
 
 fn tag(id: Str, name: Str, version: Str, edition: Str, more: Str = "") -> Evidence {

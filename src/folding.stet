@@ -1,21 +1,25 @@
-// Turns one computer's evidence into installations. Outdated tags, patches and superseded tags are
-// set aside until those are settled, and are then only cited.
+// Turns one computer's files into installations. These are all the steps, in order:
+// 1. editions.stet gives the files that can't state an edition the one that their tags do.
+// 2. sifting.stet sets aside outdated tags, then patches, and then superseded tags.
+// 3. settling.stet merges the rest into programs, and folds those into their hosts and suites.
+// 4. additions.stet cites what was set aside, which changes no count.
 import ./additions { with_additions }
 import ./catalog { Catalog }
+import ./editions { with_assumed_editions }
 import ./evidence { Evidence }
 import ./folding_spec {
   cite_same_software, cites_with_replacements, corrected_without_patches, counts_none_of,
   have_same_needs, installed_software, still_installed,
 }
 import ./grouping { Showing }
-import ./outlines { Outline }
 import ./programs { Sighting, software_among }
 import ./settling { Folded, counts_once, settle }
 import ./sifting { Sifted }
 import ./suites { Installation, are_distinct }
 import ./superseding { find_replacements }
 
-pub fn fold(files: [Evidence], catalog: Catalog, way: [Showing] = []) -> Folded {
+pub fn fold(as_read: [Evidence], catalog: Catalog, way: [Showing] = []) -> Folded {
+  spec files = with_assumed_editions(as_read, catalog)
   claim if installed_software(files, catalog) returns software {
     counts_once(result.installations, software)
   }
@@ -41,7 +45,8 @@ pub fn fold(files: [Evidence], catalog: Catalog, way: [Showing] = []) -> Folded 
       and cites_with_replacements(result.installations, replaced, kept)
   }
 
-  sifted = Sifted(files, catalog)
+  with_editions = with_assumed_editions(as_read, catalog)
+  sifted = Sifted(with_editions, catalog)
   settled = settle(sifted.current, catalog, way)
   folded = with_additions(settled, sifted, catalog)
   proof additions_change_no_count(
@@ -55,18 +60,6 @@ pub fn fold(files: [Evidence], catalog: Catalog, way: [Showing] = []) -> Folded 
 
   prove counts_none_of(settled.installations, sifted.replacements)
   folded
-}
-
-// Returns what `fold` makes its installations from, whichever way it's given. The files and
-// build numbers are left out, so that computers with the same programs have equal outlines.
-pub fn outline(files: [Evidence], catalog: Catalog) -> Outline {
-  var outlined = Outline(Sifted(files, catalog).current, catalog)
-  for edit program in outlined.programs {
-    program.files.clear()
-    program.full_version = program.full_version.shortened(catalog.version_depth)
-  }
-
-  outlined
 }
 
 proof fn additions_change_no_count(

@@ -422,7 +422,7 @@ test "folders fold the same way, whatever order their files come in" (seed: u64)
 // Returns the installations of every way to count these files.
 fn in_any_way(files: [Evidence], products: [Product]) -> List<Installation> {
   known = Catalog(products)
-  countings_of(outline(files, known), known).found
+  countings_of(fold(files, known).outline, known).found
     .flat_map(counting => fold(files, known, counting.way).installations)
 }
 

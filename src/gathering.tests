@@ -1,7 +1,7 @@
 import json
 import ./catalog { Product }
 import ./evidence { Evidence }
-import ./folding { fold, outline }
+import ./folding { fold }
 import ./samples { installed, lettered, link_to, sample_catalog, seen, summary_of }
 
 fn titles(releases: [Release], between: Str) -> Text {
@@ -12,7 +12,7 @@ fn possible(known: Catalog, files: [Evidence], withheld: [Str] = []) -> List<Gat
   paid = fold(files, known).installations.filter(found => found.standing == :paid)
   possible_gatherings(
     paid.map(found => found.releases),
-    outline(files, known).programs,
+    fold(files, known).outline.programs,
     known,
     suite => not withheld.has(suite.product),
   )

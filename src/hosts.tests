@@ -4,7 +4,7 @@ import time
 import ./catalog { Component, Product }
 import ./choosing { choose_ways }
 import ./evidence { Evidence }
-import ./folding { fold, outline }
+import ./folding { fold }
 import ./inventory { Computer }
 import ./license { License }
 import ./samples { installed, lettered, link_to, sample_catalog, seen, summary_of }
@@ -125,7 +125,7 @@ test "a tag that's linked to its own id is no helper" {
 
 // Returns the installations of every way to count these files, as if there were no helper.
 fn ways_apart_from_helper(files: [Evidence], known: Catalog) -> List<List<Text>> {
-  countings_of(outline(files, known), known).found.map(counting => {
+  countings_of(fold(files, known).outline, known).found.map(counting => {
     fold(files, known, counting.way).installations
       .map(found => Installation {
         ..found,

@@ -2,7 +2,6 @@
 import io
 import system
 import ./catalog { Catalog }
-import ./editions { with_assumed_editions }
 import ./evidence { Evidence, Format }
 import ./folding { fold }
 import ./parsers { Malformed }
@@ -13,11 +12,10 @@ pub data Computer { name: Text, found: Folded, files: List<Evidence> = [] }
 
 pub fn Computer.new(
   name: Str,
-  take as_read: List<Evidence>,
+  take files: List<Evidence>,
   products: Catalog,
   may_gather: Bool = false,
 ) -> Computer {
-  files = with_assumed_editions(as_read, products)
   found = fold(files, products)
   if found.has_choice or may_gather {
     Computer { name, found, files }

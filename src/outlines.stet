@@ -20,6 +20,17 @@ pub fn Outline.new(files: [Evidence], catalog: Catalog) -> Outline {
   Outline { programs, hosts: find_hosts(programs, links, catalog) }
 }
 
+// Leaves out the files and build numbers, so that computers with the same programs have equal
+// outlines.
+pub fn Outline.without_details(take self, catalog: Catalog) -> Outline {
+  for edit program in @programs {
+    program.files = []
+    program.full_version.parts.truncate(catalog.version_depth)
+  }
+
+  self
+}
+
 // Keeps the programs at these positions, which have to include their own hosts and components.
 pub fn Outline.only(self, members: [Size]) -> Outline {
   Outline {

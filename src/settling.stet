@@ -12,6 +12,7 @@ import ./suites { Installation, are_distinct, are_made_of, find_installations }
 pub data Folded {
   installations: List<Installation>,
   uncounted: List<Evidence> = [],
+  outline: Outline,  // Its other ways can be worked out from this, which has no files.
   is_settled: Bool,  // Otherwise a search for suites stopped early, and there may be too many.
   has_choice: Bool,  // Otherwise there's no other way to count its suites.
 }
@@ -29,6 +30,7 @@ pub fn settle(files: [Evidence], catalog: Catalog, way: [Showing]) -> Folded {
   proof whole_programs_count_once(installations, outline.programs, software_among(files, catalog))
   Folded {
     installations,
+    outline: outline.without_details(catalog),
     is_settled: placed.grouping.is_settled,
     has_choice: placed.grouping.has_choice,
   }

@@ -1,6 +1,6 @@
 import random
 import ./corrections { mark_corrected }
-import ./folding { fold, outline }
+import ./folding { fold }
 import ./samples { installed, lettered, link_to, sample_catalog, seen, summary_of, upgrade }
 import ./settling { Folded }
 import ./sketches { crowded_computer, files_of, one_of }
@@ -116,7 +116,8 @@ fn cleaned_up(files: [Evidence], gone: [Text]) -> List<Evidence> {
 }
 
 fn every_way(files: [Evidence], known: Catalog) -> List<Folded> {
-  countings_of(outline(files, known), known).found.map(counting => fold(files, known, counting.way))
+  countings_of(fold(files, known).outline, known).found
+    .map(counting => fold(files, known, counting.way))
 }
 
 fn counted(folded: Folded) -> List<Text> {

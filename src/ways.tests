@@ -1,14 +1,14 @@
 import random
 import ./catalog { Component, Product }
 import ./evidence { Evidence }
-import ./folding { fold, outline }
+import ./folding { fold }
 import ./samples { installed, lettered, link_to, seen, summary_of }
 import ./tangles { drawn_products, linked_files }
 import ./version { Version }
 
 // Returns the installations of each way.
 fn ways_of(known: Catalog, files: [Evidence]) -> List<Text> {
-  countings = countings_of(outline(files, known), known)
+  countings = countings_of(fold(files, known).outline, known)
   expect countings.is_complete
   countings.found.map(counting => {
     fold(files, known, counting.way).installations.map(summary_of).join("; ")
@@ -75,7 +75,7 @@ test "a way that makes a program free doesn't free what's linked to it" {
 test "trying the ways stops at its limit, and says so" {
   known = lettered(["AE", "AM", "AN", "AMN"], "MN")
   most = each(1..=5)
-  countings = countings_of(outline(installed("A M N"), known), known, most)
+  countings = countings_of(fold(installed("A M N"), known).outline, known, most)
   expect countings.found.size == min(most, 4) and countings.is_complete == (most >= 4)
 }
 
@@ -84,7 +84,7 @@ test "a way needs what folding by it gives, and the first is the usual way" (see
   for _ in 0..20 {
     products = drawn_products(8, edit rng)
     (known, files) = (Catalog(products), linked_files(products, edit rng))
-    countings = countings_of(outline(files, known), known).found
+    countings = countings_of(fold(files, known).outline, known).found
     expect countings[0].way == []
     for counting in countings {
       paid = fold(files, known, counting.way).installations.filter(found => found.standing == :paid)
@@ -97,7 +97,7 @@ test "a way needs what folding by it gives, and the first is the usual way" (see
 test "computers share an outline unless a part of a version matters to the terms" {
   mail = Component { product: "Mail", version: Version.leading("1.2") }
   known = Catalog([Product { name: "Mail" }, Product { name: "Business", components: [mail] }])
-  first = outline([seen("a", "Mail", "1.2.7")], known)
-  expect outline([seen("b", "Mail", "1.2.8")], known) == first
-  expect outline([seen("a", "Mail", each("1.3.7", "1"))], known) != first
+  first = fold([seen("a", "Mail", "1.2.7")], known).outline
+  expect fold([seen("b", "Mail", "1.2.8")], known).outline == first
+  expect fold([seen("a", "Mail", each("1.3.7", "1"))], known).outline != first
 }
