@@ -7,6 +7,7 @@ import ./license { License }
 import ./pattern { Pattern }
 import ./samples { installed, lettered, seen }
 import ./sketches { one_of }
+import ./summaries { paid_releases }
 import ./tangles { drawn_products, linked_files }
 import ./version { Release, Version }
 
@@ -15,10 +16,7 @@ type Needs = List<List<Release>>
 
 fn today() -> time.Date { time.date(Moment.epoch()) }
 
-fn needs_on(computer: Computer) -> Needs {
-  paid = computer.found.installations.filter(found => found.standing == :paid)
-  paid.map(found => found.releases)
-}
+fn needs_on(computer: Computer) -> Needs { paid_releases(computer.found) }
 
 fn shortage(company: [Needs], licenses: [License]) -> Int {
   var all = List<Need>()
@@ -222,8 +220,8 @@ test "a computer that takes the best way found before stopping is still not sett
   expect not computer.found.is_settled and shortage([needs_on(computer)], licenses) < 11
 }
 
-// This is a plain model of gathering, from the ticket's words. Each of a computer's installations
-// has the releases that it could be, and the programs that it was gathered from, if any.
+// This plain model of gathering tries every set of the suites on offer. Each of a computer's
+// installations has the releases that it could be, and any programs that it was gathered from.
 data Counted { releases: List<Release>, gathered: List<Release> = [] }
 
 fn counted_on(computer: Computer) -> List<Counted> {

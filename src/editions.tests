@@ -3,9 +3,10 @@ import json
 import random
 import ./catalog { Product }
 import ./folding { fold }
-import ./samples { plist_text, summary_of, tag_text, tag_text_of_2009 }
+import ./samples { plist_text, tag_text, tag_text_of_2009 }
 import ./sketches { one_of }
 import ./suites { Installation }
+import ./summaries { summary_of }
 
 const products = `
   [

@@ -1,16 +1,10 @@
 import random
 import ./catalog { Product }
 import ./evidence { Role }
-import ./samples { link_to, plist_text, sample_catalog, seen, summary_of, tag_text, upgrade }
+import ./samples { link_to, plist_text, sample_catalog, seen, tag_text, upgrade }
 import ./sketches { Sketch, crowded_computer, files_of, one_of }
+import ./summaries { all_cited, every_way, names_of, needs, paid_releases, summary }
 import ./tangles { drawn_products, linked_files, lists }
-import ./ways { countings_of }
-
-fn summary(files: [Evidence]) -> List<Text> {
-  folded = fold(files, sample_catalog())
-  folded.installations.map(summary_of)
-    + folded.uncounted.map(found => "{found.role.name} {found.file}")
-}
 
 fn patch(file: Str, name: Str, base: Str) -> Evidence {
   Evidence { ..seen(file, name, "99"), role: :patch, belongs_to: [link_to(base)] }
@@ -155,19 +149,14 @@ test "a file with no version joins the same release, whichever file comes first"
   vague = Evidence { ..seen("d", "Draw", ""), belongs_to: [link_to("c")] }
   var files: List<Evidence> = [seen("c", "Pro", "1")]
   for file in [older, newer, vague] { files.insert(each(0..=files.size), file) }
-  expect needs(files) == [["Draw 3"], ["Pro 1"]]
+  expect needs(files) == ["Draw 3", "Pro 1"]
 }
 
 test "a second file with no version hides no other release" {
   first = Evidence { ..seen("b", "Draw", "3"), belongs_to: [link_to("c")] }
   second = Evidence { ..first, file: "d", key: each("b", "d"), version: "" }
   expect needs([seen("a", "Draw", "2"), first, seen("c", "Pro", "1"), second])
-    == [["Draw 2"], ["Pro 1"]]
-}
-
-fn needs(files: [Evidence]) -> List<List<Text>> {
-  paid = fold(files, sample_catalog()).installations.filter(found => found.standing == :paid)
-  paid.map(found => found.releases.map(release => "{release.product} {release.version}")).sorted()
+    == ["Draw 2", "Pro 1"]
 }
 
 test "a second file that says the same needs nothing more" (sketches: List<Sketch>, pick: u8) {
@@ -198,7 +187,7 @@ test "a second file in other words needs nothing more, and nothing less" (seed: 
 }
 
 test "no release is counted twice on a computer" (sketches: List<Sketch>) {
-  releases = needs(files_of(sketches)).flat_map(need => need)
+  releases = paid_releases(fold(files_of(sketches), sample_catalog())).flatten()
   expect Set.of(releases).size == releases.size
 }
 
@@ -215,9 +204,7 @@ test "corrected tags change nothing" (sketches: List<Sketch>) {
 
 test "every file is cited exactly once" (sketches: List<Sketch>) {
   files = files_of(sketches)
-  folded = fold(files, sample_catalog())
-  cited = folded.installations.flat_map(installation => installation.files) + folded.uncounted
-  expect cited.map(found => found.file).sorted() == files.map(found => found.file).sorted()
+  expect names_of(all_cited(fold(files, sample_catalog()))) == names_of(files)
 }
 
 fn counts(files: [Evidence]) -> List<Text> {
@@ -268,7 +255,7 @@ fn application(folder: Str, name: Str, version: Str) -> Evidence {
 test "an application isn't hidden by a helper of its own that another one bundles" {
   helper = application("Plot.app/Importer.app", "Draw", each("", "2"))
   files = [application("Draw.app", "Draw", "2"), application("Plot.app", "Plot", "1.0"), helper]
-  expect needs(files) == [["Draw 2"], ["Plot 1.0"]]
+  expect needs(files) == ["Draw 2", "Plot 1.0"]
 }
 
 test "a helper is cited with the nearest application around it" {
@@ -364,12 +351,12 @@ fn tag_in(folder: Str, name: Str, version: Str) -> Evidence {
 test "an application counts once, however its tag and its helper are numbered" {
   name = each("Draw", "Write")
   inner = each(tag_in("a.app/Contents", name, "2024"), application("a.app/b.app", name, "1.0"))
-  expect needs([application("a.app", name, "25.1"), inner]) == [["{name} 25"]]
+  expect needs([application("a.app", name, "25.1"), inner]) == ["{name} 25"]
 }
 
 test "another paid product's tag counts, even inside an application" {
   expect needs([application("a.app", "Draw", "2"), tag_in("a.app", "Plot", "1.0")])
-    == [["Draw 2"], ["Plot 1.0"]]
+    == ["Draw 2", "Plot 1.0"]
 }
 
 test "an application's own tags and helpers change no count" (seed: u64) {
@@ -389,7 +376,7 @@ test "what a patch has inside it needs no license" {
     application("Update.app", "Draw Update 7", "7"),
     application("Update.app/Helper.app", "Draw", "7"),
   ]
-  expect needs(files) == [["Draw 3"]]
+  expect needs(files) == ["Draw 3"]
 }
 
 test "a patch changes no count, whatever is inside it" (seed: u64) {
@@ -408,7 +395,7 @@ test "helpers that hold copies of each other still fold into their application" 
     application("a.app/b.app/c.app", "Plot", "2.0"),
     application("a.app/b.app/c.app/d.app", "Plot", "1.0"),
   ]
-  expect needs(files) == [["Plot 3.0"]]
+  expect needs(files) == ["Plot 3.0"]
 }
 
 test "folders fold the same way, whatever order their files come in" (seed: u64) {
@@ -419,18 +406,12 @@ test "folders fold the same way, whatever order their files come in" (seed: u64)
   expect counts(renamed(files, edit rng)) == counts(files)
 }
 
-// Returns the installations of every way to count these files.
-fn in_any_way(files: [Evidence], products: [Product]) -> List<Installation> {
-  known = Catalog(products)
-  countings_of(fold(files, known).outline, known).found
-    .flat_map(counting => fold(files, known, counting.way).installations)
-}
-
 test "however they're linked, no suite counts as a product that's listed in it" (seed: u64) {
   var rng = random.new(seed)
   for _ in 0..30 {
     products = drawn_products(6, edit rng)
-    for found in in_any_way(linked_files(products, edit rng), products) {
+    ways = every_way(linked_files(products, edit rng), Catalog(products))
+    for found in ways.flat_map(way => way.installations) {
       for file in found.files {
         expect found.releases.all(release => not lists(products, file.name, release.product))
       }
@@ -454,7 +435,7 @@ test "a paid product is free only where the terms put it in a free suite" (seed:
   for _ in 0..100 {
     products = drawn_products(6, edit rng)
     files = linked_files(products, edit rng)
-    for found in in_any_way(files, products) {
+    for found in every_way(files, Catalog(products)).flat_map(way => way.installations) {
       if found.standing == :paid { continue }
       for product in products {
         cited = found.files.filter(file => file.name == product.name)

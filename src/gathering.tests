@@ -1,18 +1,14 @@
 import json
 import ./catalog { Product }
-import ./evidence { Evidence }
 import ./folding { fold }
-import ./samples { installed, lettered, link_to, sample_catalog, seen, summary_of }
-
-fn titles(releases: [Release], between: Str) -> Text {
-  releases.map(release => "{release.product} {release.version}").join(between)
-}
+import ./samples { installed, lettered, link_to, sample_catalog, seen }
+import ./summaries { paid_releases, summary_of, titles }
 
 fn possible(known: Catalog, files: [Evidence], withheld: [Str] = []) -> List<Gathering> {
-  paid = fold(files, known).installations.filter(found => found.standing == :paid)
+  folded = fold(files, known)
   possible_gatherings(
-    paid.map(found => found.releases),
-    fold(files, known).outline.programs,
+    paid_releases(folded),
+    folded.outline.programs,
     known,
     suite => not withheld.has(suite.product),
   )
@@ -20,7 +16,7 @@ fn possible(known: Catalog, files: [Evidence], withheld: [Str] = []) -> List<Gat
 
 fn offered(known: Catalog, files: [Evidence], withheld: [Str] = []) -> List<Text> {
   possible(known, files, withheld)
-    .map(one => { "{titles(one.suites, " or ")}: {titles(one.programs, ", ")}" })
+    .map(one => { "{titles(one.suites)}: {titles(one.programs, ", ")}" })
 }
 
 // Gathers all that's possible.

@@ -7,27 +7,15 @@ import ./evidence { Evidence }
 import ./folding { fold }
 import ./inventory { Computer }
 import ./license { License }
-import ./samples { installed, lettered, link_to, sample_catalog, seen, summary_of }
+import ./samples { installed, lettered, link_to, sample_catalog, seen }
 import ./sketches { one_of }
-import ./suites { Installation }
+import ./summaries { cites, every_way, needs, summary, summary_of, summary_showing }
 import ./tangles { drawn_products, linked_files, lists }
 import ./terms { Terms }
-import ./version { Version }
-import ./ways { countings_of }
-
-fn installations_of(files: [Evidence]) -> List<Installation> {
-  fold(files, sample_catalog()).installations
-}
-
-fn needs(files: [Evidence]) -> List<Text> {
-  paid = installations_of(files).filter(found => found.standing == :paid)
-  paid.map(found => "{found.releases}").sorted()
-}
 
 fn are_cited_together(files: [Evidence], one: Str, other: Str) -> Bool {
-  installations_of(files).any(found => {
-    [one, other].all(name => found.files.any(cited => cited.file == name))
-  })
+  fold(files, sample_catalog()).installations
+    .any(found => cites(found, one) and cites(found, other))
 }
 
 // Links the first file to a whole: from either end, through a tag between them, or by a second
@@ -88,8 +76,6 @@ fn Evidence.in_folders(self, around: Str) -> Evidence {
   Evidence { ..self, inside: around.words().map(key => copy key) }
 }
 
-fn summary(files: [Evidence]) -> List<Text> { installations_of(files).map(summary_of) }
-
 test "a helper's folder doesn't take along a release that it's linked to" {
   helper = seen("c", "Draw", "4.0").part_of("b").in_folders("a")
   expect summary([application("a", "Draw", "3"), seen("b", "Draw", "4"), helper])
@@ -125,14 +111,7 @@ test "a tag that's linked to its own id is no helper" {
 
 // Returns the installations of every way to count these files, as if there were no helper.
 fn ways_apart_from_helper(files: [Evidence], known: Catalog) -> List<List<Text>> {
-  countings_of(fold(files, known).outline, known).found.map(counting => {
-    fold(files, known, counting.way).installations
-      .map(found => Installation {
-        ..found,
-        files: found.files.filter(file => file.file != "helper"),
-      })
-      .map(summary_of)
-  })
+  every_way(files, known).map(way => summary_showing(way, file => file.file != "helper"))
 }
 
 // Draws a computer, and a helper that's taken for a suite which the computer doesn't have. Its
@@ -180,10 +159,6 @@ test "a helper that's taken for a suite takes along no program that it's linked 
   }
 }
 
-fn summary_by(known: Catalog, files: [Evidence]) -> List<Text> {
-  fold(files, known).installations.map(summary_of)
-}
-
 // D is in no suite with the others, and its folder is "d".
 fn with_suite_inside(others: [Evidence]) -> List<Evidence> {
   [application("d", "D", "1"), application("s", "AB", "1", "d")] + others
@@ -192,14 +167,14 @@ fn with_suite_inside(others: [Evidence]) -> List<Evidence> {
 test "a folded suite takes in what's wholly inside the folder, and nothing else" {
   known = lettered(["AB", "DE"], "ABD", free: each([], ["AB"]))
   inside = with_suite_inside([application("a", "A", "1", "d"), seen("b", "B", "1").in_folders("d")])
-  expect summary_by(known, inside) == ["D 1: d s a b"]
+  expect summary(inside, known) == ["D 1: d s a b"]
   outside = each(application("c", "A", "1"), seen("c", "A", "1"), application("c", "A", "1", "x"))
-  expect summary_by(known, inside + [outside]) == ["D 1: d s b", "A 1: a c"]
+  expect summary(inside + [outside], known) == ["D 1: d s b", "A 1: a c"]
 }
 
 test "a component outside the folder shows its suites, as if the helper weren't there" {
   files = with_suite_inside([application("a", "A", "1")])
-  expect summary_by(lettered(["AB", "AC", "DE"], "D"), files) == ["D 1: d s", "AB 1 or AC 1: a"]
+  expect summary(files, lettered(["AB", "AC", "DE"], "D")) == ["D 1: d s", "AB 1 or AC 1: a"]
 }
 
 test "a folded suite takes in what a link says is part of it, even if it's free" {
@@ -209,17 +184,17 @@ test "a folded suite takes in what a link says is part of it, even if it's free"
     seen("a", "A", "1").part_of("t"),
     seen("b", "B", "1"),
   ]
-  expect summary_by(known, with_suite_inside(tags)) == ["D 1: d s t a", "B 1: b"]
+  expect summary(with_suite_inside(tags), known) == ["D 1: d s t a", "B 1: b"]
 }
 
 test "a free suite inside an unrecognized application frees only what's in there with it" {
   files = with_suite_inside([application("a", "A", "1", "d"), application("b", "B", "1")])
-  expect summary_by(lettered(["AB"], "AB", free: ["AB"]), files) == ["D 1: d s a", "B 1: b"]
+  expect summary(files, lettered(["AB"], "AB", free: ["AB"])) == ["D 1: d s a", "B 1: b"]
 }
 
 test "a suite that's installed can still take in what's beside a folded one" {
   files = with_suite_inside([application("a", "A", "1", "d"), seen("r", "AA", "1")])
-  expect summary_by(lettered(["AA", "AB", "DE"], "AD"), files) == ["D 1: d s", "AA 1: r a"]
+  expect summary(files, lettered(["AA", "AB", "DE"], "AD")) == ["D 1: d s", "AA 1: r a"]
 }
 
 test "a smaller suite inside the folder brings in nothing from outside" {

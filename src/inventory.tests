@@ -1,6 +1,7 @@
 import file_details
 import system { FakeDisk }
-import ./samples { plist_text, sample_catalog, summary_of, tag_text }
+import ./samples { plist_text, sample_catalog, tag_text }
+import ./summaries { summary_of }
 
 fn two_computers() -> FakeDisk {
   var disk = FakeDisk.new()

@@ -1,14 +1,14 @@
 // These go from the text of the tags to the installations.
 import ./evidence
-import ./folding { fold }
-import ./samples { sample_catalog, software_id, summary_of, tag_text, tag_text_of_2009 }
+import ./samples { software_id, tag_text, tag_text_of_2009 }
+import ./summaries { summary }
 
-fn summary(tags: [Text]) -> List<Text> {
+fn summary_of_tags(tags: [Text]) -> List<Text> {
   files = List.filled_by(tags.size, at => {
     evidence.read("{at}", :swidtag, tags[at]) else panic("that's a tag")
   })
 
-  fold(files, sample_catalog()).installations.map(summary_of)
+  summary(files)
 }
 
 fn link(element: Str, unique_id: Str, regid: Str) -> Text {
@@ -30,7 +30,7 @@ fn linked_pair(is_upward: Bool, own: Str, in_link: Str, in_target: Str) -> (Text
 test "a link of 2009, in either direction, leads to a tag just if their regids don't differ" {
   (in_link, in_target) = (each("", "acme", "ACME", "zenith"), each("", "Acme", "zenith"))
   (part, whole) = linked_pair(each(true, false), each("", "acme", "zenith"), in_link, in_target)
-  found = summary([tag_text_of_2009("Draw", 1, part), tag_text_of_2009("Pro", 1, whole)])
+  found = summary_of_tags([tag_text_of_2009("Draw", 1, part), tag_text_of_2009("Pro", 1, whole)])
   expect found.size == 2 - Int(agree(in_link, in_target))
 }
 
@@ -56,16 +56,18 @@ test "another publisher's tags with the same ids change nothing about a chain of
     tag_text_of_2009(each("Plot", "Helper"), 2, software_id(shared, "acme") + to_basic),
     tag_text_of_2009("Basic", 2, software_id("basic", "acme") + link("complex_of", shared, "acme")),
   ]
-  expect summary(zenith + acme) == summary(zenith) + ["Basic 2: {zenith.size + 1} {zenith.size}"]
+  expect summary_of_tags(zenith + acme)
+    == summary_of_tags(zenith) + ["Basic 2: {zenith.size + 1} {zenith.size}"]
 }
 
 test "a tag of 2015 has no tag_creator_regid, so its id decides" {
   entity = "<Entity name='Acme' regid='acme.example' role='tagCreator'/>"
   draw =
     tag_text_of_2009("Draw", 1, software_id("a", "zenith") + link("component_of", "b", "zenith"))
-  expect summary([draw, tag_text("name='Pro' version='1' tagId='b'", entity)]) == ["Pro 1: 1 0"]
+  expect summary_of_tags([draw, tag_text("name='Pro' version='1' tagId='b'", entity)])
+    == ["Pro 1: 1 0"]
   pro = tag_text("name='Pro' version='1'", entity + "<Link rel='component' href='swid:a'/>")
-  expect summary([draw, pro]) == ["Pro 1: 1 0"]
+  expect summary_of_tags([draw, pro]) == ["Pro 1: 1 0"]
 }
 
 test "a file with no version doesn't join a release by another publisher's id" {
@@ -75,7 +77,7 @@ test "a file with no version doesn't join a release by another publisher's id" {
     tag_text_of_2009("Draw", 0, link("component_of", each("newer", "x"), "zenith"))
       .replace("0.0", ""),
   ]
-  expect summary(tags) == ["Draw 2: 0 2", "Draw 3: 1"]
+  expect summary_of_tags(tags) == ["Draw 2: 0 2", "Draw 3: 1"]
 }
 
 test "a tag of 2009 can be superseded, and its patch still finds it" {
@@ -84,5 +86,5 @@ test "a tag of 2009 can be superseded, and its patch still finds it" {
     tag_text("name='Fix'", "<Link rel='patches' href='swid:a'/>"),
     tag_text("name='Draw' version='4'", "<Link rel='supersedes' href='swid:a'/>"),
   ]
-  expect summary(tags) == ["Draw 4: 2 0 1"]
+  expect summary_of_tags(tags) == ["Draw 4: 2 0 1"]
 }

@@ -3,9 +3,10 @@ import ./catalog { Product, Rule }
 import ./evidence { Address }
 import ./folding { fold }
 import ./pattern { Pattern }
-import ./samples { link_to, sample_catalog, seen, summary_of }
+import ./samples { link_to, sample_catalog, seen }
 import ./settling { Folded }
 import ./sketches { Tag, crowded_computer, files_of, one_of }
+import ./summaries { summary }
 
 // Returns what's counted and cited, with each file's role.
 fn citations(folded: Folded) -> List<(Text, List<Text>)> {
@@ -61,11 +62,7 @@ test "a tag that differs from a patch in its id, name, version or format is soft
     of_2009("a", "fix", "Draw", each("4", "4.0.1", "4.10", "4.1.0.1")),
     Evidence { ..seen("a", "Draw", "4.1"), key: "fix" },
   )
-  expect fold([other, patch], sample_catalog()).installations.map(summary_of) == ["Draw 4: a fix"]
-}
-
-fn summary(files: [Evidence], known: Catalog = sample_catalog()) -> List<Text> {
-  fold(files, known).installations.map(summary_of)
+  expect summary([other, patch]) == ["Draw 4: a fix"]
 }
 
 test "versions with no numbers have to read the same" {

@@ -2,7 +2,6 @@
 import json
 import ./catalog { Catalog, Component, Product }
 import ./evidence { Address, Evidence }
-import ./suites { Installation }
 
 // Basic and Pro are suites, and Complete is a suite with Pro inside it.
 const sample_products = `
@@ -61,12 +60,6 @@ pub fn tag_text_of_2009(name: Str, major: Int, children: Str) -> Text {
 pub fn plist_text(entries: [(Str, Str)]) -> Text {
   pairs = entries.map(((key, value)) => "<key>CFBundle{key}</key><string>{value}</string>")
   "<?xml version='1.0'?><plist version='1.0'><dict>{pairs.join("")}</dict></plist>"
-}
-
-// As in "Basic 2 or Pro 2: a b".
-pub fn summary_of(installation: Installation) -> Text {
-  releases = installation.releases.map(release => "{release.product} {release.version}")
-  "{releases.join(" or ")}: {installation.files.map(found => found.file).join(" ")}"
 }
 
 // Each suite has the components in its name.

@@ -1,23 +1,8 @@
 import ./catalog { Component, Product }
-import ./hosts { find_hosts }
-import ./links { Links }
-import ./outlines { Outline }
-import ./programs { find_programs, identify }
-import ./samples { installed, lettered, link_to, sample_catalog, seen, summary_of }
+import ./folding { fold }
+import ./samples { installed, lettered, link_to, seen }
+import ./summaries { summary }
 import ./version { Version }
-
-fn installations_by(known: Catalog, files: [Evidence]) -> List<Installation> {
-  programs = find_programs(files.map(file => identify(file, known)), Links(files))
-  placed =
-    Placement(Outline { programs, hosts: find_hosts(programs, Links(files), known) }, [], known)
-  find_installations(programs, placed, known)
-}
-
-fn summary_by(known: Catalog, files: [Evidence]) -> List<Text> {
-  installations_by(known, files).map(summary_of)
-}
-
-fn summary(files: [Evidence]) -> List<Text> { summary_by(sample_catalog(), files) }
 
 test "a suite and its components are one installation" {
   files = [
@@ -59,7 +44,7 @@ test "a suite folds into a larger one" {
 test "a component of a free suite is free" {
   tools = Product { name: "Tools", free: true, components: [Component { product: "Saw" }] }
   known = Catalog([tools, Product { name: "Saw" }])
-  expect installations_by(known, [seen("a", "Saw", "1")])[0].standing == :free
+  expect fold([seen("a", "Saw", "1")], known).installations[0].standing == :free
 }
 
 fn Evidence.part_of(self, whole: Str) -> Evidence {
@@ -139,25 +124,25 @@ test "a paid program can't hide in a component of a free suite" {
   tools = Product { name: "Tools", free: true, components: [Component { product: "Saw" }] }
   known = Catalog([tools, Product { name: "Saw" }, Product { name: "Draw" }])
   files = [seen("a", "Saw", "1"), seen("b", "Draw", "3").part_of("a")]
-  expect summary_by(known, files) == ["Tools 1: a", "Draw 3: b"]
+  expect summary(files, known) == ["Tools 1: a", "Draw 3: b"]
 }
 
 test "components count as the fewest suites that include them all" {
-  expect summary_by(lettered(["AB", "AC", "BD", "CE", "DF"]), installed("A B C D"))
+  expect summary(installed("A B C D"), lettered(["AB", "AC", "BD", "CE", "DF"]))
     == ["AC 1: A C", "BD 1: B D"]
 }
 
 test "a component goes to the suite where it rules out no license" {
-  expect summary_by(lettered(["AB", "AE", "BCD", "CE", "DF"]), installed("A B C D"))
+  expect summary(installed("A B C D"), lettered(["AB", "AE", "BCD", "CE", "DF"]))
     == ["AB 1 or AE 1: A", "BCD 1: B C D"]
-  expect summary_by(lettered(["AB", "BE", "ACD", "CE", "DF"]), installed("A B C D"))
+  expect summary(installed("A B C D"), lettered(["AB", "BE", "ACD", "CE", "DF"]))
     == ["ACD 1: A C D", "AB 1 or BE 1: B"]
 }
 
 test "components of two free suites are no sign of a paid one that has both" {
   known = lettered(["AB", "AE", "BF"], free: ["AE", "BF"])
-  expect summary_by(known, installed("A B")) == ["AE 1: A", "BF 1: B"]
-  expect summary_by(known, installed("A B AB")) == ["AB 1: AB A B"]
+  expect summary(installed("A B"), known) == ["AE 1: A", "BF 1: B"]
+  expect summary(installed("A B AB"), known) == ["AB 1: AB A B"]
 }
 
 fn suite_of(name: Str, components: [Str]) -> Product {
@@ -174,7 +159,7 @@ test "a suite folds into a larger one that only two components together show" {
     suite_of("With A", ["A"]),
     suite_of("With B", ["B"]),
   ])
-  expect summary_by(known, installed("Small A B")) == ["Large 1: A Small B"]
+  expect summary(installed("Small A B"), known) == ["Large 1: A Small B"]
 }
 
 test "a suite that's only sold inside a larger one shows the larger one" {
@@ -184,7 +169,7 @@ test "a suite that's only sold inside a larger one shows the larger one" {
     suite_of("Small", ["A"]),
     suite_of("Large", ["Small", "B"]),
   ])
-  expect summary_by(known, installed("A B")) == ["Large 1: A B"]
+  expect summary(installed("A B"), known) == ["Large 1: A B"]
 }
 
 test "a suite with no version takes in only one release of a component" {
@@ -198,7 +183,7 @@ test "a suite with no version takes in only one release of a component" {
 
 test "a suite with no version is the release that has the most of what's installed" {
   files = [seen("s", "AB", ""), seen("a1", "A", "1"), seen("a2", "A", "2"), seen("b2", "B", "2")]
-  expect summary_by(lettered(["AB"], "AB"), files) == ["AB any: s a2 b2", "A 1: a1"]
+  expect summary(files, lettered(["AB"], "AB")) == ["AB any: s a2 b2", "A 1: a1"]
   expect summary([seen("a", "Pro", ""), seen("b", "Write", ""), seen("c", "Viewer", "2")])
     == ["Pro any: a b c"]
 }
@@ -219,7 +204,7 @@ fn studio_catalog(sold_separately: Bool) -> Catalog {
 
 test "a component with no version folds into a suite that has its own numbering" {
   files = [seen("a", "Studio", "6"), seen("b", "Paint", "")]
-  expect summary_by(studio_catalog(false), files) == ["Studio 6: a b"]
+  expect summary(files, studio_catalog(false)) == ["Studio 6: a b"]
 }
 
 test "a suite with its own numbering takes in just what could be its component" {
@@ -236,11 +221,11 @@ test "a suite with its own numbering takes in just what could be its component" 
   (known, paint) = (studio_catalog(each(false, true)), seen("b", "Paint", version))
   release = each("", "6", "6.2", "7", "13")
   is_one = could_be_listed and release is not "7" | "13"
-  expect installations_by(known, [seen("a", "Studio", release), paint]).size == 2 - Int(is_one)
+  expect fold([seen("a", "Studio", release), paint], known).installations.size == 2 - Int(is_one)
 }
 
 test "a vague version is no sign of a suite that lists only some versions" {
-  expect summary_by(studio_catalog(false), [seen("a", "Paint", "")]) == ["Paint any: a"]
+  expect summary([seen("a", "Paint", "")], studio_catalog(false)) == ["Paint any: a"]
 }
 
 test "a vague component folds through one suite into another that has its own numbering" {
@@ -252,7 +237,7 @@ test "a vague component folds through one suite into another that has its own nu
 
   large = Product { name: "Large", components: [small] }
   known = Catalog([Product { name: "A" }, suite_of("Small", ["A"]), large])
-  expect summary_by(known, [seen("a", "Large", "6"), seen("b", "A", "")]) == ["Large 6: a b"]
+  expect summary([seen("a", "Large", "6"), seen("b", "A", "")], known) == ["Large 6: a b"]
 }
 
 test "a suite isn't folded into its own component through another program" {
@@ -290,9 +275,8 @@ test "a paid program folds into a component, unless that makes it free" {
     seen("c", each("Plot", "Chart"), "1").part_of("b"),
     seen("d", each("Draw", "Helper"), "7").part_of("a"),
   ]
-  expect summary_by(known, files) == ["Draw 1: a b c d"]
-  expect summary_by(known, files + [seen("s", "Starter", "1")])
-    == ["Plot 2: b c", "Starter 1: s a d"]
+  expect summary(files, known) == ["Draw 1: a b c d"]
+  expect summary(files + [seen("s", "Starter", "1")], known) == ["Plot 2: b c", "Starter 1: s a d"]
 }
 
 test "nor is it hidden where the free suite is part of something unrecognized" {
@@ -304,7 +288,7 @@ test "nor is it hidden where the free suite is part of something unrecognized" {
     seen("b", "BC", "1").part_of("a"),
     seen("c", "C", "1"),
   ]
-  expect summary_by(known, files) == ["Zap 1: z s a", "BC 1: b c"]
+  expect summary(files, known) == ["Zap 1: z s a", "BC 1: b c"]
 }
 
 test "a suite's link to a free release of itself doesn't make its components free" {
@@ -318,6 +302,6 @@ test "a suite's link to a free release of itself doesn't make its components fre
     seen("b", "Small", "1"),
     seen("c", "Small", "2").part_of("b"),
   ]
-  expect summary_by(known, files) == ["Large 1: a b c"]
-  expect summary_by(known, files + [seen("d", "A", "2")]) == ["Large 1: a b", "Small 2: c d"]
+  expect summary(files, known) == ["Large 1: a b c"]
+  expect summary(files + [seen("d", "A", "2")], known) == ["Large 1: a b", "Small 2: c d"]
 }

@@ -1,22 +1,17 @@
 import random
 import ./corrections { mark_corrected }
 import ./folding { fold }
-import ./samples { installed, lettered, link_to, sample_catalog, seen, summary_of, upgrade }
+import ./samples { installed, lettered, link_to, sample_catalog, seen, upgrade }
 import ./settling { Folded }
 import ./sketches { crowded_computer, files_of, one_of }
-import ./suites { Installation }
+import ./summaries { all_cited, cites, every_way, names_of, summary, summary_showing }
 import ./tangles { drawn_products, linked_files }
-
-fn summary(files: [Evidence], known: Catalog) -> List<Text> {
-  fold(files, known).installations.map(summary_of)
-}
 
 test "a free or unrecognized program supersedes any but a paid product" {
   name = each("Viewer", "Zap")
   newer = upgrade("b", name, "4", "a")
-  expect summary([seen("a", each("Viewer", "Sketch"), "3"), newer], sample_catalog())
-    == ["{name} 4: b a"]
-  expect summary([seen("a", "Draw", "3"), newer], sample_catalog()) == ["Draw 3: a", "{name} 4: b"]
+  expect summary([seen("a", each("Viewer", "Sketch"), "3"), newer]) == ["{name} 4: b a"]
+  expect summary([seen("a", "Draw", "3"), newer]) == ["Draw 3: a", "{name} 4: b"]
 }
 
 test "it's the final replacement of a paid product that has to be paid for" {
@@ -31,8 +26,7 @@ test "it's the final replacement of a paid product that has to be paid for" {
 
 test "any part of a paid installation can supersede a paid product" {
   part = Evidence { ..upgrade("b", each("Viewer", "Zap"), "4", "a"), belongs_to: [link_to("c")] }
-  expect summary([seen("a", "Draw", "3"), part, seen("c", "Pro", "4")], sample_catalog())
-    == ["Pro 4: c b a"]
+  expect summary([seen("a", "Draw", "3"), part, seen("c", "Pro", "4")]) == ["Pro 4: c b a"]
 }
 
 test "a program in a free suite supersedes its own releases, but no other paid product" {
@@ -66,7 +60,8 @@ fn with_upgrades(take files: List<Evidence>, edit rng: random.Rng) -> List<Evide
   files
 }
 
-// The plain model follows the ticket's words, and knows nothing of what's paid for.
+// In this plain model, a tag is superseded by any link to it that isn't part of a circle. The model
+// knows nothing of what's paid for.
 fn leads_to(from: Text, goal: Text, tags: [Evidence]) -> Bool {
   var reached = Set.of([from])
   for _ in tags {
@@ -94,16 +89,6 @@ fn software_tags(files: [Evidence]) -> List<Evidence> {
   })
 }
 
-fn cites(found: Installation, file: Evidence) -> Bool {
-  found.files.any(cited => cited.file == file.file)
-}
-
-fn all_cited(folded: Folded) -> List<Evidence> {
-  folded.installations.flat_map(found => found.files) + folded.uncounted
-}
-
-fn names_of(files: [Evidence]) -> List<Text> { files.map(file => file.file).sorted() }
-
 fn superseded_in(folded: Folded) -> List<Text> {
   names_of(all_cited(folded).filter(file => file.role == :superseded))
 }
@@ -115,16 +100,7 @@ fn cleaned_up(files: [Evidence], gone: [Text]) -> List<Evidence> {
     .map(file => Evidence { ..file, supersedes: [] })
 }
 
-fn every_way(files: [Evidence], known: Catalog) -> List<Folded> {
-  countings_of(fold(files, known).outline, known).found
-    .map(counting => fold(files, known, counting.way))
-}
-
-fn counted(folded: Folded) -> List<Text> {
-  folded.installations.map(found => {
-    summary_of(Installation { ..found, files: found.files.filter(file => file.role == :software) })
-  })
-}
+fn counted(folded: Folded) -> List<Text> { summary_showing(folded, file => file.role == :software) }
 
 // Draws either repeated ids, corrections and patches, or free suites and several ways.
 fn drawn_computer(edit rng: random.Rng) -> (List<Evidence>, Catalog) {
@@ -141,7 +117,7 @@ fn drawn_computer(edit rng: random.Rng) -> (List<Evidence>, Catalog) {
 fn is_paid(file: Evidence, folded: Folded, known: Catalog) -> Bool {
   known.recognize(file) is some(recognized)
     and not known.product(recognized.product).free
-    and folded.installations.any(found => found.standing == :paid and cites(found, file))
+    and folded.installations.any(found => found.standing == :paid and cites(found, file.file))
 }
 
 test "the links decide as in the plain model, unless a paid product could be made free" (
@@ -157,7 +133,8 @@ test "the links decide as in the plain model, unless a paid product could be mad
       .flat_map(way => way.installations.filter(found => found.standing != :paid))
     could_be_made_free = gone.any(tag => {
       is_paid(tag, before, known)
-        and final_replacements(tag, tags).any(newer => unpaid.any(found => cites(found, newer)))
+        and final_replacements(tag, tags)
+          .any(newer => unpaid.any(found => cites(found, newer.file)))
     })
 
     for folded in every_way(files, known) {
@@ -166,13 +143,13 @@ test "the links decide as in the plain model, unless a paid product could be mad
       expect superseded_in(folded) == names_of(gone)
       for tag in gone {
         first = folded.installations
-          .filter(found => final_replacements(tag, tags).any(newer => cites(found, newer)))
+          .filter(found => final_replacements(tag, tags).any(newer => cites(found, newer.file)))
           .min_by(
             found => found.releases
               .map(one => (one.product.lower_ascii(), one.version.parts))
               .sorted()
           )
-        expect first is some(found) and cites(found, tag)
+        expect first is some(found) and cites(found, tag.file)
       }
     }
   }

@@ -2,26 +2,23 @@ import random
 import ./catalog { Component, Product }
 import ./evidence { Evidence }
 import ./folding { fold }
-import ./samples { installed, lettered, link_to, seen, summary_of }
+import ./samples { installed, lettered, link_to, seen }
+import ./summaries { every_way, paid_releases, summary_of }
 import ./tangles { drawn_products, linked_files }
 import ./version { Version }
 
 // Returns the installations of each way.
-fn ways_of(known: Catalog, files: [Evidence]) -> List<Text> {
-  countings = countings_of(fold(files, known).outline, known)
-  expect countings.is_complete
-  countings.found.map(counting => {
-    fold(files, known, counting.way).installations.map(summary_of).join("; ")
-  })
+fn ways_of(files: [Evidence], known: Catalog) -> List<Text> {
+  every_way(files, known).map(way => way.installations.map(summary_of).join("; "))
 }
 
 test "each of the equally few sets of suites is a way, and no larger set is" {
-  expect ways_of(lettered(["AB", "CD", "AC", "BD", "AE"]), installed("A B C D"))
+  expect ways_of(installed("A B C D"), lettered(["AB", "CD", "AC", "BD", "AE"]))
     == ["AB 1: B A; CD 1: C D", "BD 1: B D; AC 1: C A"]
 }
 
 test "a suite can be narrowed to those that include what's sold separately" {
-  expect ways_of(lettered(["AE", "AM", "AN", "AMN"], "MN"), installed("A M N")) == [
+  expect ways_of(installed("A M N"), lettered(["AE", "AM", "AN", "AMN"], "MN")) == [
     "AE 1 or AM 1 or AN 1 or AMN 1: A; M 1: M; N 1: N",
     "AM 1 or AMN 1: A M; N 1: N",
     "AN 1 or AMN 1: A N; M 1: M",
@@ -38,36 +35,36 @@ test "a narrowed suite can take in a smaller one that's sold separately" {
     Product { name: "Team", components: parts[..1] },
     Product { name: "Complete", components: parts },
   ])
-  expect ways_of(known, installed("Pro Base Chat"))
+  expect ways_of(installed("Pro Base Chat"), known)
     == ["Pro 1: Pro Base; Team 1 or Complete 1: Chat", "Complete 1: Chat Pro Base"]
 }
 
 test "programs that are sold separately show no suite, nor one of another release" {
   known = lettered(["AE", "AMN"], "MN")
-  expect ways_of(known, installed("M N")) == ["M 1: M; N 1: N"]
-  expect ways_of(known, [seen("A", "A", "1"), seen("M", "M", "2")]) == ["AE 1 or AMN 1: A; M 2: M"]
+  expect ways_of(installed("M N"), known) == ["M 1: M; N 1: N"]
+  expect ways_of([seen("A", "A", "1"), seen("M", "M", "2")], known) == ["AE 1 or AMN 1: A; M 2: M"]
 }
 
 test "a narrowed suite with no version takes in one release, and stays as vague" {
   files = [seen("a", "A", ""), seen("b", "M", "1"), seen("c", "M", "2")]
-  expect ways_of(lettered(["AE", "AM"], "M"), files)
+  expect ways_of(files, lettered(["AE", "AM"], "M"))
     == ["AE any or AM any: a; M 1: b; M 2: c", "AM any: a b; M 2: c"]
 }
 
 test "a component that may have come in a free suite can be narrowed to a paid one" {
-  expect ways_of(lettered(["AE", "AM"], "M", free: ["AE"]), installed("A M"))
+  expect ways_of(installed("A M"), lettered(["AE", "AM"], "M", free: ["AE"]))
     == ["AE 1: A; M 1: M", "AM 1: A M"]
 }
 
 test "a component of an installed suite is no sign of a free one beside it" {
   files = [seen("s", "AE", ""), seen("a", "A", "1"), seen("m", "M", "1")]
-  expect ways_of(lettered(["AE", "AM"], "M", free: ["AM"]), files) == ["AE any: s a; M 1: m"]
+  expect ways_of(files, lettered(["AE", "AM"], "M", free: ["AM"])) == ["AE any: s a; M 1: m"]
 }
 
 test "a way that makes a program free doesn't free what's linked to it" {
   known = lettered(["AE", "AM", "BE", "BN"], "MN", free: ["AE", "AM"])
   files = installed("A M N") + [Evidence { ..seen("B", "B", "1"), belongs_to: [link_to("M")] }]
-  ways = ways_of(known, files)
+  ways = ways_of(files, known)
   expect ways[0] == "AE 1 or AM 1: A; M 1: M B; N 1: N"
   expect ways.has("AM 1: A M; N 1: N; BE 1 or BN 1: B") and ways.has("AM 1: A M; BN 1: B N")
 }
@@ -87,8 +84,8 @@ test "a way needs what folding by it gives, and the first is the usual way" (see
     countings = countings_of(fold(files, known).outline, known).found
     expect countings[0].way == []
     for counting in countings {
-      paid = fold(files, known, counting.way).installations.filter(found => found.standing == :paid)
-      expect Set.of(paid.map(found => found.releases)) == Set.of(counting.needs)
+      paid = paid_releases(fold(files, known, counting.way))
+      expect Set.of(paid) == Set.of(counting.needs)
       expect paid.size == counting.needs.size
     }
   }
