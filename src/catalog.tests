@@ -1,4 +1,4 @@
-fn catalog_of(products: Str) -> Catalog { Catalog(json.decode_strict<List<Product>>(products)) }
+import ./samples { catalog_of }
 
 fn named(name: Str) -> Evidence { Evidence { file: "a", key: "a", name, version: "1" } }
 

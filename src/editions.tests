@@ -1,12 +1,10 @@
 // These go from the text of the files to the installations.
-import json
 import random
-import ./catalog { Product }
+import ./file_texts { plist_text, read_application, read_software, tag_text, tag_text_of_2009 }
 import ./folding { fold }
-import ./samples { plist_text, tag_text, tag_text_of_2009 }
+import ./samples { catalog_of }
 import ./sketches { one_of }
-import ./suites { Installation }
-import ./summaries { summary_of }
+import ./summaries { summary, summary_of }
 
 const products = `
   [
@@ -17,18 +15,9 @@ const products = `
   ]
   `
 
-fn read_file(file: Str, text: Str) -> Evidence {
-  format = evidence.Format.of_file(file) else panic("the name has a known ending")
-  evidence.read(file, format, text) else panic("that describes software")
-}
-
-fn installations_of(files: [Evidence]) -> List<Installation> {
-  fold(files, Catalog(json.decode_strict<List<Product>>(products))).installations
-}
-
 fn tag(id: Str, name: Str, version: Str, edition: Str, more: Str = "") -> Evidence {
   attributes = "name='{name}' version='{version}' tagId='{id}' {more}"
-  read_file("{id}.swidtag", tag_text(attributes, "<Meta edition='{edition}'/>"))
+  read_software("{id}.swidtag", tag_text(attributes, "<Meta edition='{edition}'/>"))
 }
 
 // Adds a tag for Draw 4 that doesn't count, along with any file that it takes to stop it.
@@ -50,9 +39,9 @@ test "a file counts as the one edition that its counted tags give, or else as no
   var rng = random.new(seed)
   info = plist_text([("Name", "Draw"), ("ShortVersionString", "4.2")])
   silent = each(
-    read_file("Draw.app/Contents/Info.plist", info),
-    read_file("draw.plist", info),
-    read_file("draw.xml", tag_text_of_2009("Draw", 4, "")),
+    read_software("Draw.app/Contents/Info.plist", info),
+    read_software("draw.plist", info),
+    read_software("draw.xml", tag_text_of_2009("Draw", 4, "")),
   )
   var files: List<Evidence> = [silent], given = Set<Text>()
   for at in 0..rng.below(5) {
@@ -78,26 +67,23 @@ test "a file counts as the one edition that its counted tags give, or else as no
     "Draw"
   }
 
-  citing = installations_of(files).filter(found => {
+  citing = fold(files, catalog_of(products)).installations.filter(found => {
     found.files.any(file => file.file == silent.file and file.edition == "")
   })
 
   expect citing.size == 1 and summary_of(citing[0]).starts_with("{product} 4: ")
 }
 
-fn application(version: Str, id: Str = "") -> Evidence {
-  info = plist_text([("Name", "Draw"), ("ShortVersionString", version), ("Identifier", id)])
-  read_file("a.app/Info.plist", info)
-}
-
 test "a file with no version takes an edition only from tags with none" {
-  expect installations_of([application(""), tag("b", "Draw", "", "Pro")]).map(summary_of)
+  (vague, known) = (read_application("a.app", "Draw", ""), catalog_of(products))
+  expect summary([vague, tag("b", "Draw", "", "Pro")], known)
     == ["Pro any: a.app/Info.plist b.swidtag"]
-  expect installations_of([application(""), tag("b", "Draw", "4", "Pro")]).map(summary_of)
+  expect summary([vague, tag("b", "Draw", "4", "Pro")], known)
     == ["Draw any: a.app/Info.plist", "Pro 4: b.swidtag"]
 }
 
 test "an assumed edition meets the rules for patches too" {
-  found = installations_of([application("4.1", "draw.fix"), tag("b", "Draw", "4", "Pro")])
+  files = [read_application("a.app", "Draw", "4.1", "draw.fix"), tag("b", "Draw", "4", "Pro")]
+  found = fold(files, catalog_of(products)).installations
   expect found.size == 1 and found[0].files.map(file => file.role) == [:software, :patch]
 }

@@ -1,4 +1,5 @@
-import ./samples { link_to, plist_text, tag_text, tag_text_of_2009 }
+import ./file_texts { plist_text, tag_text, tag_text_of_2009 }
+import ./samples { link_to }
 import ./version { Version }
 
 fn read_file(file: Str, contents: [u8]) -> Evidence? {

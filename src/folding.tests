@@ -1,7 +1,8 @@
 import random
 import ./catalog { Product }
 import ./evidence { Role }
-import ./samples { link_to, plist_text, sample_catalog, seen, tag_text, upgrade }
+import ./file_texts { read_application, read_software, tag_text }
+import ./samples { link_to, part_of, sample_catalog, seen, upgrade }
 import ./sketches { Sketch, crowded_computer, files_of, one_of }
 import ./summaries { all_cited, every_way, names_of, needs, paid_releases, summary }
 import ./tangles { drawn_products, linked_files, lists }
@@ -126,7 +127,7 @@ test "a patch that only the catalog or its folder shows neither supersedes nor i
     inside: ["app:u.app/"],
   })
 
-  updater = application("u.app", "Draw Update 7", "7")
+  updater = read_application("u.app", "Draw Update 7", "7")
   expect summary([seen("a", "Draw", "3"), middle, upgrade("c", "Draw", "8", "b"), updater])
     == ["Draw 3: a", "Draw 8: c", "patch b", "patch u.app/Info.plist"]
 }
@@ -146,14 +147,14 @@ test "of the installations that finally replaced a tag, the first by name and ve
 
 test "a file with no version joins the same release, whichever file comes first" {
   (older, newer) = (seen("a", "Draw", "2"), seen("b", "Draw", "3"))
-  vague = Evidence { ..seen("d", "Draw", ""), belongs_to: [link_to("c")] }
+  vague = part_of(seen("d", "Draw", ""), "c")
   var files: List<Evidence> = [seen("c", "Pro", "1")]
   for file in [older, newer, vague] { files.insert(each(0..=files.size), file) }
   expect needs(files) == ["Draw 3", "Pro 1"]
 }
 
 test "a second file with no version hides no other release" {
-  first = Evidence { ..seen("b", "Draw", "3"), belongs_to: [link_to("c")] }
+  first = part_of(seen("b", "Draw", "3"), "c")
   second = Evidence { ..first, file: "d", key: each("b", "d"), version: "" }
   expect needs([seen("a", "Draw", "2"), first, seen("c", "Pro", "1"), second])
     == ["Draw 2", "Pro 1"]
@@ -247,22 +248,21 @@ test "the counts are the same whatever the files are named" (seed: u64) {
   }
 }
 
-fn application(folder: Str, name: Str, version: Str) -> Evidence {
-  text = plist_text([("Name", name), ("ShortVersionString", version)])
-  evidence.read("{folder}/Info.plist", :plist, text) else panic("that's an application")
-}
-
 test "an application isn't hidden by a helper of its own that another one bundles" {
-  helper = application("Plot.app/Importer.app", "Draw", each("", "2"))
-  files = [application("Draw.app", "Draw", "2"), application("Plot.app", "Plot", "1.0"), helper]
+  helper = read_application("Plot.app/Importer.app", "Draw", each("", "2"))
+  files = [
+    read_application("Draw.app", "Draw", "2"),
+    read_application("Plot.app", "Plot", "1.0"),
+    helper,
+  ]
   expect needs(files) == ["Draw 2", "Plot 1.0"]
 }
 
 test "a helper is cited with the nearest application around it" {
   files = [
-    application("a.app", "Draw", "2"),
-    application("a.app/b.app", "Write", "2"),
-    application("a.app/b.app/c.app", "Helper", "1"),
+    read_application("a.app", "Draw", "2"),
+    read_application("a.app/b.app", "Write", "2"),
+    read_application("a.app/b.app/c.app", "Helper", "1"),
   ]
   expect summary(files)[0] == "Draw 2: a.app/Info.plist"
 }
@@ -273,7 +273,7 @@ const exact_versions: List<Text> = ["1.0", "2.0", "3.0"]
 
 fn applications_side_by_side(edit rng: random.Rng) -> List<Evidence> {
   List.filled_by(1 + rng.below(4), at => {
-    application("{at}.app", one_of(lone_products, edit rng), one_of(exact_versions, edit rng))
+    read_application("{at}.app", one_of(lone_products, edit rng), one_of(exact_versions, edit rng))
   })
 }
 
@@ -284,7 +284,7 @@ fn contents_of(application_folder: Str, names: [Text], edit rng: random.Rng) -> 
     folder = "{one_of(folders, edit rng)}/{at}.app"
     (name, version) = (one_of(names, edit rng), one_of(exact_versions + [""], edit rng))
     files.push(
-      one_of([application(folder, name, version), tag_in(folder, name, version)], edit rng)
+      one_of([read_application(folder, name, version), tag_in(folder, name, version)], edit rng)
     )
     folders.push(folder)
   }
@@ -305,16 +305,16 @@ test "an application that stands alone counts, whatever is inside the others" (s
 
 test "a helper with no version joins the release that's bundled beside it" {
   files = [
-    application("Draw.app", "Draw", "2"),
-    application("Plot.app", "Plot", "1.0"),
-    application("Plot.app/Draw.app", "Draw", "3"),
-    application("Plot.app/Helper.app", "Draw", ""),
+    read_application("Draw.app", "Draw", "2"),
+    read_application("Plot.app", "Plot", "1.0"),
+    read_application("Plot.app/Draw.app", "Draw", "3"),
+    read_application("Plot.app/Helper.app", "Draw", ""),
   ]
   expect summary(files)[0] == "Draw 2: Draw.app/Info.plist"
 }
 
 test "a part with no version doesn't make one of two releases side by side" {
-  part = Evidence { ..seen("c", "Draw", ""), belongs_to: [link_to("b")] }
+  part = part_of(seen("c", "Draw", ""), "b")
   expect summary([seen("a", "Draw", "2"), seen("b", "Draw", "3"), part])
     == ["Draw 2: a", "Draw 3: b c"]
 }
@@ -344,18 +344,17 @@ test "files with no version that are linked to a release of theirs change no nee
 }
 
 fn tag_in(folder: Str, name: Str, version: Str) -> Evidence {
-  text = tag_text("name='{name}' version='{version}'")
-  evidence.read("{folder}/a.swidtag", :swidtag, text) else panic("that's a tag")
+  read_software("{folder}/a.swidtag", tag_text("name='{name}' version='{version}'"))
 }
 
 test "an application counts once, however its tag and its helper are numbered" {
   name = each("Draw", "Write")
-  inner = each(tag_in("a.app/Contents", name, "2024"), application("a.app/b.app", name, "1.0"))
-  expect needs([application("a.app", name, "25.1"), inner]) == ["{name} 25"]
+  inner = each(tag_in("a.app/Contents", name, "2024"), read_application("a.app/b.app", name, "1.0"))
+  expect needs([read_application("a.app", name, "25.1"), inner]) == ["{name} 25"]
 }
 
 test "another paid product's tag counts, even inside an application" {
-  expect needs([application("a.app", "Draw", "2"), tag_in("a.app", "Plot", "1.0")])
+  expect needs([read_application("a.app", "Draw", "2"), tag_in("a.app", "Plot", "1.0")])
     == ["Draw 2", "Plot 1.0"]
 }
 
@@ -372,9 +371,9 @@ test "an application's own tags and helpers change no count" (seed: u64) {
 
 test "what a patch has inside it needs no license" {
   files = [
-    application("Draw.app", "Draw", "3"),
-    application("Update.app", "Draw Update 7", "7"),
-    application("Update.app/Helper.app", "Draw", "7"),
+    read_application("Draw.app", "Draw", "3"),
+    read_application("Update.app", "Draw Update 7", "7"),
+    read_application("Update.app/Helper.app", "Draw", "7"),
   ]
   expect needs(files) == ["Draw 3"]
 }
@@ -384,16 +383,16 @@ test "a patch changes no count, whatever is inside it" (seed: u64) {
   alone = applications_side_by_side(edit rng)
   folder = each("Update.app", "0.app/Update.app")
   update =
-    [application(folder, "Draw Update 7", "7")] + contents_of(folder, lone_products, edit rng)
+    [read_application(folder, "Draw Update 7", "7")] + contents_of(folder, lone_products, edit rng)
   expect counts(alone + update) == counts(alone)
 }
 
 test "helpers that hold copies of each other still fold into their application" {
   files = [
-    application("a.app", "Plot", "3.0"),
-    application("a.app/b.app", "Plot", "1.0"),
-    application("a.app/b.app/c.app", "Plot", "2.0"),
-    application("a.app/b.app/c.app/d.app", "Plot", "1.0"),
+    read_application("a.app", "Plot", "3.0"),
+    read_application("a.app/b.app", "Plot", "1.0"),
+    read_application("a.app/b.app/c.app", "Plot", "2.0"),
+    read_application("a.app/b.app/c.app/d.app", "Plot", "1.0"),
   ]
   expect needs(files) == ["Plot 3.0"]
 }

@@ -1,7 +1,5 @@
-import json
-import ./catalog { Product }
 import ./folding { fold }
-import ./samples { installed, lettered, link_to, sample_catalog, seen }
+import ./samples { catalog_of, installed, lettered, part_of, sample_catalog, seen }
 import ./summaries { paid_releases, summary_of, titles }
 
 fn possible(known: Catalog, files: [Evidence], withheld: [Str] = []) -> List<Gathering> {
@@ -56,7 +54,7 @@ const studio = `
   `
 
 test "a suite includes programs at any depth and in its own numbering, if their versions are sure" {
-  known = Catalog(json.decode_strict<List<Product>>(studio))
+  known = catalog_of(studio)
   ink = seen("i", "Ink", "6.5")
   expect offered(known, [ink, seen("p", "Paint", "13.1.4")])
     == ["Studio 6: Paint 13", "Studio 6.5: Ink 6, Paint 13"]
@@ -73,7 +71,7 @@ test "a program brings its helpers and patches, and the rest stay as they are" {
     Evidence { ..seen("fix", "W", "7"), role: :patch },
     seen("x", "X", "1"),
     seen("w", "W", "1"),
-    Evidence { ..seen("helper", "Helper", "3"), belongs_to: [link_to("w")] },
+    part_of(seen("helper", "Helper", "3"), "w"),
     seen("zap", "Zap", "1"),
   ]
   expect gathered(lettered(["WX"], "WX"), files) == ["Zap 1: zap", "WX 1: w helper x fix"]

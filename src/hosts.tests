@@ -7,7 +7,7 @@ import ./evidence { Evidence }
 import ./folding { fold }
 import ./inventory { Computer }
 import ./license { License }
-import ./samples { installed, lettered, link_to, sample_catalog, seen }
+import ./samples { application, in_folders, installed, lettered, part_of, sample_catalog, seen }
 import ./sketches { one_of }
 import ./summaries { cites, every_way, needs, summary, summary_of, summary_showing }
 import ./tangles { drawn_products, linked_files, lists }
@@ -63,21 +63,8 @@ test "a shared helper changes no need, and is cited with the release that it giv
   }
 }
 
-fn Evidence.part_of(self, wholes: Str) -> Evidence {
-  Evidence { ..self, belongs_to: wholes.words().map(link_to) }
-}
-
-// Its key is its folder, and `around` has the folders that it's inside, nearest first.
-fn application(folder: Str, name: Str, version: Str, around: Str = "") -> Evidence {
-  Evidence { ..seen(folder, name, version).in_folders(around), source: :application }
-}
-
-fn Evidence.in_folders(self, around: Str) -> Evidence {
-  Evidence { ..self, inside: around.words().map(key => copy key) }
-}
-
 test "a helper's folder doesn't take along a release that it's linked to" {
-  helper = seen("c", "Draw", "4.0").part_of("b").in_folders("a")
+  helper = in_folders(part_of(seen("c", "Draw", "4.0"), "b"), "a")
   expect summary([application("a", "Draw", "3"), seen("b", "Draw", "4"), helper])
     == ["Draw 3: a", "Draw 4: b c"]
 }
@@ -85,27 +72,27 @@ test "a helper's folder doesn't take along a release that it's linked to" {
 test "a release follows its own link, and its helper goes with it" {
   files = [
     seen("a", "Draw", "3"),
-    seen("b", "Draw", "4").part_of("d"),
-    seen("c", "Draw", each("", "4.0")).part_of("b a"),
+    part_of(seen("b", "Draw", "4"), "d"),
+    part_of(seen("c", "Draw", each("", "4.0")), "b a"),
     seen("d", "Pro", "1"),
   ]
   expect needs(files) == needs([files[0], files[3]])
 }
 
 test "a helper's copy takes no release along, even if the other copy joins another release" {
-  helper = seen("helper", "Draw", "").part_of("newer older")
+  helper = part_of(seen("helper", "Draw", ""), "newer older")
   files = [
     seen("older", "Draw", "1"),
-    seen("newer", "Draw", "3").part_of("older"),
+    part_of(seen("newer", "Draw", "3"), "older"),
     seen("plot", "Plot", "1.0"),
     helper,
-    Evidence { ..helper.part_of("plot"), file: "copy" },
+    Evidence { ..part_of(helper, "plot"), file: "copy" },
   ]
   expect summary(files) == ["Draw 1: older copy newer helper", "Plot 1.0: plot"]
 }
 
 test "a tag that's linked to its own id is no helper" {
-  files = [seen("a", "Draw", "4").part_of("a c"), seen("b", "Draw", "4"), seen("c", "Pro", "1")]
+  files = [part_of(seen("a", "Draw", "4"), "a c"), seen("b", "Draw", "4"), seen("c", "Pro", "1")]
   expect summary(files) == ["Pro 1: c a b"]
 }
 
@@ -140,7 +127,7 @@ test "what's outside a folder counts as it would without the suite that it folds
     if known.is_always_paid(suite.name) { hosts.push(suite.name) }
     for host in hosts {
       files = outside + [application("app", host, "9")]
-      expect ways_apart_from_helper(files + [suite.in_folders("app")], known)
+      expect ways_apart_from_helper(files + [in_folders(suite, "app")], known)
         == ways_apart_from_helper(files, known)
     }
   }
@@ -166,7 +153,8 @@ fn with_suite_inside(others: [Evidence]) -> List<Evidence> {
 
 test "a folded suite takes in what's wholly inside the folder, and nothing else" {
   known = lettered(["AB", "DE"], "ABD", free: each([], ["AB"]))
-  inside = with_suite_inside([application("a", "A", "1", "d"), seen("b", "B", "1").in_folders("d")])
+  inside =
+    with_suite_inside([application("a", "A", "1", "d"), in_folders(seen("b", "B", "1"), "d")])
   expect summary(inside, known) == ["D 1: d s a b"]
   outside = each(application("c", "A", "1"), seen("c", "A", "1"), application("c", "A", "1", "x"))
   expect summary(inside + [outside], known) == ["D 1: d s b", "A 1: a c"]
@@ -180,8 +168,8 @@ test "a component outside the folder shows its suites, as if the helper weren't 
 test "a folded suite takes in what a link says is part of it, even if it's free" {
   known = lettered(["AB", "DE"], "ABD", free: each([], ["AB"]))
   tags = [
-    seen("t", "AB", "1").in_folders("s d"),
-    seen("a", "A", "1").part_of("t"),
+    in_folders(seen("t", "AB", "1"), "s d"),
+    part_of(seen("a", "A", "1"), "t"),
     seen("b", "B", "1"),
   ]
   expect summary(with_suite_inside(tags), known) == ["D 1: d s t a", "B 1: b"]
@@ -240,7 +228,7 @@ test "a tag in no folder counts, unless a bundled copy could be what it describe
   })
 
   if rng.below(2) == 0 {
-    copies.push(seen("own tag", name, one_of(versions[1..], edit rng)).in_folders("copy-0 host"))
+    copies.push(in_folders(seen("own tag", name, one_of(versions[1..], edit rng)), "copy-0 host"))
   }
 
   tags = List.filled_by(1 + rng.below(2), at => {
@@ -270,10 +258,10 @@ test "a helper's tag has to agree with a bundled copy, but is no bundled copy it
     application("b", "Draw", "2.0", "a"),
     seen("c", "Draw", "2.0"),
   ]
-  helper = seen("h", "Draw", "2.5").part_of("c")
+  helper = part_of(seen("h", "Draw", "2.5"), "c")
   expect summary(files) == ["Plot 1.0: a b c"]
   expect summary(files + [helper]) == ["Plot 1.0: a", "Draw 2: b c h"]
-  expect summary(files + [helper.in_folders("a"), seen("d", "Draw", "2.5")])
+  expect summary(files + [in_folders(helper, "a"), seen("d", "Draw", "2.5")])
     == ["Plot 1.0: a", "Draw 2: b c h d"]
 }
 
@@ -281,7 +269,7 @@ test "a link folds a release whatever versions its tags give" {
   files = [
     application("a", "Plot", "1.0"),
     application("b", "Draw", "2.0", "a"),
-    seen("c", "Draw", "2.5").part_of("d"),
+    part_of(seen("c", "Draw", "2.5"), "d"),
     seen("d", "Pro", "1"),
   ]
   expect summary(files) == ["Plot 1.0: a", "Pro 1: d b c"]
@@ -290,7 +278,7 @@ test "a link folds a release whatever versions its tags give" {
 test "a tag of 2009 is a tag too, inside an application or beside a bundled copy" {
   plot = application("a", "Plot", "1.0")
   tag = Evidence { ..seen("c", "Draw", "2.5"), source: :tag_of_2009 }
-  expect summary([plot, tag.in_folders("a")]) == ["Plot 1.0: a", "Draw 2: c"]
+  expect summary([plot, in_folders(tag, "a")]) == ["Plot 1.0: a", "Draw 2: c"]
   expect summary([plot, application("b", "Draw", "2.0", "a"), tag])
     == ["Plot 1.0: a", "Draw 2: b c"]
 }

@@ -1,6 +1,7 @@
 import file_details
 import system { FakeDisk }
-import ./samples { plist_text, sample_catalog, tag_text }
+import ./file_texts { plist_text, tag_text }
+import ./samples { sample_catalog }
 import ./summaries { summary_of }
 
 fn two_computers() -> FakeDisk {

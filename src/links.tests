@@ -1,6 +1,6 @@
 // These go from the text of the tags to the installations.
 import ./evidence
-import ./samples { software_id, tag_text, tag_text_of_2009 }
+import ./file_texts { software_id, tag_text, tag_text_of_2009 }
 import ./summaries { summary }
 
 fn summary_of_tags(tags: [Text]) -> List<Text> {

@@ -1,8 +1,8 @@
 // These tests run the real main on a simulated machine.
 import random
 import server/scenarios { CommandResult, run_command, write_file }
+import ./file_texts { plist_text, software_id, tag_text, tag_text_of_2009 }
 import ./purchases { Deal, Deals, Install, Installs, least_shortage }
-import ./samples { plist_text, software_id, tag_text, tag_text_of_2009 }
 
 const terms_text = `
   {

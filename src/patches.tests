@@ -3,7 +3,7 @@ import ./catalog { Product, Rule }
 import ./evidence { Address }
 import ./folding { fold }
 import ./pattern { Pattern }
-import ./samples { link_to, sample_catalog, seen }
+import ./samples { application, link_to, sample_catalog, seen }
 import ./settling { Folded }
 import ./sketches { Tag, crowded_computer, files_of, one_of }
 import ./summaries { summary }
@@ -79,7 +79,7 @@ test "a tag that only the terms show to be a patch speaks for its tag of 2009" {
 }
 
 test "the copy of a tag that an updater carries doesn't make the installed one a patch" {
-  updater = Evidence { ..seen("u", "Draw Update 7", "7"), source: :application }
+  updater = application("u", "Draw Update 7", "7")
   carried = Evidence { ..seen("b", "Draw", "4"), inside: ["u"] }
   expect summary([of_2009("a", "b", "Draw", "4"), updater, carried]) == ["Draw 4: a u b"]
 }

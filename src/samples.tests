@@ -19,7 +19,9 @@ const sample_products = `
   ]
   `
 
-pub fn sample_catalog() -> Catalog { Catalog(json.decode_strict<List<Product>>(sample_products)) }
+pub fn sample_catalog() -> Catalog { catalog_of(sample_products) }
+
+pub fn catalog_of(products: Str) -> Catalog { Catalog(json.decode_strict<List<Product>>(products)) }
 
 // The file's name is also its key.
 pub fn seen(file: Str, name: Str, version: Str) -> Evidence {
@@ -31,36 +33,22 @@ pub fn upgrade(file: Str, name: Str, version: Str, older: Str) -> Evidence {
   Evidence { ..seen(file, name, version), supersedes: older.words().map(key => copy key) }
 }
 
+// `around` has the keys of the folders, nearest first, with spaces between them.
+pub fn in_folders(file: Evidence, around: Str) -> Evidence {
+  Evidence { ..file, inside: around.words().map(key => copy key) }
+}
+
+// Its key is its folder.
+pub fn application(folder: Str, name: Str, version: Str, around: Str = "") -> Evidence {
+  Evidence { ..in_folders(seen(folder, name, version), around), source: :application }
+}
+
+// `wholes` has keys, with spaces between them.
+pub fn part_of(file: Evidence, wholes: Str) -> Evidence {
+  Evidence { ..file, belongs_to: wholes.words().map(link_to) }
+}
+
 pub fn link_to(key: Str) -> Address { Address { key } }
-
-pub fn tag_text(attributes: Str, children: Str = "") -> Text {
-  namespace = "http://standards.iso.org/iso/19770/-2/2015/schema.xsd"
-  "<SoftwareIdentity xmlns='{namespace}' {attributes}>{children}</SoftwareIdentity>"
-}
-
-// A blank regid is left out.
-pub fn software_id(unique_id: Str, regid: Str) -> Text {
-  creator = if regid == "" { "" } else { "<tag_creator_regid>{regid}</tag_creator_regid>" }
-  "<software_id><unique_id>{unique_id}</unique_id>{creator}</software_id>"
-}
-
-pub fn tag_text_of_2009(name: Str, major: Int, children: Str) -> Text {
-  """
-    <software_identification_tag xmlns='http://standards.iso.org/iso/19770/-2/2009/schema.xsd'>
-      <product_title>{name}</product_title>
-      <product_version><name>{major}.0</name>
-        <numeric><major>{major}</major><minor>0</minor><build>0</build><review>0</review></numeric>
-      </product_version>
-      {children}
-    </software_identification_tag>
-    """
-}
-
-// Each key is given without its CFBundle.
-pub fn plist_text(entries: [(Str, Str)]) -> Text {
-  pairs = entries.map(((key, value)) => "<key>CFBundle{key}</key><string>{value}</string>")
-  "<?xml version='1.0'?><plist version='1.0'><dict>{pairs.join("")}</dict></plist>"
-}
 
 // Each suite has the components in its name.
 pub fn lettered(suites: [Str], sold_separately: Str = "", free: [Str] = []) -> Catalog {

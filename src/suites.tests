@@ -1,6 +1,6 @@
 import ./catalog { Component, Product }
 import ./folding { fold }
-import ./samples { installed, lettered, link_to, seen }
+import ./samples { application, installed, lettered, link_to, part_of, seen }
 import ./summaries { summary }
 import ./version { Version }
 
@@ -47,50 +47,46 @@ test "a component of a free suite is free" {
   expect fold([seen("a", "Saw", "1")], known).installations[0].standing == :free
 }
 
-fn Evidence.part_of(self, whole: Str) -> Evidence {
-  Evidence { ..self, belongs_to: [link_to(whole)] }
-}
-
 test "a link from either end folds a component, whatever its version" {
   suite = Evidence { ..seen("a", "Pro", "2"), components: [link_to("b"), link_to("not installed")] }
   files = [
     suite,
     seen("b", "Sheet", "9"),
-    seen("c", "Write", "7").part_of("a"),
-    seen("d", "Helper", "1").part_of("c"),
+    part_of(seen("c", "Write", "7"), "a"),
+    part_of(seen("d", "Helper", "1"), "c"),
   ]
   expect summary(files) == ["Pro 2: a b c d"]
 }
 
 test "a component's other file follows the one that's linked" {
-  files = [seen("a", "Pro", "2"), seen("b", "Draw", "3").part_of("a"), seen("c", "Draw", "3.1")]
+  files = [seen("a", "Pro", "2"), part_of(seen("b", "Draw", "3"), "a"), seen("c", "Draw", "3.1")]
   expect summary(files) == ["Pro 2: a b c"]
 }
 
 test "a link is followed through an unrecognized tag" {
   files = [
     seen("a", "Pro", "2"),
-    seen("b", "Extras", "1").part_of("a"),
-    seen("c", "Draw", "3").part_of("b"),
+    part_of(seen("b", "Extras", "1"), "a"),
+    part_of(seen("c", "Draw", "3"), "b"),
   ]
   expect summary(files) == ["Pro 2: a b c"]
 }
 
 test "a paid program can't hide in one that needs no license" {
   outer = each("Viewer", "Unknown")
-  expect summary([seen("a", outer, "2"), seen("b", "Draw", "3").part_of("a")])
+  expect summary([seen("a", outer, "2"), part_of(seen("b", "Draw", "3"), "a")])
     == ["{outer} 2: a", "Draw 3: b"]
 }
 
 test "a program that's sold separately folds only into a suite that lists it" {
-  expect summary([seen("a", "Draw", "2"), seen("b", "Write", "2").part_of("a")])
+  expect summary([seen("a", "Draw", "2"), part_of(seen("b", "Write", "2"), "a")])
     == ["Draw 2: a", "Write 2: b"]
 }
 
 test "programs that each claim to be part of the other count once" {
-  expect summary([seen("a", "Draw", "2").part_of("b"), seen("b", "Plot", "1.0").part_of("a")])
+  expect summary([part_of(seen("a", "Draw", "2"), "b"), part_of(seen("b", "Plot", "1.0"), "a")])
     == ["Plot 1.0: b a"]
-  expect summary([seen("a", "Draw", "2").part_of("a")]) == ["Draw 2: a"]
+  expect summary([part_of(seen("a", "Draw", "2"), "a")]) == ["Draw 2: a"]
 }
 
 test "a part that two programs share doesn't make them one" {
@@ -109,21 +105,21 @@ test "a part that two programs share goes to the same one, whichever file comes 
 }
 
 test "the same program heads a circle of links, whichever file comes first" {
-  expect summary([seen("a", "Plot", "1.0").part_of("b"), seen("b", "Draw", "2").part_of("a")])
+  expect summary([part_of(seen("a", "Plot", "1.0"), "b"), part_of(seen("b", "Draw", "2"), "a")])
     == ["Plot 1.0: a b"]
 }
 
 test "a tag id that's used twice is no link, and lends none" {
   other = Evidence { ..seen("b", "Draw", "3"), key: "a" }
   expect summary([seen("a", "Plot", "1.0"), other]) == ["Plot 1.0: a", "Draw 3: b"]
-  expect summary([seen("a", "Draw", "2").part_of("c"), other, seen("c", "Pro", "2")])
+  expect summary([part_of(seen("a", "Draw", "2"), "c"), other, seen("c", "Pro", "2")])
     == ["Draw 3: b", "Pro 2: c a"]
 }
 
 test "a paid program can't hide in a component of a free suite" {
   tools = Product { name: "Tools", free: true, components: [Component { product: "Saw" }] }
   known = Catalog([tools, Product { name: "Saw" }, Product { name: "Draw" }])
-  files = [seen("a", "Saw", "1"), seen("b", "Draw", "3").part_of("a")]
+  files = [seen("a", "Saw", "1"), part_of(seen("b", "Draw", "3"), "a")]
   expect summary(files, known) == ["Tools 1: a", "Draw 3: b"]
 }
 
@@ -178,7 +174,7 @@ test "a suite with no version takes in only one release of a component" {
   expect summary(files + [seen("d", "Basic", "15")]) == ["Pro any: a b", "Basic 15: d c"]
   expect summary(files + [seen("d", "Viewer", "14")])
     == ["Pro any: a c", "Write 16: b", "Viewer 14: d"]
-  expect summary([files[0], files[1].part_of("a"), files[2]]) == ["Pro any: a b", "Write 15: c"]
+  expect summary([files[0], part_of(files[1], "a"), files[2]]) == ["Pro any: a b", "Write 15: c"]
 }
 
 test "a suite with no version is the release that has the most of what's installed" {
@@ -242,8 +238,8 @@ test "a vague component folds through one suite into another that has its own nu
 
 test "a suite isn't folded into its own component through another program" {
   files = [
-    seen("a", "Complete", "2").part_of("b"),
-    seen("b", "Draw", "3").part_of("c"),
+    part_of(seen("a", "Complete", "2"), "b"),
+    part_of(seen("b", "Draw", "3"), "c"),
     seen("c", each("Write", "Base"), "1"),
   ]
   expect summary(files)[0] == "Complete 2: a"
@@ -252,9 +248,9 @@ test "a suite isn't folded into its own component through another program" {
 
 test "a suite that's kept out of its own component keeps its own parts" {
   files = [
-    seen("a", "Basic", "2").part_of("b"),
-    seen("b", "Basic", "3").part_of("c"),
-    seen("c", "Draw", "3").part_of("d"),
+    part_of(seen("a", "Basic", "2"), "b"),
+    part_of(seen("b", "Basic", "3"), "c"),
+    part_of(seen("c", "Draw", "3"), "d"),
     seen("d", "Write", "1"),
   ]
   expect summary(files) == ["Basic 3: b a", "Write 1: d c"]
@@ -267,13 +263,13 @@ test "a paid program folds into a component, unless that makes it free" {
     Product { name: "Plot" },
     Product { name: "Chart" },
   ])
-  draw = Evidence { ..seen("a", "Draw", "1"), source: :application }
-  in_folder = Evidence { ..seen("b", "Plot", "2"), source: :application, inside: ["a"] }
+  draw = application("a", "Draw", "1")
+  in_folder = application("b", "Plot", "2", "a")
   files: List<Evidence> = [
     draw,
-    each(seen("b", "Plot", "2").part_of("a"), in_folder),
-    seen("c", each("Plot", "Chart"), "1").part_of("b"),
-    seen("d", each("Draw", "Helper"), "7").part_of("a"),
+    each(part_of(seen("b", "Plot", "2"), "a"), in_folder),
+    part_of(seen("c", each("Plot", "Chart"), "1"), "b"),
+    part_of(seen("d", each("Draw", "Helper"), "7"), "a"),
   ]
   expect summary(files, known) == ["Draw 1: a b c d"]
   expect summary(files + [seen("s", "Starter", "1")], known) == ["Plot 2: b c", "Starter 1: s a d"]
@@ -283,9 +279,9 @@ test "nor is it hidden where the free suite is part of something unrecognized" {
   known = lettered(["AF", "BC"], "ABC", free: ["AF"])
   files = [
     seen("z", "Zap", "1"),
-    seen("s", "AF", "1").part_of("z"),
+    part_of(seen("s", "AF", "1"), "z"),
     seen("a", "A", "1"),
-    seen("b", "BC", "1").part_of("a"),
+    part_of(seen("b", "BC", "1"), "a"),
     seen("c", "C", "1"),
   ]
   expect summary(files, known) == ["Zap 1: z s a", "BC 1: b c"]
@@ -300,7 +296,7 @@ test "a suite's link to a free release of itself doesn't make its components fre
   files: List<Evidence> = [
     seen("a", "Large", "1"),
     seen("b", "Small", "1"),
-    seen("c", "Small", "2").part_of("b"),
+    part_of(seen("c", "Small", "2"), "b"),
   ]
   expect summary(files, known) == ["Large 1: a b c"]
   expect summary(files + [seen("d", "A", "2")], known) == ["Large 1: a b", "Small 2: c d"]

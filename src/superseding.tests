@@ -1,7 +1,7 @@
 import random
 import ./corrections { mark_corrected }
 import ./folding { fold }
-import ./samples { installed, lettered, link_to, sample_catalog, seen, upgrade }
+import ./samples { installed, lettered, part_of, sample_catalog, seen, upgrade }
 import ./settling { Folded }
 import ./sketches { crowded_computer, files_of, one_of }
 import ./summaries { all_cited, cites, every_way, names_of, summary, summary_showing }
@@ -25,7 +25,7 @@ test "it's the final replacement of a paid product that has to be paid for" {
 }
 
 test "any part of a paid installation can supersede a paid product" {
-  part = Evidence { ..upgrade("b", each("Viewer", "Zap"), "4", "a"), belongs_to: [link_to("c")] }
+  part = part_of(upgrade("b", each("Viewer", "Zap"), "4", "a"), "c")
   expect summary([seen("a", "Draw", "3"), part, seen("c", "Pro", "4")]) == ["Pro 4: c b a"]
 }
 
@@ -211,7 +211,7 @@ test "choices among unrelated suites don't stop a helper from superseding" {
   pairs = ["AB", "CD", "EF", "GH", "IJ", "KL", "MN", "OP", "QR", "ST", "UV"]
   suites: List<Text> = pairs.flat_map(pair => ["{pair}", pair.first_bytes(1).repeat(2)]) + ["XY"]
   known = lettered(suites.map(suite => suite[..]), "BDFHJLNPRTVXY")
-  helper = Evidence { ..upgrade("helper", "Zap", "1", "X"), belongs_to: [link_to("Y")] }
+  helper = part_of(upgrade("helper", "Zap", "1", "X"), "Y")
   files = installed("A B C D E F G H I J K L M N O P Q R S T U V X Y") + [helper]
   expect summary(files, known).has("Y 1: Y helper X")
 }

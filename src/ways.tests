@@ -2,7 +2,7 @@ import random
 import ./catalog { Component, Product }
 import ./evidence { Evidence }
 import ./folding { fold }
-import ./samples { installed, lettered, link_to, seen }
+import ./samples { installed, lettered, part_of, seen }
 import ./summaries { every_way, paid_releases, summary_of }
 import ./tangles { drawn_products, linked_files }
 import ./version { Version }
@@ -63,7 +63,7 @@ test "a component of an installed suite is no sign of a free one beside it" {
 
 test "a way that makes a program free doesn't free what's linked to it" {
   known = lettered(["AE", "AM", "BE", "BN"], "MN", free: ["AE", "AM"])
-  files = installed("A M N") + [Evidence { ..seen("B", "B", "1"), belongs_to: [link_to("M")] }]
+  files = installed("A M N") + [part_of(seen("B", "B", "1"), "M")]
   ways = ways_of(files, known)
   expect ways[0] == "AE 1 or AM 1: A; M 1: M B; N 1: N"
   expect ways.has("AM 1: A M; N 1: N; BE 1 or BN 1: B") and ways.has("AM 1: A M; BN 1: B N")
