@@ -3,44 +3,29 @@
 
 The number of computers can be given as an argument.
 """
-import json
-import os
-import pathlib
-import subprocess
-import sys
+from company import bought, count, links, number_of_computers, write_tag
 
-computers = int(sys.argv[1]) if len(sys.argv) > 1 else 1000
+computers = number_of_computers()
 length = 2000
 
 
-def write_tag(computer, name, major, older=()):
-    folder = pathlib.Path("in", computer)
-    folder.mkdir(parents=True, exist_ok=True)
-    links = "".join(f"<Link rel='supersedes' href='swid:{tag_id}'/>" for tag_id in older)
-    (folder / f"{name}-{major}.swidtag").write_text(
-        f"<SoftwareIdentity name='{name}' version='{major}' tagId='{name}-{major}'>{links}</SoftwareIdentity>")
+def write_release(computer, name, major, older=()):
+    write_tag(f"{computer}/{name}-{major}", name, major, f"tagId='{name}-{major}'", links("supersedes", older))
 
 
 for computer in range(computers):
-    write_tag(f"pc-{computer}", "Sketch", 2)
-    write_tag(f"pc-{computer}", "Draw", 3, ["Sketch-2"])
-    write_tag(f"pc-{computer}", "Draw", 4, ["Draw-3"])
+    write_release(f"pc-{computer}", "Sketch", 2)
+    write_release(f"pc-{computer}", "Draw", 3, ["Sketch-2"])
+    write_release(f"pc-{computer}", "Draw", 4, ["Draw-3"])
 
 for major in range(length):
-    write_tag("chain", "Draw", major, [f"Draw-{major - 1}"])
-    write_tag("circle", "Draw", major, [f"Draw-{(major - 1) % length}"])
-    write_tag("all-at-once", "Sketch", major)
+    write_release("chain", "Draw", major, [f"Draw-{major - 1}"])
+    write_release("circle", "Draw", major, [f"Draw-{(major - 1) % length}"])
+    write_release("all-at-once", "Sketch", major)
 
-write_tag("all-at-once", "Draw", 4, [f"Sketch-{major}" for major in range(length)])
+write_release("all-at-once", "Draw", 4, [f"Sketch-{major}" for major in range(length)])
 
 needed = computers + 1 + length + 1
-pathlib.Path("terms.json").write_text(json.dumps({
-    "products": [{"name": "Draw"}, {"name": "Sketch"}],
-    "licenses": [{"id": "D", "product": "Draw", "quantity": needed, "version": "any"}],
-}))
-
-ran = subprocess.run([os.environ["PROGRAM"], "terms.json", "in"], capture_output=True, text=True)
-assert ran.returncode == 0, ran.stderr
-summary = ran.stdout.splitlines()[1]
-assert summary == f"{needed} needed, {needed} licensed, 0 short, 0 unrecognized", summary
-assert ran.stdout.count(" (superseded)\n") == 2 * computers + (length - 1) + length
+counted = count("upgrades", [{"name": "Draw"}, {"name": "Sketch"}], [bought("Draw", needed, "any")])
+assert (counted.needed, counted.short) == (needed, 0)
+assert counted.report.count(" (superseded)\n") == 2 * computers + (length - 1) + length
