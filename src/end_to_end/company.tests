@@ -47,6 +47,8 @@ pub fn tag_at(
   File { path: "{path}.swidtag", text: tag_text(attributes, children) }
 }
 
+pub const acme_regid = "regid.2001-01.com.acme"
+
 pub fn tag_of_2009_at(path: Str, name: Str, major: Int, children: Str) -> File {
   File { path: "{path}.swidtag", text: tag_text_of_2009(name, major, children) }
 }
@@ -69,6 +71,22 @@ pub const by_acme = "<Entity name='Acme' role='softwareCreator tagCreator'/>"
 
 pub fn linked(relation: Str, ids: Str) -> Text {
   ids.words().map(id => "<Link rel='{relation}' href='swid:{id}'/>").join("")
+}
+
+// This company has nothing short, until PO-2 expires.
+pub fn sample_terms() -> Text {
+  products = `
+    {'name': 'Office', 'components': [{'product': 'Write'}]},
+    {'name': 'Write'}, {'name': 'Draw'}, {'name': 'Viewer', 'free': true}
+    `
+  terms_text(products, [
+    bought("PO-1", "Office", 1, "16", "'downgrade_to': '9'"),
+    bought("PO-2", "Draw", 3, "any", "'expires': '2027-06-30'"),
+  ])
+}
+
+pub fn sample_files() -> List<File> {
+  [tag_at("pc/office", "Office", "16.0", "o16"), tag_at("pc/draw", "Draw")]
 }
 
 pub fn refused(message: Str) -> CommandResult {
