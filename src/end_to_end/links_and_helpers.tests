@@ -202,6 +202,42 @@ test "a helper that's taken for a suite hides no application outside its folder"
   expect count_company(terms, files) == CommandResult { exit_code: 1, stdout: expected }
 }
 
+test "a helper that nothing folds counts as its suite, even if its programs list it"
+    with scenarios {
+  products = `
+    {'name': 'Office', 'found_by': [{'name': 'Office*'}],
+     'components': [{'product': 'Word'}, {'product': 'Excel'}]},
+    {'name': 'Word', 'sold_separately': true}, {'name': 'Excel', 'sold_separately': true}
+    `
+  terms = terms_text(products, [bought("O", "Office", 1, "16")])
+  files = [
+    tag_at("pc/excel", "Excel", "16.0", "excel", linked("component", "shared")),
+    tag_at("pc/shared", "Office Shared", "16.0", "shared"),
+    tag_at("pc/word", "Word", "16.0", "word", linked("component", "shared")),
+  ]
+  expected = """
+    License count for 1 computer on 2027-01-07
+    1 needed, 1 licensed, 0 short, 0 unrecognized
+
+    Needed
+      Product    Needed  Licensed  Short
+      Office 16       1         1      0
+
+    Licenses
+      License  Bought  Used  Spare  Terms
+      O             1     1      0  Office 16
+
+    Licensed
+      Office 16: 1
+        pc: O
+          pc/shared.swidtag: Office Shared, version 16.0, id shared
+          pc/excel.swidtag: Excel, version 16.0, id excel
+          pc/word.swidtag: Word, version 16.0, id word
+
+    """
+  expect count_company(terms, files) == CommandResult { stdout: expected }
+}
+
 test "a bundled copy hides no installation whose tag gives another version" with scenarios {
   products = `{'name': 'Draw'}, {'name': 'Plot'}`
   terms = terms_text(products, [bought("D", "Draw", 2, "4")])

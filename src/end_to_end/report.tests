@@ -3,7 +3,8 @@ import server/scenarios { CommandResult }
 import ../main { count_company }
 import ../purchases { Deal, Deals, Install, Installs, least_shortage }
 import ./company {
-  File, bought, lines_under, linked, plist_at, sample_files, sample_terms, tag_at, terms_text,
+  File, bought, just_draw, lines_under, linked, plist_at, sample_files, sample_terms, tag_at,
+  terms_text,
 }
 
 test "a whole report" with scenarios {
@@ -81,6 +82,87 @@ test "expiry is judged today, unless another day is given" with scenarios {
   ran = count_company(terms, sample_files(), "terms.json in")
   expect ran.stdout.starts_with("License count for 1 computer on 2027-03-01\n")
   expect ran.exit_code == exit_code
+}
+
+test "a license that expires is left spare, and an unknown version is short" with scenarios {
+  terms = terms_text(just_draw, [
+    bought("Y", "Draw", 2, "4", "'expires': '2027-06-30'"),
+    bought("P", "Draw", 1, "5", "'downgrade_to': 'any'"),
+  ])
+  files = [
+    tag_at("pc-1/draw", "Draw", "4.0", "draw-4"),
+    tag_at("pc-1/zap", "Zap", "2.1", "zap"),
+    tag_at("pc-2/draw", "Draw", id: "draw"),
+  ]
+  expected = """
+    License count for 2 computers on 2027-01-07
+    2 needed, 1 licensed, 1 short, 1 unrecognized
+
+    Needed
+      Product                 Needed  Licensed  Short
+      Draw (version unknown)       1         0      1
+      Draw 4                       1         1      0
+
+    Licenses
+      License  Bought  Used  Spare  Terms
+      Y             2     0      2  Draw 4, through 2027-06-30
+      P             1     1      0  Draw 5 or older
+
+    Shortages
+      Draw (version unknown): 1
+        pc-2: no eligible license
+          pc-2/draw.swidtag: Draw, id draw
+
+    Unrecognized
+      Zap 2: 1
+        pc-1
+          pc-1/zap.swidtag: Zap, version 2.1, id zap
+
+    Licensed
+      Draw 4: 1
+        pc-1: P
+          pc-1/draw.swidtag: Draw, version 4.0, id draw-4
+
+    """
+  expect count_company(terms, files) == CommandResult { exit_code: 1, stdout: expected }
+}
+
+test "a shortage names the first three of the keys that ran out" with scenarios {
+  terms = terms_text(just_draw, ["K1", "K2", "K3", "K4"].map(id => bought(id, "Draw", 1, "4")))
+  files = List.filled_by(5, at => tag_at("pc-{at + 1}/draw", "Draw", "4.0", "draw-4"))
+  expected = """
+    License count for 5 computers on 2027-01-07
+    5 needed, 4 licensed, 1 short, 0 unrecognized
+
+    Needed
+      Product  Needed  Licensed  Short
+      Draw 4        5         4      1
+
+    Licenses
+      License  Bought  Used  Spare  Terms
+      K1            1     1      0  Draw 4
+      K2            1     1      0  Draw 4
+      K3            1     1      0  Draw 4
+      K4            1     1      0  Draw 4
+
+    Shortages
+      Draw 4: 1
+        pc-5: nothing left of K1, K2, K3 or 1 more
+          pc-5/draw.swidtag: Draw, version 4.0, id draw-4
+
+    Licensed
+      Draw 4: 4
+        pc-1: K1
+          pc-1/draw.swidtag: Draw, version 4.0, id draw-4
+        pc-2: K2
+          pc-2/draw.swidtag: Draw, version 4.0, id draw-4
+        pc-3: K3
+          pc-3/draw.swidtag: Draw, version 4.0, id draw-4
+        pc-4: K4
+          pc-4/draw.swidtag: Draw, version 4.0, id draw-4
+
+    """
+  expect count_company(terms, files) == CommandResult { exit_code: 1, stdout: expected }
 }
 
 test "a file can't forge a line of the report" with scenarios {

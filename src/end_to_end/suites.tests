@@ -6,6 +6,42 @@ import ./company {
   File, bought, by_acme, home_and_business, lines_under, suite_text, tag_at, terms_text,
 }
 
+test "a component counts as its suite only at the versions that the suite lists" with scenarios {
+  products = `
+    {'name': 'Studio', 'components': [{'product': 'Paint', 'version': '13', 'suite_version': '6'}]},
+    {'name': 'Paint'}
+    `
+  terms = terms_text(products, [bought("S", "Studio", 2, "6"), bought("P", "Paint", 1, "14")])
+  files = [
+    tag_at("pc-1/paint", "Paint", "13.1", "paint-13"),
+    tag_at("pc-2/paint", "Paint", "14.0", "paint-14"),
+  ]
+  expected = """
+    License count for 2 computers on 2027-01-07
+    2 needed, 2 licensed, 0 short, 0 unrecognized
+
+    Needed
+      Product   Needed  Licensed  Short
+      Paint 14       1         1      0
+      Studio 6       1         1      0
+
+    Licenses
+      License  Bought  Used  Spare  Terms
+      S             2     1      1  Studio 6
+      P             1     1      0  Paint 14
+
+    Licensed
+      Paint 14: 1
+        pc-2: P
+          pc-2/paint.swidtag: Paint, version 14.0, id paint-14
+      Studio 6: 1
+        pc-1: S
+          pc-1/paint.swidtag: Paint, version 13.1, id paint-13
+
+    """
+  expect count_company(terms, files) == CommandResult { stdout: expected }
+}
+
 // Each license is for one unit of release 1, and its id is its product's first letter.
 fn one_of_each(products: [Str]) -> List<Text> {
   products.map(name => bought(name.first_bytes(1), name, 1, "1"))

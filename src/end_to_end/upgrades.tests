@@ -135,6 +135,51 @@ test "a link supersedes a program of another name" with scenarios {
   expect count_company(terms, files) == CommandResult { stdout: expected }
 }
 
+test "an unrecognized or free program supersedes no paid product" with scenarios {
+  products = `{'name': 'Draw'}, {'name': 'Viewer', 'free': true}`
+  terms = terms_text(products, [bought("D", "Draw", 1, "3")])
+  files = [
+    tag_at("pc-1/canvas", "Canvas", "4.0", "canvas-4", linked("supersedes", "draw-3")),
+    tag_at("pc-1/draw", "Draw", "3.0", "draw-3"),
+    tag_at("pc-2/draw", "Draw", "3.0", "draw-3"),
+    tag_at("pc-2/viewer", "Viewer", "4.0", "viewer-4", linked("supersedes", "draw-3")),
+  ]
+  expected = """
+    License count for 2 computers on 2027-01-07
+    2 needed, 1 licensed, 1 short, 1 unrecognized
+
+    Needed
+      Product  Needed  Licensed  Short
+      Draw 3        2         1      1
+
+    Licenses
+      License  Bought  Used  Spare  Terms
+      D             1     1      0  Draw 3
+
+    Shortages
+      Draw 3: 1
+        pc-2: nothing left of D
+          pc-2/draw.swidtag: Draw, version 3.0, id draw-3
+
+    Unrecognized
+      Canvas 4: 1
+        pc-1
+          pc-1/canvas.swidtag: Canvas, version 4.0, id canvas-4
+
+    Licensed
+      Draw 3: 1
+        pc-1: D
+          pc-1/draw.swidtag: Draw, version 3.0, id draw-3
+
+    Free
+      Viewer 4: 1
+        pc-2
+          pc-2/viewer.swidtag: Viewer, version 4.0, id viewer-4
+
+    """
+  expect count_company(terms, files) == CommandResult { exit_code: 1, stdout: expected }
+}
+
 test "patches, installers and outdated tags supersede nothing" with scenarios {
   both_links = linked("patches", "draw-3") + linked("supersedes", "fix-1")
   terms = terms_text(just_draw, [bought("D", "Draw", 3, "4", "'downgrade_to': '3'")])
