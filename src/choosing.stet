@@ -1,67 +1,34 @@
 // Lets the licenses choose among the ways to count each computer's suites, and what it gathers.
 import time
+import ./alternatives { Alternatives, MenuBook }
 import ./catalog { Catalog }
 import ./cover { Searched }
 import ./decisions { decide }
 import ./families { Families }
 import ./folding { fold }
-import ./gathering { Gathering, gather, possible_gatherings }
+import ./gathering { Gathering, gather }
 import ./grouping { Way }
 import ./inventory { Computer }
-import ./menus { Menu, Offer, Plan }
+import ./menus { Menu, Pick }
 import ./pattern { Name }
-import ./outlines { Outline }
-import ./programs { Program }
 import ./settling { Folded }
 import ./stock { Stock }
 import ./terms { Terms }
-import ./ways { Counting, countings_of }
 
 // The computers come counted in their usual ways. One is counted again if another way leaves the
 // company fewer installations short, and is marked if there were too many ways to try.
 pub fn choose_ways(edit computers: [Computer], terms: Terms, day: time.Date) {
-  if not computers.any(computer => computer.may_change()) { return }
+  may_gather = terms.allows_gathering()
+  if not computers.any(computer => computer.found.may_change(may_gather)) { return }
   var stock = Stock(terms.licenses, day)
   stand_ins = computers.map(computer => stock.stand_in_for(computer.name))
   for at, computer in computers { add_needs(edit stock, stand_ins[at], computer.found) }
   if stock.tally.shortage() == 0 { return }
 
-  families = Families(terms.catalog, terms.licenses)
-  var options = Options { may_gather: terms.allows_gathering() }, choosers = List<Chooser>()
-  for at, edit computer in computers {
-    if not computer.may_change() { continue }
-    for family in families.split(computer.found.outline) {
-      number = options.number_of(family, terms.catalog)
-      if not options.countings[number].is_complete { computer.found.is_settled = false }
-      menu = options.menu_for(number, stand_ins[at], terms.catalog, edit stock) else continue
-      choosers.push(Chooser { computer: at, outline: number, menu })
-    }
-  }
-
-  var ways = Map<Size, Way>(), gathered = Map<Size, List<Gathering>>()
-  for at, chosen in decide(edit stock.tally, options.menus.keys(), choosers.map(one => one.menu)) {
-    (chooser, pick) = (choosers[at], chosen.found)
-    if not chosen.is_complete { computers[chooser.computer].found.is_settled = false }
-    counting = options.countings[chooser.outline].found[pick.way]
-    if pick.way > 0 {
-      ways.get_or_insert(chooser.computer, []).extend(counting.way)
-    }
-
-    if pick.gathered.is_empty() { continue }
-    offered = options.gatherings_for(
-      chooser.outline,
-      counting,
-      stand_ins[chooser.computer],
-      terms.catalog,
-      edit stock,
-    )
-    gathered.get_or_insert(chooser.computer, [])
-      .extend(pick.gathered.map(number => offered[number]))
-  }
-
-  for at, way in ways { count_again(edit computers[at], way, terms.catalog) }
-  for at, suites in gathered {
-    computers[at].found.installations = gather(computers[at].found.installations, suites)
+  (choosers, menus) = find_choosers(edit computers, stand_ins, terms, edit stock)
+  picks = decide(edit stock.tally, menus, choosers.map(chooser => chooser.alternatives.menu))
+  for at, outcome in outcomes_of(choosers, picks) {
+    outcome.apply(edit computers[at], terms.catalog)
   }
 }
 
@@ -73,79 +40,57 @@ fn add_needs(edit stock: Stock, stand_in: Name, found: Folded) {
   }
 }
 
-// A way leaves little to search for, so folding by it says nothing of the searches that found it.
-fn count_again(edit computer: Computer, way: Way, catalog: Catalog) {
-  was_settled = computer.found.is_settled
-  computer.found = fold(computer.files, catalog, way)
-  if not was_settled { computer.found.is_settled = false }
-}
+// A family of programs that can be counted in several ways, and the position of its computer.
+type Chooser { computer: Size, alternatives: Frozen<Alternatives> }
 
-// A family of programs on one computer that can be counted in several ways. Each field is a
-// position.
-type Chooser { computer: Size, outline: Size, menu: Size }
-
-// Many computers have the same programs, so their ways and menus are worked out and kept once.
-type Options {
-  may_gather: Bool,
-  outlines: Map<Outline, Size> = Map(),
-  programs: List<List<Program>> = [],              // There's one for each outline,
-  countings: List<Searched<List<Counting>>> = [],  // and so there is here.
-  menus: Map<Menu, Size> = Map(),
-  known_menus: Map<(Size, Name), Size?> = Map(),  // The key is an outline and a stand-in.
-}
-
-fn Options.number_of(edit self, family: Outline, catalog: Catalog) -> Size {
-  number = @outlines.get_or_insert(family, @outlines.size)
-  if number == @countings.size {
-    @programs.push(family.programs)
-    @countings.push(countings_of(family, catalog))
+// Returns the choosers and their menus. It marks each computer that has too many ways to list.
+fn find_choosers(
+  edit computers: [Computer],
+  stand_ins: [Name],
+  terms: Terms,
+  edit stock: Stock,
+) -> (List<Chooser>, List<Menu>) {
+  (families, may_gather) = (Families(terms.catalog, terms.licenses), terms.allows_gathering())
+  var book = MenuBook(may_gather), choosers = List<Chooser>()
+  for at, edit computer in computers {
+    if not computer.found.may_change(may_gather) { continue }
+    for family in families.split(computer.found.outline) {
+      alternatives = book.alternatives_for(family, stand_ins[at], terms.catalog, edit stock)
+      if not alternatives.is_complete { computer.found.is_settled = false }
+      if alternatives.has_choice() { choosers.push(Chooser { computer: at, alternatives }) }
+    }
   }
 
-  number
+  (choosers, book.menus())
 }
 
-// Returns none if there's nothing to choose.
-fn Options.menu_for(
-  edit self,
-  outline_at: Size,
-  stand_in: Name,
-  catalog: Catalog,
-  edit stock: Stock,
-) -> Size? {
-  if @known_menus.get((outline_at, stand_in)) is some(known) { return known }
-  menu = @countings[outline_at].found.map(counting => {
-    offered = @gatherings_for(outline_at, counting, stand_in, catalog, edit stock)
-    Plan {
-      needs: counting.needs.map(releases => stock.kind_of(stand_in, releases)),
-      offers: offered.map(gathering => Offer {
-        kind: stock.kind_of(stand_in, gathering.suites, is_gathered: true),
-        products: Set.of(gathering.suites.map(suite => suite.product)).keys(),
-        takes: gathering.programs.map(program => {
-          counting.needs.find([program]) else panic("only what's needed is gathered")
-        }),
-      }),
-    }
-  })
+// What all of one computer's families have picked. The usual way is empty.
+type Outcome { way: Way = [], gatherings: List<Gathering> = [], is_complete: Bool = true }
 
-  has_choice = menu.size > 1 or menu[0].offers.size > 0
-  number: Size? = if has_choice { @menus.get_or_insert(menu, @menus.size) } else { none }
-  @known_menus[(outline_at, stand_in)] = number
-  number
+// The key is a computer's position.
+fn outcomes_of(choosers: [Chooser], picks: [Searched<Pick>]) -> Map<Size, Outcome> {
+  var outcomes = Map<Size, Outcome>()
+  for at, chooser in choosers {
+    (way, gatherings) = chooser.alternatives.meaning_of(picks[at].found)
+    edit outcome = outcomes.get_or_insert(chooser.computer, Outcome {})
+    outcome.way.append(way)
+    outcome.gatherings.append(gatherings)
+    if not picks[at].is_complete { outcome.is_complete = false }
+  }
+
+  outcomes
 }
 
-fn Options.gatherings_for(
-  self,
-  outline_at: Size,
-  counting: Counting,
-  stand_in: Name,
-  catalog: Catalog,
-  edit stock: Stock,
-) -> List<Gathering> {
-  if not @may_gather { return [] }
-  possible_gatherings(
-    counting.needs,
-    @programs[outline_at],
-    catalog,
-    suite => stock.offers(stand_in, suite),
-  )
+fn Outcome.apply(self, edit computer: Computer, catalog: Catalog) {
+  // A way leaves little to search for, so folding by it says nothing of the searches that found it.
+  was_settled = computer.found.is_settled and @is_complete
+  if @way.size > 0 {
+    files = computer.kept_files else panic("a computer that may change keeps its files")
+    computer.found = fold(files, catalog, @way)
+  }
+
+  if not was_settled { computer.found.is_settled = false }
+  if @gatherings.size > 0 {
+    computer.found.installations = gather(computer.found.installations, @gatherings)
+  }
 }

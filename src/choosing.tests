@@ -10,6 +10,7 @@ import ./sketches { one_of }
 import ./summaries { paid_releases }
 import ./tangles { drawn_products, linked_files }
 import ./version { Release, Version }
+import ./ways { countings_of }
 
 // The releases that each of a computer's paid installations could be.
 type Needs = List<List<Release>>

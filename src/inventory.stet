@@ -8,7 +8,7 @@ import ./parsers { Malformed }
 import ./settling { Folded }
 
 // The files are kept only if they may have to be counted in another way.
-pub data Computer { name: Text, found: Folded, files: List<Evidence> = [] }
+pub data Computer { name: Text, found: Folded, kept_files: List<Evidence>? = none }
 
 pub fn Computer.new(
   name: Str,
@@ -17,14 +17,12 @@ pub fn Computer.new(
   may_gather: Bool = false,
 ) -> Computer {
   found = fold(files, products)
-  if found.has_choice or may_gather {
-    Computer { name, found, files }
+  if found.may_change(may_gather) {
+    Computer { name, found, kept_files: files }
   } else {
     Computer { name, found }
   }
 }
-
-pub fn Computer.may_change(self) -> Bool { @files.size > 0 }
 
 // Something that may hold evidence, but couldn't be used. Its path starts at the inventory.
 pub data Unread { path: Text, reason: Text }

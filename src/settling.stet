@@ -17,6 +17,9 @@ pub data Folded {
   has_choice: Bool,  // Otherwise there's no other way to count its suites.
 }
 
+// Whether the licenses could have this computer counted differently.
+pub fn Folded.may_change(self, may_gather: Bool) -> Bool { @has_choice or may_gather }
+
 pub fn settle(files: [Evidence], catalog: Catalog, way: [Showing]) -> Folded {
   claim counts_once(result.installations, software_among(files, catalog))
   claim are_distinct(result.installations)
