@@ -14,9 +14,9 @@ pub fn fewest(items: [List<Size>], step_limit: Int = max_steps) -> Searched<List
   require items.all(options => options.size > 0)
 
   var chosen = List<Size>(), is_complete = true
-  for family in families_of(items) {
+  for cluster in clusters_of(items) {
     var search = Search { steps_left: step_limit }
-    search.extend([], family)
+    search.extend([], cluster)
     chosen.extend(search.best else panic("a search goes on until it has an answer"))
     if search.has_stopped { is_complete = false }
   }
@@ -25,7 +25,7 @@ pub fn fewest(items: [List<Size>], step_limit: Int = max_steps) -> Searched<List
 }
 
 // Items that have no options in common are searched apart.
-fn families_of(items: [List<Size>]) -> List<List<List<Size>>> {
+fn clusters_of(items: [List<Size>]) -> List<List<List<Size>>> {
   var related = graph.UnionFind()
   for options in items {
     for option in options { _ = related.union(options[0], option) }
@@ -91,10 +91,10 @@ pub fn all_fewest(
   require items.all(options => options.size > 0)
 
   var answers = List<List<List<Size>>>(), is_complete = true
-  for family in families_of(without_equal_options(items)) {
-    first = fewest(family, step_limit)
+  for cluster in clusters_of(without_equal_options(items)) {
+    first = fewest(cluster, step_limit)
     var listing = Listing { answers: Set.of([first.found.sorted()]), steps_left: step_limit }
-    listing.extend([], family, first.found.size)
+    listing.extend([], cluster, first.found.size)
     if not first.is_complete or listing.steps_left < 0 { is_complete = false }
     answers.push(listing.answers.keys())
   }

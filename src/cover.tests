@@ -36,12 +36,12 @@ test "matches trying every set of options" (seed: u64) {
   expect hurried.found.size == least or not hurried.is_complete
 }
 
-test "many families don't multiply the search" {
+test "many clusters don't multiply the search" {
   items = List
-    .filled_by(100, family => {
-      misleading.map(options => options.map(option => Size(option + 5 * family)))
+    .filled_by(100, cluster => {
+      misleading.map(options => options.map(option => Size(option + 5 * cluster)))
     })
-    .flat_map(family => family)
+    .flat_map(cluster => cluster)
   expect fewest(items).found.size == 200
 }
 

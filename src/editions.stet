@@ -21,13 +21,13 @@ pub fn with_assumed_editions(take files: List<Evidence>, catalog: Catalog) -> Li
 
   // Finding the tags that count takes time, and most computers don't need them.
   with_editions = Set.of(files.filter(file => file.edition != "").map(subject_of))
-  if not files.any(file => file.source != :tag and with_editions.has(subject_of(file))) {
+  if not files.any(file => file.source != :tag_of_2015 and with_editions.has(subject_of(file))) {
     return files
   }
 
   editions = agreed_editions(Sifted(files, catalog).counted())
   files.map(file => {
-    if file.source != :tag and editions.get(subject_of(file)) is some(edition) {
+    if file.source != :tag_of_2015 and editions.get(subject_of(file)) is some(edition) {
       Evidence { ..file, assumed_edition: edition }
     } else {
       file
@@ -38,7 +38,7 @@ pub fn with_assumed_editions(take files: List<Evidence>, catalog: Catalog) -> Li
 // Returns the edition of each subject whose tags of 2015 all give the same one.
 fn agreed_editions(counted: [Evidence]) -> Map<Subject, Text> {
   var editions = Map<Subject, Text>()
-  for subject, tags in counted.filter(file => file.source == :tag).group_by(subject_of) {
+  for subject, tags in counted.filter(file => file.source == :tag_of_2015).group_by(subject_of) {
     edition = tags[0].edition
     if tags.all(tag => Name(tag.edition) == Name(edition)) { editions[subject] = edition }
   }

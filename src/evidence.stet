@@ -12,7 +12,7 @@ pub type Role =
   | superseded  // An upgrade left it behind, which only those can show too.
 
 pub type Source =
-  | tag  // It's a tag of 2015.
+  | tag_of_2015
   | tag_of_2009
   | application    // It's the main property list of an .app folder.
   | property_list  // It's any other.
@@ -22,7 +22,7 @@ pub data Evidence {
   file: Text,
   key: Text,
   creator: Text = "",
-  source: Source = :tag,
+  source: Source = :tag_of_2015,
   role: Role = :software,
   name: Text,
   version: Text,
@@ -45,7 +45,7 @@ pub fn Address.agrees_with(self, other: Address) -> Bool {
   @key == other.key and (@creator == other.creator or @creator == "" or other.creator == "")
 }
 
-pub fn Evidence.is_tag(self) -> Bool { @source is :tag | :tag_of_2009 }
+pub fn Evidence.is_tag(self) -> Bool { @source is :tag_of_2015 | :tag_of_2009 }
 
 pub fn Evidence.address(self) -> Address { Address { key: @key, creator: @creator } }
 
@@ -82,7 +82,7 @@ fn of_tag(file: Str, tag: Tag) -> Evidence {
     file,
     key: if tag.tag_id.is_blank() { "file:{file}" } else { tag_key(tag.tag_id) },
     creator: unicode.name_key(tag.creator),
-    source: if tag.is_of_2009 { :tag_of_2009 } else { :tag },
+    source: if tag.is_of_2009 { :tag_of_2009 } else { :tag_of_2015 },
     role,
     name,
     version: checked_version(tag.version),

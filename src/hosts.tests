@@ -141,7 +141,7 @@ test "a helper that's taken for a suite takes along no program that it's linked 
     if known.is_sold_separately(suite.name) { continue }
     if not others.any(file => lists(products, suite.name, file.name)) { continue }
     files = others + [seen("host", "Host", "9")]
-    helper = Evidence { ..suite, source: :tag, belongs_to: files.map(Evidence.address) }
+    helper = Evidence { ..suite, source: :tag_of_2015, belongs_to: files.map(Evidence.address) }
     expect ways_apart_from_helper(files + [helper], known) == ways_apart_from_helper(files, known)
   }
 }

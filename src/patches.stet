@@ -14,7 +14,7 @@ pub fn Patches.new(files: [Evidence], catalog: Catalog) -> Patches {
   // A patch that's tagged in both formats is a patch in both.
   claim every tag in files {
     every other in files {
-      if tag.source == :tag
+      if tag.source == :tag_of_2015
           and tag.role == :patch
           and other.source == :tag_of_2009
           and identity_of(other) == identity_of(tag) {
@@ -28,7 +28,7 @@ pub fn Patches.new(files: [Evidence], catalog: Catalog) -> Patches {
 
   // A tag that's only inside an updater may be a copy of the one that it installs.
   tags = files.filter(file => {
-    file.source == :tag and keys_of_2009.has(file.key) and is_patch_alone(file, catalog)
+    file.source == :tag_of_2015 and keys_of_2009.has(file.key) and is_patch_alone(file, catalog)
   })
 
   Patches {

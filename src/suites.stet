@@ -58,11 +58,11 @@ pub fn find_installations(
   // A head's files are cited first.
   positions = List.filled_by(programs.size, at => Size(at))
   heads_first = positions.sorted_by(at => not placed.is_head(at))
-  gather(programs, heads_first, placed.places(), placed.grouping.distinct, catalog)
+  installations_by_place(programs, heads_first, placed.places(), placed.grouping.distinct, catalog)
 }
 
 // Makes an installation for each place that has any programs.
-fn gather(
+fn installations_by_place(
   programs: [Program],
   order: [Size],
   places: [Place],

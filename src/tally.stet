@@ -67,7 +67,7 @@ pub fn Tally.add(edit self, kind: Kind) {
   }
 
   @needed += 1
-  @offer(kind)
+  @add_and_match(kind)
 }
 
 pub fn Tally.remove(edit self, kind: Kind) {
@@ -78,7 +78,7 @@ pub fn Tally.remove(edit self, kind: Kind) {
     held = @nodes[kind].in_use.keys().first() else panic("only what was added is removed")
     @change_use(held, -1)
     @licensed -= 1
-    @offer(@edges[held].license)
+    @add_and_match(@edges[held].license)
   }
 
   if @is_absent(kind) {
@@ -119,7 +119,7 @@ fn Tally.change_use(edit self, at: Size, change: Int) {
 }
 
 // Gives a node one more unit or installation, and matches it if moving others makes that possible.
-fn Tally.offer(edit self, start: Size) {
+fn Tally.add_and_match(edit self, start: Size) {
   @nodes[start].unmatched += 1
   if @nodes[start].unmatched > 1 { return }  // It can do no better than the one before it.
   var node = @find_partner(start) else return
