@@ -41,8 +41,9 @@ fn hosts_of(
   candidates: fn(Address) -> List<Size>,
 ) -> Hosts {
   best = best_host(part, ties, catalog, candidates) else return []
+  product = ties.programs[part].product_key()
   fallback = best_host(part, ties, catalog, address => {
-    candidates(address).filter(host => ties.programs[host].is_release_of(ties.programs[part]))
+    candidates(address).filter(host => ties.programs[host].product_key() == product)
   })
 
   if fallback is some(own) and own.at != best.at { [best, own] } else { [best] }
@@ -70,7 +71,7 @@ fn enclosing_hosts(part: Size, ties: Ties, candidates: fn(Address) -> List<Size>
     // Another paid product's tag may be for the application's suite or edition, so it has to count.
     needs_same_product = file.is_tag() and program.standing == :paid
     nearest = file.folders().flat_map(candidates).first_where(host => {
-      not needs_same_product or ties.programs[host].name_key == program.name_key
+      not needs_same_product or ties.programs[host].product_key() == program.product_key()
     })
 
     if nearest is some(host) {
@@ -109,7 +110,7 @@ fn may_include(host: Program, part: Program, catalog: Catalog) -> Bool {
   if part.standing != :paid { return true }
   if host.standing != :paid or host.may_be_from_free_suite(catalog) { return false }
   not catalog.product(part.release.product).sold_separately
-    or host.name_key == part.name_key
+    or host.product_key() == part.product_key()
     or catalog.suites_that_may_include(part.release.product, part.full_version)
       .any(suite => suite.product == host.release.product)
 }

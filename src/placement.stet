@@ -102,7 +102,7 @@ fn Placement.is_wrongly_free(self, at: Size, programs: [Program], catalog: Catal
 // An application's own helpers are free if it is.
 fn Placement.is_free_by_terms(self, at: Size, programs: [Program], catalog: Catalog) -> Bool {
   for step in @joins.path(at) {
-    if not programs[step].is_release_of(programs[at]) { break }
+    if programs[step].product_key() != programs[at].product_key() { break }
     if @in_free_groups.has(step) or programs[step].may_be_from_free_suite(catalog) { return true }
   }
 

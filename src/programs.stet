@@ -8,6 +8,9 @@ import ./version { Release, Version }
 
 pub type Standing = paid | free | unrecognized
 
+// Two programs, or two sightings, are of the same product just if these are equal.
+pub type ProductKey = (Standing, Text)
+
 // An unrecognized program's product is the name that its files give it.
 pub data Program {
   standing: Standing,
@@ -22,9 +25,7 @@ pub fn Program.rank(self) -> (Int, Text, List<Int>) {
   (Int(@standing), @name_key, @release.version.parts)
 }
 
-pub fn Program.is_release_of(self, other: Program) -> Bool {
-  @standing == other.standing and @name_key == other.name_key
-}
+pub fn Program.product_key(self) -> ProductKey { (@standing, @name_key) }
 
 pub fn Program.is_suite(self, catalog: Catalog) -> Bool {
   @standing != :unrecognized and catalog.product(@release.product).components.size > 0
@@ -44,6 +45,8 @@ pub fn Program.may_be_from_free_suite(self, catalog: Catalog) -> Bool {
 
 // What one file describes.
 pub data Sighting { standing: Standing, release: Release, name_key: Text, file: Evidence }
+
+pub fn Sighting.product_key(self) -> ProductKey { (@standing, @name_key) }
 
 pub fn identify(file: Evidence, catalog: Catalog) -> Sighting {
   claim result.file == file
@@ -73,10 +76,6 @@ pub fn software_among(files: [Evidence], catalog: Catalog) -> List<Sighting> {
 
   files.filter(file => file.role == :software).map(file => identify(file, catalog))
 }
-
-type ProductKey = (Standing, Text)
-
-fn Sighting.product(self) -> ProductKey { (@standing, @name_key) }
 
 spec fn is_same_product(a: Sighting, b: Sighting) -> Bool {
   a.standing == b.standing and a.name_key == b.name_key
@@ -184,26 +183,26 @@ fn group_by_release(
     }
   }
 
-  by_product = sightings.group_by(seen => seen.product())
+  by_product = sightings.group_by(seen => seen.product_key())
   by_release = sightings.group_by(seen => {
-    (seen.product(), most_exact_version(seen, by_product[seen.product()], links))
+    (seen.product_key(), most_exact_version(seen, by_product[seen.product_key()], links))
   })
 
   prove every seen in sightings {
     every other in sightings {
-      if is_same_product(seen, other) { by_product[seen.product()].has(other) }
+      if is_same_product(seen, other) { by_product[seen.product_key()].has(other) }
     }
   }
 
   prove every seen in sightings {
-    every other in by_product[seen.product()] {
+    every other in by_product[seen.product_key()] {
       is_same_product(seen, other) and sightings.has(other)
     }
   }
 
   prove every key, group in by_release {
     every seen in group {
-      key.0 == seen.product() and is_most_exact(key.1, seen, sightings)
+      key.0 == seen.product_key() and is_most_exact(key.1, seen, sightings)
     }
   }
 

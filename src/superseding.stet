@@ -44,7 +44,7 @@ pub fn find_replacements(files: [Evidence], catalog: Catalog) -> Replacements {
 fn could_hide(newer: Sighting, older: Sighting, paid_before: Set<Text>) -> Bool {
   older.standing == :paid
     and paid_before.has(older.file.file)
-    and (newer.standing != :paid or newer.name_key != older.name_key)
+    and newer.product_key() != older.product_key()
 }
 
 fn is_always_paid(seen: Sighting, catalog: Catalog) -> Bool {
