@@ -3,6 +3,7 @@
 // they would without it.
 import ./catalog { Catalog }
 import ./grouping { Grouping, Scope, Together }
+import ./positions { positions_below }
 import ./programs { Program }
 import ./ties { Ties }
 
@@ -29,8 +30,7 @@ pub fn Confinement.by_folder(suite: Size, host: Size, ties: Ties, catalog: Catal
 }
 
 fn components_of(suite: Size, programs: [Program], catalog: Catalog) -> List<Size> {
-  positions = List.filled_by(programs.size, at => Size(at))
-  positions.filter(at => programs[at].is_listed_in(programs[suite], catalog))
+  positions_below(programs.size).filter(at => programs[at].is_listed_in(programs[suite], catalog))
 }
 
 pub fn Confinement.renumbered(self, new_position: fn(Size) -> Size) -> Confinement {

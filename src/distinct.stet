@@ -1,5 +1,6 @@
 // Tells apart the things on one computer. Each is known by the releases that it could be.
 import ./cover { Searched }
+import ./positions { positions_below }
 import ./version { Release }
 
 pub type Distinct { pub readonly things: List<List<Release>> = [] }
@@ -85,7 +86,7 @@ pub fn all_divisions(descriptions: [List<Release>], most: Size) -> Searched<List
 // Numbers the releases that are mentioned, and returns those that each description allows.
 fn options_for(descriptions: [List<Release>]) -> List<List<Size>> {
   mentioned = Set.of(descriptions.flat_map(releases => releases)).keys()
-  numbers = List.filled_by(mentioned.size, number => Size(number))
+  numbers = positions_below(mentioned.size)
   descriptions.map(releases => {
     numbers.filter(number => releases.any(wide => is_within(mentioned[number], wide)))
   })
@@ -103,7 +104,7 @@ fn explanations(
 
   // A description that has a choice goes last, and to where it rules out the fewest releases.
   var found = Map<Size, Explanation>()
-  for at in List.filled_by(options.size, at => Size(at)).sorted_by(at => options[at].size) {
+  for at in positions_below(options.size).sorted_by(at => options[at].size) {
     releases = descriptions[at]
     best = options[at].min_by(number => {
       (found.get(number)?.releases else []).count(known => not could_be_same([known], releases))

@@ -4,6 +4,7 @@ import graph
 import ./catalog { Catalog }
 import ./license { License }
 import ./outlines { Outline }
+import ./positions { positions_below }
 
 // Products are related if one is listed in the other, or if one license covers both. A change among
 // some related products moves no license that another product could use.
@@ -33,6 +34,8 @@ pub fn Families.split(self, whole: Outline) -> List<Outline> {
     _ = together.union(at, first_of.get_or_insert(family, at))
   }
 
-  positions = List.filled_by(whole.programs.size, at => Size(at))
-  positions.group_by(at => together.find(at)).values().map(members => whole.only(members))
+  positions_below(whole.programs.size)
+    .group_by(at => together.find(at))
+    .values()
+    .map(members => whole.only(members))
 }

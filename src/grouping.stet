@@ -2,6 +2,7 @@
 import ./catalog { Catalog }
 import ./cover { Searched, combinations }
 import ./distinct { Distinct, all_divisions, allowed_by_both, could_be_same, is_within }
+import ./positions { positions_below }
 import ./programs { Program }
 import ./version { Release }
 
@@ -177,7 +178,7 @@ fn Group.take_in(edit self, part: Group) {
 // if it's included whichever that is. Suites with vague versions go last, and choose from what's
 // left.
 fn fold_into_suites(edit groups: [Group], scope: Scope, catalog: Catalog) {
-  positions = List.filled_by(groups.size, at => Size(at))
+  positions = positions_below(groups.size)
   for whole in positions.sorted_by(at => (groups[at].is_vague(catalog), groups[at].suites.size)) {
     could_be = groups[whole].could_be
     if could_be.is_empty() { continue }  // It has been folded already.

@@ -4,6 +4,7 @@ import ./confinement { Confinement, group_confined }
 import ./grouping { Grouping, Scope, Showing }
 import ./hosts { Hosts }
 import ./outlines { Outline }
+import ./positions { positions_below }
 import ./programs { Program }
 import ./version { Release }
 
@@ -33,7 +34,7 @@ pub fn Placement.new(outline: Outline, way: [Showing], catalog: Catalog) -> Plac
 
 // Folds each program into its first host, then groups the confined suites, and then the rest.
 fn place(programs: [Program], hosts: [Hosts], way: [Showing], catalog: Catalog) -> Placement {
-  positions = List.filled_by(programs.size, at => Size(at))
+  positions = positions_below(programs.size)
   var joins = Joins { heads: positions, wholes: List.filled(programs.size, none) }
   var hosted = Map<Size, Confinement>()
   for at in positions.sorted_by(at => programs[at].rank()) {
@@ -76,7 +77,7 @@ pub fn Placement.needs(self) -> List<List<Release>> {
 
 // Returns the programs whose host hides them, or hides a component that goes with them.
 fn Placement.wrongly_hosted(self, programs: [Program], catalog: Catalog) -> Set<Size> {
-  hidden = List.filled_by(programs.size, at => Size(at)).filter(at => {
+  hidden = positions_below(programs.size).filter(at => {
     @is_inside_own_component(at, programs, catalog) or @is_wrongly_free(at, programs, catalog)
   })
 

@@ -5,6 +5,7 @@ import time
 import ./allocation { Need, is_eligible }
 import ./license { License }
 import ./pattern { Name }
+import ./positions { positions_below }
 import ./tally { Kind, Tally }
 import ./version { Release }
 
@@ -32,7 +33,7 @@ pub fn Stock.new(licenses: [License], day: time.Date) -> Stock {
   }
 
   pools = units.keys()
-  positions = List.filled_by(pools.size, at => Size(at))
+  positions = positions_below(pools.size)
   for_all = positions.filter(at => pools[at].computers is none)
   for_named = positions.filter(at => pools[at].computers is not none)
   Stock { tally: Tally(units.values()), day, pools, for_all, for_named }

@@ -3,6 +3,7 @@ import ./catalog { Catalog }
 import ./distinct { Distinct, could_be_same }
 import ./evidence { Evidence }
 import ./placement { Place, Placement }
+import ./positions { positions_below }
 import ./programs { Program, Standing }
 import ./version { Release }
 
@@ -56,8 +57,7 @@ pub fn find_installations(
   claim are_made_of(result, programs)
 
   // A head's files are cited first.
-  positions = List.filled_by(programs.size, at => Size(at))
-  heads_first = positions.sorted_by(at => not placed.is_head(at))
+  heads_first = positions_below(programs.size).sorted_by(at => not placed.is_head(at))
   installations_by_place(programs, heads_first, placed.places(), placed.grouping.distinct, catalog)
 }
 

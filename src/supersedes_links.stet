@@ -3,6 +3,7 @@
 // terms.
 import graph
 import ./evidence { Evidence }
+import ./positions { positions_below }
 
 // Each superseded tag, with the positions of the files that finally replaced it.
 pub type Replacements = Map<Evidence, List<Size>>
@@ -92,7 +93,7 @@ fn newest_first(files: [Evidence]) -> Map<Evidence, Step> {
       and every key in step.older { key != tag.key and tag.supersedes.has(key) }
   }
 
-  software = List.filled_by(files.size, at => Size(at)).filter(at => files[at].role == :software)
+  software = positions_below(files.size).filter(at => files[at].role == :software)
   levels = levels_of(software.map(at => files[at]))
   Map.of(software.sorted_by(at => -levels[files[at].key]), at => {
     tag = files[at]
