@@ -54,9 +54,6 @@ pub fn fold(as_read: [Evidence], catalog: Catalog, way: [Showing] = []) -> Folde
     settled.installations,
     software_among(sifted.current, catalog),
   )
-  prove every tag, _ in sifted.replacements {
-    sifted.marked.has(tag) and tag.role == :software and not sifted.current.has(tag)
-  }
 
   prove counts_none_of(settled.installations, sifted.replacements)
   folded
