@@ -1,7 +1,7 @@
 # Notes
 
 ## Rules that must always hold
-Rules 1, 2, 7, 12 and 13 have known exceptions, which are among the [limits in README.md](README.md#limits). No change may add another.
+Rules 1, 2, 7, 12 and 13 have known exceptions, which are among the [limits in README.md](README.md#limits). Rules 5 and 6 are about the installations as they were counted.
 
 1. One installation described by two files counts once.
 2. A patch never needs its own license.
@@ -47,7 +47,7 @@ These add to the rules in README.md, which explains their words.
 ### Suites and ways
 - Where suites list only some versions of a component, the other versions count as the component itself, and can be licensed. So does a version that's too vague to tell, unless a suite that could have it is installed.
 - A component that may have come in a free suite needs no license, unless a chosen way narrows it to a paid suite. One that's sold separately is free only where the free suite is installed or a chosen way narrows to it, and takes along its own helpers and its free or unrecognized parts.
-- A suite with a vague or unknown version takes in the separately sold components of just one release: the one that it's linked to, or else the one that saves the most licenses, then the one with the most components, then the oldest. Such suites choose after those with exact versions.
+- A suite with a vague or unknown version takes in the separately sold components of just one release: the one that it's linked to, or else the one that saves the most licenses, then the one with the most components, then the oldest. Its own version stays as vague. Such suites choose after those with exact versions.
 - Ways are tried only if something is short, and each is judged with all licenses reassigned. Computers choose in order of name, again and again until none changes. They first choose as if no license had `covers_components`, and gather, in any of their ways, only if something is still short. Of equally good ways, a computer takes one with the fewest gathered suites, then its usual way, then, if it gathers any, one with the fewest installations. After that it stays as it is, or else takes the one with the fewest new installations.
 - Suites that no component, link or license connects choose apart. A search stops early after 10,000 steps of finding the fewest suites or of listing their equally few sets, or after 2,000 ways or 10,000 sets to gather for connected suites. The best found is then used, and each suite that's gathered still lessens the shortage.
 

@@ -49,7 +49,7 @@ Licensed
 If you move the program, keep the folder licensecount.foreign beside it. That holds the Python parsers, which run in a sandbox with no access to your files or the network.
 
 ## The terms
-The terms are a JSON file like [example/terms.json](example/terms.json), with a list of `products` and a list of `licenses`. Below, a *release* is a product at one major version, such as Draw 4. In a *pattern*, `*` stands for any text, and case doesn't matter.
+The terms are a JSON file like [example/terms.json](example/terms.json), with a list of `products` and a list of `licenses`. Below, a *release* is a product at one version, usually a major one such as Draw 4. In a *pattern*, `*` stands for any text, and case doesn't matter.
 
 | A product's field | Meaning |
 |-|-|
@@ -72,12 +72,12 @@ The terms are a JSON file like [example/terms.json](example/terms.json), with a 
 | `expires` | The last day on which it can be used. |
 
 ## The inventory
-The inventory has one folder for each computer, named after it. Every `.swidtag`, `.xml` and `.plist` file below that is read. Tags may follow the 2015 or the 2009 edition of ISO/IEC 19770-2, and property lists may be XML or binary.
+The inventory has one folder for each computer, named after it. Every `.swidtag`, `.xml` and `.plist` file below that is read. Tags may follow the 2015 or the 2009 revision of ISO/IEC 19770-2, and property lists may be XML or binary.
 
 A property list with no package type describes no software if it's directly in a folder named Preferences, Contents or Resources, ignoring case. An .app folder's own still counts. A file whose version begins with a number of over 18 digits is listed as not read.
 
 ## How it counts
-An *installation* is one release on one computer, and a paid one needs one unit of a license. Files that describe the same release count once, and two releases side by side need two units. Patches, installers and supplements are cited, and need no license. This section gives the main rules, and [NOTES.md](NOTES.md) has the finer ones.
+An *installation* is one release on one computer, and a paid one needs one unit of a license. Files that describe the same release count once, and two releases side by side need two units. Patches, installers and supplements are cited, and need no license. This section gives the main rules, the [limits](#limits) give their exceptions, and [NOTES.md](NOTES.md) has the finer rules.
 
 ### Suites
 A suite and its components are one installation. Components that aren't sold separately show that a suite is there even if it has no file of its own, and they count as the fewest suites that include them all.
@@ -151,7 +151,7 @@ Some software is missed, or is taken for something else:
 - A patch "4.0 SP1" with its software's own id and name is taken for that software's 2009 tag at 4.0, since only a version's leading numbers are compared.
 - An installer's tag with the installed tag's id and a higher tagVersion leaves that software needing no license.
 - An edition that only a supplement gives isn't used, so Draw Pro can pass as plain Draw. A separate plain edition that has no 2015 tag is taken for the edition that has one.
-- A version that begins with a letter is unknown, so Draw X7 counts as the Draw 3 beside it. A number after the first that's too large ends the version there, which leaves it vaguer.
+- A version that begins with a letter other than v is unknown, so Draw X7 counts as the Draw 3 beside it. A number after the first that's too large ends the version there, which leaves it vaguer.
 - The latest version of a release decides its suite, so separate copies of Paint 12.0 and 12.1 need only Studio 6. If only 12.1 is in a suite, and that's free, even a bundled copy of it makes 12.0 free too.
 
 Some links and folders take in too much:
@@ -226,7 +226,7 @@ Besides examples, the tests draw computers and companies at random, and compare 
 - Superseding is compared with a model that has chains, circles and repeated ids.
 - For one paid product, the printed totals, tables, listings and exit code are compared with trying every assignment.
 
-Other drawn tests check that renaming files, or adding a duplicate, a patch or a helper, changes no count. They also try the rules for links, folders, bundled copies, editions and licenses that expire.
+Other tests rename a drawn computer's files, or add some kinds of duplicate, patch or helper, and expect the same count. They also try the rules for links, folders, bundled copies, editions and licenses that expire.
 
 ## Finding your way in the code
 Start at src/main.stet. It reads the terms and the inventory, lets the licenses choose each computer's way (src/choosing.stet), assigns them (src/allocation.stet) and prints the report. src/folding.stet shows, in order, the steps that turn one computer's files into installations.
