@@ -176,7 +176,7 @@ Some links and folders take in too much:
 ### Prices and speed
 Prices play no part. One suite that's short is preferred to two programs that are, whatever they cost.
 
-A run on 10,000 computers with 300,000 files took 15 to 25 seconds and 660 MB. On 10,000 computers that each have two choices of suites, a run took 3 to 7 seconds, and with 12 overlapping suites about 35. With varied mixes of eight separately sold programs and up to 12 suites to gather, it took 5 to 25 seconds, of which the search took about 3 at most.
+Times vary a lot with the machine. A run on 10,000 computers with 300,000 files took 15 to 75 seconds and about 700 MB, and two minutes with 20,000 single keys. On 10,000 computers that each have two choices of suites, a run took 3 to 30 seconds, and with 12 overlapping suites about 35. With varied mixes of eight separately sold programs and up to 12 suites to gather, it took 5 to 25 seconds, of which the search took about 3 at most.
 
 Two known bugs make a run on 10,000 computers take minutes. One shows where suites overlap heavily and a helper's tag supersedes a paid product. The other shows where several products each have a license for every computer, which names it in `computers`.
 

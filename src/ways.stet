@@ -23,7 +23,7 @@ pub fn countings_of(
   usual_needs = usual.needs()
   var countings = Map.of_pairs([(usual_needs, Counting { way: [], needs: usual_needs })])
 
-  // A way can change which links are followed, and so which components have to be explained.
+  // A way can change which hosts are trusted, and so which components have to be explained.
   var scopes: List<Scope> = [usual.scope]
   var done = 0, left = most, is_complete = true
   while done < scopes.size {
